@@ -1,1 +1,3 @@
 // Protects a buoy's readings with interleaved Reed-Solomon parity, and repairs them on shore.
+
+import ./src/sender

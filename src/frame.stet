@@ -1,0 +1,149 @@
+// The layout of a frame:
+//
+//   marker    14 bytes that describe the frame
+//   records   20 bytes for each reading
+//   parity    `depth` × `parity` bytes
+//   marker    the same again, so that a frame outlives either end
+//
+// The records and the parity are the body. Its bytes are dealt in turn to `depth` codewords, so a
+// burst is shared evenly among them, and each codeword ends with its own parity.
+//
+// A marker has:
+//
+//   2 bytes   b5 0e at the head of the frame, and b5 f1 at its tail
+//   4 bytes   the number of the first reading
+//   2 bytes   how many readings there are
+//   2 bytes   the depth, and then the parity
+//   4 bytes   a CRC-32C of all those
+
+import crc
+import ./record { Reading, record_size }
+import ./reed_solomon { Encoder, max_codeword_size }
+
+export const max_depth = 32
+export const min_parity = 2
+export const max_parity = 64
+
+// How many codewords a frame is interleaved across.
+pub type Depth = u8 where 1 <= it <= max_depth
+
+// How many bytes of parity each codeword has. It takes two to correct one wrong byte.
+pub type Parity = u8 where min_parity <= it <= max_parity
+
+pub data Protection { depth: Depth, parity: Parity }
+
+pub const marker_size = 14
+pub const max_body_size = max_depth * max_codeword_size
+
+// No frame is longer than this, or has more readings.
+export const max_frame_size = max_body_size + 2 * marker_size
+export const max_frame_readings = (max_depth * (max_codeword_size - min_parity)) / record_size
+
+// Readings are numbered from 0, and every number is less than this.
+export const number_limit = 0xffff_ffff
+
+// Returns the length of the longest burst that's always repaired, if it's the only one in its
+// frame.
+export fn Protection.cover(self) -> Int { Int(@depth) * (@parity / 2) }
+
+// Returns how many readings one frame can hold.
+export fn Protection.capacity(self) -> Int {
+  Int(@depth) * (max_codeword_size - @parity) / record_size
+}
+
+// Returns how many bytes a frame has besides its readings' records.
+export fn Protection.overhead(self) -> Int { 2 * marker_size + Int(@depth) * @parity }
+
+pub type Count = Int where 1 <= it <= max_frame_readings
+
+// What a marker says of its frame.
+pub data Layout { first_number: u32, count: Count, protection: Protection }
+  where count <= protection.capacity() and first_number + count <= number_limit
+
+pub fn Layout.records_size(self) -> Int { @count * record_size }
+
+pub fn Layout.size(self) -> Int { @records_size() + @protection.overhead() }
+
+pub fn Layout.body_size(self) -> Int { @size() - 2 * marker_size }
+
+pub fn Layout.number(self, index: Size) -> u32 {
+  require index <= @count
+
+  u32(@first_number + index)
+}
+
+pub table End | signature: u16 {
+  head        | 0xb50e
+  tail        | 0xb5f1
+}
+
+pub data Marker { end: End, layout: Layout }
+
+pub fn Marker.bytes(self) -> [u8; marker_size] {
+  var bytes = [u8(0); marker_size]
+  bytes.store_be16(0, @end.signature)
+  bytes.store_be32(2, @layout.first_number)
+  bytes.store_be16(6, u16(@layout.count))
+  bytes[8] = @layout.protection.depth
+  bytes[9] = @layout.protection.parity
+  bytes.store_be32(10, crc.crc32c(0, bytes[..10]))
+  bytes
+}
+
+// Returns none unless the bytes are an undamaged marker of a frame that could be sent.
+pub fn read_marker(bytes: [u8]) -> Marker? {
+  require bytes.size == marker_size
+
+  signature = bytes.load_be16(0)
+  if signature != End.head.signature and signature != End.tail.signature { return none }
+  if bytes.load_be32(10) != crc.crc32c(0, bytes[..10]) { return none }
+
+  first_number = bytes.load_be32(2)
+  count = try Count.of(bytes.load_be16(6))
+  protection = Protection { depth: try Depth.of(bytes[8]), parity: try Parity.of(bytes[9]) }
+  if count > protection.capacity() or first_number + count > number_limit { return none }
+
+  end = if signature == End.head.signature { End.head } else { :tail }
+  Marker { end, layout: Layout { first_number, count, protection } }
+}
+
+pub fn write(layout: Layout, readings: [Reading], edit frame: [u8]) {
+  require readings.size == layout.count, frame.size == layout.size()
+
+  for index, reading in readings {
+    at = marker_size + index * record_size
+    frame[at..at + record_size].copy_from(record.seal(reading, layout.number(index)))
+  }
+
+  enclose(layout, edit frame)
+}
+
+// Writes the markers and the parity around the records that are already in `frame`.
+pub fn enclose(layout: Layout, edit frame: [u8]) {
+  require frame.size == layout.size()
+
+  tail_at = frame.size - marker_size
+  frame[..marker_size].copy_from(Marker { end: :head, layout }.bytes())
+  frame[tail_at..].copy_from(Marker { end: :tail, layout }.bytes())
+
+  encoder = Encoder(layout.protection.parity)
+  for lane in 0..layout.protection.depth {
+    edit_codeword(
+      edit frame[marker_size..tail_at],
+      layout.protection.depth,
+      lane,
+      (edit codeword) => { encoder.encode(edit codeword) },
+    )
+  }
+}
+
+// Lets `change` edit one codeword of a body: the bytes at `lane`, `lane + depth` and so on.
+pub inline fn edit_codeword(edit body: [u8], depth: Depth, lane: Size, change: fn(edit [u8])) {
+  require lane < depth, body.size <= Int(depth) * max_codeword_size
+
+  size = (body.size - lane + depth - 1) / depth
+  var codeword = [u8(0); max_codeword_size]
+  for i in 0..size { codeword[i] = body[lane + i * depth] }
+  change(edit codeword[..size])
+  for i in 0..size { body[lane + i * depth] = codeword[i] }
+}

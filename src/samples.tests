@@ -1,0 +1,41 @@
+// Readings and frames for the tests.
+
+import random
+import ./frame { Layout, Protection }
+import ./record { Reading }
+import ./sender
+
+// Each number has a reading of its own, so a test can tell whether what's delivered was sent.
+pub fn sample_reading(number: Int) -> Reading {
+  var rng = random.new(number)
+  Reading {
+    taken_at: u32.wrap(number * 600),
+    wave_height_cm: u16(rng.below(1500)),
+    wave_period_ms: u16(rng.below(20_000)),
+    wave_direction_degrees: u16(rng.below(360)),
+    wind_speed_cm_per_s: u16(rng.below(4000)),
+    pressure_tenths_hpa: u16(9500 + rng.below(1000)),
+    water_hundredths_celsius: i16(rng.below(3000) - 200),
+  }
+}
+
+pub fn sample_batch(first_number: Int, count: Size) -> List<Reading> {
+  List.filled_by(count, index => sample_reading(first_number + index))
+}
+
+// Packs a whole batch, in as many frames as it takes.
+pub fn sample_frames(first_number: Int, count: Size, protection: Protection) -> List<u8> {
+  frame_count = count.ceil_div(protection.capacity())
+  var out = List.filled(20 * count + frame_count * protection.overhead(), u8(0))
+  packed = sender.pack(
+    sample_batch(first_number, count),
+    u32(first_number),
+    protection,
+    edit out,
+  ) catch _ {
+    panic("the budget fits the batch")
+  }
+
+  expect packed.readings == count and packed.bytes == out.size
+  out
+}

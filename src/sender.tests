@@ -1,0 +1,49 @@
+import ./samples { sample_batch }
+
+const light = Protection { depth: 1, parity: 4 }  // A frame holds 12 readings, and 32 more bytes.
+
+fn packed_in(count: Size, budget: Size) -> (Size, Size) {
+  var out = List.filled(budget, u8(0))
+  packed = pack(sample_batch(0, count), 0, light, edit out)
+  (packed.readings, packed.bytes)
+}
+
+test packed_in {
+  0, 0     => (0, 0)
+  1, 52    => (1, 52)
+  5, 131   => (4, 112)
+  5, 132   => (5, 132)
+  13, 323  => (12, 272)
+  13, 324  => (13, 324)
+  30, 9000 => (30, 696)
+}
+
+expect packed_in(1, 51) fails :budget_too_small(52)
+
+test "the numbers don't wrap around" {
+  var out = [u8(0); 200]
+  expect pack(sample_batch(0, 2), 0xffff_fffd, light, edit out).readings == 2
+  expect pack(sample_batch(0, 3), 0xffff_fffd, light, edit out) fails :out_of_numbers
+}
+
+test "the frames hold the start of the batch" (count: u8, spare: u16, protection: Protection) {
+  batch = sample_batch(100, count)
+  var out = List.filled(protection.overhead() + 20 + spare, u8(0xaa))
+  packed = pack(batch, 100, protection, edit out)
+
+  var found = List<Reading>(), at = 0
+  while at < packed.bytes {
+    layout = (frame.read_marker(out[at..at + 14]) else panic("no marker")).layout
+    for index in 0..layout.count {
+      start = at + 14 + 20 * index
+      found.push(
+        record.open(out[start..start + 20], u32(100 + found.size)) else panic("no reading")
+      )
+    }
+
+    at += layout.size()
+  }
+
+  expect at == packed.bytes and found == batch[..packed.readings]
+  expect out[at..].all(byte => byte == 0xaa)
+}
