@@ -64,12 +64,25 @@ pub fn Layout.records_size(self) -> Int { @count * record_size }
 
 pub fn Layout.size(self) -> Int { @records_size() + @protection.overhead() }
 
-pub fn Layout.body_size(self) -> Int { @size() - 2 * marker_size }
-
 pub fn Layout.number(self, index: Size) -> u32 {
   require index <= @count
 
   u32(@first_number + index)
+}
+
+// Returns one of a frame's records.
+pub fn Layout.record(self, frame: [u8], index: Size) -> [u8] {
+  require frame.size == @size(), index < @count
+
+  at = marker_size + index * record_size
+  frame[at..at + record_size]
+}
+
+// Returns one of a frame's readings, or none if it fails its check.
+pub fn Layout.reading(self, frame: [u8], index: Size) -> Reading? {
+  require frame.size == @size(), index < @count
+
+  record.open(@record(frame, index), @number(index))
 }
 
 pub table End | signature: u16 {

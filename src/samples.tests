@@ -39,3 +39,18 @@ pub fn sample_frames(first_number: Int, count: Size, protection: Protection) -> 
   expect packed.readings == count and packed.bytes == out.size
   out
 }
+
+// Returns the layout of a frame with any count that the protection allows.
+pub fn sample_layout(edit rng: random.Rng, protection: Protection) -> Layout {
+  most = if rng.below(4) == 0 { protection.capacity() } else { min(12, protection.capacity()) }
+  Layout { first_number: u32(rng.below(1000)), count: 1 + rng.below(most), protection }
+}
+
+pub fn sample_frame(layout: Layout) -> List<u8> {
+  sample_frames(layout.first_number, layout.count, layout.protection)
+}
+
+// Changes every one of the bytes.
+pub fn ruin(edit bytes: [u8], edit rng: random.Rng) {
+  for edit byte in bytes { byte ^= u8(1 + rng.below(255)) }
+}
