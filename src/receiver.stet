@@ -1,0 +1,144 @@
+// The shore's side, which finds frames in a stream of bytes and accounts for their readings.
+//
+// It looks for a marker at every byte, even in the middle of a frame, and never skips ahead by a
+// frame's size. That's what keeps a frame that was cut short from swallowing the next.
+
+import ./frame { Layout, Marker, Protection, marker_size, max_frame_size }
+import ./record { Reading }
+import ./repair
+import ./window { Window, window_size }
+
+// A reading that passed its check.
+pub data Delivery { number: u32, reading: Reading, was_repaired: Bool }
+
+// Readings that the buoy numbered, but that couldn't be repaired and verified.
+pub data Gap { first_number: u32, count: u32 }
+
+// What became of a frame's readings.
+pub data FrameReport {
+  first_number: u32,
+  protection: Protection,
+  intact: Size,
+  repaired: Size,
+  missing: Size,
+}
+
+pub type Event =
+  | reading(Delivery)
+  | missing(Gap)
+  // This follows the events for the frame's readings.
+  | frame(FrameReport)
+  // This many bytes arrived that were part of no frame that could be found.
+  | noise(Size)
+
+type Held = Int where 0 <= it <= window_size
+
+pub type Receiver {
+  window: Window,
+  // How many bytes at the end of the window haven't been reported, as a frame or as noise.
+  held: Held,
+  // The frame that the held bytes begin, if its head marker was heard.
+  open: Layout?,
+  next_number: u32,
+}
+
+// `next_number` is the number of the first reading to expect, which is 0 for a new buoy. If the
+// first frame starts after it, those in between are reported missing.
+export fn Receiver.new(next_number: u32) -> Receiver {
+  Receiver { window: Window.new(), held: 0, open: none, next_number }
+}
+
+// Returns the number of the reading after the last frame that was reported. Save it, to give to the
+// next `Receiver.new`.
+export fn Receiver.next_number(self) -> u32 { @next_number }
+
+// Takes the next bytes that arrived, and calls `on_event` for each thing that they settle. A frame
+// is reported as soon as its last byte is in. `on_event` mustn't use this receiver.
+export fn Receiver.feed(edit self, chunk: [u8], on_event: fn(Event)) {
+  for byte in chunk {
+    if @held == window_size {
+      on_event(:noise(max_frame_size))
+      @held -= max_frame_size
+    }
+
+    @window.push(byte)
+    @held += 1
+    if frame.read_marker(@window.last(marker_size)) is some(marker) {
+      @follow(marker, on_event)
+    } else if @open is some(layout) and @held >= layout.size() {
+      @flush(on_event)
+    }
+  }
+}
+
+// Reports a frame that is still waiting for its last bytes. Call it when a transmission is over.
+export fn Receiver.flush(edit self, on_event: fn(Event)) {
+  layout = @open else return
+  @settle(layout, @held, on_event)
+  @open = none
+  @held = 0
+}
+
+fn Receiver.follow(edit self, marker: Marker, on_event: fn(Event)) {
+  layout = marker.layout
+  is_end_of_open = marker.end == :tail and @open == layout
+  @flush(on_event)
+  if is_end_of_open { return }
+
+  match marker.end {
+    :head => {
+      @catch_up(layout, marker_size, on_event)
+      @open = layout
+      @held = marker_size
+    }
+    :tail => {
+      @catch_up(layout, layout.size(), on_event)
+      @settle(layout, layout.size(), on_event)
+      @held = 0
+    }
+  }
+}
+
+// Reports what came between the last frame and the `next`, which began `age` bytes ago.
+fn Receiver.catch_up(edit self, next: Layout, age: Size, on_event: fn(Event)) {
+  if @held > age { on_event(:noise(@held - age)) }
+  if next.first_number > @next_number {
+    on_event(:missing(Gap { first_number: @next_number, count: next.first_number - @next_number }))
+  }
+}
+
+// Mends and reports the frame that began `age` bytes ago.
+fn Receiver.settle(edit self, layout: Layout, age: Held, on_event: fn(Event)) {
+  var heard_buffer = [u8(0); max_frame_size], mended_buffer = [u8(0); max_frame_size]
+  edit heard = heard_buffer[..layout.size()]
+  arrived = @window.last(age).first_items(layout.size())
+  heard[..arrived.size].copy_from(arrived)
+
+  edit mended = mended_buffer[..layout.size()]
+  mended.copy_from(heard)
+  repair.mend(layout, edit mended)
+
+  on_event(:frame(report_readings(layout, heard, mended, on_event)))
+  @next_number = layout.number(layout.count)
+}
+
+// Delivers each reading of a frame, or reports it missing.
+fn report_readings(layout: Layout, heard: [u8], mended: [u8], on_event: fn(Event)) -> FrameReport {
+  require heard.size == layout.size(), mended.size == layout.size()
+
+  var intact = 0, repaired = 0, missing = 0
+  for index in 0..layout.count {
+    number = layout.number(index)
+    if layout.reading(mended, index) is some(reading) {
+      was_repaired = layout.record(mended, index) != layout.record(heard, index)
+      on_event(:reading(Delivery { number, reading, was_repaired }))
+      if was_repaired { repaired += 1 } else { intact += 1 }
+    } else {
+      on_event(:missing(Gap { first_number: number, count: 1 }))
+      missing += 1
+    }
+  }
+
+  Layout { first_number, protection, .. } = layout
+  FrameReport { first_number, protection, intact, repaired, missing }
+}

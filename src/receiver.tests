@@ -1,0 +1,179 @@
+import random
+import ./samples { ruin, sample_frame, sample_frames, sample_layout, sample_reading }
+
+// It covers 12 bytes, and a frame of 5 readings takes 152.
+const modest = Protection { depth: 4, parity: 6 }
+
+fn hear(edit receiver: Receiver, bytes: [u8]) -> List<Event> {
+  var events = List<Event>()
+  receiver.feed(bytes, event => events.push(event))
+  events
+}
+
+// Returns the events of a whole transmission, at a new receiver.
+fn receive(bytes: [u8]) -> List<Event> {
+  var receiver = Receiver.new(0)
+  var events = hear(edit receiver, bytes)
+  receiver.flush(event => events.push(event))
+  events
+}
+
+// Returns the numbers of the readings that were delivered, each of which has to be what was sent.
+fn delivered(events: [Event]) -> List<Int> {
+  events.filter_map(event => {
+    :reading(delivery) = event else return none
+    expect delivery.reading == sample_reading(delivery.number)
+    Int(delivery.number)
+  })
+}
+
+// Returns the numbers that were delivered or reported missing, in the order of their events.
+fn accounted(events: [Event]) -> List<Int> {
+  events.flat_map(event => match event {
+    :reading(delivery) => [Int(delivery.number)]
+    :missing(gap) => numbers(gap.first_number, gap.first_number + gap.count)
+    :frame(_) | :noise(_) => List<Int>()
+  })
+}
+
+fn reports(events: [Event]) -> List<FrameReport> {
+  events.filter_map(event => if event is :frame(report) { report } else { none })
+}
+
+fn numbers(from: Int, to: Int) -> List<Int> { List.filled_by(to - from, i => from + i) }
+
+test "a batch of several frames arrives, with no flush" {
+  var receiver = Receiver.new(7)
+  events = hear(edit receiver, sample_frames(7, 120, modest))
+  expect delivered(events) == numbers(7, 127) and accounted(events) == numbers(7, 127)
+  expect reports(events).map(report => report.intact) == [49, 49, 22]
+  expect receiver.next_number() == 127
+}
+
+test "a covered burst costs nothing, wherever it falls among three frames" {
+  sent = sample_frames(0, 5, modest) + sample_frames(5, 5, modest) + sample_frames(10, 5, modest)
+  var rng = random.new(1)
+  for at in 0..=sent.size - 12 {
+    var heard = copy sent
+    ruin(edit heard[at..at + 12], edit rng)
+    events = receive(heard)
+    expect delivered(events) == numbers(0, 15) and events.size == 18
+  }
+}
+
+test "the report says which readings were repaired" {
+  var heard = sample_frames(0, 5, modest), rng = random.new(1)
+  ruin(edit heard[50..60], edit rng)
+  events = receive(heard)
+  expect events.filter_map(e => if e is :reading(d) and d.was_repaired { d.number } else { none })
+    == [1, 2]
+  expect reports(events).map(r => (r.intact, r.repaired, r.missing)) == [(3, 2, 0)]
+}
+
+test "a frame that's cut short anywhere doesn't take the next, even one with a ruined head" {
+  first = sample_frames(0, 15, modest)
+  var second = sample_frames(15, 2, modest), rng = random.new(1)
+  ruin(edit second[..each(0, 12)], edit rng)
+  for size in 0..first.size {
+    events = receive(first[..size] + second)
+    expect delivered(events).ends_with([15, 16]) and accounted(events) == numbers(0, 17)
+  }
+}
+
+test "a flush reports a frame that never ended" {
+  var receiver = Receiver.new(0)
+  var events = hear(edit receiver, sample_frames(0, 5, modest)[..60])
+  expect events.is_empty()
+  receiver.flush(event => events.push(event))
+  expect delivered(events) == [0, 1] and accounted(events) == numbers(0, 5)
+}
+
+test "frames that were never heard are reported when the next one comes" {
+  events = receive(List.filled(33, u8(7)) + sample_frames(900, 1, modest))
+  expect events[..2] == [:noise(33), :missing(Gap { first_number: 0, count: 900 })]
+  expect delivered(events) == [900]
+}
+
+test "a buoy that starts counting again is still heard" {
+  events =
+    receive(sample_frames(0, 5, modest) + sample_frames(0, 5, modest) + sample_frames(7, 1, modest))
+  expect delivered(events) == numbers(0, 5) + numbers(0, 5) + [7]
+  expect accounted(events) == numbers(0, 5) + numbers(0, 8)
+}
+
+test "long noise is all counted, and the largest frame is found after it by its tail" {
+  protection = Protection { depth: 32, parity: 2 }
+  var rng = random.new(1), largest = sample_frames(0, 404, protection)
+  ruin(edit largest[..32], edit rng)
+  events = receive(rng.bytes(40_000) + largest)
+  expect delivered(events) == numbers(0, 404)
+  expect events.sum(event => if event is :noise(size) { size } else { 0 }) == 40_000
+}
+
+type Mishap =
+  | untouched
+  | covered_burst
+  | any_burst
+  | many_bursts
+  | cut_short
+  | unheard
+  | noise_after
+
+type Voyage = List<(Protection, Mishap)> where it.size <= 6
+
+data Transmission { bytes: List<u8>, count: Int, promised: List<Int> }
+
+// Sends a frame for each mishap, and then a good one. `promised` are the readings that have to
+// arrive.
+fn transmit(voyage: Voyage, edit rng: random.Rng) -> Transmission {
+  var bytes = List<u8>(), count = 0, promised = List<Int>()
+  for (protection, mishap) in voyage + [(modest, Mishap.untouched)] {
+    layout = Layout { ..sample_layout(edit rng, protection), first_number: u32(count) }
+    var heard = sample_frame(layout)
+    at = rng.below(heard.size)
+    match mishap {
+      :untouched => {}
+      :covered_burst => ruin(edit heard[at..].first_items(protection.cover()), edit rng)
+      :any_burst => ruin(edit heard[at..].first_items(rng.below(heard.size)), edit rng)
+      :many_bursts => for _ in 0..8 {
+        ruin(edit heard[rng.below(heard.size)..].first_items(rng.below(40)), edit rng)
+      }
+      :cut_short => heard.truncate(at)
+      :unheard => heard.clear()
+      :noise_after => heard.append(rng.bytes(at))
+    }
+
+    if mishap is :untouched | :covered_burst | :noise_after {
+      promised.append(numbers(count, count + layout.count))
+    }
+
+    bytes.append(heard)
+    count += layout.count
+  }
+
+  Transmission { bytes, count, promised }
+}
+
+test "whatever befalls other frames, good ones arrive and each reading is accounted for once" (
+  voyage: Voyage,
+  seed: u32,
+) {
+  var rng = random.new(seed)
+  sent = transmit(voyage, edit rng)
+  events = receive(sent.bytes)
+  expect accounted(events) == numbers(0, sent.count)
+  expect Set.of(delivered(events)).has_all(Set.of(sent.promised))
+}
+
+test "the size of the chunks changes nothing" (voyage: Voyage, seed: u32) {
+  var rng = random.new(seed)
+  bytes = transmit(voyage, edit rng).bytes
+  var receiver = Receiver.new(0), events = List<Event>(), at = 0
+  while at < bytes.size {
+    chunk = bytes[at..].first_items(rng.below(1 << rng.below(9)))
+    events.append(hear(edit receiver, chunk))
+    at += chunk.size
+  }
+
+  expect events == receive(bytes)
+}
