@@ -38,20 +38,26 @@ pub fn Encoder.encode(self, edit codeword: [u8]) {
   codeword[data_size..].copy_from(remainder[..@parity])
 }
 
-// Corrects up to `parity / 2` wrong bytes, and returns whether it found a codeword. With more
-// damage than that it may find the wrong one, or leave the bytes worse, so its answer has to be
-// verified.
-pub fn correct(edit codeword: [u8], parity: ParitySize) -> Bool {
+// Corrects a codeword, and returns whether it found one. `suspects` are the positions of bytes that
+// are likely to be wrong. Each uses up one byte of parity, and any other wrong byte uses up two.
+// With more damage than that it may find the wrong codeword, or leave the bytes worse, so its
+// answer has to be verified.
+pub fn correct(edit codeword: [u8], parity: ParitySize, suspects: [u8]) -> Bool {
   require codeword.size <= max_codeword_size
+
+  if suspects.size > parity { return false }
 
   var syndromes = [u8(0); max_parity]
   for byte in codeword {
     for i in 0..parity { syndromes[i] = multiply(syndromes[i], roots[i]) ^ byte }
   }
 
-  (locator, wrong_count) = find_locator(syndromes[..parity])
-  if 2 * wrong_count > parity { return false }
-  apply_locator(edit codeword, syndromes[..parity], locator[..wrong_count + 1])
+  var known = one()
+  for at in suspects { add_factor(edit known, power(codeword.size - 1 - at)) }
+
+  (locator, degree) = find_locator(syndromes[..parity], known, suspects.size)
+  if 2 * degree - suspects.size > parity { return false }
+  apply_locator(edit codeword, syndromes[..parity], locator[..degree + 1])
 }
 
 const roots = build_roots()
@@ -63,14 +69,14 @@ fn build_roots() -> [u8; max_parity] {
 }
 
 // The Berlekamp-Massey algorithm. It returns the polynomial whose roots stand for the wrong bytes,
-// and how many there are.
-fn find_locator(syndromes: [u8]) -> (Polynomial, Size) {
-  require syndromes.size <= max_parity
+// and how many there are. It starts from `known`, which has a root for each suspect.
+fn find_locator(syndromes: [u8], known: Polynomial, known_count: Size) -> (Polynomial, Size) {
+  require known_count <= syndromes.size <= max_parity
   claim result.1 <= syndromes.size
 
-  var locator = one(), correction = one(), degree = 0
-  for step in 0..syndromes.size {
-    invariant 0 <= degree <= step
+  var locator = known, correction = known, degree = known_count
+  for step in known_count..syndromes.size {
+    invariant known_count <= degree <= step
 
     correction.copy_items(0, 1, max_parity)
     correction[0] = 0
@@ -79,8 +85,8 @@ fn find_locator(syndromes: [u8]) -> (Polynomial, Size) {
 
     before = locator
     for i in 0..=syndromes.size { locator[i] ^= multiply(discrepancy, correction[i]) }
-    if 2 * degree <= step {
-      degree = step + 1 - degree
+    if 2 * degree <= step + known_count {
+      degree = step + 1 + known_count - degree
       for i in 0..=syndromes.size { correction[i] = multiply(scale, before[i]) }
     }
   }

@@ -31,13 +31,33 @@ test "wrong bytes are corrected, up to half the parity" (seed: u32, parity: Pari
     heard[at] ^= u8(1 + rng.below(255))
   }
 
-  expect correct(edit heard, parity)
+  expect correct(edit heard, parity, [])
   expect heard == sent
 }
 
 test "noise is refused, or else turned into a codeword" (seed: u32, parity: ParitySize) {
   var rng = random.new(seed)
   var heard = rng.bytes(parity + rng.below(max_codeword_size - parity + 1))
-  is_corrected = correct(edit heard, parity)
+  is_corrected = correct(edit heard, parity, [])
   expect not is_corrected or heard == encoded(heard[..heard.size - parity], parity)
+}
+
+test "a suspect costs half what an unknown wrong byte does" (seed: u32, parity: ParitySize) {
+  var rng = random.new(seed)
+  sent = encoded(rng.bytes(rng.below(max_codeword_size - parity + 1)), parity)
+  positions = shuffled_positions(edit rng, sent.size)
+  suspect_count = each(rng.below(parity), parity)
+
+  // Some of the suspects are innocent.
+  var heard = copy sent
+  for at in positions[..suspect_count] { heard[at] ^= u8(rng.below(4)) }
+  for at in positions[suspect_count..][..(parity - suspect_count) / 2] { heard[at] ^= 0x5a }
+
+  expect correct(edit heard, parity, positions[..suspect_count].map(at => u8(at)))
+  expect heard == sent
+}
+
+test "more suspects than parity are refused" {
+  var heard = encoded([1, 2, 3], 2)
+  expect not correct(edit heard, 2, [0, 1, 2])
 }

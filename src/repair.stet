@@ -1,34 +1,66 @@
 // Mends the records of one frame. The parity only proposes a repair, and a record's check decides.
 
-import ./frame { Layout, Protection, edit_codeword, marker_size, max_frame_size }
+import ./frame {
+  Layout, Protection, edit_codeword, marker_size, max_frame_readings, max_frame_size,
+}
 import ./record { record_size }
-import ./reed_solomon
+import ./reed_solomon { max_codeword_size }
 
 // Replaces each record of a frame that fails its check with one that passes, where the parity
 // allows. It changes nothing else, so a repair that goes wrong can't spoil a record that survived.
 pub fn mend(layout: Layout, edit bytes: [u8]) {
   require bytes.size == layout.size()
 
-  if is_whole(layout, bytes) { return }
-
-  var scratch = [u8(0); max_frame_size]
-  edit trial = scratch[..bytes.size]
-  trial.copy_from(bytes)
-  Protection { depth, parity } = layout.protection
-  for lane in 0..depth {
-    edit_codeword(
-      edit trial[marker_size..bytes.size - marker_size],
-      depth,
-      lane,
-      (edit codeword) => { _ = reed_solomon.correct(edit codeword, parity) },
-    )
+  // Knowing where the damage is makes the parity go twice as far. But a record with one wrong byte
+  // casts suspicion on twenty, so a short burst is better found by the parity alone.
+  for uses_suspects in [false, true] {
+    if is_whole(layout, bytes) { return }
+    attempt(layout, edit bytes, uses_suspects)
   }
+}
+
+fn attempt(layout: Layout, edit bytes: [u8], uses_suspects: Bool) {
+  require bytes.size == layout.size()
+
+  var is_ruined = [false; max_frame_readings]
+  for index in 0..layout.count { is_ruined[index] = layout.reading(bytes, index) is none }
+
+  var buffer = [u8(0); max_frame_size]
+  edit trial = buffer[..bytes.size]
+  trial.copy_from(bytes)
+  suspect_records = is_ruined[..if uses_suspects { layout.count } else { 0 }]
+  correct_body(
+    edit trial[marker_size..bytes.size - marker_size],
+    layout.protection,
+    suspect_records,
+  )
 
   for index in 0..layout.count {
-    if layout.reading(bytes, index) is none and layout.reading(trial, index) is not none {
+    if is_ruined[index] and layout.reading(trial, index) is not none {
       at = marker_size + index * record_size
-      bytes[at..at + record_size].copy_from(trial[at..at + record_size])
+      bytes[at..at + record_size].copy_from(layout.record(trial, index))
     }
+  }
+}
+
+// `is_suspect` says which of the first records are likely to be wrong.
+fn correct_body(edit body: [u8], protection: Protection, is_suspect: [Bool]) {
+  require body.size <= Int(protection.depth) * max_codeword_size
+
+  Protection { depth, parity } = protection
+  for lane in 0..depth {
+    var suspects = [u8(0); max_codeword_size], count = 0
+    for i in 0..max_codeword_size {
+      if is_suspect.get((lane + i * depth) / record_size) == true {
+        suspects[count] = u8(i)
+        count += 1
+      }
+    }
+
+    // Whether this worked is for the records' checks to say.
+    edit_codeword(edit body, depth, lane, (edit codeword) => {
+      _ = reed_solomon.correct(edit codeword, parity, suspects[..count])
+    })
   }
 }
 

@@ -66,3 +66,15 @@ test "a wrong correction is never believed" {
     expect lost_after_mending(layout, heard) == [2]
   }
 }
+
+test "a burst of nearly twice the cover is mended, if it's among the records" {
+  layout = Layout { first_number: 0, count: 30, protection: Protection { depth: 10, parity: 20 } }
+  var rng = random.new(4)
+
+  // The cover is 100 bytes. These 181 touch at most ten records, which is 200.
+  for at in 14..60 {
+    var heard = sample_frame(layout)
+    ruin(edit heard[at..at + 181], edit rng)
+    expect lost_after_mending(layout, heard).is_empty()
+  }
+}
