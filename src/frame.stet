@@ -54,6 +54,11 @@ export fn Protection.capacity(self) -> Int {
 // Returns how many bytes a frame has besides its readings' records.
 export fn Protection.overhead(self) -> Int { 2 * marker_size + Int(@depth) * @parity }
 
+// Returns the byte budget that a batch of `count` readings needs.
+export fn Protection.bytes_for(self, count: u32) -> Int {
+  Int(count) * record_size + Int(count).ceil_div(@capacity()) * @overhead()
+}
+
 pub type Count = Int where 1 <= it <= max_frame_readings
 
 // What a marker says of its frame.

@@ -3,7 +3,8 @@
 // It looks for a marker at every byte, even in the middle of a frame, and never skips ahead by a
 // frame's size. That's what keeps a frame that was cut short from swallowing the next.
 
-import ./frame { Layout, Marker, Protection, marker_size, max_frame_size }
+import ./damage { Carried, Damage }
+import ./frame { End, Layout, Marker, Protection, marker_size, max_frame_size }
 import ./record { Reading }
 import ./repair
 import ./window { Window, window_size }
@@ -14,13 +15,14 @@ pub data Delivery { number: u32, reading: Reading, was_repaired: Bool }
 // Readings that the buoy numbered, but that couldn't be repaired and verified.
 pub data Gap { first_number: u32, count: u32 }
 
-// What became of a frame's readings.
+// What became of a frame's readings, and what hit it.
 pub data FrameReport {
   first_number: u32,
   protection: Protection,
   intact: Size,
   repaired: Size,
   missing: Size,
+  damage: Damage,
 }
 
 pub type Event =
@@ -40,6 +42,10 @@ pub type Receiver {
   // The frame that the held bytes begin, if its head marker was heard.
   open: Layout?,
   next_number: u32,
+  // The length of a burst that was still going where the held bytes begin.
+  burst: Carried = 0,
+  // Whether that burst took frames that were never found, and so is in no report yet.
+  took_frames: Bool = false,
 }
 
 // `next_number` is the number of the first reading to expect, which is 0 for a new buoy. If the
@@ -101,10 +107,18 @@ fn Receiver.follow(edit self, marker: Marker, on_event: fn(Event)) {
 
 // Reports what came between the last frame and the `next`, which began `age` bytes ago.
 fn Receiver.catch_up(edit self, next: Layout, age: Size, on_event: fn(Event)) {
-  if @held > age { on_event(:noise(@held - age)) }
-  if next.first_number > @next_number {
-    on_event(:missing(Gap { first_number: @next_number, count: next.first_number - @next_number }))
+  noise = max(@held - age, 0)
+  skipped = max(Int(next.first_number) - @next_number, 0)
+  if noise > 0 { on_event(:noise(noise)) }
+  if skipped > 0 {
+    on_event(:missing(Gap { first_number: @next_number, count: u32(skipped) }))
   }
+
+  // Noise is a burst only as far as it stands where frames should have been, judging their size by
+  // the next one's. The rest is what an idle radio hears.
+  drowned = min(noise, skipped.ceil_div(next.count) * next.size())
+  @took_frames = drowned > 0
+  @burst = min(drowned + if drowned == noise { @burst } else { 0 }, max_frame_size)
 }
 
 // Mends and reports the frame that began `age` bytes ago.
@@ -118,12 +132,22 @@ fn Receiver.settle(edit self, layout: Layout, age: Held, on_event: fn(Event)) {
   mended.copy_from(heard)
   repair.mend(layout, edit mended)
 
-  on_event(:frame(report_readings(layout, heard, mended, on_event)))
+  is_still_going = @took_frames or heard.load_be16(0) != End.head.signature
+  survey = damage.survey(layout, heard, mended, if is_still_going { @burst } else { 0 })
+  on_event(:frame(report_readings(layout, heard, mended, survey.damage, on_event)))
+  @burst = survey.unfinished
+  @took_frames = false
   @next_number = layout.number(layout.count)
 }
 
 // Delivers each reading of a frame, or reports it missing.
-fn report_readings(layout: Layout, heard: [u8], mended: [u8], on_event: fn(Event)) -> FrameReport {
+fn report_readings(
+  layout: Layout,
+  heard: [u8],
+  mended: [u8],
+  damage: Damage,
+  on_event: fn(Event),
+) -> FrameReport {
   require heard.size == layout.size(), mended.size == layout.size()
 
   var intact = 0, repaired = 0, missing = 0
@@ -140,5 +164,5 @@ fn report_readings(layout: Layout, heard: [u8], mended: [u8], on_event: fn(Event
   }
 
   Layout { first_number, protection, .. } = layout
-  FrameReport { first_number, protection, intact, repaired, missing }
+  FrameReport { first_number, protection, intact, repaired, missing, damage }
 }

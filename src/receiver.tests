@@ -110,6 +110,31 @@ test "long noise is all counted, and the largest frame is found after it by its 
   expect events.sum(event => if event is :noise(size) { size } else { 0 }) == 40_000
 }
 
+fn longest_bursts(bytes: [u8]) -> List<Int> {
+  reports(receive(bytes)).map(report => report.damage.longest_burst)
+}
+
+test "a burst across two frames is reported at its whole length" {
+  var heard = sample_frames(0, 5, modest) + sample_frames(5, 5, modest), rng = random.new(1)
+  ruin(edit heard[142..152], edit rng)
+  expect longest_bursts(heard) == [10, 0]
+  ruin(edit heard[152..161], edit rng)
+  expect longest_bursts(heard) == [10, 19]
+}
+
+test "a burst that drowns whole frames is reported with the next" {
+  var heard = List<u8>(), rng = random.new(1)
+  for frame in 0..4 { heard.append(sample_frames(5 * frame, 5, modest)) }
+  ruin(edit heard[147..456], edit rng)
+  expect longest_bursts(heard) == [5, 456 - 147]
+}
+
+test "neither an idle radio's noise nor a spell switched off is a burst" {
+  var rng = random.new(1)
+  heard = sample_frames(0, 5, modest) + rng.bytes(900) + sample_frames(5, 5, modest)
+  expect longest_bursts(heard + sample_frames(700, 5, modest)) == [0, 0, 0]
+}
+
 type Mishap =
   | untouched
   | covered_burst

@@ -25,8 +25,7 @@ pub fn sample_batch(first_number: Int, count: Size) -> List<Reading> {
 
 // Packs a whole batch, in as many frames as it takes.
 pub fn sample_frames(first_number: Int, count: Size, protection: Protection) -> List<u8> {
-  frame_count = count.ceil_div(protection.capacity())
-  var out = List.filled(20 * count + frame_count * protection.overhead(), u8(0))
+  var out = List.filled(protection.bytes_for(u32(count)), u8(0))
   packed = sender.pack(
     sample_batch(first_number, count),
     u32(first_number),

@@ -1,0 +1,89 @@
+// Measures the bursts that hit a frame.
+
+import ./frame { Layout, marker_size, max_frame_size }
+import ./record { record_size }
+import ./repair
+
+// A ruined byte can be right by luck, and a radio that's stuck at zero leaves a calm reading's
+// zeros as they were. So it takes more good bytes than this to end a burst.
+const longest_lull = 16
+
+// A burst is followed back into earlier frames for this many bytes, which is more than any
+// protection covers.
+pub type Carried = Int where 0 <= it <= max_frame_size
+
+pub type Length = Int where 0 <= it <= 2 * max_frame_size
+
+// The damage to a frame. It's exact if no reading is missing. Otherwise it's an estimate that errs
+// on the high side for a single burst. A burst that began before the frame has its whole length
+// here, and so does one that took the frames just before it.
+pub data Damage {
+  // How many of the frame's own bytes were wrong, or never came.
+  ruined_bytes: Length = 0,
+  bursts: Length = 0,
+  // The lengths of all the bursts, added up.
+  burst_bytes: Length = 0,
+  longest_burst: Length = 0,
+}
+
+// `unfinished` is the length of a burst that was still going at the end of the frame, or 0.
+pub data Survey { damage: Damage, unfinished: Carried }
+
+// Compares a frame as it was heard with what must have been sent. A burst had been going for
+// `carried` bytes when the frame began.
+pub fn survey(layout: Layout, heard: [u8], mended: [u8], carried: Carried) -> Survey {
+  require heard.size == layout.size(), mended.size == layout.size()
+
+  var is_ruined = [false; max_frame_size]
+  mark_ruined(layout, heard, mended, edit is_ruined[..heard.size])
+  measure(is_ruined[..heard.size], carried)
+}
+
+fn mark_ruined(layout: Layout, heard: [u8], mended: [u8], edit is_ruined: [Bool]) {
+  require heard.size == layout.size(), mended.size == heard.size, is_ruined.size == heard.size
+
+  var buffer = [u8(0); max_frame_size]
+  edit sent = buffer[..heard.size]
+  sent.copy_from(mended)
+  frame.enclose(layout, edit sent)
+  for at, byte in heard { is_ruined[at] = byte != sent[at] }
+  if repair.is_whole(layout, mended) { return }
+
+  for index in 0..layout.count {
+    if layout.reading(mended, index) is none {
+      at = marker_size + index * record_size
+      is_ruined[at..at + record_size].fill(true)
+    }
+  }
+
+  // With a reading lost, there's no telling what the parity was. It's taken to be ruined if a burst
+  // reached either side of it.
+  tail_at = heard.size - marker_size
+  was_reached = layout.reading(heard, layout.count - 1) is none or is_ruined[tail_at]
+  is_ruined[marker_size + layout.records_size()..tail_at].fill(was_reached)
+}
+
+fn measure(is_ruined: [Bool], carried: Carried) -> Survey {
+  require is_ruined.size <= max_frame_size
+
+  // The latest burst is `start..end`.
+  var start = -carried, end = 0
+  var ruined_bytes = 0, bursts = Int(carried > 0), burst_bytes = carried, longest_burst = carried
+  for at, is_hit in is_ruined {
+    if not is_hit { continue }
+    if start == end or at - end > longest_lull {
+      (start, end) = (at, at)
+      bursts += 1
+    }
+
+    ruined_bytes += 1
+    burst_bytes += at + 1 - end
+    end = at + 1
+    longest_burst = max(longest_burst, end - start)
+  }
+
+  Survey {
+    damage: Damage { ruined_bytes, bursts, burst_bytes, longest_burst },
+    unfinished: if end == is_ruined.size { min(end - start, max_frame_size) } else { 0 },
+  }
+}
