@@ -3,6 +3,7 @@
 // It looks for a marker at every byte, even in the middle of a frame, and never skips ahead by a
 // frame's size. That's what keeps a frame that was cut short from swallowing the next.
 
+import ./advice { History }
 import ./damage { Carried, Damage }
 import ./frame { End, Layout, Marker, Protection, marker_size, max_frame_size }
 import ./record { Reading }
@@ -46,17 +47,21 @@ pub type Receiver {
   burst: Carried = 0,
   // Whether that burst took frames that were never found, and so is in no report yet.
   took_frames: Bool = false,
+  history: History,
 }
 
 // `next_number` is the number of the first reading to expect, which is 0 for a new buoy. If the
 // first frame starts after it, those in between are reported missing.
 export fn Receiver.new(next_number: u32) -> Receiver {
-  Receiver { window: Window.new(), held: 0, open: none, next_number }
+  Receiver { window: Window.new(), held: 0, open: none, next_number, history: History.new() }
 }
 
 // Returns the number of the reading after the last frame that was reported. Save it, to give to the
 // next `Receiver.new`.
 export fn Receiver.next_number(self) -> u32 { @next_number }
+
+// Returns the protection that the buoy should use next, going by the last `advice_frames` frames.
+export fn Receiver.advice(self) -> Protection { @history.advice() }
 
 // Takes the next bytes that arrived, and calls `on_event` for each thing that they settle. A frame
 // is reported as soon as its last byte is in. `on_event` mustn't use this receiver.
@@ -134,7 +139,9 @@ fn Receiver.settle(edit self, layout: Layout, age: Held, on_event: fn(Event)) {
 
   is_still_going = @took_frames or heard.load_be16(0) != End.head.signature
   survey = damage.survey(layout, heard, mended, if is_still_going { @burst } else { 0 })
-  on_event(:frame(report_readings(layout, heard, mended, survey.damage, on_event)))
+  report = report_readings(layout, heard, mended, survey.damage, on_event)
+  on_event(:frame(report))
+  @history.add(report.damage, if report.missing > 0 { layout.protection } else { none })
   @burst = survey.unfinished
   @took_frames = false
   @next_number = layout.number(layout.count)

@@ -135,6 +135,29 @@ test "neither an idle radio's noise nor a spell switched off is a burst" {
   expect longest_bursts(heard + sample_frames(700, 5, modest)) == [0, 0, 0]
 }
 
+type BurstLength = Int where 1 <= it <= 1024
+
+test "the advice mends the same burst the next time, wherever it falls" (
+  length: BurstLength,
+  seed: u32,
+) {
+  var receiver = Receiver.new(0), rng = random.new(seed)
+  var before = List<u8>(), sent = 0
+  batch = each(2, 12, 150)
+  while before.size < 1500 {
+    before.append(sample_frames(sent, batch, receiver.advice()))
+    sent += batch
+  }
+
+  at = rng.below(400)
+  ruin(edit before[at..at + length], edit rng)
+  _ = hear(edit receiver, before)
+
+  var after = sample_frames(sent, batch, receiver.advice())
+  ruin(edit after[rng.below(after.size - length + 1)..][..length], edit rng)
+  expect delivered(hear(edit receiver, after)) == numbers(sent, sent + batch)
+}
+
 type Mishap =
   | untouched
   | covered_burst

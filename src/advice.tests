@@ -1,0 +1,42 @@
+import ./damage { Length }
+
+const calm = Protection { depth: 4, parity: 4 }
+
+fn equal_bursts(count: Length, length: Length) -> Damage {
+  bytes = count * length
+  Damage { ruined_bytes: bytes, bursts: count, burst_bytes: bytes, longest_burst: length }
+}
+
+fn advice_after(count: Length, length: Length) -> (Int, Int) {
+  var history = History.new()
+  history.add(equal_bursts(count, length), none)
+  (Int(history.advice().depth), Int(history.advice().parity))
+}
+
+test advice_after {
+  0, 0    => (4, 4)
+  1, 1    => (4, 4)
+  1, 40   => (5, 20)
+  3, 40   => (6, 56)
+  10, 1   => (4, 26)
+  1, 300  => (32, 26)
+  1, 800  => (32, 64)
+  1, 9000 => (32, 64)
+}
+
+test "a burst is remembered for 32 frames, and then forgotten" {
+  var history = History.new()
+  history.add(equal_bursts(1, 200), none)
+  for _ in 0..32 {
+    expect history.advice().cover() >= 250
+    history.add(Damage {}, none)
+  }
+
+  expect history.advice() == calm
+}
+
+test "protection that was beaten is exceeded, however little damage showed" (beaten: Protection) {
+  var history = History.new()
+  history.add(equal_bursts(1, 20), beaten)
+  expect history.advice().cover() >= min(beaten.cover() + 1, 1024)
+}
