@@ -32,6 +32,12 @@ pub type Parity = u8 where min_parity <= it <= max_parity
 
 pub data Protection { depth: Depth, parity: Parity }
 
+// Returns none if either number is out of range. Use it on advice that came by radio, since a call
+// that's given a Protection out of range stops the program.
+export fn Protection.checked(depth: u8, parity: u8) -> Protection? {
+  Protection { depth: try Depth.of(depth), parity: try Parity.of(parity) }
+}
+
 pub const marker_size = 14
 pub const max_body_size = max_depth * max_codeword_size
 
@@ -118,7 +124,7 @@ pub fn read_marker(bytes: [u8]) -> Marker? {
 
   first_number = bytes.load_be32(2)
   count = try Count.of(bytes.load_be16(6))
-  protection = Protection { depth: try Depth.of(bytes[8]), parity: try Parity.of(bytes[9]) }
+  protection = try Protection.checked(bytes[8], bytes[9])
   if count > protection.capacity() or first_number + count > number_limit { return none }
 
   end = if signature == End.head.signature { End.head } else { :tail }

@@ -39,3 +39,12 @@ test "every third byte of a body of depth 3 is a codeword" {
     expect again == codeword
   }
 }
+
+test Protection.checked {
+  1, 2   => Protection { depth: 1, parity: 2 }
+  32, 64 => Protection { depth: 32, parity: 64 }
+  0, 2   => none
+  33, 2  => none
+  1, 1   => none
+  1, 65  => none
+}

@@ -1,6 +1,6 @@
 // The buoy's side, which packs readings into frames. It keeps no state.
 
-import ./frame { Layout, Protection, number_limit }
+import ./frame { Layout, Protection, min_parity, number_limit }
 import ./record { Reading, record_size }
 
 // How much of a batch was packed, and how many bytes its frames take.
@@ -36,4 +36,24 @@ export fn pack(
   }
 
   Packed { readings: packed, bytes: used }
+}
+
+// Returns `wanted` if `count` readings fit the budget with it. Otherwise it gives up depth or
+// parity, keeping as much cover as it can. It returns none if the readings don't fit with any.
+//
+// A storm's advice can be more than a small budget holds. Pass it through here, or the buoy could
+// fall silent, and the shore would never hear the calm that eases its advice.
+export fn afford(wanted: Protection, count: u32, budget: Int) -> Protection? {
+  if wanted.bytes_for(count) <= budget { return wanted }
+
+  var best: Protection? = none
+  for depth in 1..=wanted.depth {
+    for parity in min_parity..=wanted.parity {
+      candidate = Protection { depth, parity }
+      if best is some(held) and held.cover() >= candidate.cover() { continue }
+      if candidate.bytes_for(count) <= budget { best = candidate }
+    }
+  }
+
+  best
 }

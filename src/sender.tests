@@ -47,3 +47,23 @@ test "the frames hold the start of the batch" (count: u8, spare: u16, protection
   expect at == packed.bytes and found == batch[..packed.readings]
   expect out[at..].all(byte => byte == 0xaa)
 }
+
+const storm = Protection { depth: 32, parity: 64 }
+
+test afford {
+  storm, 6, 9000 => storm
+  storm, 6, 340  => Protection { depth: 3, parity: 64 }
+  storm, 6, 150  => Protection { depth: 1, parity: 2 }
+  storm, 6, 149  => none
+  light, 12, 271 => Protection { depth: 1, parity: 2 }
+}
+
+test "the whole batch is packed with what can be afforded" (
+  wanted: Protection,
+  count: u8,
+  spare: u8,
+) {
+  var out = List.filled(Int(count) * 23 + 30 + spare, u8(0))
+  protection = afford(wanted, count, out.size) else panic("the lightest protection fits")
+  expect pack(sample_batch(0, count), 0, protection, edit out).readings == count
+}
