@@ -58,9 +58,10 @@ fn mark_ruined(layout: Layout, heard: [u8], mended: [u8], edit is_ruined: [Bool]
 
   // With a reading lost, there's no telling what the parity was. It's taken to be ruined if a burst
   // reached either side of it.
-  tail_at = heard.size - marker_size
-  was_reached = layout.reading(heard, layout.count - 1) is none or is_ruined[tail_at]
-  is_ruined[marker_size + layout.records_size()..tail_at].fill(was_reached)
+  parity_at = layout.marker_at(:middle) + marker_size
+  tail_at = layout.marker_at(:tail)
+  was_reached = is_ruined[parity_at - 1] or is_ruined[tail_at]
+  is_ruined[parity_at..tail_at].fill(was_reached)
 }
 
 fn measure(is_ruined: [Bool], carried: Carried) -> Survey {

@@ -1,16 +1,20 @@
 // The layout of a frame:
 //
-//   marker    14 bytes that describe the frame
-//   records   20 bytes for each reading
-//   parity    `depth` × `parity` bytes
-//   marker    the same again, so that a frame outlives either end
+//   head marker     14 bytes that describe the frame
+//   records         20 bytes for each reading
+//   middle marker
+//   parity          `depth` × `parity` bytes
+//   tail marker
 //
-// The records and the parity are the body. Its bytes are dealt in turn to `depth` codewords, so a
-// burst is shared evenly among them, and each codeword ends with its own parity.
+// Any one marker is enough to find the frame. With only two, a storm took both from about one frame
+// in a hundred.
+//
+// All that's between the head and the tail is the body. Its bytes are dealt in turn to `depth`
+// codewords, so a burst is shared evenly among them, and each codeword ends with its own parity.
 //
 // A marker has:
 //
-//   2 bytes   b5 0e at the head of the frame, and b5 f1 at its tail
+//   2 bytes   b5 0e at the head, b5 69 in the middle, and b5 f1 at the tail
 //   4 bytes   the number of the first reading
 //   2 bytes   how many readings there are
 //   2 bytes   the depth, and then the parity
@@ -43,7 +47,9 @@ pub const max_body_size = max_depth * max_codeword_size
 
 // No frame is longer than this, or has more readings.
 export const max_frame_size = max_body_size + 2 * marker_size
-export const max_frame_readings = (max_depth * (max_codeword_size - min_parity)) / record_size
+
+export const max_frame_readings =
+  (max_body_size - max_depth * min_parity - marker_size) / record_size
 
 // Readings are numbered from 0, and every number is less than this.
 export const number_limit = 0xffff_ffff
@@ -54,11 +60,11 @@ export fn Protection.cover(self) -> Int { Int(@depth) * (@parity / 2) }
 
 // Returns how many readings one frame can hold.
 export fn Protection.capacity(self) -> Int {
-  Int(@depth) * (max_codeword_size - @parity) / record_size
+  (Int(@depth) * (max_codeword_size - @parity) - marker_size) / record_size
 }
 
 // Returns how many bytes a frame has besides its readings' records.
-export fn Protection.overhead(self) -> Int { 2 * marker_size + Int(@depth) * @parity }
+export fn Protection.overhead(self) -> Int { 3 * marker_size + Int(@depth) * @parity }
 
 // Returns the byte budget that a batch of `count` readings needs.
 export fn Protection.bytes_for(self, count: u32) -> Int {
@@ -96,16 +102,26 @@ pub fn Layout.reading(self, frame: [u8], index: Size) -> Reading? {
   record.open(@record(frame, index), @number(index))
 }
 
-pub table End | signature: u16 {
-  head        | 0xb50e
-  tail        | 0xb5f1
+pub table Place | signature: u16 {
+  head          | 0xb50e
+  middle        | 0xb569
+  tail          | 0xb5f1
 }
 
-pub data Marker { end: End, layout: Layout }
+// Returns where a marker starts in the frame.
+pub fn Layout.marker_at(self, place: Place) -> Int {
+  match place {
+    :head => 0
+    :middle => marker_size + @records_size()
+    :tail => @size() - marker_size
+  }
+}
+
+pub data Marker { place: Place, layout: Layout }
 
 pub fn Marker.bytes(self) -> [u8; marker_size] {
   var bytes = [u8(0); marker_size]
-  bytes.store_be16(0, @end.signature)
+  bytes.store_be16(0, @place.signature)
   bytes.store_be32(2, @layout.first_number)
   bytes.store_be16(6, u16(@layout.count))
   bytes[8] = @layout.protection.depth
@@ -118,8 +134,7 @@ pub fn Marker.bytes(self) -> [u8; marker_size] {
 pub fn read_marker(bytes: [u8]) -> Marker? {
   require bytes.size == marker_size
 
-  signature = bytes.load_be16(0)
-  if signature != End.head.signature and signature != End.tail.signature { return none }
+  place = try Place.all.first_where(each => each.signature == bytes.load_be16(0))
   if bytes.load_be32(10) != crc.crc32c(0, bytes[..10]) { return none }
 
   first_number = bytes.load_be32(2)
@@ -127,8 +142,7 @@ pub fn read_marker(bytes: [u8]) -> Marker? {
   protection = try Protection.checked(bytes[8], bytes[9])
   if count > protection.capacity() or first_number + count > number_limit { return none }
 
-  end = if signature == End.head.signature { End.head } else { :tail }
-  Marker { end, layout: Layout { first_number, count, protection } }
+  Marker { place, layout: Layout { first_number, count, protection } }
 }
 
 pub fn write(layout: Layout, readings: [Reading], edit frame: [u8]) {
@@ -146,10 +160,12 @@ pub fn write(layout: Layout, readings: [Reading], edit frame: [u8]) {
 pub fn enclose(layout: Layout, edit frame: [u8]) {
   require frame.size == layout.size()
 
-  tail_at = frame.size - marker_size
-  frame[..marker_size].copy_from(Marker { end: :head, layout }.bytes())
-  frame[tail_at..].copy_from(Marker { end: :tail, layout }.bytes())
+  for place in Place.all {
+    at = layout.marker_at(place)
+    frame[at..at + marker_size].copy_from(Marker { place, layout }.bytes())
+  }
 
+  tail_at = layout.marker_at(:tail)
   encoder = Encoder(layout.protection.parity)
   for lane in 0..layout.protection.depth {
     edit_codeword(

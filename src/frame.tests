@@ -17,10 +17,10 @@ test "a marker of an impossible frame is refused, though its check is right" {
     protection: Protection { depth: 1, parity: 2 },
   }
 
-  var bytes = Marker { end: :head, layout }.bytes()
+  var bytes = Marker { place: :head, layout }.bytes()
 
   // The last number, the count, the depth and the parity.
-  (at, value) = each((5, 0xfb), (7, 0), (7, 13), (6, 2), (8, 0), (8, 33), (9, 1), (9, 65))
+  (at, value) = each((5, 0xfb), (7, 0), (7, 12), (6, 2), (8, 0), (8, 33), (9, 1), (9, 65))
   bytes[at] = u8(value)
   bytes.store_be32(10, crc.crc32c(0, bytes[..10]))
   expect read_marker(bytes) is none
@@ -28,7 +28,7 @@ test "a marker of an impossible frame is refused, though its check is right" {
 
 test "every third byte of a body of depth 3 is a codeword" {
   layout = Layout { first_number: 9, count: 4, protection: Protection { depth: 3, parity: 6 } }
-  var frame = List.filled(14 + 80 + 18 + 14, u8(0))
+  var frame = List.filled(14 + 80 + 14 + 18 + 14, u8(0))
   write(layout, sample_batch(9, 4), edit frame)
 
   for lane in 0..3 {

@@ -5,7 +5,7 @@
 
 import ./advice { History }
 import ./damage { Carried, Damage }
-import ./frame { End, Layout, Marker, Protection, marker_size, max_frame_size }
+import ./frame { Place, Layout, Marker, Protection, marker_size, max_frame_size }
 import ./record { Reading }
 import ./repair
 import ./window { Window, window_size }
@@ -40,7 +40,7 @@ pub type Receiver {
   window: Window,
   // How many bytes at the end of the window haven't been reported, as a frame or as noise.
   held: Held,
-  // The frame that the held bytes begin, if its head marker was heard.
+  // The frame that the held bytes begin, once one of its markers has been heard.
   open: Layout?,
   next_number: u32,
   // The length of a burst that was still going where the held bytes begin.
@@ -91,23 +91,16 @@ export fn Receiver.flush(edit self, on_event: fn(Event)) {
 }
 
 fn Receiver.follow(edit self, marker: Marker, on_event: fn(Event)) {
-  layout = marker.layout
-  is_end_of_open = marker.end == :tail and @open == layout
-  @flush(on_event)
-  if is_end_of_open { return }
-
-  match marker.end {
-    :head => {
-      @catch_up(layout, marker_size, on_event)
-      @open = layout
-      @held = marker_size
-    }
-    :tail => {
-      @catch_up(layout, layout.size(), on_event)
-      @settle(layout, layout.size(), on_event)
-      @held = 0
-    }
+  Marker { place, layout } = marker
+  if place == :head or @open != layout {
+    @flush(on_event)
+    age = layout.marker_at(place) + marker_size
+    @catch_up(layout, age, on_event)
+    @open = layout
+    @held = age
   }
+
+  if place == :tail or @held >= layout.size() { @flush(on_event) }
 }
 
 // Reports what came between the last frame and the `next`, which began `age` bytes ago.
@@ -137,7 +130,7 @@ fn Receiver.settle(edit self, layout: Layout, age: Held, on_event: fn(Event)) {
   mended.copy_from(heard)
   repair.mend(layout, edit mended)
 
-  is_still_going = @took_frames or heard.load_be16(0) != End.head.signature
+  is_still_going = @took_frames or heard.load_be16(0) != Place.head.signature
   survey = damage.survey(layout, heard, mended, if is_still_going { @burst } else { 0 })
   report = report_readings(layout, heard, mended, survey.damage, on_event)
   on_event(:frame(report))

@@ -1,7 +1,7 @@
 import random
 import ./samples { ruin, sample_frame, sample_frames, sample_layout, sample_reading }
 
-// It covers 12 bytes, and a frame of 5 readings takes 152.
+// It covers 12 bytes, and a frame of 5 readings takes 166.
 const modest = Protection { depth: 4, parity: 6 }
 
 fn hear(edit receiver: Receiver, bytes: [u8]) -> List<Event> {
@@ -61,6 +61,16 @@ test "a covered burst costs nothing, wherever it falls among three frames" {
   }
 }
 
+test "any one marker is enough to find a frame" {
+  var heard = sample_frames(0, 5, modest), rng = random.new(1)
+  survivor = each(0, 114, 152)
+  for at in [0, 114, 152] {
+    if at != survivor { ruin(edit heard[at..at + 14], edit rng) }
+  }
+
+  expect delivered(receive(rng.bytes(50) + heard + rng.bytes(50))) == numbers(0, 5)
+}
+
 test "the report says which readings were repaired" {
   var heard = sample_frames(0, 5, modest), rng = random.new(1)
   ruin(edit heard[50..60], edit rng)
@@ -101,7 +111,7 @@ test "a buoy that starts counting again is still heard" {
   expect accounted(events) == numbers(0, 5) + numbers(0, 8)
 }
 
-test "long noise is all counted, and the largest frame is found after it by its tail" {
+test "long noise is all counted, and the largest frame is found after it by a later marker" {
   protection = Protection { depth: 32, parity: 2 }
   var rng = random.new(1), largest = sample_frames(0, 404, protection)
   ruin(edit largest[..32], edit rng)
@@ -116,17 +126,17 @@ fn longest_bursts(bytes: [u8]) -> List<Int> {
 
 test "a burst across two frames is reported at its whole length" {
   var heard = sample_frames(0, 5, modest) + sample_frames(5, 5, modest), rng = random.new(1)
-  ruin(edit heard[142..152], edit rng)
+  ruin(edit heard[156..166], edit rng)
   expect longest_bursts(heard) == [10, 0]
-  ruin(edit heard[152..161], edit rng)
+  ruin(edit heard[166..175], edit rng)
   expect longest_bursts(heard) == [10, 19]
 }
 
 test "a burst that drowns whole frames is reported with the next" {
   var heard = List<u8>(), rng = random.new(1)
   for frame in 0..4 { heard.append(sample_frames(5 * frame, 5, modest)) }
-  ruin(edit heard[147..456], edit rng)
-  expect longest_bursts(heard) == [5, 456 - 147]
+  ruin(edit heard[161..498], edit rng)
+  expect longest_bursts(heard) == [5, 498 - 161]
 }
 
 test "neither an idle radio's noise nor a spell switched off is a burst" {

@@ -58,7 +58,7 @@ test "a burst of any length costs only readings that it touched" (
 
 // With two bytes of parity, nearly every overloaded codeword is "corrected" to a wrong one.
 test "a wrong correction is never believed" {
-  layout = Layout { first_number: 0, count: 12, protection: Protection { depth: 1, parity: 2 } }
+  layout = Layout { first_number: 0, count: 11, protection: Protection { depth: 1, parity: 2 } }
   var rng = random.new(3)
   for _ in 0..500 {
     var heard = sample_frame(layout)

@@ -1,6 +1,6 @@
 import ./samples { sample_batch }
 
-const light = Protection { depth: 1, parity: 4 }  // A frame holds 12 readings, and 32 more bytes.
+const light = Protection { depth: 1, parity: 4 }  // A frame holds 11 readings, and 46 more bytes.
 
 fn packed_in(count: Size, budget: Size) -> (Size, Size) {
   var out = List.filled(budget, u8(0))
@@ -10,15 +10,15 @@ fn packed_in(count: Size, budget: Size) -> (Size, Size) {
 
 test packed_in {
   0, 0     => (0, 0)
-  1, 52    => (1, 52)
-  5, 131   => (4, 112)
-  5, 132   => (5, 132)
-  13, 323  => (12, 272)
-  13, 324  => (13, 324)
-  30, 9000 => (30, 696)
+  1, 66    => (1, 66)
+  5, 145   => (4, 126)
+  5, 146   => (5, 146)
+  12, 331  => (11, 266)
+  12, 332  => (12, 332)
+  30, 9000 => (30, 738)
 }
 
-expect packed_in(1, 51) fails :budget_too_small(52)
+expect packed_in(1, 65) fails :budget_too_small(66)
 
 test "the numbers don't wrap around" {
   var out = [u8(0); 200]
@@ -52,10 +52,10 @@ const storm = Protection { depth: 32, parity: 64 }
 
 test afford {
   storm, 6, 9000 => storm
-  storm, 6, 340  => Protection { depth: 3, parity: 64 }
-  storm, 6, 150  => Protection { depth: 1, parity: 2 }
-  storm, 6, 149  => none
-  light, 12, 271 => Protection { depth: 1, parity: 2 }
+  storm, 6, 354  => Protection { depth: 3, parity: 64 }
+  storm, 6, 164  => Protection { depth: 1, parity: 2 }
+  storm, 6, 163  => none
+  light, 11, 265 => Protection { depth: 1, parity: 2 }
 }
 
 test "the whole batch is packed with what can be afforded" (
@@ -63,7 +63,7 @@ test "the whole batch is packed with what can be afforded" (
   count: u8,
   spare: u8,
 ) {
-  var out = List.filled(Int(count) * 23 + 30 + spare, u8(0))
+  var out = List.filled(Int(count) * 24 + 44 + spare, u8(0))
   protection = afford(wanted, count, out.size) else panic("the lightest protection fits")
   expect pack(sample_batch(0, count), 0, protection, edit out).readings == count
 }
