@@ -6,7 +6,7 @@
 import ./advice { History }
 import ./damage { Carried, Damage }
 import ./frame { Place, Layout, Marker, Protection, marker_size, max_frame_size }
-import ./record { Reading }
+import ./record { Reading, record_size }
 import ./repair
 import ./window { Window, window_size }
 
@@ -42,6 +42,9 @@ pub type Receiver {
   held: Held,
   // The frame that the held bytes begin, once one of its markers has been heard.
   open: Layout?,
+  // The frame that was reported last, and its bytes as they were mended.
+  last: Layout? = none,
+  mended: [u8; max_frame_size] = [0; max_frame_size],
   next_number: u32,
   // The length of a burst that was still going where the held bytes begin.
   burst: Carried = 0,
@@ -83,24 +86,26 @@ export fn Receiver.feed(edit self, chunk: [u8], on_event: fn(Event)) {
 }
 
 // Reports a frame that is still waiting for its last bytes. Call it when a transmission is over.
-export fn Receiver.flush(edit self, on_event: fn(Event)) {
-  layout = @open else return
-  @settle(layout, @held, on_event)
-  @open = none
-  @held = 0
-}
+export fn Receiver.flush(edit self, on_event: fn(Event)) { @settle(has_tail: false, on_event) }
 
 fn Receiver.follow(edit self, marker: Marker, on_event: fn(Event)) {
   Marker { place, layout } = marker
+  age = layout.marker_at(place) + marker_size
+
+  // This marker is of the frame that was just reported, if that began too recently to be another.
+  if place != :head and @open is none and @last == layout and @held < age {
+    if place == :tail { @look_again(layout, on_event) }
+    return
+  }
+
   if place == :head or @open != layout {
     @flush(on_event)
-    age = layout.marker_at(place) + marker_size
     @catch_up(layout, age, on_event)
     @open = layout
     @held = age
   }
 
-  if place == :tail or @held >= layout.size() { @flush(on_event) }
+  if place == :tail or @held >= layout.size() { @settle(has_tail: place == :tail, on_event) }
 }
 
 // Reports what came between the last frame and the `next`, which began `age` bytes ago.
@@ -119,14 +124,21 @@ fn Receiver.catch_up(edit self, next: Layout, age: Size, on_event: fn(Event)) {
   @burst = min(drowned + if drowned == noise { @burst } else { 0 }, max_frame_size)
 }
 
-// Mends and reports the frame that began `age` bytes ago.
-fn Receiver.settle(edit self, layout: Layout, age: Held, on_event: fn(Event)) {
-  var heard_buffer = [u8(0); max_frame_size], mended_buffer = [u8(0); max_frame_size]
-  edit heard = heard_buffer[..layout.size()]
-  arrived = @window.last(age).first_items(layout.size())
-  heard[..arrived.size].copy_from(arrived)
+// Mends and reports the open frame. `has_tail` says that its tail marker has just been heard.
+fn Receiver.settle(edit self, has_tail: Bool, on_event: fn(Event)) {
+  layout = @open else return
+  var buffer = [u8(0); max_frame_size]
+  edit heard = buffer[..layout.size()]
+  arrived = @window.last(@held).first_items(layout.size())
+  if has_tail {
+    heard.copy_from(@window.last(layout.size()))
+    aligned = aligned_size(layout, arrived)
+    heard[..aligned].copy_from(arrived[..aligned])
+  } else {
+    heard[..arrived.size].copy_from(arrived)
+  }
 
-  edit mended = mended_buffer[..layout.size()]
+  edit mended = @mended[..layout.size()]
   mended.copy_from(heard)
   repair.mend(layout, edit mended)
 
@@ -138,6 +150,61 @@ fn Receiver.settle(edit self, layout: Layout, age: Held, on_event: fn(Event)) {
   @burst = survey.unfinished
   @took_frames = false
   @next_number = layout.number(layout.count)
+  @last = layout
+  @open = none
+  @held = 0
+}
+
+// If a radio drops bytes, the frame's tail comes early. What's before the hole then lines up with
+// the start, and what's after it with the tail. This returns how much is known to be before it.
+fn aligned_size(layout: Layout, arrived: [u8]) -> Size {
+  claim result <= arrived.size
+
+  middle_end = layout.marker_at(:middle) + marker_size
+  if middle_end <= arrived.size
+      and frame.read_marker(arrived[middle_end - marker_size..middle_end]) is not none {
+    return middle_end
+  }
+
+  for index in reverse 0..layout.count {
+    end = marker_size + (index + 1) * record_size
+    if end <= arrived.size
+        and record.open(arrived[end - record_size..end], layout.number(index)) is not none {
+      return end
+    }
+  }
+
+  min(marker_size, arrived.size)
+}
+
+// If a radio adds bytes, or the caller flushes too soon, a tail comes after its frame was reported.
+// This delivers the readings that line up with that tail, and that weren't delivered then.
+fn Receiver.look_again(edit self, layout: Layout, on_event: fn(Event)) {
+  heard = @window.last(layout.size())
+  var buffer = [u8(0); max_frame_size]
+  edit mended = buffer[..layout.size()]
+  mended.copy_from(heard)
+  repair.mend(layout, edit mended)
+
+  for index in 0..layout.count {
+    if layout.record(mended, index) != layout.record(@mended[..layout.size()], index) {
+      _ = deliver(layout, heard, mended, index, on_event)
+    }
+  }
+
+  @held = 0
+}
+
+type Fate = intact | repaired | missing
+
+// Delivers one of a frame's readings, if it passes its check.
+fn deliver(layout: Layout, heard: [u8], mended: [u8], index: Size, on_event: fn(Event)) -> Fate {
+  require heard.size == layout.size(), mended.size == layout.size(), index < layout.count
+
+  reading = layout.reading(mended, index) else return :missing
+  was_repaired = layout.record(mended, index) != layout.record(heard, index)
+  on_event(:reading(Delivery { number: layout.number(index), reading, was_repaired }))
+  if was_repaired { :repaired } else { :intact }
 }
 
 // Delivers each reading of a frame, or reports it missing.
@@ -152,14 +219,13 @@ fn report_readings(
 
   var intact = 0, repaired = 0, missing = 0
   for index in 0..layout.count {
-    number = layout.number(index)
-    if layout.reading(mended, index) is some(reading) {
-      was_repaired = layout.record(mended, index) != layout.record(heard, index)
-      on_event(:reading(Delivery { number, reading, was_repaired }))
-      if was_repaired { repaired += 1 } else { intact += 1 }
-    } else {
-      on_event(:missing(Gap { first_number: number, count: 1 }))
-      missing += 1
+    match deliver(layout, heard, mended, index, on_event) {
+      :intact => intact += 1
+      :repaired => repaired += 1
+      :missing => {
+        on_event(:missing(Gap { first_number: layout.number(index), count: 1 }))
+        missing += 1
+      }
     }
   }
 

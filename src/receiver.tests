@@ -120,6 +120,55 @@ test "long noise is all counted, and the largest frame is found after it by a la
   expect events.sum(event => if event is :noise(size) { size } else { 0 }) == 40_000
 }
 
+// It covers 60 bytes, and a frame of 10 readings takes 362.
+const strong = Protection { depth: 10, parity: 12 }
+
+test "dropped bytes are mended like a burst" {
+  sent = sample_frames(0, 10, strong) + sample_frames(10, 10, strong)
+  dropped = each(1, 20, 41)
+  for at in 0..=sent.size - dropped {
+    expect delivered(receive(sent[..at] + sent[at + dropped..])) == numbers(0, 20)
+  }
+}
+
+test "a hole too large to mend costs only the readings in it" {
+  sent = sample_frames(0, 10, modest)
+  expect delivered(receive(sent[..60] + sent[130..])) == [0, 1, 6, 7, 8, 9]
+}
+
+test "added bytes cost at most the reading that they split, and none comes twice" {
+  sent = sample_frames(0, 10, modest)
+  var rng = random.new(1)
+  added = each(1, 20, 100)
+  for at in 0..sent.size {
+    events = receive(sent[..at] + rng.bytes(added) + sent[at..] + sample_frames(10, 1, modest))
+    split = (at - 14).floor_div(20)
+    expect delivered(events).filter(n => n != split or n == 10).sorted()
+      == numbers(0, 11).filter(n => n != split or n == 10)
+    expect delivered(events).count(n => n == split) <= 1
+  }
+}
+
+test "a flush in the middle of a frame only delays its readings" {
+  sent = sample_frames(0, 5, modest)
+  for at in 0..sent.size {
+    var receiver = Receiver.new(0)
+    var events = hear(edit receiver, sent[..at])
+    receiver.flush(event => events.push(event))
+    events.append(hear(edit receiver, sent[at..]))
+    expect delivered(events) == numbers(0, 5) and reports(events).size == 1
+  }
+}
+
+test "a frame that's cut short doesn't take its own resend, even with a ruined head" {
+  sent = sample_frames(0, 5, modest)
+  var again = copy sent, rng = random.new(1)
+  ruin(edit again[..each(0, 12)], edit rng)
+  for size in 0..sent.size {
+    expect Set.of(delivered(receive(sent[..size] + again))) == Set.of(numbers(0, 5))
+  }
+}
+
 fn longest_bursts(bytes: [u8]) -> List<Int> {
   reports(receive(bytes)).map(report => report.damage.longest_burst)
 }
