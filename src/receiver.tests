@@ -1,5 +1,5 @@
 import random
-import ./samples { ruin, sample_frame, sample_frames, sample_layout, sample_reading }
+import ./samples { ruin, sample_batch, sample_frame, sample_frames, sample_layout, sample_reading }
 
 // It covers 12 bytes, and a frame of 5 readings takes 166.
 const modest = Protection { depth: 4, parity: 6 }
@@ -167,6 +167,29 @@ test "a frame that's cut short doesn't take its own resend, even with a ruined h
   for size in 0..sent.size {
     expect Set.of(delivered(receive(sent[..size] + again))) == Set.of(numbers(0, 5))
   }
+}
+
+test "a reading that's forged to look like a marker loses no reading, and invents none" {
+  forged = Marker {
+    place: each(Place.all),
+    layout: Layout { first_number: 50, count: 3, protection: modest },
+  }.bytes()
+
+  var batch = sample_batch(0, 5), sent = [u8(0); 166]
+  batch[2] = Reading {
+    ..batch[2],
+    taken_at: forged.load_be32(0),
+    wave_height_cm: forged.load_be16(4),
+    wave_period_ms: forged.load_be16(6),
+    wave_direction_degrees: forged.load_be16(8),
+    wind_speed_cm_per_s: forged.load_be16(10),
+    pressure_tenths_hpa: forged.load_be16(12),
+  }
+
+  frame.write(Layout { first_number: 0, count: 5, protection: modest }, batch, edit sent)
+  heard = receive(sent)
+    .filter_map(event => if event is :reading(d) { (Int(d.number), d.reading) } else { none })
+  expect Set.of(heard) == Set.of(numbers(0, 5).map(number => (number, batch[number])))
 }
 
 fn longest_bursts(bytes: [u8]) -> List<Int> {

@@ -9,3 +9,6 @@ compile() {
 
 compile voyage
 for seed in $(seq 20); do dist/voyage "$seed" >/dev/null; done
+
+compile checks
+dist/checks

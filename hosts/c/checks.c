@@ -1,0 +1,131 @@
+// Tries the built library from C: its failures, its largest sizes, and the worst that can arrive.
+#include <stdio.h>
+#include <stdlib.h>
+#include <string.h>
+#include <time.h>
+#include "sea.h"
+
+#define EXPECT(rule) ((rule) ? (void)0 : (fprintf(stderr, "checks.c:%d: %s\n", __LINE__, #rule), exit(1)))
+
+enum { YEAR = 365 * 24 * 60 };  // At a reading each minute.
+
+static const Weather gale = {"gale", 500, 4000, 200};
+static buoy_Reading readings[YEAR];
+static uint8_t air[YEAR * 40];
+static buoy_Receiver receiver;
+
+typedef struct { long delivered, missing, noise, delivered_past_99; } Tally;
+
+static void on_event(void *context, const buoy_Event *event) {
+  Tally *tally = context;
+  if (event->kind == buoy_Event_reading) {
+    EXPECT(event->reading.number < YEAR);
+    EXPECT(memcmp(&event->reading.reading, &readings[event->reading.number], sizeof(buoy_Reading)) == 0);
+    tally->delivered++;
+    tally->delivered_past_99 += event->reading.number > 99;
+  }
+  if (event->kind == buoy_Event_missing) tally->missing += event->missing.count;
+  if (event->kind == buoy_Event_noise) tally->noise += event->noise;
+}
+
+static buoy_PackedOrPackError pack(uint32_t first, size_t count, buoy_Protection protection, size_t budget) {
+  return buoy_pack((buoy_ReadingSlice){readings + first, count}, first, &protection, (buoy_MutableBytes){air, budget});
+}
+
+static size_t pack_all(uint32_t first, size_t count, buoy_Protection protection) {
+  buoy_PackedOrPackError packed = pack(first, count, protection, sizeof air);
+  EXPECT(packed.kind == buoy_PackedOrPackError_ok && packed.ok.readings == (int64_t)count);
+  return (size_t)packed.ok.bytes;
+}
+
+static void hear(size_t size, Tally *tally) { buoy_Receiver_feed(&receiver, (buoy_Bytes){air, size}, on_event, tally); }
+
+static double seconds(void) { return (double)clock() / CLOCKS_PER_SEC; }
+
+static void small_budgets_are_respected(void) {
+  buoy_Protection protection = {.depth = 4, .parity = 4};
+  buoy_PackedOrPackError packed = pack(0, 5, protection, 77);
+  EXPECT(packed.kind == buoy_PackedOrPackError_failed);
+  EXPECT(packed.failed.kind == buoy_PackError_budget_too_small && packed.failed.budget_too_small == 78);
+
+  memset(air, 0xaa, 200);
+  packed = pack(0, 5, protection, 130);
+  EXPECT(packed.kind == buoy_PackedOrPackError_ok && packed.ok.readings == 3 && packed.ok.bytes == 118);
+  for (int at = 118; at < 200; at++) EXPECT(air[at] == 0xaa);
+  EXPECT(!buoy_Protection_checked(0, 200).is_some);
+}
+
+static void every_protection_mends_its_cover_in_a_full_frame(void) {
+  uint64_t random = 1;
+  for (uint8_t depth = 1; depth <= buoy_max_depth; depth++) {
+    for (uint8_t parity = buoy_min_parity; parity <= buoy_max_parity; parity++) {
+      buoy_Protection protection = {.depth = depth, .parity = parity};
+      int count = (int)buoy_Protection_capacity(&protection), cover = depth * (parity / 2);
+      int size = (int)pack_all(0, (size_t)count, protection);
+      EXPECT(size <= buoy_max_frame_size);
+      uint8_t *burst = air + random_below(&random, size - cover + 1);
+      for (int at = 0; at < cover; at++) burst[at] ^= (uint8_t)(1 + random_below(&random, 255));
+
+      Tally tally = {0};
+      buoy_Receiver_new(0, &receiver);
+      hear((size_t)size, &tally);
+      EXPECT(tally.delivered == count && tally.missing == 0);
+    }
+  }
+}
+
+static void a_year_goes_in_one_batch(buoy_Protection protection) {
+  double start = seconds();
+  size_t size = pack_all(0, YEAR, protection);
+  double packed = seconds();
+  sea_carry(&(Sea){.random = 1}, &gale, air, size);
+
+  Tally tally = {0};
+  double carried = seconds();
+  buoy_Receiver_new(0, &receiver);
+  hear(size, &tally);
+  buoy_Receiver_flush(&receiver, on_event, &tally);
+  EXPECT(tally.delivered + tally.missing == YEAR);
+  printf("A year in a gale at depth %d, parity %d: %.1f MB, packed in %.2f s, heard in %.2f s, %ld missing.\n",
+         protection.depth, protection.parity, size / 1e6, packed - start, seconds() - carried, tally.missing);
+}
+
+// Pieces of real frames, spliced at random, are harder on the receiver than static is. Their
+// readings are numbered under 100, and those of the good frames between them from 100 up.
+static void wreckage_invents_nothing_and_spoils_nothing_after_it(void) {
+  uint64_t random = 2;
+  Tally tally = {0};
+  buoy_Receiver_new(0, &receiver);
+  for (uint32_t round = 0; round < 3000; round++) {
+    for (int piece = 0; piece < 4; piece++) {
+      buoy_Protection protection = {.depth = (uint8_t)(1 + random_below(&random, 3) * 9), .parity = 8};
+      int size = (int)pack_all((uint32_t)random_below(&random, 3), 1 + 7 * (size_t)random_below(&random, 3), protection);
+      int from = random_below(&random, size);
+      memmove(air, air + from, (size_t)(size - from));
+      hear((size_t)random_below(&random, size - from + 1), &tally);
+    }
+
+    hear(pack_all(100 + 5 * round, 5, (buoy_Protection){.depth = 4, .parity = 4}), &tally);
+    EXPECT(tally.delivered_past_99 == 5 * (round + 1));
+  }
+}
+
+static void static_is_only_noise(void) {
+  uint64_t random = 3;
+  for (size_t at = 0; at < sizeof air; at++) air[at] = (uint8_t)random_below(&random, 256);
+  Tally tally = {0};
+  buoy_Receiver_new(0, &receiver);
+  hear(sizeof air, &tally);
+  hear(pack_all(0, 1, buoy_Receiver_advice(&receiver)), &tally);
+  EXPECT(tally.delivered == 1 && tally.missing == 0 && tally.noise == sizeof air);
+}
+
+int main(void) {
+  for (uint32_t number = 0; number < YEAR; number++) readings[number] = sea_reading(&gale, number);
+  small_budgets_are_respected();
+  every_protection_mends_its_cover_in_a_full_frame();
+  a_year_goes_in_one_batch((buoy_Protection){.depth = 4, .parity = 4});
+  a_year_goes_in_one_batch((buoy_Protection){.depth = buoy_max_depth, .parity = buoy_max_parity});
+  wreckage_invents_nothing_and_spoils_nothing_after_it();
+  static_is_only_noise();
+}
