@@ -13,9 +13,11 @@ type Polynomial = [u8; max_parity + 1]
 
 // `generator` is the polynomial that has the code's roots, without its leading 1, highest term
 // first.
-pub type Encoder { parity: ParitySize, generator: [u8; max_parity] }
+pub type Encoder { pub readonly parity: ParitySize, generator: [u8; max_parity] }
 
 pub fn Encoder.new(parity: ParitySize) -> Encoder {
+  claim result.parity == parity
+
   var product = one(), generator = [u8(0); max_parity]
   for root in 0..parity { add_factor(edit product, power(root)) }
   generator[..parity].copy_from(product[1..parity + 1])

@@ -21,6 +21,9 @@ export fn pack(
   protection: Protection,
   edit out: [u8],
 ) -> Packed fails PackError {
+  claim never allocates
+  claim terminates
+
   if readings.size > number_limit - Int(first_number) { fail :out_of_numbers }
   smallest = protection.overhead() + record_size
   if not readings.is_empty() and out.size < smallest { fail :budget_too_small(smallest) }
@@ -44,6 +47,9 @@ export fn pack(
 // A storm's advice can be more than a small budget holds. Pass it through here, or the buoy could
 // fall silent, and the shore would never hear the calm that eases its advice.
 export fn afford(wanted: Protection, count: u32, budget: Int) -> Protection? {
+  claim never allocates
+  claim terminates
+
   if wanted.bytes_for(count) <= budget { return wanted }
 
   var best: Protection? = none
