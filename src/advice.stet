@@ -22,6 +22,16 @@ pub fn History.new() -> History { History { recent: [Damage {}; advice_frames] }
 
 // `beaten` is the frame's protection, if it lost a reading.
 pub fn History.add(edit self, damage: Damage, beaten: Protection?) {
+  // Only the oldest frame is forgotten, and no damage is played down.
+  claim @recent[..31] == (old @recent)[1..]
+  claim @recent[31].longest_burst == damage.longest_burst and @recent[31].bursts == damage.bursts
+  claim @recent[31].burst_bytes >= damage.burst_bytes
+  claim if beaten is some(protection) {
+    @recent[31].burst_bytes > protection.cover()
+  } else {
+    @recent[31] == damage
+  }
+
   // Damage to the parity of such a frame can't always be seen, but there was more than it covered.
   least = if beaten is some(protection) { protection.cover() + 1 } else { 0 }
   @recent.copy_items(1, 0, advice_frames - 1)
@@ -29,8 +39,20 @@ pub fn History.add(edit self, damage: Damage, beaten: Protection?) {
 }
 
 pub fn History.advice(self) -> Protection {
+  // It covers all of any recent frame's bursts, with a quarter to spare, or is the most there is.
+  claim every damage in @recent {
+    4 * result.cover() >= 5 * damage.burst_bytes or result == Protection { depth: 32, parity: 64 }
+  }
+
+  // It spares the battery in calm weather.
+  claim if @recent.all(damage => damage == Damage {}) {
+    result == Protection { depth: 4, parity: 4 }
+  }
+
   var longest = 0, bytes = 0, bursts = 1
-  for damage in @recent {
+  for at, damage in @recent {
+    invariant bursts >= 1 and every earlier in @recent[..at] { earlier.burst_bytes <= bytes }
+
     longest = max(longest, damage.longest_burst)
     bytes = max(bytes, damage.burst_bytes)
     bursts = max(bursts, damage.bursts)

@@ -66,6 +66,8 @@ fn mark_ruined(layout: Layout, heard: [u8], mended: [u8], edit is_ruined: [Bool]
 
 fn measure(is_ruined: [Bool], carried: Carried) -> Survey {
   require is_ruined.size <= max_frame_size
+  claim result.damage.ruined_bytes == is_ruined.count(is_hit => is_hit)
+  claim result.damage.burst_bytes >= max(result.damage.ruined_bytes, result.damage.longest_burst)
 
   // The latest burst is `start..end`.
   var start = -carried, end = 0

@@ -216,6 +216,7 @@ fn report_readings(
   on_event: fn(Event),
 ) -> FrameReport {
   require heard.size == layout.size(), mended.size == layout.size()
+  claim result.intact + result.repaired + result.missing == layout.count
 
   var intact = 0, repaired = 0, missing = 0
   for index in 0..layout.count {

@@ -38,6 +38,10 @@ pub fn seal(reading: Reading, number: u32) -> Record {
 // Returns the reading in a record, or none if the record fails its check.
 pub fn open(record: [u8], number: u32) -> Reading? {
   require record.size == record_size
+  claim (result is not none) == (record.load_be32(16) == checksum(record[..16], number))
+
+  // Every field is the one that the check covered.
+  claim if result is some(reading) { seal(reading, number)[..16] == record[..16] }
 
   if record.load_be32(reading_size) != checksum(record[..reading_size], number) { return none }
   Reading {

@@ -10,6 +10,8 @@ import ./reed_solomon { max_codeword_size }
 // allows. It changes nothing else, so a repair that goes wrong can't spoil a record that survived.
 pub fn mend(layout: Layout, edit bytes: [u8]) {
   require bytes.size == layout.size()
+  claim keeps_survivors(layout, old bytes, bytes)
+  claim terminates
 
   // Knowing where the damage is makes the parity go twice as far. But a record with one wrong byte
   // casts suspicion on twenty, so a short burst is better found by the parity alone.
@@ -19,8 +21,18 @@ pub fn mend(layout: Layout, edit bytes: [u8]) {
   }
 }
 
+// Whether each record that passed its check is as it was.
+spec fn keeps_survivors(layout: Layout, before: [u8], after: [u8]) -> Bool {
+  before.size == layout.size() and after.size == layout.size() and every index in 0..layout.count {
+    if layout.reading(before, index) is not none {
+      layout.record(after, index) == layout.record(before, index)
+    }
+  }
+}
+
 fn attempt(layout: Layout, edit bytes: [u8], uses_suspects: Bool) {
   require bytes.size == layout.size()
+  claim keeps_survivors(layout, old bytes, bytes)
 
   var is_ruined = [false; max_frame_readings]
   for index in 0..layout.count { is_ruined[index] = layout.reading(bytes, index) is none }

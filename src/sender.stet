@@ -21,6 +21,22 @@ export fn pack(
   protection: Protection,
   edit out: [u8],
 ) -> Packed fails PackError {
+  // It fails only for the two reasons given, and then writes nothing.
+  claim fails
+    == (first_number + readings.size > number_limit
+      or (readings.size > 0 and out.size < 62 + Int(protection.depth) * protection.parity))
+  claim if fails { out == old out }
+
+  // It stays within the budget, and leaves a reading behind only if another frame wouldn't fit.
+  claim if succeeds {
+    result.bytes <= out.size and out[result.bytes..] == (old out)[result.bytes..]
+  }
+
+  claim if succeeds { result.readings <= readings.size }
+  claim if succeeds and result.readings < readings.size {
+    result.readings > 0 and out.size - result.bytes < 62 + Int(protection.depth) * protection.parity
+  }
+
   claim never allocates
   claim terminates
 
@@ -47,14 +63,38 @@ export fn pack(
 // A storm's advice can be more than a small budget holds. Pass it through here, or the buoy could
 // fall silent, and the shore would never hear the calm that eases its advice.
 export fn afford(wanted: Protection, count: u32, budget: Int) -> Protection? {
+  claim if wanted.bytes_for(count) <= budget { result == wanted }
+  claim if result is some(chosen) {
+    chosen.bytes_for(count) <= budget and is_within(chosen, wanted)
+  }
+
+  // Nothing else within `wanted` that fits has more cover.
+  claim every other: Protection {
+    if is_within(other, wanted) and other.bytes_for(count) <= budget { is_no_weaker(result, other) }
+  }
+
   claim never allocates
   claim terminates
 
   if wanted.bytes_for(count) <= budget { return wanted }
 
   var best: Protection? = none
-  for depth in 1..=wanted.depth {
-    for parity in min_parity..=wanted.parity {
+  for depth in 1..wanted.depth + 1 {
+    invariant every other: Protection {
+      if is_within(other, wanted) and other.depth < depth and other.bytes_for(count) <= budget {
+        is_no_weaker(best, other)
+      }
+    }
+
+    for parity in min_parity..wanted.parity + 1 {
+      invariant every other: Protection {
+        if is_within(other, wanted)
+            and (other.depth < depth or (other.depth == depth and other.parity < parity))
+            and other.bytes_for(count) <= budget {
+          is_no_weaker(best, other)
+        }
+      }
+
       candidate = Protection { depth, parity }
       if best is some(held) and held.cover() >= candidate.cover() { continue }
       if candidate.bytes_for(count) <= budget { best = candidate }
@@ -62,4 +102,12 @@ export fn afford(wanted: Protection, count: u32, budget: Int) -> Protection? {
   }
 
   best
+}
+
+spec fn is_within(protection: Protection, limit: Protection) -> Bool {
+  protection.depth <= limit.depth and protection.parity <= limit.parity
+}
+
+spec fn is_no_weaker(choice: Protection?, other: Protection) -> Bool {
+  choice is some(chosen) and chosen.cover() >= other.cover()
 }
