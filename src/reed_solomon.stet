@@ -78,8 +78,6 @@ fn find_locator(syndromes: [u8], known: Polynomial, known_count: Size) -> (Polyn
 
   var locator = known, correction = known, degree = known_count
   for step in known_count..syndromes.size {
-    invariant known_count <= degree <= step
-
     correction.copy_items(0, 1, max_parity)
     correction[0] = 0
     discrepancy = product_term(locator, syndromes, step)

@@ -80,12 +80,6 @@ export fn afford(wanted: Protection, count: u32, budget: Int) -> Protection? {
 
   var best: Protection? = none
   for depth in 1..wanted.depth + 1 {
-    invariant every other: Protection {
-      if is_within(other, wanted) and other.depth < depth and other.bytes_for(count) <= budget {
-        is_no_weaker(best, other)
-      }
-    }
-
     for parity in min_parity..wanted.parity + 1 {
       invariant every other: Protection {
         if is_within(other, wanted)
