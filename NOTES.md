@@ -6,17 +6,35 @@
 - **Who numbers the readings?** Storage is the caller's, so the firmware keeps the count. If the
   numbers go backward, the shore can't tell a restart from a resend. It delivers the readings and
   counts on from there. So after a resend of old readings it may call some missing that it delivered
-  earlier, and the earlier delivery stands.
+  earlier, and the earlier delivery stands. If a restart's first frames are never found, their
+  readings aren't reported. A buoy that saves its count has neither trouble.
 - **How does advice reach the buoy?** Radios are the callers', so they carry its two numbers. Each
   frame says how it's protected, so advice that is lost or late confuses nobody.
 
 ## Rules that must always hold
 1. **No wave height is invented.** A reading is delivered only if it passes its own check, under its
    own number.
-2. **No gap is silent.** Each reading up to the last frame heard is delivered or reported missing.
+2. **No gap is silent.** While the numbers go forward, each reading up to the last frame heard is
+   delivered or reported missing.
 3. **A burst that the protection covers costs no reading,** wherever in the frame it falls.
 4. **A hopeless frame never takes a later good one with it.**
 5. **The buoy never spends more than its byte budget,** and is told which readings didn't fit.
 6. **The advice covers the bursts seen lately,** even those that beat the protection, and eases off
    when they stop.
 7. **Nothing that arrives can crash the shore station,** and how it's cut into chunks changes nothing.
+
+## Other rules
+- A frame is found by any one of its three markers. If all are ruined it counts as noise, and its
+  readings are reported missing when the next frame is found. Noise is reported then too, or sooner
+  if there's over 16 KB of it.
+- A frame that's heard twice is reported twice.
+- If a radio adds bytes to a frame, or the caller flushes in the middle of one, a reading that was
+  reported missing may be delivered after all, when the frame's tail comes.
+- Bytes that never came count as a burst, as when a frame is cut short or the shore tunes in late.
+  Frames that left no trace at all, and noise between frames that lost nothing, don't count.
+- Ruined bytes with up to 16 good ones between them are one burst.
+- Where a frame lost a reading or some bytes, its damage is an estimate, which errs on the high side
+  for a single burst.
+- After a frame loses a reading, the advice covers more than that frame did, up to the most there is.
+- The advice doesn't know the budget. `pack` never weakens a protection by itself, and `afford` does.
+- Numbers don't wrap. The last is 4,294,967,294.

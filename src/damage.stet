@@ -14,9 +14,9 @@ pub type Carried = Int where 0 <= it <= max_frame_size
 
 pub type Length = Int where 0 <= it <= 2 * max_frame_size
 
-// The damage to a frame. It's exact if no reading is missing. Otherwise it's an estimate that errs
-// on the high side for a single burst. A burst that began before the frame has its whole length
-// here, and so does one that took the frames just before it.
+// The damage to a frame. It's exact if no reading or byte is missing. Otherwise it's an estimate,
+// erring on the high side for a single burst. A burst that began before the frame has its whole
+// length here, and so does one that took the frames just before it.
 pub data Damage {
   // How many of the frame's own bytes were wrong, or never came.
   ruined_bytes: Length = 0,
