@@ -22,11 +22,14 @@
 6. **The advice covers the bursts seen lately,** even those that beat the protection, and eases off
    when they stop.
 7. **Nothing that arrives can crash the shore station,** and how it's cut into chunks changes nothing.
+8. **The bytes on the air never change,** since a buoy at sea can't be updated along with the shore.
 
 ## Other rules
 - A frame is found by any one of its three markers. If all are ruined it counts as noise, and its
   readings are reported missing when the next frame is found. Noise is reported then too, or sooner
   if there's over 16 KB of it.
+- A record of 20 zeros or 20 `ff`s is never believed, since a stuck radio gives those. So a true
+  reading of all zeros is lost if it's number 3,055,065,331, and one of all `ff`s if it's 3,956,977,859.
 - A frame that's heard twice is reported twice.
 - If a radio adds bytes to a frame, or the caller flushes in the middle of one, a reading that was
   reported missing may be delivered after all, when the frame's tail comes.

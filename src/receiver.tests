@@ -90,6 +90,15 @@ test "a frame that's cut short anywhere doesn't take the next, even one with a r
   }
 }
 
+// At this number, 20 zeros have a matching check.
+test "a muted record is mended, and one that never came is missing, even where zeros would check" {
+  number = 3_055_065_331
+  var heard = sample_frames(number, 1, Protection { depth: 10, parity: 4 })
+  expect delivered(receive(heard[..14])).is_empty()
+  heard[14..34].fill(0)
+  expect delivered(receive(heard)) == [number]
+}
+
 test "a flush reports a frame that never ended" {
   var receiver = Receiver.new(0)
   var events = hear(edit receiver, sample_frames(0, 5, modest)[..60])

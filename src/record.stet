@@ -23,6 +23,8 @@ pub const record_size = reading_size + 4
 pub type Record = [u8; record_size]
 
 pub fn seal(reading: Reading, number: u32) -> Record {
+  claim has_matching_check(result, number)
+
   var record = [u8(0); record_size]
   record.store_be32(0, reading.taken_at)
   record.store_be16(4, reading.wave_height_cm)
@@ -38,12 +40,16 @@ pub fn seal(reading: Reading, number: u32) -> Record {
 // Returns the reading in a record, or none if the record fails its check.
 pub fn open(record: [u8], number: u32) -> Reading? {
   require record.size == record_size
-  claim (result is not none) == (record.load_be32(16) == checksum(record[..16], number))
+  claim (result is not none) == (has_matching_check(record, number) and not is_flat(record))
 
   // Every field is the one that the check covered.
   claim if result is some(reading) { seal(reading, number)[..16] == record[..16] }
 
   if record.load_be32(reading_size) != checksum(record[..reading_size], number) { return none }
+
+  // A stuck radio's bytes have a matching check at some one number, and would pass for a reading.
+  if record == [u8(0); record_size] or record == [u8(0xff); record_size] { return none }
+
   Reading {
     taken_at: record.load_be32(0),
     wave_height_cm: record.load_be16(4),
@@ -56,3 +62,28 @@ pub fn open(record: [u8], number: u32) -> Reading? {
 }
 
 fn checksum(bytes: [u8], number: u32) -> u32 { crc.crc32c(crc.crc32c(0, number.be_bytes()), bytes) }
+
+// These two say what the check is, without `checksum`, so that a slip there can't change them too.
+spec fn has_matching_check(record: [u8], number: u32) -> Bool {
+  record.size == 20
+    and big_endian(record[16..]) == crc.crc32c_of(crc.crc32c_of(0, number.be_bytes()), record[..16])
+}
+
+spec fn is_flat(record: [u8]) -> Bool { record == [u8(0); 20] or record == [u8(0xff); 20] }
+
+// What the buoy seals is what the shore opens, unless it can't be told from a stuck radio.
+pub proof fn opens_as_sealed(reading: Reading, number: u32) {
+  claim open(seal(reading, number), number) == reading or is_flat(seal(reading, number))
+}
+
+// One wrong byte is always caught, wherever it is in the record.
+pub proof fn catches_a_wrong_byte(record: Record, wrong: Record, number: u32, at: Size) {
+  require at < record_size,
+    wrong[at] != record[at],
+    wrong[..] == record[..].with_item_at(at, wrong[at])
+  claim open(record, number) is none or open(wrong, number) is none
+
+  if at < 16 {
+    crc.crc32c_shows_change(crc.crc32c_of(0, number.be_bytes()), record[..16], at, wrong[at])
+  }
+}

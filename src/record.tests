@@ -18,3 +18,10 @@ test "a silent or saturated radio isn't taken for a flat sea" {
   stuck = each(u8(0), 0xff)
   for number in 0..1000 { expect open([stuck; record_size], u32(number)) is none }
 }
+
+// Some one number gives any 20 bytes a matching check. These are the ones for a stuck radio's.
+test "nor is it at the number whose check matches" {
+  (stuck, number) = each((u8(0), u32(3_055_065_331)), (0xff, 3_956_977_859))
+  expect checksum([stuck; reading_size], number).be_bytes() == [stuck; 4]
+  expect open([stuck; record_size], number) is none
+}
