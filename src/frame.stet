@@ -117,9 +117,36 @@ pub fn Layout.marker_at(self, place: Place) -> Int {
   }
 }
 
+// No burst that the protection covers can touch all three markers.
+pub proof fn a_marker_survives(layout: Layout, burst_at: Int) {
+  claim Place.all.any(place => {
+    at = layout.marker_at(place)
+    at + marker_size <= burst_at or burst_at + layout.protection.cover() <= at
+  })
+}
+
 pub data Marker { place: Place, layout: Layout }
 
+// Whether the bytes say just what the marker does, with a right check.
+spec fn spells(bytes: [u8], marker: Marker) -> Bool {
+  Layout { first_number, count, protection } = marker.layout
+  bytes.size == 14
+    and bytes[0] == 0xb5
+    and bytes[1] == match marker.place {
+      :head => 0x0e
+      :middle => 0x69
+      :tail => 0xf1
+    }
+    and big_endian(bytes[2..6]) == first_number
+    and big_endian(bytes[6..8]) == count
+    and bytes[8] == protection.depth
+    and bytes[9] == protection.parity
+    and big_endian(bytes[10..]) == crc.crc32c_of(0, bytes[..10])
+}
+
 pub fn Marker.bytes(self) -> [u8; marker_size] {
+  claim spells(result, self)
+
   var bytes = [u8(0); marker_size]
   bytes.store_be16(0, @place.signature)
   bytes.store_be32(2, @layout.first_number)
@@ -133,6 +160,10 @@ pub fn Marker.bytes(self) -> [u8; marker_size] {
 // Returns none unless the bytes are an undamaged marker of a frame that could be sent.
 pub fn read_marker(bytes: [u8]) -> Marker? {
   require bytes.size == marker_size
+  claim if result is some(marker) { spells(bytes, marker) }
+  claim every marker: Marker {
+    if spells(bytes, marker) { result == marker }
+  }
 
   place = try Place.all.first_where(each => each.signature == bytes.load_be16(0))
   if bytes.load_be32(10) != crc.crc32c(0, bytes[..10]) { return none }
@@ -148,7 +179,18 @@ pub fn read_marker(bytes: [u8]) -> Marker? {
 pub fn write(layout: Layout, readings: [Reading], edit frame: [u8]) {
   require readings.size == layout.count, frame.size == layout.size()
 
+  // The frame has each reading under its number, and all three markers.
+  claim every index in 0..layout.count {
+    layout.record(frame, index) == record.seal(readings[index], layout.number(index))
+  }
+
+  claim has_markers(layout, frame)
+
   for index, reading in readings {
+    invariant every earlier in 0..index {
+      layout.record(frame, earlier) == record.seal(readings[earlier], layout.number(earlier))
+    }
+
     at = marker_size + index * record_size
     frame[at..at + record_size].copy_from(record.seal(reading, layout.number(index)))
   }
@@ -156,9 +198,18 @@ pub fn write(layout: Layout, readings: [Reading], edit frame: [u8]) {
   enclose(layout, edit frame)
 }
 
+spec fn has_markers(layout: Layout, frame: [u8]) -> Bool {
+  frame.size == layout.size()
+    and spells(frame[..14], Marker { place: :head, layout })
+    and spells(frame[14 + 20 * layout.count..][..14], Marker { place: :middle, layout })
+    and spells(frame[frame.size - 14..], Marker { place: :tail, layout })
+}
+
 // Writes the markers and the parity around the records that are already in `frame`.
 pub fn enclose(layout: Layout, edit frame: [u8]) {
   require frame.size == layout.size()
+  claim every at in 14..14 + 20 * layout.count { frame[at] == (old frame)[at] }
+  claim has_markers(layout, frame)
 
   for place in Place.all {
     at = layout.marker_at(place)
@@ -167,7 +218,14 @@ pub fn enclose(layout: Layout, edit frame: [u8]) {
 
   tail_at = layout.marker_at(:tail)
   encoder = Encoder(layout.protection.parity)
+  spec marked = frame
+  prove has_markers(layout, marked)
   for lane in 0..layout.protection.depth {
+    // Only the parity changes.
+    invariant every at in 0..frame.size {
+      28 + 20 * layout.count <= at < tail_at or frame[at] == marked[at]
+    }
+
     edit_codeword(
       edit frame[marker_size..tail_at],
       layout.protection.depth,

@@ -48,3 +48,19 @@ test Protection.checked {
   1, 1   => none
   1, 65  => none
 }
+
+// The claims on budgets and advice are in terms of these three, so a slip here would change them
+// too.
+fn sizes(depth: Depth, parity: Parity) -> (Int, Int, Int) {
+  protection = Protection { depth, parity }
+  (protection.cover(), protection.capacity(), protection.overhead())
+}
+
+test sizes {
+  1, 2   => (1, 11, 44)
+  1, 21  => (10, 11, 63)
+  1, 22  => (11, 10, 64)
+  7, 5   => (14, 86, 77)
+  32, 2  => (32, 404, 106)
+  32, 64 => (1024, 304, 2090)
+}

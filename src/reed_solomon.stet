@@ -27,6 +27,7 @@ pub fn Encoder.new(parity: ParitySize) -> Encoder {
 // Fills in the parity at the end of a codeword, from the data before it.
 pub fn Encoder.encode(self, edit codeword: [u8]) {
   require @parity <= codeword.size
+  claim codeword[..codeword.size - @parity] == (old codeword)[..codeword.size - @parity]
 
   data_size = codeword.size - @parity
   var remainder = [u8(0); max_parity + 1]

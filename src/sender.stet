@@ -37,6 +37,19 @@ export fn pack(
     result.readings > 0 and out.size - result.bytes < 62 + Int(protection.depth) * protection.parity
   }
 
+  // `bytes_for` is exactly what it spends, and a budget of that size takes the whole batch.
+  claim if succeeds { result.bytes == protection.bytes_for(u32(result.readings)) }
+  claim if succeeds and protection.bytes_for(u32(readings.size)) <= out.size {
+    result.readings == readings.size
+  }
+
+  // Each frame has the protection that was asked for, and its readings have their own numbers.
+  claim before frame.write(layout, part, _) {
+    layout.protection == protection
+      and layout.first_number >= first_number
+      and part.is_prefix_of(readings[layout.first_number - first_number..])
+  }
+
   claim never allocates
   claim terminates
 
@@ -45,13 +58,23 @@ export fn pack(
   if not readings.is_empty() and out.size < smallest { fail :budget_too_small(smallest) }
 
   var packed: Size = 0, used: Size = 0
+  spec var frames = 0
   while packed < readings.size and out.size - used >= smallest {
+    invariant frames >= 0 and used == packed * record_size + frames * protection.overhead()
+    invariant (frames - 1) * protection.capacity() < packed <= frames * protection.capacity()
+
+    // Only the last frame can be short.
+    invariant packed == frames * protection.capacity()
+      or packed == readings.size
+      or out.size - used < record_size
+
     room = (out.size - used - protection.overhead()) / record_size
     count = min(readings.size - packed, min(room, protection.capacity()))
     layout = Layout { first_number: u32(first_number + packed), count, protection }
     frame.write(layout, readings[packed..packed + count], edit out[used..used + layout.size()])
     packed += count
     used += layout.size()
+    spec frames += 1
   }
 
   Packed { readings: packed, bytes: used }
