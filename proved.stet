@@ -8,6 +8,9 @@ pub fn listen(edit receiver: Receiver, chunk: [u8]) {
   // Each reading that's delivered is the one that has just passed its check, under the same number.
   claim before believe(number, reading) { last record.open(_, number) returned some(reading) }
 
+  // Nothing that arrives can hang the shore.
+  claim terminates
+
   receiver.feed(chunk, event => hear(event))
   receiver.flush(event => hear(event))
 }

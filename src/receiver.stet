@@ -52,10 +52,13 @@ pub type Receiver {
   took_frames: Bool = false,
   history: History,
 }
+  claim if @last is some(layout) { @next_number == layout.first_number + layout.count }
 
 // `next_number` is the number of the first reading to expect, which is 0 for a new buoy. If the
 // first frame starts after it, those in between are reported missing.
 export fn Receiver.new(next_number: u32) -> Receiver {
+  claim result.next_number() == next_number and result.first_owed() == next_number
+
   Receiver { window: Window.new(), held: 0, open: none, next_number, history: History.new() }
 }
 
@@ -69,9 +72,14 @@ export fn Receiver.advice(self) -> Protection { @history.advice() }
 // Takes the next bytes that arrived, and calls `on_event` for each thing that they settle. A frame
 // is reported as soon as its last byte is in. `on_event` mustn't use this receiver.
 export fn Receiver.feed(edit self, chunk: [u8], on_event: fn(Event)) {
+  // No gap is silent: each number that it moves past is delivered or reported missing.
+  claim are_accounted_for((old self).first_owed(), @first_owed())
+
   for byte in chunk {
+    invariant are_accounted_for((old self).first_owed(), @first_owed())
+
     if @held == window_size {
-      on_event(:noise(max_frame_size))
+      tell(:noise(max_frame_size), on_event)
       @held -= max_frame_size
     }
 
@@ -86,9 +94,18 @@ export fn Receiver.feed(edit self, chunk: [u8], on_event: fn(Event)) {
 }
 
 // Reports a frame that is still waiting for its last bytes. Call it when a transmission is over.
-export fn Receiver.flush(edit self, on_event: fn(Event)) { @settle(has_tail: false, on_event) }
+export fn Receiver.flush(edit self, on_event: fn(Event)) {
+  // Nothing before `next_number` is left unreported.
+  claim are_accounted_for((old self).first_owed(), @first_owed())
+  claim @first_owed() == @next_number()
+
+  @settle(has_tail: false, on_event)
+}
 
 fn Receiver.follow(edit self, marker: Marker, on_event: fn(Event)) {
+  claim are_accounted_for((old self).first_owed(), @first_owed())
+  claim @open == marker.layout or (@open is none and @last == marker.layout)
+
   Marker { place, layout } = marker
   age = layout.marker_at(place) + marker_size
 
@@ -110,11 +127,13 @@ fn Receiver.follow(edit self, marker: Marker, on_event: fn(Event)) {
 
 // Reports what came between the last frame and the `next`, which began `age` bytes ago.
 fn Receiver.catch_up(edit self, next: Layout, age: Size, on_event: fn(Event)) {
+  claim are_accounted_for(@next_number, next.first_number)
+
   noise = max(@held - age, 0)
   skipped = max(Int(next.first_number) - @next_number, 0)
-  if noise > 0 { on_event(:noise(noise)) }
+  if noise > 0 { tell(:noise(noise), on_event) }
   if skipped > 0 {
-    on_event(:missing(Gap { first_number: @next_number, count: u32(skipped) }))
+    tell(:missing(Gap { first_number: @next_number, count: u32(skipped) }), on_event)
   }
 
   // Noise is a burst only as far as it stands where frames should have been, judging their size by
@@ -126,6 +145,9 @@ fn Receiver.catch_up(edit self, next: Layout, age: Size, on_event: fn(Event)) {
 
 // Mends and reports the open frame. `has_tail` says that its tail marker has just been heard.
 fn Receiver.settle(edit self, has_tail: Bool, on_event: fn(Event)) {
+  claim are_accounted_for((old self).first_owed(), @first_owed())
+  claim @open is none and @last == (old @open else old @last)
+
   layout = @open else return
   var buffer = [u8(0); max_frame_size]
   edit heard = buffer[..layout.size()]
@@ -145,7 +167,7 @@ fn Receiver.settle(edit self, has_tail: Bool, on_event: fn(Event)) {
   is_still_going = @took_frames or heard.load_be16(0) != Place.head.signature
   survey = damage.survey(layout, heard, mended, if is_still_going { @burst } else { 0 })
   report = report_readings(layout, heard, mended, survey.damage, on_event)
-  on_event(:frame(report))
+  tell(:frame(report), on_event)
   @history.add(report.damage, if report.missing > 0 { layout.protection } else { none })
   @burst = survey.unfinished
   @took_frames = false
@@ -203,7 +225,7 @@ fn deliver(layout: Layout, heard: [u8], mended: [u8], index: Size, on_event: fn(
 
   reading = layout.reading(mended, index) else return :missing
   was_repaired = layout.record(mended, index) != layout.record(heard, index)
-  on_event(:reading(Delivery { number: layout.number(index), reading, was_repaired }))
+  tell(:reading(Delivery { number: layout.number(index), reading, was_repaired }), on_event)
   if was_repaired { :repaired } else { :intact }
 }
 
@@ -217,14 +239,17 @@ fn report_readings(
 ) -> FrameReport {
   require heard.size == layout.size(), mended.size == layout.size()
   claim result.intact + result.repaired + result.missing == layout.count
+  claim are_accounted_for(layout.first_number, layout.first_number + layout.count)
 
   var intact = 0, repaired = 0, missing = 0
   for index in 0..layout.count {
+    invariant are_accounted_for(layout.first_number, layout.first_number + index)
+
     match deliver(layout, heard, mended, index, on_event) {
       :intact => intact += 1
       :repaired => repaired += 1
       :missing => {
-        on_event(:missing(Gap { first_number: layout.number(index), count: 1 }))
+        tell(:missing(Gap { first_number: layout.number(index), count: 1 }), on_event)
         missing += 1
       }
     }
@@ -232,4 +257,27 @@ fn report_readings(
 
   Layout { first_number, protection, .. } = layout
   FrameReport { first_number, protection, intact, repaired, missing, damage }
+}
+
+// Every event goes through here, so that claims can say what the caller was told.
+fn tell(event: Event, on_event: fn(Event)) { on_event(event) }
+
+// Returns the first number that the caller has yet to hear about.
+spec fn Receiver.first_owed(self) -> Int {
+  if @open is some(layout) { layout.first_number } else { @next_number }
+}
+
+// Whether the caller was given each reading in `from..to`, or told that it's missing.
+spec fn are_accounted_for(from: Int, to: Int) -> Bool {
+  every number in from..to {
+    any tell(event, _) returned _ { accounts_for(event, number) }
+  }
+}
+
+spec fn accounts_for(event: Event, number: Int) -> Bool {
+  match event {
+    :reading(delivery) => delivery.number == number
+    :missing(gap) => gap.first_number <= number < gap.first_number + gap.count
+    :frame(_) | :noise(_) => false
+  }
 }

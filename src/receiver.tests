@@ -11,8 +11,8 @@ fn hear(edit receiver: Receiver, bytes: [u8]) -> List<Event> {
 }
 
 // Returns the events of a whole transmission, at a new receiver.
-fn receive(bytes: [u8]) -> List<Event> {
-  var receiver = Receiver.new(0)
+fn receive(bytes: [u8], next_number: Int = 0) -> List<Event> {
+  var receiver = Receiver.new(u32(next_number))
   var events = hear(edit receiver, bytes)
   receiver.flush(event => events.push(event))
   events
@@ -111,6 +111,44 @@ test "frames that were never heard are reported when the next one comes" {
   events = receive(List.filled(33, u8(7)) + sample_frames(900, 1, modest))
   expect events[..2] == [:noise(33), :missing(Gap { first_number: 0, count: 900 })]
   expect delivered(events) == [900]
+}
+
+fn gaps(events: [Event]) -> List<(Int, Int)> {
+  events.filter_map(event => {
+    :missing(gap) = event else return none
+    (Int(gap.first_number), Int(gap.count))
+  })
+}
+
+const large_numbers = [0, 1, 65_535, 65_536, 70_000, 0x7fff_ffff, 0x8000_0000, 0xffff_fffd]
+
+test "a gap of any size is reported exactly, from any saved number" {
+  (saved, first) = (each(large_numbers), each(large_numbers))
+  var receiver = Receiver.new(u32(saved))
+  expect receiver.next_number() == saved
+  events = hear(edit receiver, sample_frames(first, 2, modest))
+  expect gaps(events) == if saved < first { [(saved, first - saved)] } else { List<(Int, Int)>() }
+  expect delivered(events) == [first, first + 1] and receiver.next_number() == first + 2
+  expect reports(events).map(r => (Int(r.first_number), r.protection)) == [(first, modest)]
+}
+
+test "the very last reading can be reported missing" {
+  var receiver = Receiver.new(0xffff_fffd)
+  var events = hear(edit receiver, sample_frames(0xffff_fffd, 2, modest)[..34])
+  receiver.flush(event => events.push(event))
+  expect delivered(events) == [0xffff_fffd] and gaps(events) == [(0xffff_fffe, 1)]
+  expect receiver.next_number() == 0xffff_ffff
+}
+
+test "a shore that restarts from its saved number leaves no silent gap" {
+  sent = sample_frames(70_000, 5, modest) + sample_frames(70_005, 5, modest)
+  for at in 0..=sent.size {
+    var first = Receiver.new(69_990)
+    var events = hear(edit first, sent[..at])
+    var second = Receiver.new(first.next_number())
+    events.append(hear(edit second, sent[at..] + sample_frames(70_010, 1, modest)))
+    expect Set.of(accounted(events)) == Set.of(numbers(69_990, 70_011))
+  }
 }
 
 test "a buoy that starts counting again is still heard" {
@@ -260,14 +298,14 @@ type Mishap =
 
 type Voyage = List<(Protection, Mishap)> where it.size <= 6
 
-data Transmission { bytes: List<u8>, count: Int, promised: List<Int> }
+data Transmission { bytes: List<u8>, next_number: Int, promised: List<Int> }
 
 // Sends a frame for each mishap, and then a good one. `promised` are the readings that have to
 // arrive.
-fn transmit(voyage: Voyage, edit rng: random.Rng) -> Transmission {
-  var bytes = List<u8>(), count = 0, promised = List<Int>()
+fn transmit(voyage: Voyage, first_number: Int, edit rng: random.Rng) -> Transmission {
+  var bytes = List<u8>(), next_number = first_number, promised = List<Int>()
   for (protection, mishap) in voyage + [(modest, Mishap.untouched)] {
-    layout = Layout { ..sample_layout(edit rng, protection), first_number: u32(count) }
+    layout = Layout { ..sample_layout(edit rng, protection), first_number: u32(next_number) }
     var heard = sample_frame(layout)
     at = rng.below(heard.size)
     match mishap {
@@ -283,14 +321,14 @@ fn transmit(voyage: Voyage, edit rng: random.Rng) -> Transmission {
     }
 
     if mishap is :untouched | :covered_burst | :noise_after {
-      promised.append(numbers(count, count + layout.count))
+      promised.append(numbers(next_number, next_number + layout.count))
     }
 
     bytes.append(heard)
-    count += layout.count
+    next_number += layout.count
   }
 
-  Transmission { bytes, count, promised }
+  Transmission { bytes, next_number, promised }
 }
 
 test "whatever befalls other frames, good ones arrive and each reading is accounted for once" (
@@ -298,15 +336,16 @@ test "whatever befalls other frames, good ones arrive and each reading is accoun
   seed: u32,
 ) {
   var rng = random.new(seed)
-  sent = transmit(voyage, edit rng)
-  events = receive(sent.bytes)
-  expect accounted(events) == numbers(0, sent.count)
+  first_number = each(0, rng.below(0xffff_0000))
+  sent = transmit(voyage, first_number, edit rng)
+  events = receive(sent.bytes, first_number)
+  expect accounted(events) == numbers(first_number, sent.next_number)
   expect Set.of(delivered(events)).has_all(Set.of(sent.promised))
 }
 
 test "the size of the chunks changes nothing" (voyage: Voyage, seed: u32) {
   var rng = random.new(seed)
-  bytes = transmit(voyage, edit rng).bytes
+  bytes = transmit(voyage, 0, edit rng).bytes
   var receiver = Receiver.new(0), events = List<Event>(), at = 0
   while at < bytes.size {
     chunk = bytes[at..].first_items(rng.below(1 << rng.below(9)))

@@ -120,6 +120,23 @@ static void static_is_only_noise(void) {
   EXPECT(tally.delivered == 1 && tally.missing == 0 && tally.noise == sizeof air);
 }
 
+static void keep_gap(void *context, const buoy_Event *event) {
+  if (event->kind == buoy_Event_missing) *(buoy_Gap *)context = event->missing;
+}
+
+static void the_largest_numbers_reach_the_caller_whole(void) {
+  buoy_Protection protection = {.depth = 4, .parity = 4};
+  buoy_PackedOrPackError packed =
+    buoy_pack((buoy_ReadingSlice){readings, 1}, UINT32_MAX - 1, &protection, (buoy_MutableBytes){air, 78});
+  EXPECT(packed.kind == buoy_PackedOrPackError_ok);
+
+  buoy_Gap gap = {0};
+  buoy_Receiver_new(70000, &receiver);
+  buoy_Receiver_feed(&receiver, (buoy_Bytes){air, 78}, keep_gap, &gap);
+  EXPECT(gap.first_number == 70000 && gap.count == UINT32_MAX - 70001);
+  EXPECT(buoy_Receiver_next_number(&receiver) == UINT32_MAX);
+}
+
 int main(void) {
   for (uint32_t number = 0; number < YEAR; number++) readings[number] = sea_reading(&gale, number);
   small_budgets_are_respected();
@@ -128,4 +145,5 @@ int main(void) {
   a_year_goes_in_one_batch((buoy_Protection){.depth = buoy_max_depth, .parity = buoy_max_parity});
   wreckage_invents_nothing_and_spoils_nothing_after_it();
   static_is_only_noise();
+  the_largest_numbers_reach_the_caller_whole();
 }
