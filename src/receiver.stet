@@ -75,20 +75,35 @@ export fn Receiver.feed(edit self, chunk: [u8], on_event: fn(Event)) {
   // No gap is silent: each number that it moves past is delivered or reported missing.
   claim are_accounted_for((old self).first_owed(), @first_owed())
 
-  for byte in chunk {
-    invariant are_accounted_for((old self).first_owed(), @first_owed())
+  // Whatever came before a frame, each of its readings that passes its check is delivered.
+  claim every layout: Layout {
+    if is_frame(chunk, layout) { are_delivered(layout, chunk) }
+  }
 
-    if @held == window_size {
-      tell(:noise(max_frame_size), on_event)
-      @held -= max_frame_size
+  for at, byte in chunk {
+    invariant are_accounted_for((old self).first_owed(), @first_owed())
+    invariant if at <= window_size { @window.last(at) == chunk[..at] }
+    invariant every layout: Layout {
+      if is_frame(chunk, layout) and marker_size <= at < chunk.size {
+        @open == layout and @held == at
+      }
     }
 
-    @window.push(byte)
-    @held += 1
-    if frame.read_marker(@window.last(marker_size)) is some(marker) {
-      @follow(marker, on_event)
-    } else if @open is some(layout) and @held >= layout.size() {
-      @flush(on_event)
+    invariant every layout: Layout {
+      if is_frame(chunk, layout) and at == chunk.size { are_delivered(layout, chunk) }
+    }
+
+    @take_byte(byte, on_event)
+    prove if marker_size <= at + 1 <= window_size {
+      @window.last(marker_size) == chunk[at + 1 - marker_size..at + 1]
+    }
+
+    prove every layout: Layout {
+      if is_frame(chunk, layout) and at + 1 == chunk.size { are_delivered(layout, chunk) }
+    } by {
+      prove @window.last(layout.size()) == chunk
+      prove not is_stray(@latest_marker(), layout, at + 1)
+      prove are_delivered(layout, @window.last(layout.size()))
     }
   }
 }
@@ -102,9 +117,44 @@ export fn Receiver.flush(edit self, on_event: fn(Event)) {
   @settle(has_tail: false, on_event)
 }
 
+fn Receiver.take_byte(edit self, byte: u8, on_event: fn(Event)) {
+  claim @window.last(window_size) == (old @window).last(window_size)[1..] + [byte]
+  claim are_accounted_for((old self).first_owed(), @first_owed())
+
+  // No marker is ignored, and a head marker starts afresh.
+  claim if @latest_marker() is some(marker) { @is_at(marker.layout) }
+  claim if @latest_marker() is some(marker) and marker.place == :head {
+    @open == marker.layout and @held == marker_size
+  }
+
+  // Only a stray marker can interrupt a frame, whose last byte delivers it.
+  claim if old @open is some(layout)
+      and marker_size <= old @held < layout.size()
+      and not is_stray(@latest_marker(), layout, old @held + 1) {
+    if old @held + 1 < layout.size() {
+      @open == layout and @held == old @held + 1
+    } else {
+      are_delivered(layout, @window.last(layout.size()))
+    }
+  }
+
+  if @held == window_size {
+    tell(:noise(max_frame_size), on_event)
+    @held -= max_frame_size
+  }
+
+  @window.push(byte)
+  @held += 1
+  if frame.read_marker(@window.last(marker_size)) is some(marker) {
+    @follow(marker, on_event)
+  } else if @open is some(layout) and @held >= layout.size() {
+    @flush(on_event)
+  }
+}
+
 fn Receiver.follow(edit self, marker: Marker, on_event: fn(Event)) {
   claim are_accounted_for((old self).first_owed(), @first_owed())
-  claim @open == marker.layout or (@open is none and @last == marker.layout)
+  claim @is_at(marker.layout)
 
   Marker { place, layout } = marker
   age = layout.marker_at(place) + marker_size
@@ -147,6 +197,9 @@ fn Receiver.catch_up(edit self, next: Layout, age: Size, on_event: fn(Event)) {
 fn Receiver.settle(edit self, has_tail: Bool, on_event: fn(Event)) {
   claim are_accounted_for((old self).first_owed(), @first_owed())
   claim @open is none and @last == (old @open else old @last)
+  claim if old @open is some(layout) and old @held == layout.size() {
+    are_delivered(layout, @window.last(layout.size()))
+  }
 
   layout = @open else return
   var buffer = [u8(0); max_frame_size]
@@ -240,10 +293,12 @@ fn report_readings(
   require heard.size == layout.size(), mended.size == layout.size()
   claim result.intact + result.repaired + result.missing == layout.count
   claim are_accounted_for(layout.first_number, layout.first_number + layout.count)
+  claim are_delivered(layout, mended)
 
   var intact = 0, repaired = 0, missing = 0
   for index in 0..layout.count {
     invariant are_accounted_for(layout.first_number, layout.first_number + index)
+    invariant every earlier in 0..index { is_delivered(layout, mended, earlier) }
 
     match deliver(layout, heard, mended, index, on_event) {
       :intact => intact += 1
@@ -279,5 +334,44 @@ spec fn accounts_for(event: Event, number: Int) -> Bool {
     :reading(delivery) => delivery.number == number
     :missing(gap) => gap.first_number <= number < gap.first_number + gap.count
     :frame(_) | :noise(_) => false
+  }
+}
+
+// Whether the bytes are as long as the frame, begin with its head marker, and have no marker that
+// isn't its own and in its place. Any of the other bytes may be ruined.
+spec fn is_frame(bytes: [u8], layout: Layout) -> Bool {
+  bytes.size == layout.size()
+    and frame.read_marker(bytes[..marker_size]) == Marker { place: :head, layout }
+    and every end in marker_size..=bytes.size {
+      not is_stray(frame.read_marker(bytes[end - marker_size..end]), layout, end)
+    }
+}
+
+// Whether a marker that ends `end` bytes into a frame doesn't belong there.
+spec fn is_stray(heard: Marker?, layout: Layout, end: Int) -> Bool {
+  heard is some(marker)
+    and (marker.layout != layout or end != layout.marker_at(marker.place) + marker_size)
+}
+
+spec fn Receiver.latest_marker(self) -> Marker? { frame.read_marker(@window.last(marker_size)) }
+
+// Whether this frame is the one that's open, or else the one that was just reported.
+spec fn Receiver.is_at(self, layout: Layout) -> Bool {
+  @open == layout or (@open is none and @last == layout)
+}
+
+// Whether the caller was given each of a frame's readings that passes its check.
+spec fn are_delivered(layout: Layout, bytes: [u8]) -> Bool {
+  bytes.size == layout.size()
+    and every index in 0..layout.count { is_delivered(layout, bytes, index) }
+}
+
+spec fn is_delivered(layout: Layout, bytes: [u8], index: Int) -> Bool {
+  if layout.reading(bytes, index) is some(reading) {
+    any tell(event, _) returned _ {
+      event is :reading(delivery)
+        and delivery.number == layout.first_number + index
+        and delivery.reading == reading
+    }
   }
 }

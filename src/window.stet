@@ -14,6 +14,8 @@ pub type Window { bytes: [u8; buffer_size], end: Int } where window_size <= end 
 pub fn Window.new() -> Window { Window { bytes: [0; buffer_size], end: window_size } }
 
 pub fn Window.push(edit self, byte: u8) {
+  claim @last(window_size) == (old self).last(window_size)[1..] + [byte]
+
   if @end == buffer_size {
     @bytes.copy_items(buffer_size - window_size, 0, window_size)
     @end = window_size
