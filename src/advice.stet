@@ -16,7 +16,7 @@ const calm_parity = 4
 const burst_share = 8
 
 // The oldest comes first.
-pub type History { recent: [Damage; advice_frames] }
+pub type History { pub readonly recent: [Damage; advice_frames] }
 
 pub fn History.new() -> History { History { recent: [Damage {}; advice_frames] } }
 

@@ -51,13 +51,17 @@ pub type Receiver {
   // Whether that burst took frames that were never found, and so is in no report yet.
   took_frames: Bool = false,
   history: History,
+  // Every frame's report so far. It's only for proofs, and takes no memory.
+  reports: ProofOnly<List<FrameReport>> = proof_only([]),
 }
+  claim is_history_of(@history, @reports)
   claim if @last is some(layout) { @next_number == layout.first_number + layout.count }
 
 // `next_number` is the number of the first reading to expect, which is 0 for a new buoy. If the
 // first frame starts after it, those in between are reported missing.
 export fn Receiver.new(next_number: u32) -> Receiver {
   claim result.next_number() == next_number and result.first_owed() == next_number
+  claim result.reports.size == 0
 
   Receiver { window: Window.new(), held: 0, open: none, next_number, history: History.new() }
 }
@@ -67,7 +71,23 @@ export fn Receiver.new(next_number: u32) -> Receiver {
 export fn Receiver.next_number(self) -> u32 { @next_number }
 
 // Returns the protection that the buoy should use next, going by the last `advice_frames` frames.
-export fn Receiver.advice(self) -> Protection { @history.advice() }
+export fn Receiver.advice(self) -> Protection {
+  spec recent = @reports[max(@reports.size - 32, 0)..]
+
+  // It covers each recent frame's bursts with a quarter to spare, and more than any protection that
+  // lost a reading, or else it's the most there is.
+  claim result == Protection { depth: 32, parity: 64 } or every report in recent {
+    4 * result.cover() >= 5 * report.damage.burst_bytes
+      and (report.missing == 0 or result.cover() > report.protection.cover())
+  }
+
+  // After 32 undamaged frames it's back to the least, however bad the storm was.
+  claim if every report in recent { report.missing == 0 and report.damage == Damage {} } {
+    result == Protection { depth: 4, parity: 4 }
+  }
+
+  @history.advice()
+}
 
 // Takes the next bytes that arrived, and calls `on_event` for each thing that they settle. A frame
 // is reported as soon as its last byte is in. `on_event` mustn't use this receiver.
@@ -201,6 +221,17 @@ fn Receiver.settle(edit self, has_tail: Bool, on_event: fn(Event)) {
     are_delivered(layout, @window.last(layout.size()))
   }
 
+  // The open frame's report is what the caller is told, and what the advice will go by.
+  claim if old @open is some(layout) {
+    any tell(event, _) returned _ {
+      event is :frame(report)
+        and @reports == old @reports + [report]
+        and is_report_of(report, layout, @mended[..layout.size()])
+    }
+  } else {
+    @reports == old @reports
+  }
+
   layout = @open else return
   var buffer = [u8(0); max_frame_size]
   edit heard = buffer[..layout.size()]
@@ -222,6 +253,7 @@ fn Receiver.settle(edit self, has_tail: Bool, on_event: fn(Event)) {
   report = report_readings(layout, heard, mended, survey.damage, on_event)
   tell(:frame(report), on_event)
   @history.add(report.damage, if report.missing > 0 { layout.protection } else { none })
+  @reports = proof_only(@reports + [report])
   @burst = survey.unfinished
   @took_frames = false
   @next_number = layout.number(layout.count)
@@ -294,11 +326,13 @@ fn report_readings(
   claim result.intact + result.repaired + result.missing == layout.count
   claim are_accounted_for(layout.first_number, layout.first_number + layout.count)
   claim are_delivered(layout, mended)
+  claim is_report_of(result, layout, mended) and result.damage == damage
 
   var intact = 0, repaired = 0, missing = 0
   for index in 0..layout.count {
     invariant are_accounted_for(layout.first_number, layout.first_number + index)
     invariant every earlier in 0..index { is_delivered(layout, mended, earlier) }
+    invariant missing == lost_count(layout, mended, index)
 
     match deliver(layout, heard, mended, index, on_event) {
       :intact => intact += 1
@@ -374,4 +408,38 @@ spec fn is_delivered(layout: Layout, bytes: [u8], index: Int) -> Bool {
         and delivery.reading == reading
     }
   }
+}
+
+spec fn is_report_of(report: FrameReport, layout: Layout, mended: [u8]) -> Bool {
+  mended.size == layout.size()
+    and report.first_number == layout.first_number
+    and report.protection == layout.protection
+    and report.missing == lost_count(layout, mended, layout.count)
+}
+
+// Returns how many of a frame's first `count` readings fail their checks.
+spec fn lost_count(layout: Layout, bytes: [u8], count: Int) -> Int {
+  require bytes.size == layout.size(), 0 <= count <= layout.count
+
+  range_list(0, count).count(index => layout.reading(bytes, index) is none)
+}
+
+// Whether the history holds the last 32 reports, and nothing else.
+spec fn is_history_of(history: History, reports: [FrameReport]) -> Bool {
+  opaque
+
+  every at, damage in history.recent {
+    damage
+      == if reports.get(reports.size - 32 + at) is some(report) {
+        as_recorded(report)
+      } else {
+        Damage {}
+      }
+  }
+}
+
+// Returns what the history holds for a report.
+spec fn as_recorded(report: FrameReport) -> Damage {
+  least = if report.missing > 0 { report.protection.cover() + 1 } else { 0 }
+  Damage { ..report.damage, burst_bytes: max(report.damage.burst_bytes, least) }
 }

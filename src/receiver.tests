@@ -287,6 +287,48 @@ test "the advice mends the same burst the next time, wherever it falls" (
   expect delivered(hear(edit receiver, after)) == numbers(sent, sent + batch)
 }
 
+const calm = Protection { depth: 4, parity: 4 }
+
+// Returns a frame that loses one reading. Nearly all its damage is in the parity, where it can't be
+// seen.
+fn beaten_unseen(protection: Protection, edit rng: random.Rng) -> List<u8> {
+  var heard = sample_frames(0, 3, protection)
+  ruin(edit heard[34..54], edit rng)
+  ruin(edit heard[88..heard.size - 14], edit rng)
+  heard
+}
+
+test "after a frame loses a reading, the advice covers more than that frame did" (
+  protection: Protection,
+  seed: u32,
+) {
+  var receiver = Receiver.new(0), rng = random.new(seed)
+  events = hear(edit receiver, beaten_unseen(protection, edit rng))
+  expect reports(events).map(report => (report.missing, report.damage.burst_bytes)) == [(1, 20)]
+  expect receiver.advice().cover() >= min(protection.cover() + 1, 1024)
+}
+
+test "a lost reading raises the advice for just 32 frames, whatever noise or flushes come between" {
+  var receiver = Receiver.new(0), rng = random.new(1)
+  _ = hear(edit receiver, beaten_unseen(strong, edit rng))
+  for number in 3..35 {
+    expect receiver.advice() == Protection { depth: 4, parity: 40 }
+    _ = hear(edit receiver, rng.bytes(30) + sample_frames(number, 1, strong))
+    receiver.flush(_ => {})
+  }
+
+  expect receiver.advice() == calm
+}
+
+test "a strong protection that mends a small burst isn't taken for beaten" {
+  var receiver = Receiver.new(0), rng = random.new(1)
+  expect receiver.advice() == calm
+  var heard = sample_frames(0, 3, strong)
+  ruin(edit heard[40..44], edit rng)
+  _ = hear(edit receiver, heard)
+  expect receiver.advice() == calm
+}
+
 type Mishap =
   | untouched
   | covered_burst
