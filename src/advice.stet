@@ -1,6 +1,6 @@
 // Recommends protection from the damage to recent frames.
 
-import ./damage { Damage }
+import ./damage { Damage, Length }
 import ./frame { Protection, max_depth, max_parity }
 
 // A burst counts until this many more frames have been reported.
@@ -49,9 +49,30 @@ pub fn History.advice(self) -> Protection {
     result == Protection { depth: 4, parity: 4 }
   }
 
+  // No codeword gets more than it can correct, even if each burst leaves its odd bytes in the same
+  // one.
+  claim result == Protection { depth: 32, parity: 64 } or every damage in @recent {
+    damage.burst_bytes + damage.bursts * (result.depth - 1) < result.cover() + result.depth
+  }
+
+  // Where no frame had more than one burst, it spends about three bytes for each of the longest.
+  claim every limit: Length {
+    if every damage in @recent { is_one_burst_within(damage, limit) } {
+      result.depth * result.parity <= 3 * limit + 16
+    }
+  }
+
   var longest = 0, bytes = 0, bursts = 1
   for at, damage in @recent {
-    invariant bursts >= 1 and every earlier in @recent[..at] { earlier.burst_bytes <= bytes }
+    invariant bursts >= 1 and every earlier in @recent[..at] {
+      earlier.burst_bytes <= bytes and earlier.bursts <= bursts
+    }
+
+    invariant every limit: Length {
+      if every each in @recent { is_one_burst_within(each, limit) } {
+        bursts == 1 and longest == bytes <= limit
+      }
+    }
 
     longest = max(longest, damage.longest_burst)
     bytes = max(bytes, damage.burst_bytes)
@@ -59,6 +80,8 @@ pub fn History.advice(self) -> Protection {
   }
 
   for depth in longest.ceil_div(burst_share).clamp(calm_depth, max_depth)..=max_depth {
+    invariant if bursts == 1 and longest == bytes { depth == 4 or 8 * depth <= bytes + 7 }
+
     // At worst, each burst leaves its odd bytes in the same codeword.
     wrong = (bytes + bursts * (depth - 1)) / depth
 
@@ -68,4 +91,8 @@ pub fn History.advice(self) -> Protection {
   }
 
   Protection { depth: max_depth, parity: max_parity }
+}
+
+spec fn is_one_burst_within(damage: Damage, limit: Int) -> Bool {
+  damage.bursts <= 1 and damage.burst_bytes == damage.longest_burst <= limit
 }

@@ -1,5 +1,3 @@
-import ./damage { Length }
-
 const calm = Protection { depth: 4, parity: 4 }
 
 fn equal_bursts(count: Length, length: Length) -> Damage {
@@ -22,6 +20,24 @@ test advice_after {
   1, 300  => (32, 26)
   1, 800  => (32, 64)
   1, 9000 => (32, 64)
+}
+
+test "any one burst is covered with a quarter to spare, at about three bytes for each" {
+  for length in 0..=1100 {
+    (depth, parity) = advice_after(1, length)
+    expect depth * (parity / 2) >= min(length + length.ceil_div(4), 1024)
+    expect depth * parity <= 3 * length + 16
+  }
+}
+
+test "the advice for several frames covers the worst of each kind" {
+  var history = History.new()
+  for (count, length) in [(1, 80), (12, 1), (3, 40), (0, 0)] {
+    history.add(equal_bursts(count, length), none)
+  }
+
+  // The longest burst sets the depth, and 120 bytes in 12 bursts can put 22 in one codeword.
+  expect history.advice() == Protection { depth: 10, parity: 56 }
 }
 
 test "a burst is remembered for 32 frames, and then forgotten" {
