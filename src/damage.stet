@@ -42,14 +42,37 @@ pub fn survey(layout: Layout, heard: [u8], mended: [u8], carried: Carried) -> Su
 fn mark_ruined(layout: Layout, heard: [u8], mended: [u8], edit is_ruined: [Bool]) {
   require heard.size == layout.size(), mended.size == heard.size, is_ruined.size == heard.size
 
+  // A lost record counts whole, and in any other just the bytes that were mended count.
+  claim every at in 14..14 + 20 * layout.count {
+    is_ruined[at] == (heard[at] != mended[at] or layout.reading(mended, (at - 14) / 20) is none)
+  }
+
+  // Where a reading is lost, nothing after the records counts if the markers there are unharmed.
+  claim if not repair.is_whole(layout, mended)
+      and layout.has_marker(heard, :middle)
+      and layout.has_marker(heard, :tail) {
+    every at in 14 + 20 * layout.count..heard.size { not is_ruined[at] }
+  }
+
   var buffer = [u8(0); max_frame_size]
   edit sent = buffer[..heard.size]
   sent.copy_from(mended)
   frame.enclose(layout, edit sent)
-  for at, byte in heard { is_ruined[at] = byte != sent[at] }
+  for at, byte in heard {
+    invariant every earlier in 0..at { is_ruined[earlier] == (heard[earlier] != sent[earlier]) }
+
+    is_ruined[at] = byte != sent[at]
+  }
+
   if repair.is_whole(layout, mended) { return }
 
   for index in 0..layout.count {
+    invariant every at in 0..heard.size {
+      is_ruined[at]
+        == (heard[at] != sent[at]
+          or (14 <= at < 14 + 20 * index and layout.reading(mended, (at - 14) / 20) is none))
+    }
+
     if layout.reading(mended, index) is none {
       at = marker_size + index * record_size
       is_ruined[at..at + record_size].fill(true)
@@ -68,6 +91,9 @@ fn measure(is_ruined: [Bool], carried: Carried) -> Survey {
   require is_ruined.size <= max_frame_size
   claim result.damage.ruined_bytes == is_ruined.count(is_hit => is_hit)
   claim result.damage.burst_bytes >= max(result.damage.ruined_bytes, result.damage.longest_burst)
+
+  // No ruined byte adds more than itself and a lull, so an unharmed frame adds nothing.
+  claim result.damage.burst_bytes <= carried + 17 * result.damage.ruined_bytes
 
   // The latest burst is `start..end`.
   var start = -carried, end = 0

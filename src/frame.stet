@@ -199,10 +199,15 @@ pub fn write(layout: Layout, readings: [Reading], edit frame: [u8]) {
 }
 
 spec fn has_markers(layout: Layout, frame: [u8]) -> Bool {
-  frame.size == layout.size()
-    and spells(frame[..14], Marker { place: :head, layout })
-    and spells(frame[14 + 20 * layout.count..][..14], Marker { place: :middle, layout })
-    and spells(frame[frame.size - 14..], Marker { place: :tail, layout })
+  layout.has_marker(frame, :head)
+    and layout.has_marker(frame, :middle)
+    and layout.has_marker(frame, :tail)
+}
+
+// Whether one of a frame's markers is just as it was sent.
+pub spec fn Layout.has_marker(self, frame: [u8], place: Place) -> Bool {
+  at = @marker_at(place)
+  frame.size == @size() and frame[at..at + marker_size] == Marker { place, layout: self }.bytes()
 }
 
 // Writes the markers and the parity around the records that are already in `frame`.

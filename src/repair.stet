@@ -79,6 +79,7 @@ fn correct_body(edit body: [u8], protection: Protection, is_suspect: [Bool]) {
 // Returns whether every record of a frame passes its check.
 pub fn is_whole(layout: Layout, bytes: [u8]) -> Bool {
   require bytes.size == layout.size()
+  claim result == every index in 0..layout.count { layout.reading(bytes, index) is not none }
 
   for index in 0..layout.count {
     if layout.reading(bytes, index) is none { return false }
