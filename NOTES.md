@@ -35,9 +35,14 @@
   reported missing may be delivered after all, when the frame's tail comes.
 - Bytes that never came count as a burst, as when a frame is cut short or the shore tunes in late.
   Frames that left no trace at all, and noise between frames that lost nothing, don't count.
-- Ruined bytes with up to 16 good ones between them are one burst.
+- Ruined bytes with up to 16 good ones between them are one burst. A burst is followed into the
+  next frame if it ruined one of the two bytes on each side of the join.
 - Where a frame lost a reading or some bytes, its damage is an estimate, which errs on the high side
-  for a single burst.
+  for a single burst. A lost record counts whole. So does all the parity, but only if one of the two
+  bytes before or after it was ruined.
+- Noise where frames went missing counts as a burst only up to the size that their readings would take
+  in frames like the next one. So it can be too short if the buoy has just cut its protection or
+  enlarged its batches.
 - After a frame loses a reading, the advice covers more than that frame did, up to the most there is.
 - The advice doesn't know the budget. `pack` never weakens a protection by itself, and `afford` does.
 - Numbers don't wrap. The last is 4,294,967,294.

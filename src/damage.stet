@@ -8,6 +8,11 @@ import ./repair
 // zeros as they were. So it takes more good bytes than this to end a burst.
 const longest_lull = 16
 
+// A burst is taken to cross an edge if it ruined any of this many bytes beside it. Going by one
+// byte would miss one crossing in 256, and going by more would spend battery on those that stop
+// short.
+const edge_size = 2
+
 // A burst is followed back into earlier frames for this many bytes, which is more than any
 // protection covers.
 pub type Carried = Int where 0 <= it <= max_frame_size
@@ -83,7 +88,8 @@ fn mark_ruined(layout: Layout, heard: [u8], mended: [u8], edit is_ruined: [Bool]
   // reached either side of it.
   parity_at = layout.marker_at(:middle) + marker_size
   tail_at = layout.marker_at(:tail)
-  was_reached = is_ruined[parity_at - 1] or is_ruined[tail_at]
+  was_reached = is_ruined[parity_at - edge_size..parity_at].has(true)
+    or is_ruined[tail_at..tail_at + edge_size].has(true)
   is_ruined[parity_at..tail_at].fill(was_reached)
 }
 
@@ -111,8 +117,9 @@ fn measure(is_ruined: [Bool], carried: Carried) -> Survey {
     longest_burst = max(longest_burst, end - start)
   }
 
+  is_still_going = is_ruined.last_items(edge_size).has(true)
   Survey {
     damage: Damage { ruined_bytes, bursts, burst_bytes, longest_burst },
-    unfinished: if end == is_ruined.size { min(end - start, max_frame_size) } else { 0 },
+    unfinished: if is_still_going { min(is_ruined.size - start, max_frame_size) } else { 0 },
   }
 }

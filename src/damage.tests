@@ -10,8 +10,9 @@ fn measured(picture: Str, carried: Carried) -> (Int, Int, Int, Int, Int) {
 
 test measured {
   "......", 0                => (0, 0, 0, 0, 0)
-  ".##.#.", 0                => (3, 1, 4, 4, 0)
-  "#................#.", 0   => (2, 1, 18, 18, 0)
+  ".##.#.", 0                => (3, 1, 4, 4, 5)
+  ".##.#..", 0               => (3, 1, 4, 4, 0)
+  "#................#.", 0   => (2, 1, 18, 18, 19)
   "#.................###", 0 => (4, 2, 4, 3, 3)
   "##....", 50               => (2, 1, 52, 52, 0)
   "......", 50               => (0, 1, 50, 50, 0)
@@ -64,10 +65,12 @@ test surveyed {
   [(0, 150)]              => (154, 1, 154)
   [(60, 214)]             => (160, 1, 160)
   [(60, 226)]             => (172, 1, 172)
+  [(60, 227)]             => (293, 1, 294)
   [(60, 228)]             => (294, 1, 294)
   [(60, 240)]             => (294, 1, 294)
   [(60, 362)]             => (308, 1, 308)
   [(40, 190), (300, 349)] => (281, 2, 160)
+  [(40, 190), (349, 362)] => (293, 2, 160)
   [(40, 190), (350, 362)] => (172, 2, 160)
 }
 

@@ -258,6 +258,21 @@ test "a burst that drowns whole frames is reported with the next" {
   expect longest_bursts(heard) == [5, 498 - 161]
 }
 
+// Static leaves one byte in 256 as it was, which `ruin` never does. The bursts run from the records
+// far into the parity, from one frame into the next, and over a whole frame.
+test "a byte that's right by luck doesn't shorten a burst, wherever it is" {
+  sent =
+    sample_frames(0, 10, strong) + sample_frames(10, 10, strong) + sample_frames(20, 10, strong)
+  (from, to) = each((60, 340), (320, 410), (340, 750))
+  var rng = random.new(1)
+  for lucky in from + 1..to - 1 {
+    var heard = copy sent
+    ruin(edit heard[from..to], edit rng)
+    heard[lucky] = sent[lucky]
+    expect longest_bursts(heard).any(length => length >= to - from)
+  }
+}
+
 test "neither an idle radio's noise nor a spell switched off is a burst" {
   var rng = random.new(1)
   heard = sample_frames(0, 5, modest) + rng.bytes(900) + sample_frames(5, 5, modest)
