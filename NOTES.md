@@ -41,8 +41,11 @@
   for a single burst. A lost record counts whole. So does all the parity, but only if one of the two
   bytes before or after it was ruined.
 - Noise where frames went missing counts as a burst only up to the size that their readings would take
-  in frames like the next one. So it can be too short if the buoy has just cut its protection or
-  enlarged its batches.
+  in frames like the next one. So it can be too short if the lost frames had more protection than
+  that one, or fewer readings.
+- If a frame's readings are mostly zeros, its parity can hold a copy of its middle marker. Where the
+  head and the middle are both ruined, that copy can get the start of the frame reported as noise, and
+  its burst measured short.
 - After a frame loses a reading, the advice covers more than that frame did, up to the most there is.
 - The advice doesn't know the budget. `pack` never weakens a protection by itself, and `afford` does.
 - Numbers don't wrap. The last is 4,294,967,294.

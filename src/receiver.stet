@@ -371,8 +371,8 @@ spec fn accounts_for(event: Event, number: Int) -> Bool {
   }
 }
 
-// Whether the bytes are as long as the frame, begin with its head marker, and have no marker that
-// isn't its own and in its place. Any of the other bytes may be ruined.
+// Whether the bytes are as long as the frame, begin with its head marker, and have no stray one.
+// Any of the other bytes may be ruined.
 spec fn is_frame(bytes: [u8], layout: Layout) -> Bool {
   bytes.size == layout.size()
     and frame.read_marker(bytes[..marker_size]) == Marker { place: :head, layout }
@@ -381,10 +381,12 @@ spec fn is_frame(bytes: [u8], layout: Layout) -> Bool {
     }
 }
 
-// Whether a marker that ends `end` bytes into a frame doesn't belong there.
+// Whether a marker that ends `end` bytes into a frame doesn't belong there. Its own middle marker
+// may be anywhere, since the parity can hold a copy.
 spec fn is_stray(heard: Marker?, layout: Layout, end: Int) -> Bool {
   heard is some(marker)
-    and (marker.layout != layout or end != layout.marker_at(marker.place) + marker_size)
+    and (marker.layout != layout
+      or (marker.place != :middle and end != layout.marker_at(marker.place) + marker_size))
 }
 
 spec fn Receiver.latest_marker(self) -> Marker? { frame.read_marker(@window.last(marker_size)) }

@@ -239,6 +239,34 @@ test "a reading that's forged to look like a marker loses no reading, and invent
   expect Set.of(heard) == Set.of(numbers(0, 5).map(number => (number, batch[number])))
 }
 
+// Some parities repeat a codeword's last byte of data if the bytes before it are zeros.
+test "a copy of the middle marker in the parity costs no reading, wherever a covered burst falls" {
+  (depth, parity) = each((20, 6), (32, 24))
+  protection = Protection { depth: u8(depth), parity: u8(parity) }
+  layout = Layout { first_number: 0, count: 1, protection }
+  reading = Reading {
+    taken_at: 0,
+    wave_height_cm: 0,
+    wave_period_ms: 0,
+    wave_direction_degrees: 0,
+    wind_speed_cm_per_s: 0,
+    pressure_tenths_hpa: 0,
+    water_hundredths_celsius: 900,
+  }
+
+  var sent = List.filled(layout.size(), u8(0)), rng = random.new(1)
+  frame.write(layout, [reading], edit sent)
+  expect sent[48..].contains(sent[34..48])
+
+  for at in 0..=sent.size {
+    var heard = copy sent
+    ruin(edit heard[at..].first_items(protection.cover()), edit rng)
+    events = receive(heard)
+    expect events.any(event => event is :reading(delivery) and delivery.reading == reading)
+    expect accounted(events) == [0]
+  }
+}
+
 fn longest_bursts(bytes: [u8]) -> List<Int> {
   reports(receive(bytes)).map(report => report.damage.longest_burst)
 }
