@@ -14,6 +14,9 @@ fn advice_after(count: Length, length: Length) -> (Int, Int) {
 test advice_after {
   0, 0    => (4, 4)
   1, 1    => (4, 4)
+  1, 32   => (4, 20)
+  1, 33   => (5, 18)
+  4, 22   => (4, 64)
   1, 40   => (5, 20)
   3, 40   => (6, 56)
   10, 1   => (4, 26)

@@ -2,6 +2,9 @@ import random
 import ./frame { Protection }
 import ./samples { ruin, sample_frame, sample_layout }
 
+// The claims on calm weather take this to mean no damage.
+expect Damage {} == Damage { ruined_bytes: 0, bursts: 0, burst_bytes: 0, longest_burst: 0 }
+
 // Measures a picture of a frame, in which # is a ruined byte.
 fn measured(picture: Str, carried: Carried) -> (Int, Int, Int, Int, Int) {
   Survey { damage, unfinished } = measure(picture.bytes.map(byte => byte == '#'), carried)
@@ -16,6 +19,7 @@ test measured {
   "#.................###", 0 => (4, 2, 4, 3, 3)
   "##....", 50               => (2, 1, 52, 52, 0)
   "......", 50               => (0, 1, 50, 50, 0)
+  "......", 1                => (0, 1, 1, 1, 0)
   "######", 50               => (6, 1, 56, 56, 56)
 }
 

@@ -216,6 +216,59 @@ test "a frame that's cut short doesn't take its own resend, even with a ruined h
   }
 }
 
+test "a frame that's heard twice is reported twice, by whichever marker it's found" {
+  sent = sample_frames(0, 5, modest)
+  var again = copy sent, rng = random.new(1)
+  for at in [0, 114][..each(0, 1, 2)] { ruin(edit again[at..at + 1], edit rng) }
+  events = receive(sent + again)
+  expect delivered(events) == numbers(0, 5) + numbers(0, 5) and reports(events).size == 2
+}
+
+test "a resend starts afresh at its head, however much of the first try came" {
+  sent = sample_frames(0, 5, modest)
+  for size in 14..=sent.size {
+    last = reports(receive(sent[..size] + sent)).last() else panic("no report")
+    expect last.intact == 5 and last.damage.ruined_bytes == 0
+  }
+}
+
+test "a frame that lost only its tail is still mended at a flush" {
+  var heard = sample_frames(0, 5, modest), rng = random.new(1)
+  ruin(edit heard[40..52], edit rng)
+  expect delivered(receive(heard[..heard.size - each(1, 14)])) == numbers(0, 5)
+}
+
+test "a tail that comes late brings its parity with it" {
+  sent = sample_frames(0, 10, strong)
+  var rng = random.new(1)
+
+  // The head is in line only with the first record, and the tail with all but the first two.
+  events = receive(sent[..40] + rng.bytes(100) + sent[40..])
+  expect delivered(events) == numbers(0, 10)
+}
+
+test "bytes dropped from the parity leave the rest of the frame in line" {
+  var heard = sample_frames(0, 10, strong), rng = random.new(1)
+  ruin(edit heard[194..214], edit rng)
+  events = receive(heard[..228] + heard[258..])
+  expect delivered(events) == numbers(0, 10)
+
+  // The last record, and at most the 30 bytes that never came.
+  expect reports(events).all(report => report.damage.ruined_bytes <= 50)
+}
+
+fn noises(events: [Event]) -> List<Int> {
+  events.filter_map(event => if event is :noise(size) { Int(size) } else { none })
+}
+
+test "noise between frames is counted to the byte, even after a late tail" {
+  first = sample_frames(0, 5, modest)
+  (added, noise) = (each(0, 9), each(0, 1, 300))
+  var rng = random.new(1)
+  heard = first[..60] + rng.bytes(added) + first[60..] + rng.bytes(noise)
+  expect noises(receive(heard + sample_frames(5, 5, modest))) == [noise].filter(size => size > 0)
+}
+
 test "a reading that's forged to look like a marker loses no reading, and invents none" {
   forged = Marker {
     place: each(Place.all),
@@ -305,6 +358,22 @@ test "neither an idle radio's noise nor a spell switched off is a burst" {
   var rng = random.new(1)
   heard = sample_frames(0, 5, modest) + rng.bytes(900) + sample_frames(5, 5, modest)
   expect longest_bursts(heard + sample_frames(700, 5, modest)) == [0, 0, 0]
+}
+
+test "long noise counts as a burst only for as many frames as went missing" {
+  var heard = sample_frames(0, 5, modest), rng = random.new(1)
+  ruin(edit heard[156..], edit rng)
+  (next, drowned) = each((6, 166), (10, 166), (11, 332))
+  heard.append(rng.bytes(2000))
+  expect longest_bursts(heard + sample_frames(next, 5, modest)) == [10, drowned]
+}
+
+test "a burst that drowned a frame isn't counted again in later ones" {
+  var heard = List<u8>(), rng = random.new(1)
+  for frame in 0..3 { heard.append(sample_frames(5 * frame, 5, modest)) }
+  ruin(edit heard[..166], edit rng)
+  ruin(edit heard[322..332], edit rng)
+  expect longest_bursts(heard) == [166, 0]
 }
 
 type BurstLength = Int where 1 <= it <= 1024
