@@ -86,6 +86,9 @@ export fn Receiver.advice(self) -> Protection {
     result == Protection { depth: 4, parity: 4 }
   }
 
+  // So the history's bounds on what it spends hold here too.
+  claim result == @history.advice()
+
   @history.advice()
 }
 
@@ -133,6 +136,7 @@ export fn Receiver.flush(edit self, on_event: fn(Event)) {
   // Nothing before `next_number` is left unreported.
   claim are_accounted_for((old self).first_owed(), @first_owed())
   claim @first_owed() == @next_number()
+  claim if old @open is some(layout) { @next_number == layout.first_number + layout.count }
 
   @settle(has_tail: false, on_event)
 }
