@@ -63,11 +63,7 @@ fn mark_ruined(layout: Layout, heard: [u8], mended: [u8], edit is_ruined: [Bool]
   edit sent = buffer[..heard.size]
   sent.copy_from(mended)
   frame.enclose(layout, edit sent)
-  for at, byte in heard {
-    invariant every earlier in 0..at { is_ruined[earlier] == (heard[earlier] != sent[earlier]) }
-
-    is_ruined[at] = byte != sent[at]
-  }
+  for at, byte in heard { is_ruined[at] = byte != sent[at] }
 
   if repair.is_whole(layout, mended) { return }
 

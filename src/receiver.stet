@@ -98,22 +98,20 @@ export fn Receiver.feed(edit self, chunk: [u8], on_event: fn(Event)) {
   // No gap is silent: each number that it moves past is delivered or reported missing.
   claim are_accounted_for((old self).first_owed(), @first_owed())
 
-  // Whatever came before a frame, each of its readings that passes its check is delivered.
+  // If the chunk is a frame, then whatever came before it, each of its readings that passes its
+  // check is delivered.
   claim every layout: Layout {
     if is_frame(chunk, layout) { are_delivered(layout, chunk) }
   }
 
   for at, byte in chunk {
-    invariant are_accounted_for((old self).first_owed(), @first_owed())
     invariant if at <= window_size { @window.last(at) == chunk[..at] }
+
+    // From its head marker to its last byte, the frame stays open and in line.
     invariant every layout: Layout {
       if is_frame(chunk, layout) and marker_size <= at < chunk.size {
         @open == layout and @held == at
       }
-    }
-
-    invariant every layout: Layout {
-      if is_frame(chunk, layout) and at == chunk.size { are_delivered(layout, chunk) }
     }
 
     @take_byte(byte, on_event)
@@ -125,8 +123,6 @@ export fn Receiver.feed(edit self, chunk: [u8], on_event: fn(Event)) {
       if is_frame(chunk, layout) and at + 1 == chunk.size { are_delivered(layout, chunk) }
     } by {
       prove @window.last(layout.size()) == chunk
-      prove not is_stray(@latest_marker(), layout, at + 1)
-      prove are_delivered(layout, @window.last(layout.size()))
     }
   }
 }
@@ -334,10 +330,6 @@ fn report_readings(
 
   var intact = 0, repaired = 0, missing = 0
   for index in 0..layout.count {
-    invariant are_accounted_for(layout.first_number, layout.first_number + index)
-    invariant every earlier in 0..index { is_delivered(layout, mended, earlier) }
-    invariant missing == lost_count(layout, mended, index)
-
     match deliver(layout, heard, mended, index, on_event) {
       :intact => intact += 1
       :repaired => repaired += 1
