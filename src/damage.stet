@@ -93,6 +93,7 @@ fn measure(is_ruined: [Bool], carried: Carried) -> Survey {
   require is_ruined.size <= max_frame_size
   claim result.damage.ruined_bytes == is_ruined.count(is_hit => is_hit)
   claim result.damage.burst_bytes >= max(result.damage.ruined_bytes, result.damage.longest_burst)
+  claim result.damage.bursts > 1 or result.damage.burst_bytes == result.damage.longest_burst
 
   // No ruined byte adds more than itself and a lull, so an unharmed frame adds nothing.
   claim result.damage.burst_bytes <= carried + 17 * result.damage.ruined_bytes

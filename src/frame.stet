@@ -226,7 +226,6 @@ pub fn enclose(layout: Layout, edit frame: [u8]) {
 
   // The markers are all in place by now.
   spec marked = frame
-  prove has_markers(layout, marked)  // Without this step, the proof takes a long search.
   for lane in 0..layout.protection.depth {
     // Only the parity changes.
     invariant every at in 0..frame.size {

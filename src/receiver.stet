@@ -51,7 +51,7 @@ pub type Receiver {
   // Whether that burst took frames that were never found, and so is in no report yet.
   took_frames: Bool = false,
   history: History,
-  // Every frame's report so far. It's only for proofs, and takes no memory.
+  // Every frame's report so far. It's only for proofs, and the list is never built.
   reports: ProofOnly<List<FrameReport>> = proof_only([]),
 }
   claim is_history_of(@history, @reports)
@@ -137,7 +137,7 @@ export fn Receiver.flush(edit self, on_event: fn(Event)) {
   @settle(has_tail: false, on_event)
 }
 
-fn Receiver.take_byte(edit self, byte: u8, on_event: fn(Event)) {
+inline fn Receiver.take_byte(edit self, byte: u8, on_event: fn(Event)) {
   claim @window.last(window_size) == (old @window).last(window_size)[1..] + [byte]
   claim are_accounted_for((old self).first_owed(), @first_owed())
 
@@ -252,7 +252,9 @@ fn Receiver.settle(edit self, has_tail: Bool, on_event: fn(Event)) {
   survey = damage.survey(layout, heard, mended, if is_still_going { @burst } else { 0 })
   report = report_readings(layout, heard, mended, survey.damage, on_event)
   tell(:frame(report), on_event)
+  spec earlier = @history
   @history.add(report.damage, if report.missing > 0 { layout.protection } else { none })
+  proof history_moves_on(earlier, @history, @reports, report)  // This spares a long search.
   @reports = proof_only(@reports + [report])
   @burst = survey.unfinished
   @took_frames = false
@@ -434,6 +436,17 @@ spec fn is_history_of(history: History, reports: [FrameReport]) -> Bool {
         Damage {}
       }
   }
+}
+
+proof fn history_moves_on(
+  before: History,
+  after: History,
+  reports: [FrameReport],
+  report: FrameReport,
+) {
+  require is_history_of(before, reports)
+  require after.recent[..31] == before.recent[1..], after.recent[31] == as_recorded(report)
+  claim is_history_of(after, reports + [report])
 }
 
 // Returns what the history holds for a report.

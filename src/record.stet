@@ -45,10 +45,12 @@ pub fn open(record: [u8], number: u32) -> Reading? {
   // Every field is the one that the check covered.
   claim if result is some(reading) { seal(reading, number)[..16] == record[..16] }
 
-  if record.load_be32(reading_size) != checksum(record[..reading_size], number) { return none }
+  check = record.load_be32(reading_size)
+  if check != checksum(record[..reading_size], number) { return none }
 
   // A stuck radio's bytes have a matching check at some one number, and would pass for a reading.
-  if record == [u8(0); record_size] or record == [u8(0xff); record_size] { return none }
+  if check == 0 and record == [u8(0); record_size] { return none }
+  if check == 0xffff_ffff and record == [u8(0xff); record_size] { return none }
 
   Reading {
     taken_at: record.load_be32(0),
