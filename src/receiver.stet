@@ -104,6 +104,10 @@ export fn Receiver.feed(edit self, chunk: [u8], on_event: fn(Event)) {
     if is_frame(chunk, layout) { are_delivered(layout, chunk) }
   }
 
+  // Each byte is taken once and in order, however long the chunk is.
+  claim Receiver.take_byte.calls.size == chunk.size
+  claim before Receiver.take_byte(_, next, _) { chunk.get(Receiver.take_byte.calls.size) == next }
+
   for at, byte in chunk {
     invariant if at <= window_size { @window.last(at) == chunk[..at] }
 
