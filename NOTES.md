@@ -10,6 +10,9 @@
   readings aren't reported. A buoy that saves its count has neither trouble.
 - **How does advice reach the buoy?** Radios are the callers', so they carry its two numbers. Each
   frame says how it's protected, so advice that is lost or late confuses nobody.
+- **How long was a burst that drowned whole frames?** The shore can't tell it from an idle radio's
+  noise, and doesn't know those frames' sizes. It guesses from the next frame, as below, which spares
+  the battery but can leave the advice short of rule 6.
 
 ## Rules that must always hold
 1. **No wave height is invented.** A reading is delivered only if it passes its own check, under its
@@ -46,6 +49,7 @@
 - If a frame's readings are mostly zeros, its parity can hold a copy of its middle marker. Where the
   head and the middle are both ruined, that copy can get the start of the frame reported as noise, and
   its burst measured short.
-- After a frame loses a reading, the advice covers more than that frame did, up to the most there is.
+- After a frame that was found loses a reading, the advice covers more than that frame did, up to the
+  most there is.
 - The advice doesn't know the budget. `pack` never weakens a protection by itself, and `afford` does.
 - Numbers don't wrap. The last is 4,294,967,294.

@@ -71,24 +71,56 @@ CRC-32C, so those that a wave missed are delivered even from a frame that's beyo
 src/frame.stet has the format.
 
 ## What's proved
-- No bytes, readings or budget can make the library overflow, index out of range or panic. A
-  `buoy_Protection` out of range does stop the program, so make one with `buoy_Protection_checked`.
+**Nothing crashes.** No bytes, readings or budget can make the library overflow, index out of range,
+panic or loop forever. A `buoy_Protection` out of range does stop the program, so make one with
+`buoy_Protection_checked`.
+
+**No reading is invented.**
 - Each reading that's delivered has just passed its check, under the number that it's delivered with.
-  The check is made at run time. A ruined reading has about one chance in a billion of passing it,
-  and it's no defense against a forger.
+  The check is made at run time. It's the CRC-32C of the number and the reading, always catches one
+  wrong byte, and refuses the 20 zeros or `ff`s of a stuck radio. Worse damage has about one chance in
+  a billion of passing, which is an estimate, and the check is no defense against a forger.
+- Any other record that the buoy seals opens as the same reading.
 - Mending a frame never changes a reading that passes its check.
+
+**No gap is silent.** From the number given to `Receiver_new`, each number that the shore moves past
+is delivered or reported missing. Any unharmed marker moves it to that frame, and a flush to the
+frame's end. That a reading is accounted for only once, and in order, is only tested.
+
+**A hopeless frame spares the next.** Whatever came before a frame, each of its readings that arrives
+unharmed is delivered. The proof is for a frame that's fed in one piece, has its head marker and its
+full length, and has no bytes that spell a marker that doesn't belong there. No burst that the
+protection covers can touch all three markers.
+
+**The budget is kept.**
 - `pack` stays within the budget and touches nothing past its frames. It leaves readings behind only
   if another frame wouldn't fit, and fails only if not one fits or the numbers run out.
+- It spends exactly `bytes_for` the readings that it packed, and a budget of `bytes_for` the batch
+  takes them all.
+- Each frame that it writes has its three markers, and readings from the batch under their own numbers.
+  That the frames lie end to end, and have the right parity, is only tested.
 - `afford` returns what was wanted if that fits, and otherwise the most cover within it that does.
-  "Fits" is by `bytes_for`, whose agreement with `pack` is only tested.
-- The advice covers the burst bytes recorded for each of the last 32 frames, with a quarter to spare,
-  or else is the most there is. With no damage recorded, it's depth 4 and parity 4. Measuring the
-  damage, and recording it, are only tested.
+
+**The advice follows the last 32 frames that were reported.**
+- Unless it's the most there is, it covers each one's burst bytes with a quarter to spare, and covers
+  more than any protection that lost a reading. It also allows for each burst leaving its odd bytes in
+  the same codeword.
+- If none of them was damaged, it's depth 4 and parity 4. If each had at most one burst and lost no
+  reading, it spends at most three bytes of parity for each byte of the longest, and 16 more.
+- In a frame's damage, a lost record counts whole, and any other for just the bytes that were mended.
+  If a reading is lost but the middle and tail markers are unharmed, no parity counts. The rest of
+  measuring the damage is only tested.
+
+The proofs follow an event as far as `tell`, the one line that calls your callback. They take the
+formulas for `cover`, `capacity` and `overhead` as given, and a table of cases tests those.
 
 ## What's only tested
+- The whole frame's bytes on the air. src/air.tests compares them with a known frame, and with a slow
+  sender that shares no code with the real one.
 - That the parity repairs what it should. It's tried at all 2,016 protections, and against a QR code's.
-- That each reading is delivered or reported missing, that a hopeless frame spares the next, and that
-  the size of the chunks changes nothing. These are tried with bursts, noise, frames that are cut short
-  or never heard, and dropped and added bytes.
+- Frames that are found by a later marker, cut short, resent or never heard, dropped and added bytes,
+  the count of noise, and that the size of the chunks changes nothing.
+- That one burst is measured exactly if it's mended, and otherwise no shorter than it was, even with a
+  byte that's right by luck. NOTES.md says where the estimate can still fall short.
 - The C side, by hosts/c/checks.c and the voyage. A year of readings at one a minute packs in 0.4 s
   at the most protection, and is repaired after a gale in 1.2 s.
