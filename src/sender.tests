@@ -58,6 +58,12 @@ test afford {
   light, 11, 265 => Protection { depth: 1, parity: 2 }
 }
 
+// At depth 4 the batch takes three frames, each with its markers. At depth 8 it takes one.
+test "a batch that only fits in deeper frames is still sent" {
+  calm = Protection { depth: 4, parity: 4 }
+  expect afford(calm, 100, 2058) == Protection { depth: 8, parity: 2 }
+}
+
 test "the whole batch is packed with what can be afforded" (
   wanted: Protection,
   count: u8,
