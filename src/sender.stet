@@ -87,13 +87,11 @@ export fn pack(
 // fall silent, and the shore would never hear the calm that eases its advice.
 export fn afford(wanted: Protection, count: u32, budget: Int) -> Protection? {
   claim if wanted.bytes_for(count) <= budget { result == wanted }
-  claim if result is some(chosen) {
-    chosen.bytes_for(count) <= budget and is_within(chosen, wanted)
-  }
+  claim if result is some(chosen) { chosen.bytes_for(count) <= budget }
 
-  // Nothing else within `wanted` that fits has more cover.
-  claim every other: Protection {
-    if is_within(other, wanted) and other.bytes_for(count) <= budget { is_no_weaker(result, other) }
+  // The buoy is never left silent, or with less cover, where some protection would have fitted.
+  claim wanted.bytes_for(count) <= budget or every other: Protection {
+    if other.bytes_for(count) <= budget { is_no_weaker(result, other) }
   }
 
   claim never allocates
