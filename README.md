@@ -14,9 +14,9 @@ That's a buoy and a shore station on a simulated sea. It prints:
     weather  intact  repaired  missing  longest burst  bytes/reading  last advice
     calm      15000         0        0              0           21.9  depth 4, parity 4
     choppy    14735       258        7             40           24.3  depth 4, parity 18
-    swell     14581       411        8            242           31.8  depth 8, parity 38
-    storm     13929      1046       25            854           49.5  depth 32, parity 58
-    easing    14784       200       16             60           28.1  depth 4, parity 28
+    swell     14602       384       14            242           32.0  depth 8, parity 38
+    storm     13929      1042       29            518           49.6  depth 32, parity 58
+    easing    14780       207       13             60           28.3  depth 4, parity 36
     calm      15000         0        0              0           22.1  depth 4, parity 4
 
 The library uses no heap. Packing takes about 1 KB of stack, and receiving about 26 KB, besides the
@@ -99,7 +99,8 @@ protection covers can touch all three markers.
   takes them all.
 - Each frame that it writes has its three markers, and readings from the batch under their own numbers.
   That the frames lie end to end, and have the right parity, is only tested.
-- `afford` returns what was wanted if that fits, and otherwise the most cover within it that does.
+- `afford` returns what was wanted if that fits, and otherwise the most cover that does. It returns
+  none only if no protection fits.
 
 **The advice follows the last 32 frames that were reported.**
 - Unless it's the most there is, it covers each one's burst bytes with a quarter to spare, and covers

@@ -1,6 +1,6 @@
 // The buoy's side, which packs readings into frames. It keeps no state.
 
-import ./frame { Layout, Protection, min_parity, number_limit }
+import ./frame { Layout, Protection, max_depth, max_parity, min_parity, number_limit }
 import ./record { Reading, record_size }
 
 // How much of a batch was packed, and how many bytes its frames take.
@@ -80,8 +80,9 @@ export fn pack(
   Packed { readings: packed, bytes: used }
 }
 
-// Returns `wanted` if `count` readings fit the budget with it. Otherwise it gives up depth or
-// parity, keeping as much cover as it can. It returns none if the readings don't fit with any.
+// Returns `wanted` if `count` readings fit the budget with it. Otherwise it returns the protection
+// with the most cover that fits, or none if there isn't one. That may be deeper than `wanted`,
+// since a large batch then takes fewer frames.
 //
 // A storm's advice can be more than a small budget holds. Pass it through here, or the buoy could
 // fall silent, and the shore would never hear the calm that eases its advice.
@@ -100,27 +101,22 @@ export fn afford(wanted: Protection, count: u32, budget: Int) -> Protection? {
   if wanted.bytes_for(count) <= budget { return wanted }
 
   var best: Protection? = none
-  for depth in 1..wanted.depth + 1 {
-    for parity in min_parity..wanted.parity + 1 {
+  for depth in 1..max_depth + 1 {
+    for parity in min_parity..max_parity + 1 {
       invariant every other: Protection {
-        if is_within(other, wanted)
-            and (other.depth < depth or (other.depth == depth and other.parity < parity))
+        if (other.depth < depth or (other.depth == depth and other.parity < parity))
             and other.bytes_for(count) <= budget {
           is_no_weaker(best, other)
         }
       }
 
-      candidate = Protection { depth, parity }
+      candidate = Protection { depth: u8(depth), parity: u8(parity) }
       if best is some(held) and held.cover() >= candidate.cover() { continue }
       if candidate.bytes_for(count) <= budget { best = candidate }
     }
   }
 
   best
-}
-
-spec fn is_within(protection: Protection, limit: Protection) -> Bool {
-  protection.depth <= limit.depth and protection.parity <= limit.parity
 }
 
 spec fn is_no_weaker(choice: Protection?, other: Protection) -> Bool {
