@@ -292,32 +292,55 @@ test "a reading that's forged to look like a marker loses no reading, and invent
   expect Set.of(heard) == Set.of(numbers(0, 5).map(number => (number, batch[number])))
 }
 
+const becalmed = Reading {
+  taken_at: 0,
+  wave_height_cm: 0,
+  wave_period_ms: 0,
+  wave_direction_degrees: 0,
+  wind_speed_cm_per_s: 0,
+  pressure_tenths_hpa: 0,
+  water_hundredths_celsius: 900,
+}
+
 // Some parities repeat a codeword's last byte of data if the bytes before it are zeros.
 test "a copy of the middle marker in the parity costs no reading, wherever a covered burst falls" {
   (depth, parity) = each((20, 6), (32, 24))
   protection = Protection { depth: u8(depth), parity: u8(parity) }
   layout = Layout { first_number: 0, count: 1, protection }
-  reading = Reading {
-    taken_at: 0,
-    wave_height_cm: 0,
-    wave_period_ms: 0,
-    wave_direction_degrees: 0,
-    wind_speed_cm_per_s: 0,
-    pressure_tenths_hpa: 0,
-    water_hundredths_celsius: 900,
-  }
-
   var sent = List.filled(layout.size(), u8(0)), rng = random.new(1)
-  frame.write(layout, [reading], edit sent)
+  frame.write(layout, [becalmed], edit sent)
   expect sent[48..].contains(sent[34..48])
 
   for at in 0..=sent.size {
     var heard = copy sent
     ruin(edit heard[at..].first_items(protection.cover()), edit rng)
     events = receive(heard)
-    expect events.any(event => event is :reading(delivery) and delivery.reading == reading)
+    expect events.any(event => event is :reading(delivery) and delivery.reading == becalmed)
     expect accounted(events) == [0]
   }
+}
+
+test "a hopeless frame doesn't take its resend, whose head and tail each have a wrong byte" {
+  sent = sample_frames(0, 10, strong)
+  var again = copy sent
+  again[0] ^= 1
+  again[361] ^= 1
+  expect delivered(receive(sent[..30] + again)) == numbers(0, 10)
+}
+
+test "a dropped byte and a wrong byte in the tail don't cost the frame" {
+  var heard = sample_frames(0, 10, strong)
+  heard[361] ^= 1
+  expect delivered(receive(heard[..30] + heard[31..])) == numbers(0, 10)
+}
+
+test "a frame that's found by the copy of its middle marker keeps its unharmed readings" {
+  layout = Layout { first_number: 0, count: 100, protection: Protection { depth: 20, parity: 6 } }
+  var heard = List.filled(layout.size(), u8(0))
+  frame.write(layout, List.filled(100, becalmed), edit heard)
+  heard[0] ^= 1
+  heard[2014] ^= 1
+  expect receive(heard).count(event => event is :reading(d) and d.reading == becalmed) == 100
 }
 
 fn longest_bursts(bytes: [u8]) -> List<Int> {
