@@ -343,6 +343,89 @@ test "a frame that's found by the copy of its middle marker keeps its unharmed r
   expect receive(heard).count(event => event is :reading(d) and d.reading == becalmed) == 100
 }
 
+type Slip = wrong_bytes | dropped_bytes | added_bytes | early_flush
+
+type Slips = List<Slip> where it.size <= 4
+
+// Returns the numbers of the records that are in line with any of a frame's markers in `heard`.
+fn in_line(layout: Layout, sent: [u8], heard: [u8]) -> Set<Int> {
+  var found = Set<Int>()
+  for place in Place.all {
+    marker = Marker { place, layout }.bytes()
+    for at in 0..heard.size {
+      if not heard[at..].starts_with(marker) { continue }
+      for index in 0..layout.count {
+        start = at - layout.marker_at(place) + 14 + 20 * index
+        if heard.slice(start, start + 20) == layout.record(sent, index) { found.add(index) }
+      }
+    }
+  }
+
+  found
+}
+
+test "each unharmed reading that's in line with a marker is delivered" (
+  slips: Slips,
+  protection: Protection,
+  seed: u32,
+) {
+  var rng = random.new(seed)
+  layout = Layout { ..sample_layout(edit rng, protection), first_number: 0 }
+  batch = each(sample_batch(0, layout.count), List.filled(layout.count, becalmed))
+  var sent = List.filled(layout.size(), u8(0))
+  frame.write(layout, batch, edit sent)
+
+  var heard = copy sent, flush_at = 0
+  for place in Place.all {
+    if rng.below(3) == 0 { heard[layout.marker_at(place)] ^= 1 }
+  }
+
+  for slip in slips {
+    (at, size) = (rng.below(heard.size + 1), 1 + rng.below(30))
+    match slip {
+      :wrong_bytes => ruin(edit heard[at..].first_items(size), edit rng)
+      :dropped_bytes => heard.remove_range(at, min(at + size, heard.size))
+      :added_bytes => heard = heard[..at] + rng.bytes(size) + heard[at..]
+      :early_flush => flush_at = at
+    }
+  }
+
+  var receiver = Receiver.new(0), arrived = List<Int>(), frames = 0
+  for chunk in [heard.first_items(flush_at), heard[min(flush_at, heard.size)..]] {
+    var events = hear(edit receiver, chunk)
+    receiver.flush(event => events.push(event))
+    frames += reports(events).size
+    for event in events {
+      :reading(delivery) = event else continue
+      expect delivery.reading == batch[delivery.number]
+      arrived.push(delivery.number)
+    }
+  }
+
+  expect Set.of(arrived).has_all(in_line(layout, sent, heard))
+
+  // Enough added bytes make it look like a frame that was sent twice.
+  expect Set.of(arrived).size == arrived.size or frames > 1
+}
+
+test "whatever became of a first try, its resend delivers all that it would alone" (
+  protection: Protection,
+  seed: u32,
+) {
+  var rng = random.new(seed)
+  layout = Layout { ..sample_layout(edit rng, protection), first_number: 0 }
+  var first = sample_frame(layout), again = sample_frame(layout)
+  ruin(edit first[rng.below(first.size)..].first_items(rng.below(first.size)), edit rng)
+  first.truncate(rng.below(first.size))
+
+  for place in Place.all {
+    if rng.below(2) == 0 { again[layout.marker_at(place)] ^= 1 }
+  }
+
+  ruin(edit again[rng.below(again.size)..].first_items(protection.cover()), edit rng)
+  expect Set.of(delivered(receive(first + again))).has_all(Set.of(delivered(receive(again))))
+}
+
 fn longest_bursts(bytes: [u8]) -> List<Int> {
   reports(receive(bytes)).map(report => report.damage.longest_burst)
 }
