@@ -4,6 +4,7 @@
 // frame's size. That's what keeps a frame that was cut short from swallowing the next.
 
 import ./advice { History }
+import ./align
 import ./damage { Carried, Damage }
 import ./frame { Place, Layout, Marker, Protection, marker_size, max_frame_size }
 import ./record { Reading, record_size }
@@ -138,7 +139,7 @@ export fn Receiver.flush(edit self, on_event: fn(Event)) {
   claim @first_owed() == @next_number()
   claim if old @open is some(layout) { @next_number == layout.first_number + layout.count }
 
-  @settle(has_tail: false, on_event)
+  @settle(on_event)
 }
 
 inline fn Receiver.take_byte(edit self, byte: u8, on_event: fn(Event)) {
@@ -173,7 +174,15 @@ inline fn Receiver.take_byte(edit self, byte: u8, on_event: fn(Event)) {
     @follow(marker, on_event)
   } else if @open is some(layout) and @held >= layout.size() {
     @flush(on_event)
+  } else if @open is none and @last is some(layout) and @ends_late(layout) {
+    @look_again(layout, layout.size(), on_event)
   }
+}
+
+// Whether a frame that was already reported ends only now, going by its middle marker.
+fn Receiver.ends_late(self, layout: Layout) -> Bool {
+  from_middle = @window.last(layout.size() - layout.marker_at(:middle))
+  frame.read_marker(from_middle[..marker_size]) == Marker { place: :middle, layout }
 }
 
 fn Receiver.follow(edit self, marker: Marker, on_event: fn(Event)) {
@@ -185,7 +194,8 @@ fn Receiver.follow(edit self, marker: Marker, on_event: fn(Event)) {
 
   // This marker is of the frame that was just reported, if that began too recently to be another.
   if place != :head and @open is none and @last == layout and @held < age {
-    if place == :tail { @look_again(layout, on_event) }
+    @look_again(layout, age, on_event)
+    if place == :tail { @held = 0 }
     return
   }
 
@@ -196,7 +206,7 @@ fn Receiver.follow(edit self, marker: Marker, on_event: fn(Event)) {
     @held = age
   }
 
-  if place == :tail or @held >= layout.size() { @settle(has_tail: place == :tail, on_event) }
+  if place == :tail or @held >= layout.size() { @settle(on_event) }
 }
 
 // Reports what came between the last frame and the `next`, which began `age` bytes ago.
@@ -217,8 +227,8 @@ fn Receiver.catch_up(edit self, next: Layout, age: Size, on_event: fn(Event)) {
   @burst = min(drowned + if drowned == noise { @burst } else { 0 }, max_frame_size)
 }
 
-// Mends and reports the open frame. `has_tail` says that its tail marker has just been heard.
-fn Receiver.settle(edit self, has_tail: Bool, on_event: fn(Event)) {
+// Mends and reports the open frame.
+fn Receiver.settle(edit self, on_event: fn(Event)) {
   claim are_accounted_for((old self).first_owed(), @first_owed())
   claim @open is none and @last == (old @open else old @last)
   claim if old @open is some(layout) and old @held == layout.size() {
@@ -239,18 +249,8 @@ fn Receiver.settle(edit self, has_tail: Bool, on_event: fn(Event)) {
   layout = @open else return
   var buffer = [u8(0); max_frame_size]
   edit heard = buffer[..layout.size()]
-  arrived = @window.last(@held).first_items(layout.size())
-  if has_tail {
-    heard.copy_from(@window.last(layout.size()))
-    aligned = aligned_size(layout, arrived)
-    heard[..aligned].copy_from(arrived[..aligned])
-  } else {
-    heard[..arrived.size].copy_from(arrived)
-  }
-
   edit mended = @mended[..layout.size()]
-  mended.copy_from(heard)
-  repair.mend(layout, edit mended)
+  align.recover(layout, @window, min(@held, layout.size()), edit heard, edit mended)
 
   is_still_going = @took_frames or heard.load_be16(0) != Place.head.signature
   survey = damage.survey(layout, heard, mended, if is_still_going { @burst } else { 0 })
@@ -268,44 +268,26 @@ fn Receiver.settle(edit self, has_tail: Bool, on_event: fn(Event)) {
   @held = 0
 }
 
-// If a radio drops bytes, the frame's tail comes early. What's before the hole then lines up with
-// the start, and what's after it with the tail. This returns how much is known to be before it.
-fn aligned_size(layout: Layout, arrived: [u8]) -> Size {
-  claim result <= arrived.size
+// If a radio adds bytes, or the caller flushes too soon, a frame goes on after it was reported.
+// This takes it to have begun `age` bytes ago, and delivers the readings that weren't delivered
+// before.
+fn Receiver.look_again(edit self, layout: Layout, age: Size, on_event: fn(Event)) {
+  require age <= layout.size()
 
-  middle_end = layout.marker_at(:middle) + marker_size
-  if middle_end <= arrived.size
-      and frame.read_marker(arrived[middle_end - marker_size..middle_end]) is not none {
-    return middle_end
-  }
-
-  for index in reverse 0..layout.count {
-    end = marker_size + (index + 1) * record_size
-    if end <= arrived.size
-        and record.open(arrived[end - record_size..end], layout.number(index)) is not none {
-      return end
-    }
-  }
-
-  min(marker_size, arrived.size)
-}
-
-// If a radio adds bytes, or the caller flushes too soon, a tail comes after its frame was reported.
-// This delivers the readings that line up with that tail, and that weren't delivered then.
-fn Receiver.look_again(edit self, layout: Layout, on_event: fn(Event)) {
-  heard = @window.last(layout.size())
-  var buffer = [u8(0); max_frame_size]
-  edit mended = buffer[..layout.size()]
+  var heard_buffer = [u8(0); max_frame_size], mended_buffer = [u8(0); max_frame_size]
+  edit heard = heard_buffer[..layout.size()]
+  edit mended = mended_buffer[..layout.size()]
+  heard[..age].copy_from(@window.last(age))
   mended.copy_from(heard)
   repair.mend(layout, edit mended)
 
   for index in 0..layout.count {
-    if layout.record(mended, index) != layout.record(@mended[..layout.size()], index) {
-      _ = deliver(layout, heard, mended, index, on_event)
+    if layout.record(mended, index) != layout.record(@mended[..layout.size()], index)
+        and deliver(layout, heard, mended, index, on_event) != :missing {
+      at = marker_size + index * record_size
+      @mended[at..at + record_size].copy_from(layout.record(mended, index))
     }
   }
-
-  @held = 0
 }
 
 type Fate = intact | repaired | missing

@@ -244,7 +244,7 @@ test "a tail that comes late brings its parity with it" {
 
   // The head is in line only with the first record, and the tail with all but the first two.
   events = receive(sent[..40] + rng.bytes(100) + sent[40..])
-  expect delivered(events) == numbers(0, 10)
+  expect delivered(events) == [0] + numbers(2, 10) + [1]
 }
 
 test "bytes dropped from the parity leave the rest of the frame in line" {
@@ -347,8 +347,9 @@ type Slip = wrong_bytes | dropped_bytes | added_bytes | early_flush
 
 type Slips = List<Slip> where it.size <= 4
 
-// Returns the numbers of the records that are in line with any of a frame's markers in `heard`.
-fn in_line(layout: Layout, sent: [u8], heard: [u8]) -> Set<Int> {
+// Returns the numbers of the records that are in line with any of a frame's markers in `heard`. A
+// flush ends the transmission, so no marker before it speaks for a record after it.
+fn in_line(layout: Layout, sent: [u8], heard: [u8], flush_at: Size) -> Set<Int> {
   var found = Set<Int>()
   for place in Place.all {
     marker = Marker { place, layout }.bytes()
@@ -356,6 +357,7 @@ fn in_line(layout: Layout, sent: [u8], heard: [u8]) -> Set<Int> {
       if not heard[at..].starts_with(marker) { continue }
       for index in 0..layout.count {
         start = at - layout.marker_at(place) + 14 + 20 * index
+        if at + 14 <= flush_at < start + 20 { continue }
         if heard.slice(start, start + 20) == layout.record(sent, index) { found.add(index) }
       }
     }
@@ -402,7 +404,7 @@ test "each unharmed reading that's in line with a marker is delivered" (
     }
   }
 
-  expect Set.of(arrived).has_all(in_line(layout, sent, heard))
+  expect Set.of(arrived).has_all(in_line(layout, sent, heard, flush_at))
 
   // Enough added bytes make it look like a frame that was sent twice.
   expect Set.of(arrived).size == arrived.size or frames > 1

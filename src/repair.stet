@@ -22,7 +22,7 @@ pub fn mend(layout: Layout, edit bytes: [u8]) {
 }
 
 // Whether each record that passed its check is as it was.
-spec fn keeps_survivors(layout: Layout, before: [u8], after: [u8]) -> Bool {
+pub spec fn keeps_survivors(layout: Layout, before: [u8], after: [u8]) -> Bool {
   before.size == layout.size() and after.size == layout.size() and every index in 0..layout.count {
     if layout.reading(before, index) is not none {
       layout.record(after, index) == layout.record(before, index)
