@@ -1,6 +1,8 @@
 import random
 import ./samples { ruin, sample_batch, sample_frame, sample_frames, sample_layout, sample_reading }
 
+const calm = Protection { depth: 4, parity: 4 }
+
 // It covers 12 bytes, and a frame of 5 readings takes 166.
 const modest = Protection { depth: 4, parity: 6 }
 
@@ -176,6 +178,11 @@ test "dropped bytes are mended like a burst" {
   for at in 0..=sent.size - dropped {
     expect delivered(receive(sent[..at] + sent[at + dropped..])) == numbers(0, 20)
   }
+}
+
+test "one dropped byte costs no reading in calm weather" {
+  sent = sample_frames(0, 30, calm)
+  expect delivered(receive(sent[..50] + sent[51..])) == numbers(0, 30)
 }
 
 test "a hole too large to mend costs only the readings in it" {
@@ -506,8 +513,6 @@ test "the advice mends the same burst the next time, wherever it falls" (
   ruin(edit after[rng.below(after.size - length + 1)..][..length], edit rng)
   expect delivered(hear(edit receiver, after)) == numbers(sent, sent + batch)
 }
-
-const calm = Protection { depth: 4, parity: 4 }
 
 // Returns a frame that loses one reading. Nearly all its damage is in the parity, where it can't be
 // seen.
