@@ -174,7 +174,7 @@ const strong = Protection { depth: 10, parity: 12 }
 
 test "dropped bytes are mended like a burst" {
   sent = sample_frames(0, 10, strong) + sample_frames(10, 10, strong)
-  dropped = each(1, 20, 41)
+  dropped = each(1, 20, 41, 60)
   for at in 0..=sent.size - dropped {
     expect delivered(receive(sent[..at] + sent[at + dropped..])) == numbers(0, 20)
   }
@@ -183,6 +183,18 @@ test "dropped bytes are mended like a burst" {
 test "one dropped byte costs no reading in calm weather" {
   sent = sample_frames(0, 30, calm)
   expect delivered(receive(sent[..50] + sent[51..])) == numbers(0, 30)
+}
+
+test "any protection mends a hole as long as its cover, wherever it falls" (
+  protection: Protection,
+  seed: u32,
+) {
+  var rng = random.new(seed)
+  layout = Layout { ..sample_layout(edit rng, protection), first_number: 0 }
+  sent = sample_frame(layout) + sample_frames(layout.count, 1, protection)
+  dropped = each(protection.cover(), 1 + rng.below(protection.cover()))
+  at = rng.below(each(14 + layout.records_size(), layout.size()))
+  expect delivered(receive(sent[..at] + sent[at + dropped..])) == numbers(0, layout.count + 1)
 }
 
 test "a hole too large to mend costs only the readings in it" {
