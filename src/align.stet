@@ -3,17 +3,10 @@
 // A radio can drop or add bytes, so a frame's markers may disagree on where it began. Each one
 // gives a view of the frame, which is right for the bytes around that marker.
 
-import ./frame { Layout, marker_size }
+import ./frame { Layout, marker_size, max_frame_size }
 import ./record { record_size }
 import ./repair { keeps_survivors }
 import ./window { Window, window_size }
-
-// Returns the bytes of a frame that began `age` bytes ago, or as many as have come.
-pub fn view(layout: Layout, window: Window, age: Size) -> [u8] {
-  require age <= window_size
-
-  window.last(age).first_items(layout.size())
-}
 
 // Fills `heard` with a frame that was taken to begin `held` bytes ago, and `mended` with its
 // repair. `heard` starts as zeros, which stand for the bytes that never came.
@@ -36,10 +29,36 @@ pub fn recover(layout: Layout, window: Window, held: Size, edit heard: [u8], edi
     // The parity can hold a copy of the middle marker, so one is only heeded if it may be of use.
     if marker.place == :middle and repair.is_whole(layout, mended) { continue }
 
-    age = marker_age
-    realign(layout, edit heard, view(layout, window, age))
-    realign(layout, edit mended, view(layout, window, age))
+    later = window.last(marker_age).first_items(layout.size())
+    dropped = marker_age - age
+    if 0 < dropped <= layout.protection.cover() {
+      close_hole(layout, heard, later, dropped, edit mended)
+    }
+
+    realign(layout, edit heard, later)
+    realign(layout, edit mended, later)
     repair.mend(layout, edit mended)
+    age = marker_age
+  }
+}
+
+// Bytes were dropped somewhere in the first record that's out of line in `heard`. What came before
+// them is there, and what came after is in `later`. This tries each place for the hole.
+fn close_hole(layout: Layout, heard: [u8], later: [u8], dropped: Size, edit mended: [u8]) {
+  require heard.size == layout.size(), mended.size == layout.size(), later.size <= layout.size()
+  require dropped <= layout.protection.cover()
+  claim keeps_survivors(layout, old mended, mended)
+
+  var buffer = [u8(0); max_frame_size]
+  edit trial = buffer[..layout.size()]
+  trial[..later.size].copy_from(later)
+  aligned = aligned_size(layout, heard)
+  for at in aligned..min(aligned + record_size, layout.marker_at(:middle)) {
+    if repair.is_whole(layout, mended) { return }
+    trial[..at].copy_from(heard[..at])
+    if repair.fill_hole(layout, edit trial, at, at + dropped) {
+      realign(layout, edit mended, trial)
+    }
   }
 }
 

@@ -55,6 +55,26 @@ fn attempt(layout: Layout, edit bytes: [u8], uses_suspects: Bool) {
   }
 }
 
+// Fills in `from..to` from the parity, and returns true, if the parity finds nothing else wrong
+// with the body. It doesn't use the records' checks, so trying it in many places doesn't give a
+// wrong record that many chances to pass.
+pub fn fill_hole(layout: Layout, edit bytes: [u8], from: Size, to: Size) -> Bool {
+  require bytes.size == layout.size()
+
+  var buffer = [u8(0); max_frame_size]
+  edit trial = buffer[..bytes.size]
+  trial.copy_from(bytes)
+  tail_at = layout.marker_at(:tail)
+  correct_body(edit trial[marker_size..tail_at], layout.protection, [])
+  frame.enclose(layout, edit trial)
+  for at in marker_size..tail_at {
+    if trial[at] != bytes[at] and not from <= at < to { return false }
+  }
+
+  bytes.copy_from(trial)
+  true
+}
+
 // `is_suspect` says which of the first records are likely to be wrong.
 fn correct_body(edit body: [u8], protection: Protection, is_suspect: [Bool]) {
   require body.size <= Int(protection.depth) * max_codeword_size

@@ -78,3 +78,14 @@ test "a burst of nearly twice the cover is mended, if it's among the records" {
     expect lost_after_mending(layout, heard).is_empty()
   }
 }
+
+test "a hole is filled only where the parity puts it" {
+  layout = Layout { first_number: 0, count: 5, protection: Protection { depth: 4, parity: 4 } }
+  var rng = random.new(5), heard = sample_frame(layout)
+  ruin(edit heard[50..58], edit rng)
+  for from in 14..114 {
+    var bytes = copy heard
+    expect fill_hole(layout, edit bytes, from, from + 8) == (from == 50)
+    expect bytes == if from == 50 { sample_frame(layout) } else { heard }
+  }
+}
