@@ -451,6 +451,13 @@ fn longest_bursts(bytes: [u8]) -> List<Int> {
   reports(receive(bytes)).map(report => report.damage.longest_burst)
 }
 
+test "one byte dropped from the parity, or added to it, isn't taken for a storm" {
+  sent = sample_frames(0, 10, strong)
+  var receiver = Receiver.new(0)
+  _ = hear(edit receiver, each(sent[..340] + sent[341..], sent[..240] + [7] + sent[240..]))
+  expect receiver.advice() == calm
+}
+
 test "a burst across two frames is reported at its whole length" {
   var heard = sample_frames(0, 5, modest) + sample_frames(5, 5, modest), rng = random.new(1)
   ruin(edit heard[156..166], edit rng)
