@@ -458,6 +458,24 @@ test "one byte dropped from the parity, or added to it, isn't taken for a storm"
   expect receiver.advice() == calm
 }
 
+test "a slip that costs no reading is measured at its own size, and at most a marker more" (
+  protection: Protection,
+  seed: u32,
+) {
+  var rng = random.new(seed)
+  layout = Layout { ..sample_layout(edit rng, protection), first_number: 0 }
+  sent = sample_frame(layout)
+  size = 1 + rng.below(protection.cover())
+  at = 14 + rng.below(sent.size - 14 - size)
+  (dropped, added) = each((size, 0), (0, size))
+  [report] = reports(receive(sent[..at] + rng.bytes(added) + sent[at + dropped..])) else {
+    panic("it's one frame")
+  }
+
+  if report.missing == 0 { expect report.damage.burst_bytes <= size + 14 }
+  if at + size <= sent.size - 14 { expect report.damage.longest_burst >= dropped }
+}
+
 test "a burst across two frames is reported at its whole length" {
   var heard = sample_frames(0, 5, modest) + sample_frames(5, 5, modest), rng = random.new(1)
   ruin(edit heard[156..166], edit rng)
