@@ -458,6 +458,12 @@ test "one byte dropped from the parity, or added to it, isn't taken for a storm"
   expect receiver.advice() == calm
 }
 
+test "added bytes are measured at their size where the parity repeats itself" {
+  sent = sample_frames(0, 1, Protection { depth: 28, parity: 20 })
+  expect sent[508..522] == sent[536..550]
+  expect longest_bursts(sent[..362] + List.filled(72, u8(7)) + sent[362..]) == [72]
+}
+
 test "a slip that costs no reading is measured at its own size, and at most a marker more" (
   protection: Protection,
   seed: u32,
@@ -468,12 +474,27 @@ test "a slip that costs no reading is measured at its own size, and at most a ma
   size = 1 + rng.below(protection.cover())
   at = 14 + rng.below(sent.size - 14 - size)
   (dropped, added) = each((size, 0), (0, size))
-  [report] = reports(receive(sent[..at] + rng.bytes(added) + sent[at + dropped..])) else {
-    panic("it's one frame")
-  }
+  events = receive(sent[..at] + rng.bytes(added) + sent[at + dropped..])
+  report = reports(events).first() else panic("no report")
+
+  // A copy of the middle marker that's pushed well past the frame's end looks like a resend.
+  has_copy = sent[28 + layout.records_size()..].contains(Marker { place: :middle, layout }.bytes())
+  expect reports(events).size == 1 or (has_copy and added > 0)
 
   if report.missing == 0 { expect report.damage.burst_bytes <= size + 14 }
   if at + size <= sent.size - 14 { expect report.damage.longest_burst >= dropped }
+}
+
+test "a copy of the middle marker doesn't shorten a burst" {
+  layout = Layout { first_number: 0, count: 25, protection: Protection { depth: 20, parity: 6 } }
+  var sent = List.filled(layout.size(), u8(0)), rng = random.new(1)
+  frame.write(layout, List.filled(25, becalmed), edit sent)
+  length = each(60, 200)
+  for at in 0..=sent.size - length {
+    var heard = copy sent
+    ruin(edit heard[at..at + length], edit rng)
+    expect longest_bursts(heard).any(longest => longest >= length)
+  }
 }
 
 test "a burst across two frames is reported at its whole length" {
