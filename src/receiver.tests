@@ -541,6 +541,12 @@ test "long noise counts as a burst only for as many frames as went missing" {
   expect longest_bursts(heard + sample_frames(next, 5, modest)) == [10, drowned]
 }
 
+test "a long drowning isn't measured short because some of it was already reported as noise" {
+  var next = sample_frames(2000, 404, Protection { depth: 32, parity: 2 }), rng = random.new(1)
+  next[0] ^= 1
+  expect longest_bursts(rng.bytes(8300) + next) == [8189]
+}
+
 test "a burst that drowned a frame isn't counted again in later ones" {
   var heard = List<u8>(), rng = random.new(1)
   for frame in 0..3 { heard.append(sample_frames(5 * frame, 5, modest)) }
