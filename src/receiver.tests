@@ -547,6 +547,28 @@ test "a long drowning isn't measured short because some of it was already report
   expect longest_bursts(rng.bytes(8300) + next) == [8189]
 }
 
+test "a burst over any number of like frames has its whole length, up to the longest frame's" (
+  protection: Protection,
+  seed: u32,
+) {
+  var rng = random.new(seed)
+  count = protection.capacity()
+  size = protection.bytes_for(u32(count))
+  drowned = 1 + rng.below(40_000 / size)
+  var next = sample_frames(drowned * count, count, protection)
+  into_next = each(0, 14)
+  ruin(edit next[..into_next], edit rng)
+
+  var receiver = Receiver.new(0)
+  events = hear(edit receiver, rng.bytes(drowned * size) + next)
+  expect reports(events).map(report => report.damage.longest_burst)
+    == [min(drowned * size, 8188) + into_next]
+
+  // It isn't counted again when a later frame leaves no trace.
+  later = hear(edit receiver, sample_frames((drowned + 2) * count, 1, protection))
+  expect reports(later).map(report => report.damage.longest_burst) == [0]
+}
+
 test "a burst that drowned a frame isn't counted again in later ones" {
   var heard = List<u8>(), rng = random.new(1)
   for frame in 0..3 { heard.append(sample_frames(5 * frame, 5, modest)) }
