@@ -41,6 +41,8 @@ pub type Receiver {
   window: Window,
   // How many bytes at the end of the window haven't been reported, as a frame or as noise.
   held: Held,
+  // How much noise came just before those, and was reported to make room, up to a frame's worth.
+  spilled: Carried = 0,
   // The frame that the held bytes begin, once one of its markers has been heard.
   open: Layout?,
   // The frame that was reported last, and its bytes as they were mended.
@@ -166,6 +168,7 @@ inline fn Receiver.take_byte(edit self, byte: u8, on_event: fn(Event)) {
   if @held == window_size {
     tell(:noise(max_frame_size), on_event)
     @held -= max_frame_size
+    @spilled = max_frame_size
   }
 
   @window.push(byte)
@@ -222,9 +225,11 @@ fn Receiver.catch_up(edit self, next: Layout, age: Size, on_event: fn(Event)) {
 
   // Noise is a burst only as far as it stands where frames should have been, judging their size by
   // the next one's. The rest is what an idle radio hears.
-  drowned = min(noise, skipped.ceil_div(next.count) * next.size())
+  all_noise = @spilled + noise
+  @spilled = 0
+  drowned = min(all_noise, skipped.ceil_div(next.count) * next.size())
   @took_frames = drowned > 0
-  @burst = min(drowned + if drowned == noise { @burst } else { 0 }, max_frame_size)
+  @burst = min(drowned + if drowned == all_noise { @burst } else { 0 }, max_frame_size)
 }
 
 // Mends and reports the open frame.
