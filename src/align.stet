@@ -18,6 +18,7 @@ pub fn recover(layout: Layout, window: Window, held: Size, edit heard: [u8], edi
   mended.copy_from(heard)
   repair.mend(layout, edit mended)
 
+  // Each marker ended `since` bytes ago. `age` is when the frame began, by the last one heeded.
   var age = held
   for since in reverse 0..held - marker_size + 1 {
     invariant if held == layout.size() { keeps_survivors(layout, window.last(held), mended) }
@@ -44,59 +45,6 @@ pub fn recover(layout: Layout, window: Window, held: Size, edit heard: [u8], edi
 
   if frame.read_marker(window.last(marker_size)) is none {
     splice_parity(layout, edit heard, window.last(min(age, layout.size())), mended)
-  }
-}
-
-// Returns how many of a frame's records pass their checks.
-fn found_count(layout: Layout, bytes: [u8]) -> Size {
-  require bytes.size == layout.size()
-
-  var count = 0
-  for index in 0..layout.count { count += Int(layout.reading(bytes, index) is not none) }
-  count
-}
-
-// Bytes that are added to the parity leave no marker to go by, since the tail is still to come. So
-// this lines up the last bytes that arrived with each place where they were sent. Parity can
-// repeat.
-fn splice_parity(layout: Layout, edit heard: [u8], arrived: [u8], mended: [u8]) {
-  require heard.size == layout.size(), mended.size == layout.size(), arrived.size <= layout.size()
-
-  with_sent(layout, mended, sent => {
-    for end in layout.marker_at(:middle) + marker_size..arrived.size {
-      later = arrived.last_items(end)
-      if later[end - marker_size..] == sent[end - marker_size..end] {
-        splice(edit heard, later, 0, sent)
-      }
-    }
-  })
-}
-
-// Lets `use` see a mended frame with the markers and the parity that it must have had.
-inline fn with_sent(layout: Layout, mended: [u8], use: fn([u8])) {
-  require mended.size == layout.size()
-
-  var buffer = [u8(0); max_frame_size]
-  edit sent = buffer[..layout.size()]
-  sent.copy_from(mended)
-  frame.enclose(layout, edit sent)
-  use(sent)
-}
-
-// Switches `heard` over to a later view, at the place that agrees best with what was sent. So the
-// bytes that only slipped aren't counted as damage, and the `dropped` ones are.
-fn splice(edit heard: [u8], later: [u8], dropped: Size, sent: [u8]) {
-  require heard.size == sent.size, later.size <= sent.size <= max_frame_size
-
-  // `gain` is how many more bytes would be right if the switch came after `at`, and not at `best`.
-  var best = 0, gain = 0
-  for at in 0..later.size - dropped {
-    gain += Int(heard[at] == sent[at]) - Int(later[at + dropped] == sent[at + dropped])
-    if gain >= 0 { (best, gain) = (at + 1, 0) }
-  }
-
-  for at in best..later.size {
-    heard[at] = if at - best < dropped { ~sent[at] } else { later[at] }
   }
 }
 
@@ -156,4 +104,56 @@ fn aligned_size(layout: Layout, bytes: [u8]) -> Size {
   }
 
   marker_size
+}
+
+// Returns how many of a frame's records pass their checks.
+fn found_count(layout: Layout, bytes: [u8]) -> Size {
+  require bytes.size == layout.size()
+
+  var count = 0
+  for index in 0..layout.count { count += Int(layout.reading(bytes, index) is not none) }
+  count
+}
+
+// Switches `heard` over to a later view, at the place that agrees best with what was sent. So the
+// bytes that only slipped aren't counted as damage, and the `dropped` ones are.
+fn splice(edit heard: [u8], later: [u8], dropped: Size, sent: [u8]) {
+  require heard.size == sent.size, later.size <= sent.size <= max_frame_size
+
+  // `gain` is how many more bytes would be right if the switch came after `at`, and not at `best`.
+  var best = 0, gain = 0
+  for at in 0..later.size - dropped {
+    gain += Int(heard[at] == sent[at]) - Int(later[at + dropped] == sent[at + dropped])
+    if gain >= 0 { (best, gain) = (at + 1, 0) }
+  }
+
+  for at in best..later.size {
+    heard[at] = if at - best < dropped { ~sent[at] } else { later[at] }
+  }
+}
+
+// Bytes that are added to the parity leave no marker to go by, since the tail is still to come. So
+// this goes by the last bytes that arrived, at each place where they were sent.
+fn splice_parity(layout: Layout, edit heard: [u8], arrived: [u8], mended: [u8]) {
+  require heard.size == layout.size(), mended.size == layout.size(), arrived.size <= layout.size()
+
+  with_sent(layout, mended, sent => {
+    for end in layout.marker_at(:middle) + marker_size..arrived.size {
+      later = arrived.last_items(end)
+      if later[end - marker_size..] == sent[end - marker_size..end] {
+        splice(edit heard, later, 0, sent)
+      }
+    }
+  })
+}
+
+// Lets `use` see a mended frame with the markers and the parity that it must have had.
+inline fn with_sent(layout: Layout, mended: [u8], use: fn([u8])) {
+  require mended.size == layout.size()
+
+  var buffer = [u8(0); max_frame_size]
+  edit sent = buffer[..layout.size()]
+  sent.copy_from(mended)
+  frame.enclose(layout, edit sent)
+  use(sent)
 }

@@ -274,8 +274,7 @@ fn Receiver.settle(edit self, on_event: fn(Event)) {
 }
 
 // If a radio adds bytes, or the caller flushes too soon, a frame goes on after it was reported.
-// This takes it to have begun `age` bytes ago, and delivers the readings that weren't delivered
-// before.
+// This takes it to have begun `age` bytes ago, and delivers the readings that are new.
 fn Receiver.look_again(edit self, layout: Layout, age: Size, on_event: fn(Event)) {
   require age <= layout.size()
 
