@@ -12,7 +12,19 @@
   frame says how it's protected, so advice that is lost or late confuses nobody.
 - **How long was a burst that drowned whole frames?** The shore can't tell it from an idle radio's
   noise, and doesn't know those frames' sizes. It guesses from the next frame, as below, which spares
-  the battery but can leave the advice short of rule 6.
+  the battery but can leave the advice short of rule 6. Ten drowned frames of one reading, and then
+  one of ten, make a burst of 780 bytes count as 258. Counting all the noise would cover it, but then
+  one lost frame on a radio that hisses when idle would bring the most protection for 32 frames.
+- **Should steady static get the most protection?** The advice allows for every burst in a frame
+  hitting the same codeword. More parity makes a longer frame, which meets more bursts, so it can
+  climb to the most and stay there until the static stops. With one wrong byte in 100 and batches of
+  30, it spends 90 bytes a reading, where a fixed depth 4 and parity 32 spends 26 and loses about as
+  few. Going by what each codeword really got would spend less, and give up that guarantee.
+- **Is 32 frames long enough to remember a burst?** A batch of over 1,568 readings takes more than
+  that in calm weather, so a burst early in it is forgotten before the batch ends. The alternative
+  is to count transmissions, which would need callers to flush after each.
+- **Is the format worth changing before buoys go out?** Three wrong bytes, one in each marker, lose a
+  whole frame. And the parity can hold a copy of the middle marker, as below. Rule 8 keeps both.
 
 ## Rules that must always hold
 1. **No wave height is invented.** A reading is delivered only if it passes its own check, under its
@@ -35,9 +47,13 @@
   reading of all zeros is lost if it's number 3,055,065,331, and one of all `ff`s if it's 3,956,977,859.
 - A frame that's heard twice is reported twice.
 - If a radio adds bytes to a frame, or the caller flushes in the middle of one, a reading that was
-  reported missing may be delivered after all, when the frame's tail comes.
-- Bytes that never came count as a burst, as when a frame is cut short or the shore tunes in late.
-  Frames that left no trace at all, and noise between frames that lost nothing, don't count.
+  reported missing may be delivered after all, when the frame's middle marker or its end comes.
+- Where a radio drops or adds bytes, an unharmed reading is delivered if it's in line with a marker
+  that was heard. One that lies between two slips needs the parity.
+- Bytes that never came count as a burst, as when a frame is cut short or the shore tunes in late,
+  and rule 3 holds for them. Bytes that only slipped out of place don't count, unless other damage
+  hides where they belong. Frames that left no trace at all, and noise between frames that lost
+  nothing, don't count.
 - Ruined bytes with up to 16 good ones between them are one burst. A burst is followed into the
   next frame if it ruined one of the two bytes on each side of the join.
 - Where a frame lost a reading or some bytes, its damage is an estimate, which errs on the high side
@@ -48,7 +64,7 @@
   that one, or fewer readings.
 - If a frame's readings are mostly zeros, its parity can hold a copy of its middle marker. Where the
   head and the middle are both ruined, that copy can get the start of the frame reported as noise, and
-  its burst measured short.
+  its burst measured short. Added bytes can make it look like a second try at the frame.
 - After a frame that was found loses a reading, the advice covers more than that frame did, up to the
   most there is.
 - The advice doesn't know the budget. `pack` never weakens a protection by itself, and `afford` does.

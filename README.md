@@ -19,7 +19,7 @@ That's a buoy and a shore station on a simulated sea. It prints:
     easing    14780       207       13             60           28.3  depth 4, parity 36
     calm      15000         0        0              0           22.1  depth 4, parity 4
 
-The library uses no heap. Packing takes about 1 KB of stack, and receiving about 26 KB, besides the
+The library uses no heap. Packing takes about 1 KB of stack, and receiving about 35 KB, besides the
 33 KB `buoy_Receiver`. It needs a 64-bit processor, since Stet has no smaller target.
 
 ## Call it
@@ -67,8 +67,8 @@ It prints both heights, `2 repaired` and `next: depth 5, parity 20`. out/buoy.h 
 A protection is a depth (1 to 32 codewords) and a parity (2 to 64 bytes for each). It repairs any one
 burst in a frame of up to `depth × (parity / 2)` bytes, so 1,024 at most, and often a longer one. A
 frame takes 20 bytes for each reading, and `42 + depth × parity` more. Each reading has its own
-CRC-32C, so those that a wave missed are delivered even from a frame that's beyond repair.
-src/frame.stet has the format.
+CRC-32C, so those that a wave missed are delivered even from a frame that's beyond repair, as long
+as one of its three markers arrives. src/frame.stet has the format.
 
 ## What's proved
 **Nothing crashes.** No bytes, readings or budget can make the library overflow, index out of range,
@@ -79,7 +79,8 @@ panic or loop forever. A `buoy_Protection` out of range does stop the program, s
 - Each reading that's delivered has just passed its check, under the number that it's delivered with.
   The check is made at run time. It's the CRC-32C of the number and the reading, always catches one
   wrong byte, and refuses the 20 zeros or `ff`s of a stuck radio. Worse damage has about one chance in
-  a billion of passing, which is an estimate, and the check is no defense against a forger.
+  a billion of passing, or a few where bytes were dropped or added. That's an estimate, and the check
+  is no defense against a forger.
 - Any other record that the buoy seals opens as the same reading.
 - Mending a frame never changes a reading that passes its check.
 
@@ -107,7 +108,8 @@ protection covers can touch all three markers.
   more than any protection that lost a reading. It also allows for each burst leaving its odd bytes in
   the same codeword.
 - If none of them was damaged, it's depth 4 and parity 4. If each had at most one burst and lost no
-  reading, it spends at most three bytes of parity for each byte of the longest, and 16 more.
+  reading, it spends at most three bytes of parity for each byte of the longest, and 16 more. With
+  several bursts in a frame there's no such limit, and steady static can keep it at the most.
 - In a frame's damage, a lost record counts whole, and any other for just the bytes that were mended.
   If a reading is lost but the middle and tail markers are unharmed, no parity counts. The rest of
   measuring the damage is only tested.
@@ -120,8 +122,10 @@ formulas for `cover`, `capacity` and `overhead` as given, and a table of cases t
   sender that shares no code with the real one.
 - That the parity repairs what it should. It's tried at all 2,016 protections, and against a QR code's.
 - Frames that are found by a later marker, cut short, resent or never heard, dropped and added bytes,
-  the count of noise, and that the size of the chunks changes nothing.
+  the count of noise, and that the size of the chunks changes nothing. That includes mending a hole as
+  long as the cover, and delivering each unharmed reading that's in line with a marker.
 - That one burst is measured exactly if it's mended, and otherwise no shorter than it was, even with a
-  byte that's right by luck. NOTES.md says where the estimate can still fall short.
+  byte that's right by luck, and that a slip which costs no reading counts for at most 14 bytes more
+  than its size. NOTES.md says where the estimate can still fall short.
 - The C side, by hosts/c/checks.c and the voyage. A year of readings at one a minute packs in 0.4 s
   at the most protection, and is repaired after a gale in 1.2 s.
