@@ -125,7 +125,7 @@ formulas for `cover`, `capacity` and `overhead` as given, and a table of cases t
   the count of noise, and that the size of the chunks changes nothing. That includes mending a hole as
   long as the cover, and delivering each unharmed reading that's in line with a marker.
 - That one burst is measured exactly if it's mended, and otherwise no shorter than it was, even with a
-  byte that's right by luck, and that a slip which costs no reading counts for at most 14 bytes more
+  byte that's right by luck, and that a covered slip which costs no reading counts for at most 14 bytes more
   than its size. NOTES.md says where the estimate can still fall short.
 - The C side, by hosts/c/checks.c and the voyage. A year of readings at one a minute packs in 0.4 s
   at the most protection, and is repaired after a gale in 1.2 s.
