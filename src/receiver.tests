@@ -160,6 +160,75 @@ test "a buoy that starts counting again is still heard" {
   expect accounted(events) == numbers(0, 5) + numbers(0, 8)
 }
 
+// Hears a transmission to its end, and adds to `events`.
+fn hear_all(edit receiver: Receiver, bytes: [u8], edit events: List<Event>) {
+  receiver.feed(bytes, event => events.push(event))
+  receiver.flush(event => events.push(event))
+}
+
+fn calm_frame(first: Int, last: Int) -> List<u8> { sample_frames(first, last + 1 - first, calm) }
+
+// Whether the gap was reported just before the reading that follows it.
+fn leads_up(events: [Event], first_number: u32, count: u32) -> Bool {
+  events.find(:missing(Gap { first_number, count })) is some(at)
+    and delivered(events[at + 1..].first_items(1)) == [first_number + count]
+}
+
+test "after a resend, readings that were delivered aren't called missing, nor noise a burst" {
+  var receiver = Receiver.new(0), events = List<Event>()
+  for (bytes, next) in [
+    (calm_frame(0, 5), 6),
+    (calm_frame(12, 23), 24),
+    (calm_frame(6, 11), 24),
+    (List.filled(500, u8(0x55)), 24),
+    (calm_frame(24, 29), 30),
+  ] {
+    hear_all(edit receiver, bytes, edit events)
+    expect receiver.next_number() == next
+  }
+
+  expect delivered(events).sorted() == numbers(0, 30)
+  expect gaps(events) == [(6, 6)] and leads_up(events, 6, 6)
+  expect receiver.advice() == calm
+}
+
+test "a gap after a resend has only the numbers that are new" {
+  var receiver = Receiver.new(0), events = List<Event>()
+  for (first, last) in [(0, 5), (12, 23), (6, 11), (30, 35)] {
+    hear_all(edit receiver, calm_frame(first, last), edit events)
+  }
+
+  expect gaps(events) == [(6, 6), (24, 6)] and leads_up(events, 6, 6) and leads_up(events, 24, 6)
+}
+
+// It can't mend a record that's all wrong.
+const weakest = Protection { depth: 1, parity: 2 }
+
+fn invert_record(edit bytes: [u8], index: Size) {
+  for edit byte in bytes[14 + 20 * index..34 + 20 * index] { byte = ~byte }
+}
+
+test "a lost repeat counts in its frame's report, but only a new reading is reported missing" {
+  var receiver = Receiver.new(0), events = List<Event>(), heard = sample_frames(3, 6, weakest)
+  _ = hear(edit receiver, calm_frame(0, 5))
+  for number in [4, 7] { invert_record(edit heard, number - 3) }
+  hear_all(edit receiver, heard, edit events)
+  expect delivered(events) == [3, 5, 6, 8] and gaps(events) == [(7, 1)]
+  expect reports(events).map(r => (r.intact, r.repaired, r.missing)) == [(4, 0, 2)]
+  expect receiver.next_number() == 9
+}
+
+test "readings from before the shore's first number are delivered, and leave its count alone" {
+  var receiver = Receiver.new(100), events = List<Event>()
+  for (first, last, next) in [(0, 5, 100), (12, 17, 100), (102, 107, 108)] {
+    hear_all(edit receiver, calm_frame(first, last), edit events)
+    expect receiver.next_number() == next
+  }
+
+  expect delivered(events) == numbers(0, 6) + numbers(12, 18) + numbers(102, 108)
+  expect gaps(events) == [(100, 2)]
+}
+
 test "long noise is all counted, and the largest frame is found after it by a later marker" {
   protection = Protection { depth: 32, parity: 2 }
   var rng = random.new(1), largest = sample_frames(0, 404, protection)
