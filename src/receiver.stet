@@ -101,6 +101,11 @@ export fn Receiver.feed(edit self, chunk: [u8], on_event: fn(Event)) {
   // No gap is silent: each number that it moves past is delivered or reported missing.
   claim are_accounted_for((old self).first_owed(), @first_owed())
 
+  // A gap is always news. It comes after every number that this call or any before it has told of.
+  claim before tell(event, _) { is_news(event, (old self).first_owed()) }
+  claim has_told_only_below(@first_owed())
+  claim @first_owed() >= (old self).first_owed() and @next_number >= old @next_number
+
   // If the chunk is a frame, then whatever came before it, each of its readings that passes its
   // check is delivered.
   claim every layout: Layout {
@@ -139,7 +144,14 @@ export fn Receiver.flush(edit self, on_event: fn(Event)) {
   // Nothing before `next_number` is left unreported.
   claim are_accounted_for((old self).first_owed(), @first_owed())
   claim @first_owed() == @next_number()
-  claim if old @open is some(layout) { @next_number == layout.first_number + layout.count }
+
+  // The count never goes back, and a gap is always news, as in `feed`.
+  claim @next_number == max(
+    old @next_number,
+    if old @open is some(layout) { layout.first_number + layout.count } else { 0 },
+  )
+  claim before tell(event, _) { is_news(event, (old self).first_owed()) }
+  claim has_told_only_below(@first_owed())
 
   @settle(on_event)
 }
@@ -341,7 +353,7 @@ fn tell(event: Event, on_event: fn(Event)) { on_event(event) }
 
 // Returns the first number that the caller has yet to hear about.
 spec fn Receiver.first_owed(self) -> Int {
-  if @open is some(layout) { layout.first_number } else { @next_number }
+  if @open is some(layout) { max(layout.first_number, @next_number) } else { @next_number }
 }
 
 // Whether the caller was given each reading in `from..to`, or told that it's missing.
@@ -356,6 +368,24 @@ spec fn accounts_for(event: Event, number: Int) -> Bool {
     :reading(delivery) => delivery.number == number
     :missing(gap) => gap.first_number <= number < gap.first_number + gap.count
     :frame(_) | :noise(_) => false
+  }
+}
+
+// Whether an event calls nothing missing that's before `first_owed`, or that this call has told of.
+spec fn is_news(event: Event, first_owed: Int) -> Bool {
+  if event is :missing(gap) {
+    gap.first_number >= first_owed and has_told_only_below(gap.first_number)
+  }
+}
+
+// Whether each reading that this call has delivered or reported missing is numbered below `limit`.
+spec fn has_told_only_below(limit: Int) -> Bool {
+  every tell(event, _) returned _ {
+    match event {
+      :reading(delivery) => delivery.number < limit
+      :missing(gap) => gap.first_number + gap.count <= limit
+      :frame(_) | :noise(_) => true
+    }
   }
 }
 

@@ -435,6 +435,22 @@ type Slip = wrong_bytes | dropped_bytes | added_bytes | early_flush
 
 type Slips = List<Slip> where it.size <= 4
 
+// Returns what's heard of the bytes, and where the caller flushes too soon, or 0.
+fn slipped(sent: [u8], slips: Slips, edit rng: random.Rng) -> (List<u8>, Size) {
+  var heard = copy sent, flush_at = 0
+  for slip in slips {
+    (at, size) = (rng.below(heard.size + 1), 1 + rng.below(30))
+    match slip {
+      :wrong_bytes => ruin(edit heard[at..].first_items(size), edit rng)
+      :dropped_bytes => heard.remove_range(at, min(at + size, heard.size))
+      :added_bytes => heard = heard[..at] + rng.bytes(size) + heard[at..]
+      :early_flush => flush_at = at
+    }
+  }
+
+  (heard, flush_at)
+}
+
 // Returns the numbers of the records that are in line with any of a frame's markers in `heard`. A
 // flush ends the transmission, so no marker before it speaks for a record after it.
 fn in_line(layout: Layout, sent: [u8], heard: [u8], flush_at: Size) -> Set<Int> {
@@ -465,21 +481,12 @@ test "each unharmed reading that's in line with a marker is delivered" (
   var sent = List.filled(layout.size(), u8(0))
   frame.write(layout, batch, edit sent)
 
-  var heard = copy sent, flush_at = 0
+  var marred = copy sent
   for place in Place.all {
-    if rng.below(3) == 0 { heard[layout.marker_at(place)] ^= 1 }
+    if rng.below(3) == 0 { marred[layout.marker_at(place)] ^= 1 }
   }
 
-  for slip in slips {
-    (at, size) = (rng.below(heard.size + 1), 1 + rng.below(30))
-    match slip {
-      :wrong_bytes => ruin(edit heard[at..].first_items(size), edit rng)
-      :dropped_bytes => heard.remove_range(at, min(at + size, heard.size))
-      :added_bytes => heard = heard[..at] + rng.bytes(size) + heard[at..]
-      :early_flush => flush_at = at
-    }
-  }
-
+  (heard, flush_at) = slipped(marred, slips, edit rng)
   var receiver = Receiver.new(0), arrived = List<Int>(), frames = 0
   for chunk in [heard.first_items(flush_at), heard[min(flush_at, heard.size)..]] {
     var events = hear(edit receiver, chunk)
@@ -776,4 +783,76 @@ test "the size of the chunks changes nothing" (voyage: Voyage, seed: u32) {
   }
 
   expect events == receive(bytes)
+}
+
+// The numbers are few, so that frames often repeat each other, overlap and leave gaps.
+type FewNumber = Int where 0 <= it <= 30
+
+type FewCount = Int where 1 <= it <= 8
+
+// A bit of `lost` is set for each record that's ruined. `noise` bytes come before the frame.
+data Sending { first: FewNumber, count: FewCount, lost: u8, noise: FewNumber }
+
+type Sendings = List<Sending> where it.size <= 8
+
+test "in whatever order frames come, the count never goes back and only new readings go missing" (
+  start: FewNumber,
+  sendings: Sendings,
+) {
+  var receiver = Receiver.new(u32(start)), next: Int = start
+  for sending in sendings {
+    Sending { first, count, lost, noise } = sending
+    sent = numbers(first, first + count)
+    ruined = sent.filter(number => ((lost >> (number - first)) & 1) == 1)
+    var heard = sample_frames(first, count, weakest), events = List<Event>()
+    for number in ruined { invert_record(edit heard, number - first) }
+    hear_all(edit receiver, List.filled(noise, u8(0x55)) + heard, edit events)
+
+    skipped = numbers(next, max(next, first))
+    expect called_missing(events) == skipped + ruined.filter(number => number >= next)
+    expect delivered(events) == sent.filter(number => not ruined.has(number))
+    next = max(next, first + count)
+    expect receiver.next_number() == next
+
+    [report] = reports(events) else panic("not one report")
+    expect (report.intact, report.missing) == (count - ruined.size, ruined.size)
+    if ruined.is_empty() {
+      expect report.damage.burst_bytes == if skipped.is_empty() { 0 } else { noise }
+    } else {
+      expect receiver.advice().cover() >= 25 * ruined.size
+    }
+  }
+}
+
+fn called_missing(events: [Event]) -> List<Int> {
+  accounted(events.filter(event => event is :missing(_)))
+}
+
+type Tries = List<(FewNumber, FewCount, Slips)> where it.size <= 6
+
+test "however resends are mangled, a gap is only ever news, and none is silent" (
+  start: FewNumber,
+  tries: Tries,
+  seed: u32,
+) {
+  var receiver = Receiver.new(u32(start)), events = List<Event>(), rng = random.new(seed)
+  for (first, count, slips) in tries {
+    (heard, flush_at) = slipped(sample_frames(first, count, modest), slips, edit rng)
+    if flush_at > 0 {
+      hear_all(edit receiver, heard.first_items(flush_at), edit events)
+    }
+
+    events.append(hear(edit receiver, heard[min(flush_at, heard.size)..]))
+  }
+
+  receiver.flush(event => events.push(event))
+  var told = Set<Int>()
+  for event in events {
+    expect called_missing([event]).all(number => number >= start and not told.has(number))
+    told.extend(accounted([event]))
+  }
+
+  ends = reports(events).map(r => r.first_number + r.intact + r.repaired + r.missing)
+  expect receiver.next_number() == (ends + [start]).max()
+  expect told.has_all(Set.of(numbers(start, receiver.next_number())))
 }
