@@ -3,11 +3,6 @@
 ## Open questions
 - **What is in a reading?** The spec names only wave height. A reading here is a time and six
   measurements, 16 bytes in all. The library carries any values, and judges none.
-- **Who numbers the readings?** Storage is the caller's, so the firmware keeps the count. If the
-  numbers go backward, the shore can't tell a restart from a resend. It delivers the readings and
-  counts on from there. So after a resend of old readings it may call some missing that it delivered
-  earlier, and the earlier delivery stands. If a restart's first frames are never found, their
-  readings aren't reported. A buoy that saves its count has neither trouble.
 - **How does advice reach the buoy?** Radios are the callers', so they carry its two numbers. Each
   frame says how it's protected, so advice that is lost or late confuses nobody.
 - **How long was a burst that drowned whole frames?** The shore can't tell it from an idle radio's
@@ -29,8 +24,8 @@
 ## Rules that must always hold
 1. **No wave height is invented.** A reading is delivered only if it passes its own check, under its
    own number.
-2. **No gap is silent.** While the numbers go forward, each reading up to the last frame heard is
-   delivered or reported missing.
+2. **No gap is silent.** Each number from the shore's first up to its next number has been delivered
+   or reported missing.
 3. **A burst that the protection covers costs no reading,** wherever in the frame it falls.
 4. **A hopeless frame never takes a later good one with it.**
 5. **The buoy never spends more than its byte budget,** and is told which readings didn't fit.
@@ -38,6 +33,8 @@
    when they stop.
 7. **Nothing that arrives can crash the shore station,** and how it's cut into chunks changes nothing.
 8. **The bytes on the air never change,** since a buoy at sea can't be updated along with the shore.
+9. **A gap is always news.** A receiver never reports a reading missing after it has delivered it, and
+   never reports the same one missing twice. Its count never goes back.
 
 ## Other rules
 - A frame is found by any one of its three markers. If all are ruined it counts as noise, and its
@@ -45,7 +42,8 @@
   if there's over 16 KB of it.
 - A record of 20 zeros or 20 `ff`s is never believed, since a stuck radio gives those. So a true
   reading of all zeros is lost if it's number 3,055,065,331, and one of all `ff`s if it's 3,956,977,859.
-- A frame that's heard twice is reported twice.
+- A frame that's heard twice is reported twice. Its damage goes into the advice each time, and a repeat
+  that it loses counts as a lost reading there.
 - If a radio adds bytes to a frame, or the caller flushes in the middle of one, a reading that was
   reported missing may be delivered after all, when the frame's middle marker or its end comes.
 - Where a radio drops or adds bytes, an unharmed reading is delivered if it's in line with a marker
@@ -59,9 +57,10 @@
 - Where a frame lost a reading or some bytes, its damage is an estimate, which errs on the high side
   for a single burst. A lost record counts whole. So does all the parity, but only if one of the two
   bytes before or after it was ruined.
-- Noise where frames went missing counts as a burst only up to the size that their readings would take
-  in frames like the next one. So it can be too short if the lost frames had more protection than
-  that one, or fewer readings.
+- Noise counts as a burst that drowned frames only where numbers are newly reported missing, and only
+  up to the size that those readings would take in frames like the next one. So it can be too short if
+  the lost frames had more protection than that one, or fewer readings, and a drowned resend doesn't
+  count.
 - If a frame's readings are mostly zeros, its parity can hold a copy of its middle marker. Where the
   head and the middle are both ruined, that copy can get the start of the frame reported as noise, and
   its burst measured short. Added bytes can make it look like a second try at the frame.

@@ -70,6 +70,22 @@ frame takes 20 bytes for each reading, and `42 + depth × parity` more. Each rea
 CRC-32C, so those that a wave missed are delivered even from a frame that's beyond repair, as long
 as one of its three markers arrives. src/frame.stet has the format.
 
+## Resends and restarts
+The shore's count never goes back. `buoy_Receiver_next_number` is one past the highest number in any
+frame reported so far, or the number given to `buoy_Receiver_new` if that's higher. A reading numbered
+below it is a repeat. It's delivered if it passes its check, and never reported missing, so a resend
+can fill a gap but can't open one. A frame's own report counts its repeats too.
+
+**A buoy must keep its count across restarts,** since the shore can't tell a restart from a resend. One
+that loses it is still heard, but its gaps go unreported until it passes its old count or the shore
+starts afresh. The same goes for any buoy after one frame that was wrongly numbered far ahead.
+
+To notice it, read `buoy_Receiver_next_number` before each feed. A frame event whose `first_number` is
+below that holds repeats. If the buoy wasn't resending, or a repeat's `taken_at` isn't the one that you
+logged under its number, the buoy has lost its count. To start afresh, wait for the feed to return, and
+call `buoy_Receiver_new` with the latest frame's `first_number + intact + repaired + missing`. That
+also forgets the damage that the advice goes by.
+
 ## What's proved
 **Nothing crashes.** No bytes, readings or budget can make the library overflow, index out of range,
 panic or loop forever. A `buoy_Protection` out of range does stop the program, so make one with
@@ -85,8 +101,12 @@ panic or loop forever. A `buoy_Protection` out of range does stop the program, s
 - Mending a frame never changes a reading that passes its check.
 
 **No gap is silent.** From the number given to `Receiver_new`, each number that the shore moves past
-is delivered or reported missing. Any unharmed marker moves it to that frame, and a flush to the
-frame's end. That a reading is accounted for only once, and in order, is only tested.
+is delivered or reported missing. Any unharmed marker of a later frame moves it to that frame, and a
+flush to the frame's end. It never moves back.
+
+**A gap is always news.** A receiver never reports a reading missing after it has delivered it, never
+reports the same one missing twice, and reports none below the number that it started from. That a
+frame which is heard once delivers each reading only once, and in order, is only tested.
 
 **A hopeless frame spares the next.** Whatever came before a frame, each of its readings that arrives
 unharmed is delivered. The proof is for a frame that's fed in one piece, has its head marker and its

@@ -14,10 +14,11 @@ import ./window { Window, window_size }
 // A reading that passed its check.
 pub data Delivery { number: u32, reading: Reading, was_repaired: Bool }
 
-// Readings that the buoy numbered, but that couldn't be repaired and verified.
+// Readings that the buoy numbered, but that couldn't be repaired and verified. None of them has
+// been delivered or reported missing before, though a resend may still bring them.
 pub data Gap { first_number: u32, count: u32 }
 
-// What became of a frame's readings, and what hit it.
+// What became of a frame's readings, repeats too, and what hit it.
 pub data FrameReport {
   first_number: u32,
   protection: Protection,
@@ -48,6 +49,7 @@ pub type Receiver {
   // The frame that was reported last, and its bytes as they were mended.
   last: Layout? = none,
   mended: [u8; max_frame_size] = [0; max_frame_size],
+  // This never goes back. A reading that's numbered below it is a repeat.
   next_number: u32,
   // The length of a burst that was still going where the held bytes begin.
   burst: Carried = 0,
@@ -58,7 +60,7 @@ pub type Receiver {
   reports: ProofOnly<List<FrameReport>> = proof_only([]),
 }
   claim is_history_of(@history, @reports)
-  claim if @last is some(layout) { @next_number == layout.first_number + layout.count }
+  claim if @last is some(layout) { @next_number >= layout.first_number + layout.count }
 
 // `next_number` is the number of the first reading to expect, which is 0 for a new buoy. If the
 // first frame starts after it, those in between are reported missing.
@@ -69,8 +71,10 @@ export fn Receiver.new(next_number: u32) -> Receiver {
   Receiver { window: Window.new(), held: 0, open: none, next_number, history: History.new() }
 }
 
-// Returns the number of the reading after the last frame that was reported. Save it, to give to the
-// next `Receiver.new`.
+// Returns one past the highest number in any frame that was reported, or the number given to
+// `Receiver.new` if that's higher. Save it, to give to the next `Receiver.new`. A reading that's
+// numbered below it is a repeat, which is delivered if it passes its check, but never reported
+// missing.
 export fn Receiver.next_number(self) -> u32 { @next_number }
 
 // Returns the protection that the buoy should use next, going by the last `advice_frames` frames.
@@ -117,6 +121,8 @@ export fn Receiver.feed(edit self, chunk: [u8], on_event: fn(Event)) {
   claim before Receiver.take_byte(_, next, _) { chunk.get(Receiver.take_byte.calls.size) == next }
 
   for at, byte in chunk {
+    invariant has_told_only_below(@first_owed())
+    invariant @first_owed() >= (old self).first_owed() and @next_number >= old @next_number
     invariant if at <= window_size { @window.last(at) == chunk[..at] }
 
     // From its head marker to its last byte, the frame stays open and in line.
@@ -146,10 +152,7 @@ export fn Receiver.flush(edit self, on_event: fn(Event)) {
   claim @first_owed() == @next_number()
 
   // The count never goes back, and a gap is always news, as in `feed`.
-  claim @next_number == max(
-    old @next_number,
-    if old @open is some(layout) { layout.first_number + layout.count } else { 0 },
-  )
+  claim @next_number == (old self).number_after_flush()
   claim before tell(event, _) { is_news(event, (old self).first_owed()) }
   claim has_told_only_below(@first_owed())
 
@@ -159,6 +162,9 @@ export fn Receiver.flush(edit self, on_event: fn(Event)) {
 inline fn Receiver.take_byte(edit self, byte: u8, on_event: fn(Event)) {
   claim @window.last(window_size) == (old @window).last(window_size)[1..] + [byte]
   claim are_accounted_for((old self).first_owed(), @first_owed())
+  claim before tell(event, _) { is_news(event, (old self).first_owed()) }
+  claim has_told_only_below(@first_owed())
+  claim @first_owed() >= (old self).first_owed() and @next_number >= old @next_number
 
   // No marker is ignored, and a head marker starts afresh.
   claim if @latest_marker() is some(marker) { @is_at(marker.layout) }
@@ -202,6 +208,9 @@ fn Receiver.ends_late(self, layout: Layout) -> Bool {
 
 fn Receiver.follow(edit self, marker: Marker, on_event: fn(Event)) {
   claim are_accounted_for((old self).first_owed(), @first_owed())
+  claim before tell(event, _) { is_news(event, (old self).first_owed()) }
+  claim has_told_only_below(@first_owed())
+  claim @first_owed() >= (old self).first_owed() and @next_number >= old @next_number
   claim @is_at(marker.layout)
 
   Marker { place, layout } = marker
@@ -227,6 +236,8 @@ fn Receiver.follow(edit self, marker: Marker, on_event: fn(Event)) {
 // Reports what came between the last frame and the `next`, which began `age` bytes ago.
 fn Receiver.catch_up(edit self, next: Layout, age: Size, on_event: fn(Event)) {
   claim are_accounted_for(@next_number, next.first_number)
+  claim before tell(event, _) { is_news(event, old @next_number) }
+  claim has_told_only_below(next.first_number)
 
   noise = max(@held - age, 0)
   skipped = max(Int(next.first_number) - @next_number, 0)
@@ -247,6 +258,9 @@ fn Receiver.catch_up(edit self, next: Layout, age: Size, on_event: fn(Event)) {
 // Mends and reports the open frame.
 fn Receiver.settle(edit self, on_event: fn(Event)) {
   claim are_accounted_for((old self).first_owed(), @first_owed())
+  claim before tell(event, _) { is_news(event, (old self).first_owed()) }
+  claim has_told_only_below(@first_owed())
+  claim @next_number == (old self).number_after_flush()
   claim @open is none and @last == (old @open else old @last)
   claim if old @open is some(layout) and old @held == layout.size() {
     are_delivered(layout, @window.last(layout.size()))
@@ -271,7 +285,7 @@ fn Receiver.settle(edit self, on_event: fn(Event)) {
 
   is_still_going = @took_frames or heard.load_be16(0) != Place.head.signature
   survey = damage.survey(layout, heard, mended, if is_still_going { @burst } else { 0 })
-  report = report_readings(layout, heard, mended, survey.damage, on_event)
+  report = report_readings(layout, heard, mended, survey.damage, @next_number, on_event)
   tell(:frame(report), on_event)
   spec earlier = @history
   @history.add(report.damage, if report.missing > 0 { layout.protection } else { none })
@@ -279,7 +293,7 @@ fn Receiver.settle(edit self, on_event: fn(Event)) {
   @reports = proof_only(@reports + [report])
   @burst = survey.unfinished
   @took_frames = false
-  @next_number = layout.number(layout.count)
+  @next_number = max(@next_number, layout.number(layout.count))
   @last = layout
   @open = none
   @held = 0
@@ -289,6 +303,8 @@ fn Receiver.settle(edit self, on_event: fn(Event)) {
 // This takes it to have begun `age` bytes ago, and delivers the readings that are new.
 fn Receiver.look_again(edit self, layout: Layout, age: Size, on_event: fn(Event)) {
   require age <= layout.size()
+  claim before tell(event, _) { event is :reading(_) }
+  claim has_told_only_below(layout.first_number + layout.count)
 
   var heard_buffer = [u8(0); max_frame_size], mended_buffer = [u8(0); max_frame_size]
   edit heard = heard_buffer[..layout.size()]
@@ -318,27 +334,36 @@ fn deliver(layout: Layout, heard: [u8], mended: [u8], index: Size, on_event: fn(
   if was_repaired { :repaired } else { :intact }
 }
 
-// Delivers each reading of a frame, or reports it missing.
+// Delivers each reading of a frame, or else reports it missing, unless it's below `first_new`.
 fn report_readings(
   layout: Layout,
   heard: [u8],
   mended: [u8],
   damage: Damage,
+  first_new: u32,
   on_event: fn(Event),
 ) -> FrameReport {
   require heard.size == layout.size(), mended.size == layout.size()
   claim result.intact + result.repaired + result.missing == layout.count
-  claim are_accounted_for(layout.first_number, layout.first_number + layout.count)
+  claim are_accounted_for(max(layout.first_number, first_new), layout.first_number + layout.count)
+  claim before tell(event, _) { is_news(event, max(layout.first_number, first_new)) }
+  claim has_told_only_below(layout.first_number + layout.count)
   claim are_delivered(layout, mended)
   claim is_report_of(result, layout, mended) and result.damage == damage
 
   var intact = 0, repaired = 0, missing = 0
   for index in 0..layout.count {
+    invariant has_told_only_below(layout.first_number + index)
+
     match deliver(layout, heard, mended, index, on_event) {
       :intact => intact += 1
       :repaired => repaired += 1
       :missing => {
-        tell(:missing(Gap { first_number: layout.number(index), count: 1 }), on_event)
+        number = layout.number(index)
+        if number >= first_new {
+          tell(:missing(Gap { first_number: number, count: 1 }), on_event)
+        }
+
         missing += 1
       }
     }
@@ -354,6 +379,12 @@ fn tell(event: Event, on_event: fn(Event)) { on_event(event) }
 // Returns the first number that the caller has yet to hear about.
 spec fn Receiver.first_owed(self) -> Int {
   if @open is some(layout) { max(layout.first_number, @next_number) } else { @next_number }
+}
+
+// Returns what `next_number` should be once the open frame is reported.
+spec fn Receiver.number_after_flush(self) -> Int {
+  layout = @open else return @next_number
+  max(@next_number, layout.first_number + layout.count)
 }
 
 // Whether the caller was given each reading in `from..to`, or told that it's missing.

@@ -130,7 +130,8 @@ test "a gap of any size is reported exactly, from any saved number" {
   expect receiver.next_number() == saved
   events = hear(edit receiver, sample_frames(first, 2, modest))
   expect gaps(events) == if saved < first { [(saved, first - saved)] } else { List<(Int, Int)>() }
-  expect delivered(events) == [first, first + 1] and receiver.next_number() == first + 2
+  expect delivered(events) == [first, first + 1]
+  expect receiver.next_number() == max(saved, first + 2)
   expect reports(events).map(r => (Int(r.first_number), r.protection)) == [(first, modest)]
 }
 
@@ -199,6 +200,20 @@ test "a gap after a resend has only the numbers that are new" {
   }
 
   expect gaps(events) == [(6, 6), (24, 6)] and leads_up(events, 6, 6) and leads_up(events, 24, 6)
+}
+
+test "a buoy that lost its count has no gaps until it passes the old one, or the shore starts afresh" {
+  var receiver = Receiver.new(100), events = List<Event>()
+  hear_all(edit receiver, calm_frame(0, 5) + calm_frame(12, 17), edit events)
+  expect gaps(events).is_empty()
+
+  // This is how README.md says to notice it.
+  expect reports(events).map(report => report.first_number < 100) == [true, true]
+  expect receiver.next_number() == 100
+
+  (start, gap) = each((100, (100, 20)), (18, (18, 102)))
+  receiver = Receiver.new(u32(start))
+  expect gaps(hear(edit receiver, calm_frame(120, 125))) == [gap]
 }
 
 // It can't mend a record that's all wrong.
