@@ -668,6 +668,19 @@ test "a burst that drowned a frame isn't counted again in later ones" {
   expect longest_bursts(heard) == [166, 0]
 }
 
+fn advice_after_mended_burst(length: Size) -> (Int, Int) {
+  var receiver = Receiver.new(0), rng = random.new(1)
+  var heard = sample_frames(0, 30, Protection { depth: 32, parity: 20 })
+  ruin(edit heard[50..50 + length], edit rng)
+  expect delivered(hear(edit receiver, heard)) == numbers(0, 30)
+  (Int(receiver.advice().depth), Int(receiver.advice().parity))
+}
+
+test advice_after_mended_burst {
+  40  => (5, 20)
+  300 => (32, 26)
+}
+
 type BurstLength = Int where 1 <= it <= 1024
 
 test "the advice mends the same burst the next time, wherever it falls" (
