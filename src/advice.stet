@@ -55,9 +55,10 @@ pub fn History.advice(self) -> Protection {
     damage.burst_bytes + damage.bursts * (result.depth - 1) < result.cover() + result.depth
   }
 
-  // Where no frame had more than one burst, it spends about three bytes for each of the longest.
+  // It spends about three bytes for each burst byte of the worst frame, however many bursts those
+  // came in.
   claim every limit: Length {
-    if every damage in @recent { is_one_burst_within(damage, limit) } {
+    if every damage in @recent { is_within(damage, limit) } {
       result.depth * result.parity <= 3 * limit + 16
     }
   }
@@ -69,9 +70,7 @@ pub fn History.advice(self) -> Protection {
     }
 
     invariant every limit: Length {
-      if every each in @recent { is_one_burst_within(each, limit) } {
-        bursts == 1 and longest == bytes <= limit
-      }
+      if every each in @recent { is_within(each, limit) } { longest <= limit and bytes <= limit }
     }
 
     longest = max(longest, damage.longest_burst)
@@ -93,6 +92,7 @@ pub fn History.advice(self) -> Protection {
   Protection { depth: max_depth, parity: max_parity }
 }
 
-spec fn is_one_burst_within(damage: Damage, limit: Int) -> Bool {
-  damage.bursts <= 1 and damage.burst_bytes == damage.longest_burst <= limit
+// Whether a frame's bursts are no longer than `limit`, singly or added up.
+pub spec fn is_within(damage: Damage, limit: Int) -> Bool {
+  damage.longest_burst <= limit and damage.burst_bytes <= limit
 }

@@ -5,7 +5,7 @@
 
 import ./advice { History }
 import ./align
-import ./damage { Carried, Damage }
+import ./damage { Carried, Damage, Length }
 import ./frame { Place, Layout, Marker, Protection, marker_size, max_frame_size }
 import ./record { Reading, record_size }
 import ./repair
@@ -93,8 +93,13 @@ export fn Receiver.advice(self) -> Protection {
     result == Protection { depth: 4, parity: 4 }
   }
 
-  // So the history's bounds on what it spends hold here too.
-  claim result == @history.advice()
+  // It spends about three bytes for each burst byte of the worst frame, where a frame that lost a
+  // reading counts as at least one byte more than it covered.
+  claim every limit: Length {
+    if every report in recent { advice.is_within(as_recorded(report), limit) } {
+      result.depth * result.parity <= 3 * limit + 16
+    }
+  }
 
   @history.advice()
 }

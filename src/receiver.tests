@@ -681,6 +681,27 @@ test advice_after_mended_burst {
   300 => (32, 26)
 }
 
+type SplashLength = Int where 1 <= it <= 32
+
+type Splashes = List<SplashLength> where it.size <= 32
+
+test "however many bursts a frame has, the advice covers their bytes at about three for each" (
+  splashes: Splashes,
+  seed: u32,
+) {
+  var receiver = Receiver.new(0), rng = random.new(seed), at = 14
+  var heard = sample_frames(0, 30, Protection { depth: 32, parity: 64 })
+  for length in splashes {
+    ruin(edit heard[at..at + length], edit rng)
+    at += length + 17 + rng.below(30)
+  }
+
+  expect delivered(hear(edit receiver, heard)) == numbers(0, 30)
+  (advised, bytes) = (receiver.advice(), splashes.sum())
+  expect 4 * advised.cover() >= min(5 * bytes, 4 * 1024)
+  expect Int(advised.depth) * advised.parity <= 3 * bytes + 16
+}
+
 type BurstLength = Int where 1 <= it <= 1024
 
 test "the advice mends the same burst the next time, wherever it falls" (
