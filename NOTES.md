@@ -10,11 +10,12 @@
   the battery but can leave the advice short of rule 6. Ten drowned frames of one reading, and then
   one of ten, make a burst of 780 bytes count as 258. Counting all the noise would cover it, but then
   one lost frame on a radio that hisses when idle would bring the most protection for 32 frames.
-- **Should steady static get the most protection?** The advice allows for every burst in a frame
-  hitting the same codeword. More parity makes a longer frame, which meets more bursts, so it can
-  climb to the most and stay there until the static stops. With one wrong byte in 100 and batches of
-  30, it spends 90 bytes a reading, where a fixed depth 4 and parity 32 spends 26 and loses about as
-  few. Going by what each codeword really got would spend less, and give up that guarantee.
+- **Should heavier static be cheaper too?** In batches of 30, one wrong byte in 100 costs about 31
+  bytes a reading, but one in 50 costs 56, and one in 33 costs 82, where the most is 90. Static that
+  hits all three markers loses a frame, whose noise counts as one long burst for the next 32. Wrong
+  bytes that are close together also count with the good ones between them. Rule 6 has the advice cover
+  both, so a cure would have to change how they're measured. Such lost frames also take batches of 6 a
+  little over 65 bytes a reading at one in 100, in about 3 of 2,000 runs of 2,000 batches.
 - **Is 32 frames long enough to remember a burst?** A batch of over 1,568 readings takes more than
   that in calm weather, so a burst early in it is forgotten before the batch ends. The alternative
   is to count transmissions, which would need callers to flush after each.
@@ -30,7 +31,8 @@
 4. **A hopeless frame never takes a later good one with it.**
 5. **The buoy never spends more than its byte budget,** and is told which readings didn't fit.
 6. **The advice covers the bursts seen lately,** even those that beat the protection, and eases off
-   when they stop.
+   when they stop. Many small ones don't make it run away: it spends at most three bytes for each burst
+   byte of the worst frame, and 16 more.
 7. **Nothing that arrives can crash the shore station,** and how it's cut into chunks changes nothing.
 8. **The bytes on the air never change,** since a buoy at sea can't be updated along with the shore.
 9. **A gap is always news.** A receiver never reports a reading missing after it has delivered it, and
@@ -64,6 +66,8 @@
 - If a frame's readings are mostly zeros, its parity can hold a copy of its middle marker. Where the
   head and the middle are both ruined, that copy can get the start of the frame reported as noise, and
   its burst measured short. Added bytes can make it look like a second try at the frame.
+- The advice goes by the longest recent burst and by the most burst bytes in one frame, and not by how
+  many bursts there were.
 - After a frame that was found loses a reading, the advice covers more than that frame did, up to the
   most there is.
 - The advice doesn't know the budget. `pack` never weakens a protection by itself, and `afford` does.

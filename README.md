@@ -13,11 +13,11 @@ That's a buoy and a shore station on a simulated sea. It prints:
 
     weather  intact  repaired  missing  longest burst  bytes/reading  last advice
     calm      15000         0        0              0           21.9  depth 4, parity 4
-    choppy    14735       258        7             40           24.3  depth 4, parity 18
-    swell     14602       384       14            242           32.0  depth 8, parity 38
-    storm     13929      1042       29            518           49.6  depth 32, parity 58
-    easing    14780       207       13             60           28.3  depth 4, parity 36
-    calm      15000         0        0              0           22.1  depth 4, parity 4
+    choppy    14755       238        7             40           23.8  depth 4, parity 14
+    swell     14563       434        3            106           29.4  depth 8, parity 20
+    storm     13906      1072       22            978           48.8  depth 29, parity 36
+    easing    14779       196       25             60           27.7  depth 4, parity 20
+    calm      15000         0        0              0           22.0  depth 4, parity 4
 
 The library uses no heap. Packing takes about 1 KB of stack, and receiving about 35 KB, besides the
 33 KB `buoy_Receiver`. It needs a 64-bit processor, since Stet has no smaller target.
@@ -125,11 +125,13 @@ protection covers can touch all three markers.
 
 **The advice follows the last 32 frames that were reported.**
 - Unless it's the most there is, it covers each one's burst bytes with a quarter to spare, and covers
-  more than any protection that lost a reading. It also allows for each burst leaving its odd bytes in
-  the same codeword.
-- If none of them was damaged, it's depth 4 and parity 4. If each had at most one burst and lost no
-  reading, it spends at most three bytes of parity for each byte of the longest, and 16 more. With
-  several bursts in a frame there's no such limit, and steady static can keep it at the most.
+  more than any protection that lost a reading. Several bursts can still beat it by falling unevenly
+  among the codewords.
+- If none of them was damaged, it's depth 4 and parity 4.
+- However many bursts a frame had, `depth × parity` is at most three times the burst bytes of the worst
+  frame, and 16 more. A frame that lost a reading counts as at least one byte more than it covered.
+  Burst bytes include lulls, and the guess for frames that drowned, so heavy static can still bring
+  the most. NOTES.md has the figures.
 - In a frame's damage, a lost record counts whole, and any other for just the bytes that were mended.
   If a reading is lost but the middle and tail markers are unharmed, no parity counts. The rest of
   measuring the damage is only tested.
@@ -147,5 +149,8 @@ formulas for `cover`, `capacity` and `overhead` as given, and a table of cases t
 - That one burst is measured exactly if it's mended, and otherwise no shorter than it was, even with a
   byte that's right by luck, and that a covered slip which costs no reading counts for at most 14 bytes more
   than its size. NOTES.md says where the estimate can still fall short.
+- What small bursts cost over 2,000 batches. With one wrong byte in 100, it's about 31 bytes a reading
+  in batches of 30, and 48 in batches of 6. With runs of 1 to 12 wrong bytes every 150 or so, it's
+  about 34 in batches of 30. Each loses about 0.2% of the readings.
 - The C side, by hosts/c/checks.c and the voyage. A year of readings at one a minute packs in 0.4 s
   at the most protection, and is repaired after a gale in 1.2 s.

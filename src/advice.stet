@@ -49,12 +49,6 @@ pub fn History.advice(self) -> Protection {
     result == Protection { depth: 4, parity: 4 }
   }
 
-  // No codeword gets more than it can correct, even if each burst leaves its odd bytes in the same
-  // one.
-  claim result == Protection { depth: 32, parity: 64 } or every damage in @recent {
-    damage.burst_bytes + damage.bursts * (result.depth - 1) < result.cover() + result.depth
-  }
-
   // It spends about three bytes for each burst byte of the worst frame, however many bursts those
   // came in.
   claim every limit: Length {
@@ -63,26 +57,25 @@ pub fn History.advice(self) -> Protection {
     }
   }
 
-  var longest = 0, bytes = 0, bursts = 1
+  var longest = 0, bytes = 0
   for at, damage in @recent {
-    invariant bursts >= 1 and every earlier in @recent[..at] {
-      earlier.burst_bytes <= bytes and earlier.bursts <= bursts
-    }
-
+    invariant every earlier in @recent[..at] { earlier.burst_bytes <= bytes }
     invariant every limit: Length {
       if every each in @recent { is_within(each, limit) } { longest <= limit and bytes <= limit }
     }
 
     longest = max(longest, damage.longest_burst)
     bytes = max(bytes, damage.burst_bytes)
-    bursts = max(bursts, damage.bursts)
   }
 
-  for depth in longest.ceil_div(burst_share).clamp(calm_depth, max_depth)..=max_depth {
-    invariant if bursts == 1 and longest == bytes { depth == 4 or 8 * depth <= bytes + 7 }
+  least_depth = longest.ceil_div(burst_share).clamp(calm_depth, max_depth)
+  for depth in least_depth..max_depth + 1 {
+    // It only goes deeper when a codeword would get more than the most parity allows for.
+    invariant depth == least_depth or bytes > 25 * (depth - 1)
 
-    // At worst, each burst leaves its odd bytes in the same codeword.
-    wrong = (bytes + bursts * (depth - 1)) / depth
+    // The bursts are taken to fall evenly among the codewords. An allowance for each burst would
+    // feed on itself, since it makes a longer frame, which meets more bursts.
+    wrong = (bytes + depth - 1) / depth
 
     // The next wave may be a quarter as large again.
     parity = max(2 * (wrong + wrong.ceil_div(4)), calm_parity)

@@ -16,10 +16,12 @@ test advice_after {
   1, 1    => (4, 4)
   1, 32   => (4, 20)
   1, 33   => (5, 18)
-  4, 22   => (4, 64)
+  4, 22   => (4, 56)
+  4, 25   => (4, 64)
+  4, 26   => (5, 54)
   1, 40   => (5, 20)
-  3, 40   => (6, 56)
-  10, 1   => (4, 26)
+  3, 40   => (5, 60)
+  10, 1   => (4, 8)
   1, 300  => (32, 26)
   1, 800  => (32, 64)
   1, 9000 => (32, 64)
@@ -39,8 +41,8 @@ test "the advice for several frames covers the worst of each kind" {
     history.add(equal_bursts(count, length), none)
   }
 
-  // The longest burst sets the depth, and 120 bytes in 12 bursts can put 22 in one codeword.
-  expect history.advice() == Protection { depth: 10, parity: 56 }
+  // The longest burst sets the depth, and the 120 bytes of another frame put 12 in each codeword.
+  expect history.advice() == Protection { depth: 10, parity: 30 }
 }
 
 test "a burst is remembered for 32 frames, and then forgotten" {

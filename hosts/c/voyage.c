@@ -105,6 +105,7 @@ int main(int argc, char **argv) {
            tally.missing, tally.longest_burst, (double)spent / (BATCH * TRANSMISSIONS_PER_SPELL), buoy.wanted.depth,
            buoy.wanted.parity);
     require(tally.missing * 100 < BATCH * TRANSMISSIONS_PER_SPELL, "the advice keeps losses under 1%");
+    require(weather->mean_gap > 0 || tally.missing == 0, "a calm loses nothing");
   }
 
   require(log.next_number == buoy.next_number, "every reading is accounted for");
