@@ -1,26 +1,12 @@
 # Notes
 
 ## Open questions
-- **What is in a reading?** The spec names only wave height. A reading here is a time and six
-  measurements, 16 bytes in all. The library carries any values, and judges none.
-- **How does advice reach the buoy?** Radios are the callers', so they carry its two numbers. Each
-  frame says how it's protected, so advice that is lost or late confuses nobody.
-- **How long was a burst that drowned whole frames?** The shore can't tell it from an idle radio's
-  noise, and doesn't know those frames' sizes. It guesses from the next frame, as below, which spares
-  the battery but can leave the advice short of rule 6. Ten drowned frames of one reading, and then
-  one of ten, make a burst of 780 bytes count as 258. Counting all the noise would cover it, but then
-  one lost frame on a radio that hisses when idle would bring the most protection for 32 frames.
 - **Should heavier static be cheaper too?** In batches of 30, one wrong byte in 100 costs about 31
   bytes a reading, but one in 50 costs 56, and one in 33 costs 82, where the most is 90. Static that
   hits all three markers loses a frame, whose noise counts as one long burst for the next 32. Wrong
   bytes that are close together also count with the good ones between them. Rule 6 has the advice cover
   both, so a cure would have to change how they're measured. Such lost frames also take batches of 6 a
   little over 65 bytes a reading at one in 100, in about 3 of 2,000 runs of 2,000 batches.
-- **Is 32 frames long enough to remember a burst?** A batch of over 1,568 readings takes more than
-  that in calm weather, so a burst early in it is forgotten before the batch ends. The alternative
-  is to count transmissions, which would need callers to flush after each.
-- **Is the format worth changing before buoys go out?** Three wrong bytes, one in each marker, lose a
-  whole frame. And the parity can hold a copy of the middle marker, as below. Rule 8 keeps both.
 
 ## Rules that must always hold
 1. **No wave height is invented.** A reading is delivered only if it passes its own check, under its
@@ -39,9 +25,13 @@
    never reports the same one missing twice. Its count never goes back.
 
 ## Other rules
-- A frame is found by any one of its three markers. If all are ruined it counts as noise, and its
-  readings are reported missing when the next frame is found. Noise is reported then too, or sooner
-  if there's over 16 KB of it.
+- A reading is a time and six measurements, 16 bytes in all. The library carries any values, and judges
+  none.
+- The firmware numbers the readings, and the callers carry the advice's two numbers to the buoy. Each
+  frame says how it's protected, so advice that is lost or late confuses nobody.
+- A frame is found by any one of its three markers. One wrong byte in each is enough to lose it. Then
+  it counts as noise, and its new readings are reported missing when a frame with later numbers is
+  found. Noise is reported when the next frame is found, or sooner if there's over 16 KB of it.
 - A record of 20 zeros or 20 `ff`s is never believed, since a stuck radio gives those. So a true
   reading of all zeros is lost if it's number 3,055,065,331, and one of all `ff`s if it's 3,956,977,859.
 - A frame that's heard twice is reported twice. Its damage goes into the advice each time, and a repeat
@@ -62,7 +52,10 @@
 - Noise counts as a burst that drowned frames only where numbers are newly reported missing, and only
   up to the size that those readings would take in frames like the next one. So it can be too short if
   the lost frames had more protection than that one, or fewer readings, and a drowned resend doesn't
-  count.
+  count. Ten drowned frames of one reading, and then one of ten, make 780 bytes count as 258. This is
+  a limit on rule 6, which spares the battery where a radio hisses when idle.
+- The advice remembers 32 frames, however large the batch. One of over 1,568 readings takes more than
+  that in calm weather, so a burst early in it is forgotten before it ends.
 - If a frame's readings are mostly zeros, its parity can hold a copy of its middle marker. Where the
   head and the middle are both ruined, that copy can get the start of the frame reported as noise, and
   its burst measured short. Added bytes can make it look like a second try at the frame.
@@ -71,4 +64,5 @@
 - After a frame that was found loses a reading, the advice covers more than that frame did, up to the
   most there is.
 - The advice doesn't know the budget. `pack` never weakens a protection by itself, and `afford` does.
+  A budget that's too small for the advice gets the most cover that fits, even if that's deeper.
 - Numbers don't wrap. The last is 4,294,967,294.
