@@ -1,12 +1,7 @@
 # Notes
 
 ## Open questions
-- **Should heavier static be cheaper too?** In batches of 30, one wrong byte in 100 costs about 31
-  bytes a reading, but one in 50 costs 56, and one in 33 costs 82, where the most is 90. Static that
-  hits all three markers loses a frame, whose noise counts as one long burst for the next 32. Wrong
-  bytes that are close together also count with the good ones between them. Rule 6 has the advice cover
-  both, so a cure would have to change how they're measured. Such lost frames also take batches of 6 a
-  little over 65 bytes a reading at one in 100, in about 3 of 2,000 runs of 2,000 batches.
+None.
 
 ## Rules that must always hold
 1. **No wave height is invented.** A reading is delivered only if it passes its own check, under its
@@ -15,20 +10,29 @@
    or reported missing.
 3. **A burst that the protection covers costs no reading,** wherever in the frame it falls.
 4. **A hopeless frame never takes a later good one with it.**
-5. **The buoy never spends more than its byte budget,** and is told which readings didn't fit.
+5. **The buoy never spends more than its byte budget,** and is told which readings didn't fit. Nor does
+   the shore's reply.
 6. **The advice covers the bursts seen lately,** even those that beat the protection, and eases off
    when they stop. Many small ones don't make it run away: it spends at most three bytes for each burst
    byte of the worst frame, and 16 more.
-7. **Nothing that arrives can crash the shore station,** and how it's cut into chunks changes nothing.
-8. **The bytes on the air never change,** since a buoy at sea can't be updated along with the shore.
+7. **Nothing that arrives can crash the shore station or the buoy,** and how it's cut into chunks for
+   the shore changes nothing.
+8. **The bytes on the air never change,** in a frame or a reply, since a buoy at sea can't be updated
+   along with the shore.
 9. **A gap is always news.** A receiver never reports a reading missing after it has delivered it, and
    never reports the same one missing twice. Its count never goes back.
+10. **An owed reading stays owed until it's recovered or written off.** Just one of those is reported,
+    once, and a reply asks only for what's owed.
+11. **A log that takes only a shore's new and recovered readings never gets a number twice.**
+12. **The buoy reads a reply exactly, or refuses it whole.** It's checked as strongly as a reading is.
+13. **A resend never displaces a new reading,** breaks the budget, or carries a reading under another's
+    number.
 
 ## Other rules
 - A reading is a time and six measurements, 16 bytes in all. The library carries any values, and judges
   none.
-- The firmware numbers the readings, and the callers carry the advice's two numbers to the buoy. Each
-  frame says how it's protected, so advice that is lost or late confuses nobody.
+- The firmware numbers the readings, and the callers carry the advice to the buoy, in a reply or as two
+  numbers. Each frame says how it's protected, so advice that is lost or late confuses nobody.
 - A frame is found by any one of its three markers. One wrong byte in each is enough to lose it. Then
   it counts as noise, and its new readings are reported missing when a frame with later numbers is
   found. Noise is reported when the next frame is found, or sooner if there's over 16 KB of it.
@@ -37,7 +41,13 @@
 - A frame that's heard twice is reported twice. Its damage goes into the advice each time, and a repeat
   that it loses counts as a lost reading there.
 - If a radio adds bytes to a frame, or the caller flushes in the middle of one, a reading that was
-  reported missing may be delivered after all, when the frame's middle marker or its end comes.
+  reported missing may be delivered after all, when the frame's middle marker or its end comes. It's
+  recovered if it's still owed, and otherwise a repeat, as it always is on a shore with no reach.
+- A gap before a frame is reported at that frame's first marker, but isn't owed until the frame's
+  report, since that's when the count moves. A frame recovers what it can before anything is written off.
+- A reply has no parity, so one wrong byte loses it. One with a right check is still refused if no shore
+  could have written it, as when its runs overlap.
+- The buoy passes over asked-for readings that it no longer holds. They stay owed until they're written off.
 - Where a radio drops or adds bytes, an unharmed reading is delivered if it's in line with a marker
   that was heard. One that lies between two slips needs the parity.
 - Bytes that never came count as a burst, as when a frame is cut short or the shore tunes in late,
@@ -61,6 +71,9 @@
   its burst measured short. Added bytes can make it look like a second try at the frame.
 - The advice goes by the longest recent burst and by the most burst bytes in one frame, and not by how
   many bursts there were.
+- Heavy static is costly, and the owner accepts that. In batches of 30, one wrong byte in 100 costs about
+  31 bytes a reading, one in 50 costs 56, and one in 33 costs 82, where the most is 90. In batches of 6,
+  about 3 of 2,000 runs of 2,000 batches go a little over 65 at one in 100.
 - After a frame that was found loses a reading, the advice covers more than that frame did, up to the
   most there is.
 - The advice doesn't know the budget. `pack` never weakens a protection by itself, and `afford` does.
