@@ -65,7 +65,7 @@ pub type Receiver {
 // `next_number` is the number of the first reading to expect, which is 0 for a new buoy. If the
 // first frame starts after it, those in between are reported missing.
 export fn Receiver.new(next_number: u32) -> Receiver {
-  claim result.next_number() == next_number and result.first_owed() == next_number
+  claim result.next_number() == next_number and result.first_untold() == next_number
   claim result.reports.size == 0
 
   Receiver { window: Window.new(), held: 0, open: none, next_number, history: History.new() }
@@ -108,12 +108,12 @@ export fn Receiver.advice(self) -> Protection {
 // is reported as soon as its last byte is in. `on_event` mustn't use this receiver.
 export fn Receiver.feed(edit self, chunk: [u8], on_event: fn(Event)) {
   // No gap is silent: each number that it moves past is delivered or reported missing.
-  claim are_accounted_for((old self).first_owed(), @first_owed())
+  claim are_accounted_for((old self).first_untold(), @first_untold())
 
   // A gap is always news. It comes after every number that this call or any before it has told of.
-  claim before tell(event, _) { is_news(event, (old self).first_owed()) }
-  claim has_told_only_below(@first_owed())
-  claim @first_owed() >= (old self).first_owed() and @next_number >= old @next_number
+  claim before tell(event, _) { is_news(event, (old self).first_untold()) }
+  claim has_told_only_below(@first_untold())
+  claim @first_untold() >= (old self).first_untold() and @next_number >= old @next_number
 
   // If the chunk is a frame, then whatever came before it, each of its readings that passes its
   // check is delivered.
@@ -126,8 +126,8 @@ export fn Receiver.feed(edit self, chunk: [u8], on_event: fn(Event)) {
   claim before Receiver.take_byte(_, next, _) { chunk.get(Receiver.take_byte.calls.size) == next }
 
   for at, byte in chunk {
-    invariant has_told_only_below(@first_owed())
-    invariant @first_owed() >= (old self).first_owed() and @next_number >= old @next_number
+    invariant has_told_only_below(@first_untold())
+    invariant @first_untold() >= (old self).first_untold() and @next_number >= old @next_number
     invariant if at <= window_size { @window.last(at) == chunk[..at] }
 
     // From its head marker to its last byte, the frame stays open and in line.
@@ -153,23 +153,23 @@ export fn Receiver.feed(edit self, chunk: [u8], on_event: fn(Event)) {
 // Reports a frame that is still waiting for its last bytes. Call it when a transmission is over.
 export fn Receiver.flush(edit self, on_event: fn(Event)) {
   // Nothing before `next_number` is left unreported.
-  claim are_accounted_for((old self).first_owed(), @first_owed())
-  claim @first_owed() == @next_number()
+  claim are_accounted_for((old self).first_untold(), @first_untold())
+  claim @first_untold() == @next_number()
 
   // The count never goes back, and a gap is always news, as in `feed`.
   claim @next_number == (old self).number_after_flush()
-  claim before tell(event, _) { is_news(event, (old self).first_owed()) }
-  claim has_told_only_below(@first_owed())
+  claim before tell(event, _) { is_news(event, (old self).first_untold()) }
+  claim has_told_only_below(@first_untold())
 
   @settle(on_event)
 }
 
 inline fn Receiver.take_byte(edit self, byte: u8, on_event: fn(Event)) {
   claim @window.last(window_size) == (old @window).last(window_size)[1..] + [byte]
-  claim are_accounted_for((old self).first_owed(), @first_owed())
-  claim before tell(event, _) { is_news(event, (old self).first_owed()) }
-  claim has_told_only_below(@first_owed())
-  claim @first_owed() >= (old self).first_owed() and @next_number >= old @next_number
+  claim are_accounted_for((old self).first_untold(), @first_untold())
+  claim before tell(event, _) { is_news(event, (old self).first_untold()) }
+  claim has_told_only_below(@first_untold())
+  claim @first_untold() >= (old self).first_untold() and @next_number >= old @next_number
 
   // No marker is ignored, and a head marker starts afresh.
   claim if @latest_marker() is some(marker) { @is_at(marker.layout) }
@@ -212,10 +212,10 @@ fn Receiver.ends_late(self, layout: Layout) -> Bool {
 }
 
 fn Receiver.follow(edit self, marker: Marker, on_event: fn(Event)) {
-  claim are_accounted_for((old self).first_owed(), @first_owed())
-  claim before tell(event, _) { is_news(event, (old self).first_owed()) }
-  claim has_told_only_below(@first_owed())
-  claim @first_owed() >= (old self).first_owed() and @next_number >= old @next_number
+  claim are_accounted_for((old self).first_untold(), @first_untold())
+  claim before tell(event, _) { is_news(event, (old self).first_untold()) }
+  claim has_told_only_below(@first_untold())
+  claim @first_untold() >= (old self).first_untold() and @next_number >= old @next_number
   claim @is_at(marker.layout)
 
   Marker { place, layout } = marker
@@ -262,9 +262,9 @@ fn Receiver.catch_up(edit self, next: Layout, age: Size, on_event: fn(Event)) {
 
 // Mends and reports the open frame.
 fn Receiver.settle(edit self, on_event: fn(Event)) {
-  claim are_accounted_for((old self).first_owed(), @first_owed())
-  claim before tell(event, _) { is_news(event, (old self).first_owed()) }
-  claim has_told_only_below(@first_owed())
+  claim are_accounted_for((old self).first_untold(), @first_untold())
+  claim before tell(event, _) { is_news(event, (old self).first_untold()) }
+  claim has_told_only_below(@first_untold())
   claim @next_number == (old self).number_after_flush()
   claim @open is none and @last == (old @open else old @last)
   claim if old @open is some(layout) and old @held == layout.size() {
@@ -382,7 +382,7 @@ fn report_readings(
 fn tell(event: Event, on_event: fn(Event)) { on_event(event) }
 
 // Returns the first number that the caller has yet to hear about.
-spec fn Receiver.first_owed(self) -> Int {
+spec fn Receiver.first_untold(self) -> Int {
   if @open is some(layout) { max(layout.first_number, @next_number) } else { @next_number }
 }
 
@@ -407,10 +407,11 @@ spec fn accounts_for(event: Event, number: Int) -> Bool {
   }
 }
 
-// Whether an event calls nothing missing that's before `first_owed`, or that this call has told of.
-spec fn is_news(event: Event, first_owed: Int) -> Bool {
+// Whether an event calls nothing missing that's before `first_untold`, or that this call has told
+// of.
+spec fn is_news(event: Event, first_untold: Int) -> Bool {
   if event is :missing(gap) {
-    gap.first_number >= first_owed and has_told_only_below(gap.first_number)
+    gap.first_number >= first_untold and has_told_only_below(gap.first_number)
   }
 }
 
