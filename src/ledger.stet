@@ -1,0 +1,102 @@
+// The shore's count, and the readings behind it that the buoy still owes.
+
+import ./frame { number_limit }
+
+// The most readings that a buoy can be said to keep.
+export const max_reach = 10_000
+
+// How many of its latest readings the buoy keeps. With 0, nothing is ever owed.
+pub type Reach = Int where 0 <= it <= max_reach
+
+// A run of consecutive numbers, whose readings haven't been delivered.
+pub data Gap { first_number: u32, count: u32 }
+
+pub type Mark =
+  // It's numbered at or past the shore's next number.
+  | new
+  // It was owed until now.
+  | recovered
+  // Any other, such as one that was delivered or written off before.
+  | repeat
+
+// What a frame brought. For each of its readings, `lost` says whether it failed its check.
+pub data Arrival { first_number: u32, lost: [Bool] } where first_number + lost.size <= number_limit
+
+fn Arrival.end(self) -> u32 { u32(@first_number + @lost.size) }
+
+pub type Ledger {
+  // This never goes back.
+  pub readonly next_number: u32,
+  pub readonly reach: Reach,
+  // Whether each number within reach is owed, at `number % max_reach`. The other slots are stale.
+  slots: [Bool; max_reach],
+}
+
+pub fn Ledger.new(next_number: u32, reach: Reach) -> Ledger {
+  Ledger { next_number, reach, slots: [false; max_reach] }
+}
+
+// Returns the lowest number that's within reach while the count is at `next_number`.
+fn Ledger.oldest(self, next_number: u32) -> u32 { u32(max(Int(next_number) - @reach, 0)) }
+
+pub fn Ledger.is_owed(self, number: u32) -> Bool {
+  @oldest(@next_number) <= number < @next_number and @slots[number % max_reach]
+}
+
+pub fn Ledger.owed_count(self) -> Size {
+  var count = 0
+  for number in @oldest(@next_number)..@next_number { count += Int(@is_owed(number)) }
+  count
+}
+
+// Takes note of a delivery. A new reading only counts once `advance` is given its frame.
+pub fn Ledger.mark(edit self, number: u32) -> Mark {
+  if number >= @next_number { return :new }
+  if not @is_owed(number) { return :repeat }
+
+  @slots[number % max_reach] = false
+  :recovered
+}
+
+// Returns the first run, at or after `from`, of the readings that `advance` would put out of reach
+// without their having come.
+pub fn Ledger.next_write_off(self, arrival: Arrival, from: u32) -> Gap? {
+  if @reach == 0 { return none }
+
+  @next_run(arrival, from, @oldest(arrival.end()))
+}
+
+// Moves the count past a frame. What it lost is then owed, and so is what it skipped, as far back
+// as the reach goes.
+pub fn Ledger.advance(edit self, arrival: Arrival) {
+  for number in max(@next_number, @oldest(arrival.end()))..arrival.end() {
+    @slots[number % max_reach] = arrival.lacks(number)
+  }
+
+  @next_number = max(@next_number, arrival.end())
+}
+
+// Returns the first run in `from..to` of readings that are still lacking after a frame.
+fn Ledger.next_run(self, arrival: Arrival, from: u32, to: u32) -> Gap? {
+  var start = max(from, @oldest(@next_number))
+  while start < to and not @lacks(arrival, start) { start += 1 }
+  if start >= to { return none }
+
+  var end = start
+  while end < to and @lacks(arrival, end) {
+    // A frame may skip billions of numbers, so those are passed in one step.
+    is_skipped = @next_number <= end < arrival.first_number
+    end = if is_skipped { min(arrival.first_number, to) } else { end + 1 }
+  }
+
+  Gap { first_number: start, count: end - start }
+}
+
+fn Ledger.lacks(self, arrival: Arrival, number: u32) -> Bool {
+  if number < @next_number { @is_owed(number) } else { arrival.lacks(number) }
+}
+
+// Whether the frame skipped or lost a number.
+fn Arrival.lacks(self, number: u32) -> Bool {
+  number < @first_number or (number < @end() and @lost[number - @first_number])
+}
