@@ -6,17 +6,16 @@
 import ./advice { History }
 import ./align
 import ./damage { Carried, Damage, Length }
-import ./frame { Place, Layout, Marker, Protection, marker_size, max_frame_size }
+import ./frame {
+  Place, Layout, Marker, Protection, marker_size, max_frame_readings, max_frame_size,
+}
+import ./ledger { Arrival, Gap, Ledger, Mark, Reach }
 import ./record { Reading, record_size }
 import ./repair
 import ./window { Window, window_size }
 
 // A reading that passed its check.
-pub data Delivery { number: u32, reading: Reading, was_repaired: Bool }
-
-// Readings that the buoy numbered, but that couldn't be repaired and verified. None of them has
-// been delivered or reported missing before, though a resend may still bring them.
-pub data Gap { first_number: u32, count: u32 }
+pub data Delivery { number: u32, reading: Reading, was_repaired: Bool, mark: Mark }
 
 // What became of a frame's readings, repeats too, and what hit it.
 pub data FrameReport {
@@ -30,11 +29,16 @@ pub data FrameReport {
 
 pub type Event =
   | reading(Delivery)
+  // Readings that the buoy numbered, but that couldn't be repaired and verified. None of them has
+  // been delivered or reported missing before, though a resend may still bring them.
   | missing(Gap)
   // This follows the events for the frame's readings.
   | frame(FrameReport)
   // This many bytes arrived that were part of no frame that could be found.
   | noise(Size)
+  // These were owed, but the buoy no longer keeps them. This follows the report of the frame that
+  // put them out of reach.
+  | written_off(Gap)
 
 type Held = Int where 0 <= it <= window_size
 
@@ -49,8 +53,7 @@ pub type Receiver {
   // The frame that was reported last, and its bytes as they were mended.
   last: Layout? = none,
   mended: [u8; max_frame_size] = [0; max_frame_size],
-  // This never goes back. A reading that's numbered below it is a repeat.
-  next_number: u32,
+  ledger: Ledger,
   // The length of a burst that was still going where the held bytes begin.
   burst: Carried = 0,
   // Whether that burst took frames that were never found, and so is in no report yet.
@@ -60,22 +63,45 @@ pub type Receiver {
   reports: ProofOnly<List<FrameReport>> = proof_only([]),
 }
   claim is_history_of(@history, @reports)
-  claim if @last is some(layout) { @next_number >= layout.first_number + layout.count }
+  claim if @last is some(layout) { @next_number() >= layout.first_number + layout.count }
 
 // `next_number` is the number of the first reading to expect, which is 0 for a new buoy. If the
-// first frame starts after it, those in between are reported missing.
+// first frame starts after it, those in between are reported missing. This shore is never owed
+// anything.
 export fn Receiver.new(next_number: u32) -> Receiver {
   claim result.next_number() == next_number and result.first_untold() == next_number
   claim result.reports.size == 0
 
-  Receiver { window: Window.new(), held: 0, open: none, next_number, history: History.new() }
+  Receiver.start(next_number, 0)
+}
+
+// Starts a shore that remembers the missing readings which the buoy still has. `reach` is how many
+// of its latest readings the buoy keeps. Returns none unless that's from 1 to `max_reach`.
+export fn Receiver.with_reach(next_number: u32, reach: Int) -> Receiver? {
+  if reach == 0 { return none }
+
+  Receiver.start(next_number, try Reach.of(reach))
+}
+
+fn Receiver.start(next_number: u32, reach: Reach) -> Receiver {
+  Receiver {
+    window: Window.new(),
+    held: 0,
+    open: none,
+    ledger: Ledger.new(next_number, reach),
+    history: History.new(),
+  }
 }
 
 // Returns one past the highest number in any frame that was reported, or the number given to
 // `Receiver.new` if that's higher. Save it, to give to the next `Receiver.new`. A reading that's
-// numbered below it is a repeat, which is delivered if it passes its check, but never reported
-// missing.
-export fn Receiver.next_number(self) -> u32 { @next_number }
+// numbered below it is delivered if it passes its check, as recovered or a repeat, but never
+// reported missing.
+export fn Receiver.next_number(self) -> u32 { @ledger.next_number }
+
+// Returns how many readings are owed. One is owed once it's been reported missing and the next
+// number has passed it, until it's recovered or written off.
+export fn Receiver.owed(self) -> Size { @ledger.owed_count() }
 
 // Returns the protection that the buoy should use next, going by the last `advice_frames` frames.
 export fn Receiver.advice(self) -> Protection {
@@ -113,7 +139,7 @@ export fn Receiver.feed(edit self, chunk: [u8], on_event: fn(Event)) {
   // A gap is always news. It comes after every number that this call or any before it has told of.
   claim before tell(event, _) { is_news(event, (old self).first_untold()) }
   claim has_told_only_below(@first_untold())
-  claim @first_untold() >= (old self).first_untold() and @next_number >= old @next_number
+  claim @first_untold() >= (old self).first_untold() and @next_number() >= (old self).next_number()
 
   // If the chunk is a frame, then whatever came before it, each of its readings that passes its
   // check is delivered.
@@ -127,7 +153,8 @@ export fn Receiver.feed(edit self, chunk: [u8], on_event: fn(Event)) {
 
   for at, byte in chunk {
     invariant has_told_only_below(@first_untold())
-    invariant @first_untold() >= (old self).first_untold() and @next_number >= old @next_number
+    invariant @first_untold() >= (old self).first_untold()
+      and @next_number() >= (old self).next_number()
     invariant if at <= window_size { @window.last(at) == chunk[..at] }
 
     // From its head marker to its last byte, the frame stays open and in line.
@@ -157,7 +184,7 @@ export fn Receiver.flush(edit self, on_event: fn(Event)) {
   claim @first_untold() == @next_number()
 
   // The count never goes back, and a gap is always news, as in `feed`.
-  claim @next_number == (old self).number_after_flush()
+  claim @next_number() == (old self).number_after_flush()
   claim before tell(event, _) { is_news(event, (old self).first_untold()) }
   claim has_told_only_below(@first_untold())
 
@@ -169,7 +196,7 @@ inline fn Receiver.take_byte(edit self, byte: u8, on_event: fn(Event)) {
   claim are_accounted_for((old self).first_untold(), @first_untold())
   claim before tell(event, _) { is_news(event, (old self).first_untold()) }
   claim has_told_only_below(@first_untold())
-  claim @first_untold() >= (old self).first_untold() and @next_number >= old @next_number
+  claim @first_untold() >= (old self).first_untold() and @next_number() >= (old self).next_number()
 
   // No marker is ignored, and a head marker starts afresh.
   claim if @latest_marker() is some(marker) { @is_at(marker.layout) }
@@ -215,7 +242,7 @@ fn Receiver.follow(edit self, marker: Marker, on_event: fn(Event)) {
   claim are_accounted_for((old self).first_untold(), @first_untold())
   claim before tell(event, _) { is_news(event, (old self).first_untold()) }
   claim has_told_only_below(@first_untold())
-  claim @first_untold() >= (old self).first_untold() and @next_number >= old @next_number
+  claim @first_untold() >= (old self).first_untold() and @next_number() >= (old self).next_number()
   claim @is_at(marker.layout)
 
   Marker { place, layout } = marker
@@ -240,15 +267,15 @@ fn Receiver.follow(edit self, marker: Marker, on_event: fn(Event)) {
 
 // Reports what came between the last frame and the `next`, which began `age` bytes ago.
 fn Receiver.catch_up(edit self, next: Layout, age: Size, on_event: fn(Event)) {
-  claim are_accounted_for(@next_number, next.first_number)
-  claim before tell(event, _) { is_news(event, old @next_number) }
+  claim are_accounted_for(@next_number(), next.first_number)
+  claim before tell(event, _) { is_news(event, (old self).next_number()) }
   claim has_told_only_below(next.first_number)
 
   noise = max(@held - age, 0)
-  skipped = max(Int(next.first_number) - @next_number, 0)
+  skipped = max(Int(next.first_number) - @next_number(), 0)
   if noise > 0 { tell(:noise(noise), on_event) }
   if skipped > 0 {
-    tell(:missing(Gap { first_number: @next_number, count: u32(skipped) }), on_event)
+    tell(:missing(Gap { first_number: @next_number(), count: u32(skipped) }), on_event)
   }
 
   // Noise is a burst only as far as it stands where frames should have been, judging their size by
@@ -265,7 +292,7 @@ fn Receiver.settle(edit self, on_event: fn(Event)) {
   claim are_accounted_for((old self).first_untold(), @first_untold())
   claim before tell(event, _) { is_news(event, (old self).first_untold()) }
   claim has_told_only_below(@first_untold())
-  claim @next_number == (old self).number_after_flush()
+  claim @next_number() == (old self).number_after_flush()
   claim @open is none and @last == (old @open else old @last)
   claim if old @open is some(layout) and old @held == layout.size() {
     are_delivered(layout, @window.last(layout.size()))
@@ -290,15 +317,17 @@ fn Receiver.settle(edit self, on_event: fn(Event)) {
 
   is_still_going = @took_frames or heard.load_be16(0) != Place.head.signature
   survey = damage.survey(layout, heard, mended, if is_still_going { @burst } else { 0 })
-  report = report_readings(layout, heard, mended, survey.damage, @next_number, on_event)
+  var lost_buffer = [false; max_frame_readings]
+  edit lost = lost_buffer[..layout.count]
+  report = report_readings(layout, heard, mended, survey.damage, edit @ledger, edit lost, on_event)
   tell(:frame(report), on_event)
+  move_count(edit @ledger, Arrival { first_number: layout.first_number, lost }, on_event)
   spec earlier = @history
   @history.add(report.damage, if report.missing > 0 { layout.protection } else { none })
   proof history_moves_on(earlier, @history, @reports, report)  // This spares a long search.
   @reports = proof_only(@reports + [report])
   @burst = survey.unfinished
   @took_frames = false
-  @next_number = max(@next_number, layout.number(layout.count))
   @last = layout
   @open = none
   @held = 0
@@ -320,7 +349,7 @@ fn Receiver.look_again(edit self, layout: Layout, age: Size, on_event: fn(Event)
 
   for index in 0..layout.count {
     if layout.record(mended, index) != layout.record(@mended[..layout.size()], index)
-        and deliver(layout, heard, mended, index, on_event) != :missing {
+        and deliver(layout, heard, mended, index, edit @ledger, on_event) != :missing {
       at = marker_size + index * record_size
       @mended[at..at + record_size].copy_from(layout.record(mended, index))
     }
@@ -330,25 +359,37 @@ fn Receiver.look_again(edit self, layout: Layout, age: Size, on_event: fn(Event)
 type Fate = intact | repaired | missing
 
 // Delivers one of a frame's readings, if it passes its check.
-fn deliver(layout: Layout, heard: [u8], mended: [u8], index: Size, on_event: fn(Event)) -> Fate {
+fn deliver(
+  layout: Layout,
+  heard: [u8],
+  mended: [u8],
+  index: Size,
+  edit ledger: Ledger,
+  on_event: fn(Event),
+) -> Fate {
   require heard.size == layout.size(), mended.size == layout.size(), index < layout.count
 
   reading = layout.reading(mended, index) else return :missing
   was_repaired = layout.record(mended, index) != layout.record(heard, index)
-  tell(:reading(Delivery { number: layout.number(index), reading, was_repaired }), on_event)
+  number = layout.number(index)
+  tell(:reading(Delivery { number, reading, was_repaired, mark: ledger.mark(number) }), on_event)
   if was_repaired { :repaired } else { :intact }
 }
 
-// Delivers each reading of a frame, or else reports it missing, unless it's below `first_new`.
+// Delivers each reading of a frame, or else reports it missing, unless the count has passed it.
+// `lost` is set to which of them failed their checks.
 fn report_readings(
   layout: Layout,
   heard: [u8],
   mended: [u8],
   damage: Damage,
-  first_new: u32,
+  edit ledger: Ledger,
+  edit lost: [Bool],
   on_event: fn(Event),
 ) -> FrameReport {
-  require heard.size == layout.size(), mended.size == layout.size()
+  require heard.size == layout.size(), mended.size == layout.size(), lost.size == layout.count
+  spec first_new = (old ledger).next_number
+
   claim result.intact + result.repaired + result.missing == layout.count
   claim are_accounted_for(max(layout.first_number, first_new), layout.first_number + layout.count)
   claim before tell(event, _) { is_news(event, max(layout.first_number, first_new)) }
@@ -360,12 +401,14 @@ fn report_readings(
   for index in 0..layout.count {
     invariant has_told_only_below(layout.first_number + index)
 
-    match deliver(layout, heard, mended, index, on_event) {
+    fate = deliver(layout, heard, mended, index, edit ledger, on_event)
+    lost[index] = fate == :missing
+    match fate {
       :intact => intact += 1
       :repaired => repaired += 1
       :missing => {
         number = layout.number(index)
-        if number >= first_new {
+        if number >= ledger.next_number {
           tell(:missing(Gap { first_number: number, count: 1 }), on_event)
         }
 
@@ -378,18 +421,29 @@ fn report_readings(
   FrameReport { first_number, protection, intact, repaired, missing, damage }
 }
 
+// Moves the count past a frame, and reports the owed readings that this puts out of reach.
+fn move_count(edit ledger: Ledger, arrival: Arrival, on_event: fn(Event)) {
+  var from = u32(0)
+  while ledger.next_write_off(arrival, from) is some(run) {
+    tell(:written_off(run), on_event)
+    from = run.first_number + run.count
+  }
+
+  ledger.advance(arrival)
+}
+
 // Every event goes through here, so that claims can say what the caller was told.
 fn tell(event: Event, on_event: fn(Event)) { on_event(event) }
 
 // Returns the first number that the caller has yet to hear about.
 spec fn Receiver.first_untold(self) -> Int {
-  if @open is some(layout) { max(layout.first_number, @next_number) } else { @next_number }
+  if @open is some(layout) { max(layout.first_number, @next_number()) } else { @next_number() }
 }
 
 // Returns what `next_number` should be once the open frame is reported.
 spec fn Receiver.number_after_flush(self) -> Int {
-  layout = @open else return @next_number
-  max(@next_number, layout.first_number + layout.count)
+  layout = @open else return @next_number()
+  max(@next_number(), layout.first_number + layout.count)
 }
 
 // Whether the caller was given each reading in `from..to`, or told that it's missing.
@@ -403,7 +457,7 @@ spec fn accounts_for(event: Event, number: Int) -> Bool {
   match event {
     :reading(delivery) => delivery.number == number
     :missing(gap) => gap.first_number <= number < gap.first_number + gap.count
-    :frame(_) | :noise(_) => false
+    :frame(_) | :noise(_) | :written_off(_) => false
   }
 }
 
@@ -421,7 +475,7 @@ spec fn has_told_only_below(limit: Int) -> Bool {
     match event {
       :reading(delivery) => delivery.number < limit
       :missing(gap) => gap.first_number + gap.count <= limit
-      :frame(_) | :noise(_) => true
+      :frame(_) | :noise(_) | :written_off(_) => true
     }
   }
 }

@@ -34,7 +34,7 @@ fn accounted(events: [Event]) -> List<Int> {
   events.flat_map(event => match event {
     :reading(delivery) => [Int(delivery.number)]
     :missing(gap) => numbers(gap.first_number, gap.first_number + gap.count)
-    :frame(_) | :noise(_) => List<Int>()
+    :frame(_) | :noise(_) | :written_off(_) => List<Int>()
   })
 }
 
@@ -904,4 +904,35 @@ test "however resends are mangled, a gap is only ever news, and none is silent" 
   ends = reports(events).map(r => r.first_number + r.intact + r.repaired + r.missing)
   expect receiver.next_number() == (ends + [start]).max()
   expect told.has_all(Set.of(numbers(start, receiver.next_number())))
+}
+
+test "however resends are mangled, each number is logged once, written off once or still owed" (
+  reach: FewCount,
+  tries: Tries,
+  seed: u32,
+) {
+  var receiver = Receiver.with_reach(0, 3 * reach - 2) else panic("the reach is in range")
+  var events = List<Event>(), rng = random.new(seed)
+  for (first, count, slips) in tries {
+    (heard, flush_at) = slipped(sample_frames(first, count, modest), slips, edit rng)
+    if flush_at > 0 {
+      hear_all(edit receiver, heard.first_items(flush_at), edit events)
+    }
+
+    events.append(hear(edit receiver, heard[min(flush_at, heard.size)..]))
+  }
+
+  receiver.flush(event => events.push(event))
+  closed = events.flat_map(event => match event {
+    :reading(delivery) if delivery.mark != :repeat => [Int(delivery.number)]
+    :written_off(gap) => numbers(gap.first_number, gap.first_number + gap.count)
+    else => List<Int>()
+  })
+
+  passed = numbers(0, receiver.next_number())
+  owed = passed.filter(number => receiver.ledger.is_owed(u32(number)))
+  expect (closed + owed).sorted() == passed and receiver.owed() == owed.size
+  expect owed.all(
+    number => called_missing(events).has(number) and not delivered(events).has(number)
+  )
 }

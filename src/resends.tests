@@ -1,0 +1,221 @@
+// Follows missing readings from the shore's books to the buoy and back. The numbered cases are the
+// owner's.
+
+import ./frame { Protection }
+import ./ledger { Gap, Mark }
+import ./receiver { Event, Receiver }
+import ./samples { sample_frames, sample_reading }
+
+const calm = Protection { depth: 4, parity: 4 }
+
+// It can't mend a record that's all wrong.
+const weakest = Protection { depth: 1, parity: 2 }
+
+// An event, without what these tests leave to src/receiver.tests.
+type Told = delivered(Int, Mark) | missing(Gap) | report | written_off(Gap)
+
+fn new_shore(reach: Int, next_number: Int = 0) -> Receiver {
+  Receiver.with_reach(u32(next_number), reach) else panic("the reach is in range")
+}
+
+fn note(edit told: List<Told>, event: Event) {
+  match event {
+    :reading(delivery) => {
+      expect delivery.reading == sample_reading(delivery.number)
+      told.push(:delivered(delivery.number, delivery.mark))
+    }
+    :missing(gap) => told.push(:missing(gap))
+    :frame(_) => told.push(:report)
+    :noise(_) => {}
+    :written_off(gap) => told.push(:written_off(gap))
+  }
+}
+
+fn feed(edit shore: Receiver, bytes: [u8]) -> List<Told> {
+  var told = List<Told>()
+  shore.feed(bytes, event => note(edit told, event))
+  told
+}
+
+fn feed_and_flush(edit shore: Receiver, bytes: [u8]) -> List<Told> {
+  var told = feed(edit shore, bytes)
+  shore.flush(event => note(edit told, event))
+  told
+}
+
+fn calm_frame(first: Int, last: Int) -> List<u8> { sample_frames(first, last + 1 - first, calm) }
+
+fn hear(edit shore: Receiver, first: Int, last: Int) -> List<Told> {
+  feed_and_flush(edit shore, calm_frame(first, last))
+}
+
+fn frame_losing(first: Int, last: Int, lost: [Int]) -> List<u8> {
+  var bytes = sample_frames(first, last + 1 - first, weakest)
+  for number in lost {
+    for edit byte in bytes[14 + 20 * (number - first)..][..20] { byte = ~byte }
+  }
+
+  bytes
+}
+
+fn run(first: Int, last: Int) -> Gap {
+  Gap { first_number: u32(first), count: u32(last + 1 - first) }
+}
+
+fn marked(mark: Mark, first: Int, last: Int) -> List<Told> {
+  List.filled_by(last + 1 - first, index => Told.delivered(first + index, mark))
+}
+
+fn shore_of_case_1() -> Receiver {
+  var shore = new_shore(100)
+  expect hear(edit shore, 0, 5) == marked(:new, 0, 5) + [:report]
+  expect hear(edit shore, 12, 17) == [Told.missing(run(6, 11))] + marked(:new, 12, 17) + [:report]
+  expect hear(edit shore, 24, 29) == [Told.missing(run(18, 23))] + marked(:new, 24, 29) + [:report]
+  shore
+}
+
+test "case 1: what's missing is owed" {
+  shore = shore_of_case_1()
+  expect shore.owed() == 12
+}
+
+test "case 2: each delivery is new, recovered or a repeat" {
+  var shore = shore_of_case_1()
+  expect hear(edit shore, 4, 8) == marked(:repeat, 4, 5) + marked(:recovered, 6, 8) + [:report]
+  expect hear(edit shore, 4, 8) == marked(:repeat, 4, 8) + [:report]
+  expect hear(edit shore, 22, 31)
+    == marked(:recovered, 22, 23) + marked(:repeat, 24, 29) + marked(:new, 30, 31) + [:report]
+  expect feed_and_flush(edit shore, frame_losing(9, 11, [10]))
+    == [:delivered(9, :recovered), :delivered(11, :recovered), :report]
+  expect shore.owed() == 5
+}
+
+test "case 3: what's out of reach is written off" {
+  var shore = new_shore(10)
+  _ = hear(edit shore, 0, 1)
+  expect hear(edit shore, 6, 7).ends_with([:report])
+  expect hear(edit shore, 12, 13).ends_with([:report, :written_off(run(2, 3))])
+  expect shore.owed() == 6
+  expect hear(edit shore, 3, 4) == [:delivered(3, :repeat), :delivered(4, :recovered), :report]
+  expect hear(edit shore, 4_000_000_000, 4_000_000_000) == [
+    :missing(run(14, 3_999_999_999)),
+    :delivered(4_000_000_000, :new),
+    :report,
+    :written_off(run(5, 5)),
+    :written_off(run(8, 11)),
+    :written_off(run(14, 3_999_999_990)),
+  ]
+
+  expect shore.owed() == 9
+}
+
+test "case 3: a reach is from 1 to 10,000" {
+  expect Receiver.with_reach(0, each(-1, 0, 10_001, 65_537)) is none
+  expect Receiver.with_reach(0, each(1, 10_000)) is not none
+}
+
+test "case 4: only a shore with a reach is owed anything" {
+  var shore = new_shore(100), plain = Receiver.new(0)
+  for number in 0..=80 by 2 {
+    expect hear(edit shore, number, number) == hear(edit plain, number, number)
+  }
+
+  expect shore.owed() == 40 and plain.owed() == 0
+  expect hear(edit plain, 1, 1) == [:delivered(1, :repeat), :report]
+}
+
+test "a gap isn't owed until the frame after it is reported" {
+  var shore = new_shore(100)
+  bytes = calm_frame(6, 11)
+  expect feed(edit shore, bytes[..14]) == [:missing(run(0, 5))] and shore.owed() == 0
+  expect feed(edit shore, bytes[14..]) == marked(:new, 6, 11) + [:report] and shore.owed() == 6
+}
+
+test "a reading that comes after an early flush is recovered, unless it was written off" {
+  var shore = new_shore(2)
+  bytes = calm_frame(0, 4)
+  expect feed_and_flush(edit shore, bytes[..34]).ends_with([:report, :written_off(run(1, 2))])
+  expect feed(edit shore, bytes[34..]) == marked(:repeat, 1, 2) + marked(:recovered, 3, 4)
+  expect shore.owed() == 0
+}
+
+test "a frame recovers a reading that it also puts out of reach" {
+  var shore = new_shore(3)
+  _ = hear(edit shore, 1, 1)
+  expect hear(edit shore, 0, 9)
+    == marked(:recovered, 0, 0) + marked(:repeat, 1, 1) + marked(:new, 2, 9) + [:report]
+}
+
+test "a restarted shore is owed nothing" {
+  var shore = new_shore(100, shore_of_case_1().next_number())
+  expect shore.owed() == 0 and hear(edit shore, 6, 11) == marked(:repeat, 6, 11) + [:report]
+}
+
+// A slow, plain shore, written from the ticket's words. `owed` is in order.
+data Model { reach: Int, next: Int, owed: List<Int> = [] }
+
+fn Model.hear(edit self, first: Int, last: Int, lost: [Int]) -> List<Told> {
+  var told = List<Told>()
+  if first > @next { told.push(:missing(run(@next, first - 1))) }
+  for number in @next..first { @owed.push(number) }
+
+  for number in first..=last {
+    if not lost.has(number) {
+      mark = if number >= @next {
+        Mark.new
+      } else if @owed.has(number) {
+        :recovered
+      } else {
+        :repeat
+      }
+
+      told.push(:delivered(number, mark))
+      @owed.retain(other => other != number)
+    } else if number >= @next {
+      told.push(:missing(run(number, number)))
+      @owed.push(number)
+    }
+  }
+
+  told.push(:report)
+  @next = max(@next, last + 1)
+  oldest = @next - @reach
+  for gap in runs_of(@owed.filter(number => number < oldest)) { told.push(:written_off(gap)) }
+  @owed.retain(number => number >= oldest)
+  told
+}
+
+fn runs_of(numbers: [Int]) -> List<Gap> {
+  firsts = numbers.filter(number => not numbers.has(number - 1))
+  lasts = numbers.filter(number => not numbers.has(number + 1))
+  List.filled_by(firsts.size, index => run(firsts[index], lasts[index]))
+}
+
+// The numbers are few, so that frames often repeat each other, overlap and leave gaps.
+type Few = Int where 1 <= it <= 40
+
+type FewCount = Int where 1 <= it <= 8
+
+// A bit of `lost` is set for each record that's ruined.
+data Sending { offset: Few, count: FewCount, lost: u8 }
+
+type Sendings = List<Sending> where it.size <= 10
+
+test "in whatever order frames come, the shore agrees with the model" (
+  reach: Few,
+  sendings: Sendings,
+) {
+  // The second crosses the end of the ledger's slots, and the third can reach the very last number.
+  base = each(-1, 9_980, 0xffff_ffff - 48)
+  var shore = new_shore(reach, base + 5), model = Model { reach, next: base + 5 }
+  for sending in sendings {
+    first = base + sending.offset
+    last = first + sending.count - 1
+    lost = List
+      .filled_by(sending.count, index => first + index)
+      .filter(number => ((sending.lost >> (number - first)) & 1) == 1)
+    expect feed_and_flush(edit shore, frame_losing(first, last, lost))
+      == model.hear(first, last, lost)
+    expect shore.owed() == model.owed.size
+  }
+}
