@@ -4,9 +4,11 @@
 import codec
 import random
 import ./frame { Protection }
+import ./ledger { Gap }
 import ./receiver { Receiver }
 import ./record { Reading }
-import ./samples { ruin, sample_batch, sample_frames }
+import ./reply { Reply, read_reply }
+import ./samples { ruin, sample_batch, sample_frames, sample_reply, sample_runs, written }
 import ./sender
 
 const known_number = 0x89ab_cdef
@@ -61,6 +63,26 @@ test "the shore reads the known frame, and mends it" {
   })
 
   expect readings == [(known_number, known_batch[0]), (known_number + 1, known_batch[1])]
+}
+
+fn known_reply() -> Reply {
+  runs = [
+    Gap { first_number: known_number - 10_000, count: 291 },
+    Gap { first_number: known_number - 5, count: 2 },
+  ]
+
+  sample_reply(Protection { depth: 29, parity: 36 }, known_number, runs)
+}
+
+// This too was worked out without this library.
+fn known_reply_bytes() -> List<u8> {
+  parts = ["b552504c 89abcdef 0002 1d 24", "2710 0123", "0005 0002", "ed051f98"]
+  codec.from_hex(parts.join("").replace(" ", "")) else panic("it's hex")
+}
+
+test "the shore sends the known reply, and the buoy reads it" {
+  expect written(known_reply()) == known_reply_bytes()
+  expect read_reply(known_reply_bytes()) == known_reply()
 }
 
 // The rest is a slow, plain sender, which shares no code with the real one.
@@ -171,4 +193,22 @@ test "the longest frames are what the plain sender makes" {
   expect sample_frames(5, count + 1, protection)
     == plain_frame(sample_batch(5, count), 5, protection)
       + plain_frame(sample_batch(5 + count, 1), 5 + count, protection)
+}
+
+fn plain_reply(reply: Reply) -> List<u8> {
+  var bytes = plain_bytes(0xb552_504c, 4)
+    + plain_bytes(reply.next_number, 4)
+    + plain_bytes(reply.run_count, 2)
+    + [reply.advice.depth, reply.advice.parity]
+  for run in reply.runs[..reply.run_count] {
+    bytes.append(plain_bytes(reply.next_number - run.first_number, 2) + plain_bytes(run.count, 2))
+  }
+
+  bytes + plain_check(bytes)
+}
+
+test "any reply is what the plain sender makes" (advice: Protection, next_number: u32, seed: u32) {
+  var rng = random.new(seed)
+  sent = sample_reply(advice, next_number, sample_runs(edit rng, next_number))
+  expect written(sent) == plain_reply(sent)
 }

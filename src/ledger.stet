@@ -11,6 +11,8 @@ pub type Reach = Int where 0 <= it <= max_reach
 // A run of consecutive numbers, whose readings haven't been delivered.
 pub data Gap { first_number: u32, count: u32 }
 
+pub fn Gap.end(self) -> Int { Int(@first_number) + @count }
+
 pub type Mark =
   // It's numbered at or past the shore's next number.
   | new

@@ -1,8 +1,10 @@
-// Readings and frames for the tests.
+// Readings, frames and replies for the tests.
 
 import random
 import ./frame { Layout, Protection }
+import ./ledger { Gap }
 import ./record { Reading }
+import ./reply { Reply, no_runs }
 import ./sender
 
 // Each number has a reading of its own, so a test can tell whether what's delivered was sent.
@@ -47,6 +49,33 @@ pub fn sample_layout(edit rng: random.Rng, protection: Protection) -> Layout {
 
 pub fn sample_frame(layout: Layout) -> List<u8> {
   sample_frames(layout.first_number, layout.count, layout.protection)
+}
+
+pub fn sample_reply(advice: Protection, next_number: u32, asked: [Gap]) -> Reply {
+  var runs = no_runs
+  runs[..asked.size].copy_from(asked)
+  Reply { advice, next_number, run_count: asked.size, runs }
+}
+
+// Returns up to 32 runs that a shore could be owed, from as far back as `reach`.
+pub fn sample_runs(edit rng: random.Rng, next_number: Int, reach: Int = 10_000) -> List<Gap> {
+  var runs = List<Gap>(), from = max(next_number - reach, 0)
+  spread = 1 << rng.below(14)
+  for _ in 0..rng.below(40) {
+    first = from + rng.below(spread)
+    if first >= next_number or runs.size == 32 { break }
+    count = min(1 + rng.below(spread), next_number - first)
+    runs.push(Gap { first_number: u32(first), count: u32(count) })
+    from = first + count + 1
+  }
+
+  runs
+}
+
+pub fn written(sent: Reply) -> List<u8> {
+  var bytes = List.filled(sent.size(), u8(0))
+  sent.write(edit bytes)
+  bytes
 }
 
 // Changes every one of the bytes.
