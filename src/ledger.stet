@@ -51,6 +51,12 @@ pub fn Ledger.owed_count(self) -> Size {
   count
 }
 
+// Returns the first run of owed readings at or after `from`.
+pub fn Ledger.next_owed(self, from: u32) -> Gap? {
+  nothing = Arrival { first_number: @next_number, lost: [] }
+  @next_run(nothing, from, @next_number)
+}
+
 // Takes note of a delivery. A new reading only counts once `advance` is given its frame.
 pub fn Ledger.mark(edit self, number: u32) -> Mark {
   if number >= @next_number { return :new }

@@ -12,6 +12,7 @@ import ./frame {
 import ./ledger { Arrival, Gap, Ledger, Mark, Reach }
 import ./record { Reading, record_size }
 import ./repair
+import ./reply { compose, min_reply_size }
 import ./window { Window, window_size }
 
 // A reading that passed its check.
@@ -128,6 +129,17 @@ export fn Receiver.advice(self) -> Protection {
   }
 
   @history.advice()
+}
+
+// Writes a reply for the buoy at the start of `out`, whose size is the byte budget, and returns its
+// size. It holds the advice, the next number, and as many runs of owed readings as fit, lowest
+// first. Returns none, and writes nothing, if the budget is under `min_reply_size`.
+export fn Receiver.write_reply(self, edit out: [u8]) -> Size? {
+  if out.size < min_reply_size { return none }
+
+  composed = compose(@advice(), @ledger, out.size)
+  composed.write(edit out[..composed.size()])
+  composed.size()
 }
 
 // Takes the next bytes that arrived, and calls `on_event` for each thing that they settle. A frame
@@ -426,7 +438,7 @@ fn move_count(edit ledger: Ledger, arrival: Arrival, on_event: fn(Event)) {
   var from = u32(0)
   while ledger.next_write_off(arrival, from) is some(run) {
     tell(:written_off(run), on_event)
-    from = run.first_number + run.count
+    from = u32(run.end())
   }
 
   ledger.advance(arrival)

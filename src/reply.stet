@@ -13,7 +13,7 @@
 
 import crc
 import ./frame { Protection }
-import ./ledger { Gap, max_reach }
+import ./ledger { Gap, Ledger, max_reach }
 
 // A reply takes `min_reply_size` bytes, and 4 more for each run.
 export const min_reply_size = 16
@@ -21,7 +21,7 @@ export const min_reply_size = 16
 export const max_reply_runs = 32
 export const max_reply_size = min_reply_size + max_reply_runs * run_size
 
-pub const run_size = 4
+const run_size = 4
 const runs_at = 12
 const signature = 0xb552_504c
 
@@ -45,6 +45,21 @@ fn could_be_owed(runs: [Gap], next_number: u32) -> Bool {
       and run.end() <= next_number
       and (index == 0 or runs[index - 1].end() < run.first_number)
   }
+}
+
+// Returns the reply that asks for as many of the owed runs as fit the budget, lowest first.
+pub fn compose(advice: Protection, ledger: Ledger, budget: Size) -> Reply {
+  require budget >= min_reply_size
+
+  most = min((budget - min_reply_size) / run_size, max_reply_runs)
+  var runs = no_runs, run_count = 0, from = u32(0)
+  while run_count < most and ledger.next_owed(from) is some(run) {
+    runs[run_count] = run
+    run_count += 1
+    from = u32(run.end())
+  }
+
+  Reply { advice, next_number: ledger.next_number, run_count, runs }
 }
 
 pub fn Reply.size(self) -> Size { min_reply_size + @run_count * run_size }

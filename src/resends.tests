@@ -4,7 +4,8 @@
 import ./frame { Protection }
 import ./ledger { Gap, Mark }
 import ./receiver { Event, Receiver }
-import ./samples { sample_frames, sample_reading }
+import ./reply { Reply, read_reply }
+import ./samples { sample_frames, sample_reading, sample_reply }
 
 const calm = Protection { depth: 4, parity: 4 }
 
@@ -66,6 +67,14 @@ fn marked(mark: Mark, first: Int, last: Int) -> List<Told> {
   List.filled_by(last + 1 - first, index => Told.delivered(first + index, mark))
 }
 
+// Returns the size of the shore's reply, and what the buoy reads from it.
+fn reply_in(shore: Receiver, budget: Size) -> (Size, Reply) {
+  var out = List.filled(budget, u8(0xaa))
+  size = shore.write_reply(edit out) else panic("the budget is too small")
+  expect out[size..].all(byte => byte == 0xaa)
+  (size, read_reply(out[..size]) else panic("the reply was refused"))
+}
+
 fn shore_of_case_1() -> Receiver {
   var shore = new_shore(100)
   expect hear(edit shore, 0, 5) == marked(:new, 0, 5) + [:report]
@@ -74,9 +83,15 @@ fn shore_of_case_1() -> Receiver {
   shore
 }
 
-test "case 1: what's missing is owed" {
+test "case 1: what's missing is owed, and a reply asks for as much of it as fits" {
   shore = shore_of_case_1()
   expect shore.owed() == 12
+  expect reply_in(shore, 64) == (24, sample_reply(calm, 30, [run(6, 11), run(18, 23)]))
+  expect reply_in(shore, 23) == (20, sample_reply(calm, 30, [run(6, 11)]))
+  expect reply_in(shore, each(16, 19)) == (16, sample_reply(calm, 30, []))
+
+  var out = [u8(0xaa); 15]
+  expect shore.write_reply(edit out) is none and out == [u8(0xaa); 15]
 }
 
 test "case 2: each delivery is new, recovered or a repeat" {
@@ -88,6 +103,8 @@ test "case 2: each delivery is new, recovered or a repeat" {
   expect feed_and_flush(edit shore, frame_losing(9, 11, [10]))
     == [:delivered(9, :recovered), :delivered(11, :recovered), :report]
   expect shore.owed() == 5
+  expect shore.advice() != calm
+  expect reply_in(shore, 64) == (24, sample_reply(shore.advice(), 32, [run(10, 10), run(18, 21)]))
 }
 
 test "case 3: what's out of reach is written off" {
@@ -107,6 +124,8 @@ test "case 3: what's out of reach is written off" {
   ]
 
   expect shore.owed() == 9
+  expect reply_in(shore, 64)
+    == (20, sample_reply(calm, 4_000_000_001, [run(3_999_999_991, 3_999_999_999)]))
 }
 
 test "case 3: a reach is from 1 to 10,000" {
@@ -121,6 +140,9 @@ test "case 4: only a shore with a reach is owed anything" {
   }
 
   expect shore.owed() == 40 and plain.owed() == 0
+  odd = List.filled_by(32, index => run(2 * index + 1, 2 * index + 1))
+  expect reply_in(shore, 1000) == (144, sample_reply(calm, 81, odd))
+  expect reply_in(plain, 1000) == (16, sample_reply(calm, 81, []))
   expect hear(edit plain, 1, 1) == [:delivered(1, :repeat), :report]
 }
 
@@ -128,6 +150,7 @@ test "a gap isn't owed until the frame after it is reported" {
   var shore = new_shore(100)
   bytes = calm_frame(6, 11)
   expect feed(edit shore, bytes[..14]) == [:missing(run(0, 5))] and shore.owed() == 0
+  expect reply_in(shore, 64) == (16, sample_reply(calm, 0, []))
   expect feed(edit shore, bytes[14..]) == marked(:new, 6, 11) + [:report] and shore.owed() == 6
 }
 
@@ -217,5 +240,9 @@ test "in whatever order frames come, the shore agrees with the model" (
     expect feed_and_flush(edit shore, frame_losing(first, last, lost))
       == model.hear(first, last, lost)
     expect shore.owed() == model.owed.size
+
+    asked = copy runs_of(model.owed).first_items(sending.offset / 4)
+    expect reply_in(shore, 16 + sending.offset)
+      == (16 + 4 * asked.size, sample_reply(shore.advice(), u32(model.next), asked))
   }
 }
