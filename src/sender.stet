@@ -2,6 +2,7 @@
 
 import ./frame { Layout, Protection, max_depth, max_parity, min_parity, number_limit }
 import ./record { Reading, record_size }
+import ./reply { Reply }
 
 // How much of a batch was packed, and how many bytes its frames take.
 pub data Packed { readings: Size, bytes: Size }
@@ -78,6 +79,51 @@ export fn pack(
   }
 
   Packed { readings: packed, bytes: used }
+}
+
+// How many unsent readings were packed, how many were sent again, and how many bytes they all take.
+pub data Answered { new_readings: Size, resent: Size, bytes: Size }
+
+pub type AnswerError =
+  | sent_more_than_held
+  // The shore's count is past the buoy's first unsent number. This is the shore's next number.
+  | lost_count(u32)
+  // The unsent readings couldn't be packed.
+  | cannot_pack(PackError)
+
+// Writes frames at the start of `out`, whose size is the byte budget. The buoy's readings are
+// `held`, numbered from `first_number`, and it has sent the first `sent` of them. The others go
+// first, as `pack` would write them. The rest of the budget goes to those that the reply asks for,
+// lowest first. Add `new_readings` to the next call's `sent`.
+export fn answer(
+  held: [Reading],
+  first_number: u32,
+  sent: u32,
+  reply: Reply,
+  protection: Protection,
+  edit out: [u8],
+) -> Answered fails AnswerError {
+  if sent > held.size { fail :sent_more_than_held }
+  first_unsent = first_number.checked_add(sent) else fail :cannot_pack(:out_of_numbers)
+  if reply.next_number > first_unsent { fail :lost_count(reply.next_number) }
+
+  fresh = pack(held[sent..], first_unsent, protection, edit out) catch problem {
+    fail :cannot_pack(problem)
+  }
+
+  var resent: Size = 0, used = fresh.bytes
+  for run in reply.runs[..reply.run_count] {
+    from = max(run.first_number, first_number)
+    if from >= run.end() { continue }
+
+    // These numbers were all sent before, so it can only fail because no frame fits.
+    batch = held[from - first_number..run.end() - first_number]
+    again = pack(batch, from, protection, edit out[used..]) catch _ { break }
+    resent += again.readings
+    used += again.bytes
+  }
+
+  Answered { new_readings: fresh.readings, resent, bytes: used }
 }
 
 // Returns `wanted` if `count` readings fit the budget with it. Otherwise it returns the protection
