@@ -5,7 +5,8 @@ import ./frame { Protection }
 import ./ledger { Gap, Mark }
 import ./receiver { Event, Receiver }
 import ./reply { Reply, read_reply }
-import ./samples { sample_frames, sample_reading, sample_reply }
+import ./samples { sample_batch, sample_frames, sample_reading, sample_reply }
+import ./sender { answer }
 
 const calm = Protection { depth: 4, parity: 4 }
 
@@ -172,6 +173,18 @@ test "a frame recovers a reading that it also puts out of reach" {
 test "a restarted shore is owed nothing" {
   var shore = new_shore(100, shore_of_case_1().next_number())
   expect shore.owed() == 0 and hear(edit shore, 6, 11) == marked(:repeat, 6, 11) + [:report]
+}
+
+// This is how README.md says to do it.
+test "a buoy that lost its count takes up the shore's, and its readings are new" {
+  var shore = shore_of_case_1(), air = [u8(0); 534]
+  (_, asked) = reply_in(shore, 64)
+  held = sample_batch(30, 6)
+  expect answer(held, 0, 0, asked, calm, edit air) fails :lost_count(30)
+
+  answered = answer(held, 30, 0, asked, calm, edit air)
+  expect feed_and_flush(edit shore, air[..answered.bytes]) == marked(:new, 30, 35) + [:report]
+  expect shore.owed() == 12
 }
 
 // A slow, plain shore, written from the ticket's words. `owed` is in order.

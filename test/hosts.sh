@@ -10,5 +10,8 @@ compile() {
 compile voyage
 for seed in $(seq 20); do dist/voyage "$seed" >/dev/null; done
 
+compile resends
+for seed in $(seq 20); do dist/resends "$seed" >/dev/null; done
+
 compile checks
 dist/checks

@@ -167,6 +167,52 @@ static void the_largest_numbers_reach_the_caller_whole(void) {
   EXPECT(buoy_Receiver_next_number(&receiver) == UINT32_MAX);
 }
 
+static void count_written_off(void *context, const buoy_Event *event) {
+  if (event->kind == buoy_Event_written_off) *(long *)context += event->written_off.count;
+}
+
+// Every other reading is lost, so the shore is owed the most runs that there can be.
+static void the_longest_reach_is_asked_for_and_answered(void) {
+  EXPECT(!buoy_Receiver_with_reach(0, 0).is_some && !buoy_Receiver_with_reach(0, buoy_max_reach + 1).is_some);
+  receiver = buoy_Receiver_with_reach(0, buoy_max_reach).value;
+  buoy_Protection protection = {.depth = 4, .parity = 4};
+  long written_off = 0;
+  double start = seconds();
+  for (uint32_t number = 1; number < YEAR; number += 2)
+    buoy_Receiver_feed(&receiver, (buoy_Bytes){air, pack_all(number, 1, protection)}, count_written_off, &written_off);
+  EXPECT(buoy_Receiver_owed(&receiver) == buoy_max_reach / 2 && written_off == (YEAR - buoy_max_reach) / 2);
+
+  double heard = seconds();
+  Tally tally = {0};
+  while (buoy_Receiver_owed(&receiver) > 0) {
+    buoy_IntOrNone size = buoy_Receiver_write_reply(&receiver, (buoy_MutableBytes){air, sizeof air});
+    EXPECT(size.is_some && size.value <= buoy_max_reply_size);
+    buoy_ReplyOrNone reply = buoy_read_reply((buoy_Bytes){air, (size_t)size.value});
+    EXPECT(reply.is_some && reply.value.run_count > 0);
+    buoy_AnsweredOrAnswerError answered = buoy_answer((buoy_ReadingSlice){readings, YEAR}, 0, YEAR, &reply.value,
+                                                      &protection, (buoy_MutableBytes){air, sizeof air});
+    EXPECT(answered.kind == buoy_AnsweredOrAnswerError_ok && answered.ok.resent == reply.value.run_count);
+    hear((size_t)answered.ok.bytes, &tally);
+  }
+  EXPECT(tally.delivered == buoy_max_reach / 2);
+  printf("A year with every other reading lost: heard in %.2f s, and the last 5,000 recovered in %.2f s.\n", heard - start,
+         seconds() - heard);
+}
+
+// Each frame skips more than the whole reach, which is the most work that one can make.
+static void far_numbers_are_dealt_with_at_once(void) {
+  receiver = buoy_Receiver_with_reach(0, buoy_max_reach).value;
+  buoy_Protection protection = {.depth = 4, .parity = 4};
+  long written_off = 0;
+  double start = seconds();
+  for (uint32_t frame = 1; frame <= 1000; frame++) {
+    buoy_pack((buoy_ReadingSlice){readings, 1}, frame * 4000000, &protection, (buoy_MutableBytes){air, 78});
+    buoy_Receiver_feed(&receiver, (buoy_Bytes){air, 78}, count_written_off, &written_off);
+  }
+  EXPECT(buoy_Receiver_owed(&receiver) == 9999 && written_off == 4000000001 - 1000 - 9999);
+  printf("1,000 frames that each skip 4 million numbers: heard in %.2f s.\n", seconds() - start);
+}
+
 int main(void) {
   for (uint32_t number = 0; number < YEAR; number++) readings[number] = sea_reading(&gale, number);
   small_budgets_are_respected();
@@ -181,4 +227,6 @@ int main(void) {
     small_bursts_spare_the_battery(seed, 30, 151, 12, 40);  // That's 150 dry bytes between runs, on average.
   }
   the_largest_numbers_reach_the_caller_whole();
+  the_longest_reach_is_asked_for_and_answered();
+  far_numbers_are_dealt_with_at_once();
 }
