@@ -12,7 +12,7 @@ import ./frame {
 import ./ledger { Arrival, Gap, Ledger, Mark, Reach }
 import ./record { Reading, record_size }
 import ./repair
-import ./reply { compose, min_reply_size }
+import ./reply { Reply, compose, is_reply_of, min_reply_size, spells }
 import ./window { Window, window_size }
 
 // A reading that passed its check.
@@ -135,6 +135,20 @@ export fn Receiver.advice(self) -> Protection {
 // size. It holds the advice, the next number, and as many runs of owed readings as fit, lowest
 // first. Returns none, and writes nothing, if the budget is under `min_reply_size`.
 export fn Receiver.write_reply(self, edit out: [u8]) -> Size? {
+  claim (result is none) == (out.size < 16)
+  claim out[(result else 0)..] == (old out)[(result else 0)..]
+
+  // It asks only for what's owed, and passes over nothing that is.
+  claim if result is some(size) {
+    any reply: Reply {
+      spells(out[..size], reply)
+        and reply.advice == @advice()
+        and is_reply_of(reply, @ledger, out.size)
+    }
+  }
+
+  claim terminates
+
   if out.size < min_reply_size { return none }
 
   composed = compose(@advice(), @ledger, out.size)
@@ -437,6 +451,8 @@ fn report_readings(
 fn move_count(edit ledger: Ledger, arrival: Arrival, on_event: fn(Event)) {
   var from = u32(0)
   while ledger.next_write_off(arrival, from) is some(run) {
+    decreases arrival.end() - from
+
     tell(:written_off(run), on_event)
     from = u32(run.end())
   }
