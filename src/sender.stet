@@ -1,6 +1,7 @@
 // The buoy's side, which packs readings into frames. It keeps no state.
 
 import ./frame { Layout, Protection, max_depth, max_parity, min_parity, number_limit }
+import ./ledger { Gap }
 import ./record { Reading, record_size }
 import ./reply { Reply }
 
@@ -103,6 +104,60 @@ export fn answer(
   protection: Protection,
   edit out: [u8],
 ) -> Answered fails AnswerError {
+  spec unsent = held.size - sent
+  spec smallest = 62 + Int(protection.depth) * protection.parity
+
+  // It fails only for the reasons given, in this order, and then writes nothing.
+  claim if unsent < 0 {
+    fails :sent_more_than_held
+  } else if reply.next_number > first_number + sent {
+    fails :lost_count(next_number) and next_number == reply.next_number
+  } else if first_number + held.size > number_limit {
+    fails :cannot_pack(:out_of_numbers)
+  } else if unsent > 0 and out.size < smallest {
+    fails :cannot_pack(:budget_too_small(needed)) and needed == smallest
+  } else {
+    succeeds
+  }
+
+  claim if fails { out == old out }
+
+  claim if succeeds {
+    result.bytes <= out.size and out[result.bytes..] == (old out)[result.bytes..]
+  }
+
+  // A resend never displaces a new reading. Those get the whole budget first, and their frames
+  // stay.
+  claim if succeeds {
+    any pack(batch, number, used_protection, written) returned packed {
+      batch == held[sent..]
+        and number == first_number + sent
+        and used_protection == protection
+        and written.size == out.size
+        and packed.readings == result.new_readings
+        and packed.bytes <= result.bytes
+        and out[..packed.bytes] == written[..packed.bytes]
+    }
+  }
+
+  claim if succeeds and result.new_readings < unsent { result.resent == 0 }
+
+  // Each frame's readings have their own numbers, and are either unsent or asked for.
+  claim before frame.write(layout, part, _) {
+    layout.protection == protection
+      and layout.first_number >= first_number
+      and part.is_prefix_of(held[layout.first_number - first_number..])
+      and (layout.first_number >= first_number + sent or is_asked_for(layout, reply))
+  }
+
+  // It leaves out an asked-for reading that it holds only if another frame wouldn't fit.
+  claim if succeeds and out.size - result.bytes >= smallest {
+    result.resent == held_count(reply.runs[..reply.run_count], first_number)
+  }
+
+  claim never allocates
+  claim terminates
+
   if sent > held.size { fail :sent_more_than_held }
   first_unsent = first_number.checked_add(sent) else fail :cannot_pack(:out_of_numbers)
   if reply.next_number > first_unsent { fail :lost_count(reply.next_number) }
@@ -112,7 +167,13 @@ export fn answer(
   }
 
   var resent: Size = 0, used = fresh.bytes
-  for run in reply.runs[..reply.run_count] {
+  spec with_fresh = out
+  for index, run in reply.runs[..reply.run_count] {
+    invariant fresh.bytes <= used <= out.size and out[used..] == (old out)[used..]
+    invariant out[..fresh.bytes] == with_fresh[..fresh.bytes]
+    invariant if fresh.readings < unsent { resent == 0 }
+    invariant out.size - used < smallest or resent == held_count(reply.runs[..index], first_number)
+
     from = max(run.first_number, first_number)
     if from >= run.end() { continue }
 
@@ -124,6 +185,17 @@ export fn answer(
   }
 
   Answered { new_readings: fresh.readings, resent, bytes: used }
+}
+
+spec fn is_asked_for(layout: Layout, reply: Reply) -> Bool {
+  any run in reply.runs[..reply.run_count] {
+    run.first_number <= layout.first_number and layout.first_number + layout.count <= run.end()
+  }
+}
+
+// Returns how many of the runs' numbers are `first_number` or more.
+spec fn held_count(runs: [Gap], first_number: Int) -> Int {
+  runs.sum(run => max(run.end() - max(run.first_number, first_number), 0))
 }
 
 // Returns `wanted` if `count` readings fit the budget with it. Otherwise it returns the protection

@@ -1,5 +1,4 @@
 import random
-import ./ledger { Gap }
 import ./samples { sample_batch, sample_frames, sample_reply, sample_runs }
 
 const light = Protection { depth: 1, parity: 4 }  // A frame holds 11 readings, and 46 more bytes.
