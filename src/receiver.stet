@@ -72,6 +72,7 @@ pub type Receiver {
 export fn Receiver.new(next_number: u32) -> Receiver {
   claim result.next_number() == next_number and result.first_untold() == next_number
   claim result.reports.size == 0
+  claim result.is_fresh(next_number, 0)
 
   Receiver.start(next_number, 0)
 }
@@ -79,6 +80,9 @@ export fn Receiver.new(next_number: u32) -> Receiver {
 // Starts a shore that remembers the missing readings which the buoy still has. `reach` is how many
 // of its latest readings the buoy keeps. Returns none unless that's from 1 to `max_reach`.
 export fn Receiver.with_reach(next_number: u32, reach: Int) -> Receiver? {
+  claim (result is not none) == (1 <= reach <= 10_000)
+  claim if result is some(receiver) { receiver.is_fresh(next_number, reach) }
+
   if reach == 0 { return none }
 
   Receiver.start(next_number, try Reach.of(reach))
@@ -167,6 +171,11 @@ export fn Receiver.feed(edit self, chunk: [u8], on_event: fn(Event)) {
   claim has_told_only_below(@first_untold())
   claim @first_untold() >= (old self).first_untold() and @next_number() >= (old self).next_number()
 
+  // A reading is awaited until it's delivered or written off, and never after. Only an awaited one
+  // is written off or marked as new or recovered, so that happens to each number at most once.
+  claim keeps_books(old @ledger, @ledger)
+  claim before tell(event, _) { fits_books(event, old @ledger) }
+
   // If the chunk is a frame, then whatever came before it, each of its readings that passes its
   // check is delivered.
   claim every layout: Layout {
@@ -181,6 +190,7 @@ export fn Receiver.feed(edit self, chunk: [u8], on_event: fn(Event)) {
     invariant has_told_only_below(@first_untold())
     invariant @first_untold() >= (old self).first_untold()
       and @next_number() >= (old self).next_number()
+    invariant keeps_books(old @ledger, @ledger)
     invariant if at <= window_size { @window.last(at) == chunk[..at] }
 
     // From its head marker to its last byte, the frame stays open and in line.
@@ -214,6 +224,10 @@ export fn Receiver.flush(edit self, on_event: fn(Event)) {
   claim before tell(event, _) { is_news(event, (old self).first_untold()) }
   claim has_told_only_below(@first_untold())
 
+  // It keeps the books as `feed` does, too.
+  claim keeps_books(old @ledger, @ledger)
+  claim before tell(event, _) { fits_books(event, old @ledger) }
+
   @settle(on_event)
 }
 
@@ -223,6 +237,8 @@ inline fn Receiver.take_byte(edit self, byte: u8, on_event: fn(Event)) {
   claim before tell(event, _) { is_news(event, (old self).first_untold()) }
   claim has_told_only_below(@first_untold())
   claim @first_untold() >= (old self).first_untold() and @next_number() >= (old self).next_number()
+  claim keeps_books(old @ledger, @ledger)
+  claim before tell(event, _) { fits_books(event, old @ledger) }
 
   // No marker is ignored, and a head marker starts afresh.
   claim if @latest_marker() is some(marker) { @is_at(marker.layout) }
@@ -269,6 +285,8 @@ fn Receiver.follow(edit self, marker: Marker, on_event: fn(Event)) {
   claim before tell(event, _) { is_news(event, (old self).first_untold()) }
   claim has_told_only_below(@first_untold())
   claim @first_untold() >= (old self).first_untold() and @next_number() >= (old self).next_number()
+  claim keeps_books(old @ledger, @ledger)
+  claim before tell(event, _) { fits_books(event, old @ledger) }
   claim @is_at(marker.layout)
 
   Marker { place, layout } = marker
@@ -296,6 +314,7 @@ fn Receiver.catch_up(edit self, next: Layout, age: Size, on_event: fn(Event)) {
   claim are_accounted_for(@next_number(), next.first_number)
   claim before tell(event, _) { is_news(event, (old self).next_number()) }
   claim has_told_only_below(next.first_number)
+  claim before tell(event, _) { event is :noise(_) | :missing(_) }
 
   noise = max(@held - age, 0)
   skipped = max(Int(next.first_number) - @next_number(), 0)
@@ -319,6 +338,8 @@ fn Receiver.settle(edit self, on_event: fn(Event)) {
   claim before tell(event, _) { is_news(event, (old self).first_untold()) }
   claim has_told_only_below(@first_untold())
   claim @next_number() == (old self).number_after_flush()
+  claim keeps_books(old @ledger, @ledger)
+  claim before tell(event, _) { fits_books(event, old @ledger) }
   claim @open is none and @last == (old @open else old @last)
   claim if old @open is some(layout) and old @held == layout.size() {
     are_delivered(layout, @window.last(layout.size()))
@@ -363,8 +384,12 @@ fn Receiver.settle(edit self, on_event: fn(Event)) {
 // This takes it to have begun `age` bytes ago, and delivers the readings that are new.
 fn Receiver.look_again(edit self, layout: Layout, age: Size, on_event: fn(Event)) {
   require age <= layout.size()
+  proved require layout.first_number + layout.count <= @next_number()
   claim before tell(event, _) { event is :reading(_) }
   claim has_told_only_below(layout.first_number + layout.count)
+  claim @next_number() == (old self).next_number()
+  claim keeps_books(old @ledger, @ledger)
+  claim before tell(event, _) { fits_books(event, old @ledger) }
 
   var heard_buffer = [u8(0); max_frame_size], mended_buffer = [u8(0); max_frame_size]
   edit heard = heard_buffer[..layout.size()]
@@ -374,6 +399,8 @@ fn Receiver.look_again(edit self, layout: Layout, age: Size, on_event: fn(Event)
   repair.mend(layout, edit mended)
 
   for index in 0..layout.count {
+    invariant keeps_books(old @ledger, @ledger) and @next_number() == (old self).next_number()
+
     if layout.record(mended, index) != layout.record(@mended[..layout.size()], index)
         and deliver(layout, heard, mended, index, edit @ledger, on_event) != :missing {
       at = marker_size + index * record_size
@@ -394,6 +421,13 @@ fn deliver(
   on_event: fn(Event),
 ) -> Fate {
   require heard.size == layout.size(), mended.size == layout.size(), index < layout.count
+
+  // It's new if the count hasn't passed it, recovered if it was owed, and otherwise a repeat.
+  claim before tell(event, _) {
+    event is :reading(delivery)
+      and (delivery.mark == :new) == (delivery.number >= (old ledger).next_number)
+      and (delivery.mark == :recovered) == (old ledger).is_owed(delivery.number)
+  }
 
   reading = layout.reading(mended, index) else return :missing
   was_repaired = layout.record(mended, index) != layout.record(heard, index)
@@ -422,10 +456,13 @@ fn report_readings(
   claim has_told_only_below(layout.first_number + layout.count)
   claim are_delivered(layout, mended)
   claim is_report_of(result, layout, mended) and result.damage == damage
+  claim has_marked(old ledger, ledger, layout.first_number, lost)
+  claim before tell(event, _) { fits_books(event, old ledger) }
 
   var intact = 0, repaired = 0, missing = 0
   for index in 0..layout.count {
     invariant has_told_only_below(layout.first_number + index)
+    invariant has_marked(old ledger, ledger, layout.first_number, lost[..index])
 
     fate = deliver(layout, heard, mended, index, edit ledger, on_event)
     lost[index] = fate == :missing
@@ -449,8 +486,34 @@ fn report_readings(
 
 // Moves the count past a frame, and reports the owed readings that this puts out of reach.
 fn move_count(edit ledger: Ledger, arrival: Arrival, on_event: fn(Event)) {
+  claim ledger.next_number == max((old ledger).next_number, arrival.end())
+  claim ledger.reach == (old ledger).reach
+  claim every number: u32 {
+    has_closed(number) == (old ledger).writes_off(arrival, number)
+      and ledger.is_owed(number)
+        == ((old ledger).is_outstanding(arrival, number)
+          and number >= ledger.next_number - ledger.reach)
+  }
+
+  // The runs are whole, and come lowest first.
+  claim before tell(event, _) {
+    event is :written_off(run)
+      and run.count > 0
+      and (every number: u32 {
+        if run.has(number) { (old ledger).writes_off(arrival, number) }
+      })
+      and every number: u32 {
+        if has_closed(number) { number + 1 < run.first_number }
+      }
+  }
+
   var from = u32(0)
   while ledger.next_write_off(arrival, from) is some(run) {
+    invariant from == 0 or not ledger.writes_off(arrival, from)
+    invariant every number: u32 {
+      has_closed(number) == (number < from and ledger.writes_off(arrival, number))
+    }
+
     decreases arrival.end() - from
 
     tell(:written_off(run), on_event)
@@ -505,6 +568,68 @@ spec fn has_told_only_below(limit: Int) -> Bool {
       :missing(gap) => gap.first_number + gap.count <= limit
       :frame(_) | :noise(_) | :written_off(_) => true
     }
+  }
+}
+
+spec fn Receiver.is_fresh(self, next_number: u32, reach: Int) -> Bool {
+  @next_number() == next_number
+    and @first_untold() == next_number
+    and @reports.size == 0
+    and @ledger.reach == reach
+    and every number: u32 { not @ledger.is_owed(number) }
+}
+
+// Whether this call has delivered a reading or written it off.
+spec fn has_closed(number: Int) -> Bool {
+  any tell(event, _) returned _ {
+    match event {
+      :reading(delivery) => delivery.number == number
+      :written_off(run) => run.has(number)
+      :missing(_) | :frame(_) | :noise(_) => false
+    }
+  }
+}
+
+// Whether a reading was awaited when this call began, and hasn't been delivered or written off
+// since.
+spec fn is_still_open(before: Ledger, number: u32) -> Bool {
+  before.awaits(number) and not has_closed(number)
+}
+
+// Whether just the readings that are still open are awaited after this call. A shore with no reach
+// also stops awaiting those that it reports missing.
+spec fn keeps_books(before: Ledger, after: Ledger) -> Bool {
+  after.reach == before.reach and every number: u32 {
+    if after.awaits(number) {
+      is_still_open(before, number)
+    } else {
+      before.reach == 0 or not is_still_open(before, number)
+    }
+  }
+}
+
+// Whether an event only writes off readings that are still open, or marks just those as not
+// repeats.
+spec fn fits_books(event: Event, before: Ledger) -> Bool {
+  match event {
+    :reading(delivery) => if delivery.mark == :repeat {
+      before.reach == 0 or not is_still_open(before, delivery.number)
+    } else {
+      is_still_open(before, delivery.number)
+    }
+    :written_off(run) => before.reach > 0 and every number: u32 {
+      if run.has(number) { is_still_open(before, number) }
+    }
+    :missing(_) | :frame(_) | :noise(_) => true
+  }
+}
+
+// Whether this call has delivered just the readings that aren't `lost`, and none of those is owed
+// now.
+spec fn has_marked(before: Ledger, after: Ledger, first_number: Int, lost: [Bool]) -> Bool {
+  after.next_number == before.next_number and after.reach == before.reach and every number: u32 {
+    has_closed(number) == (lost.get(number - first_number) == false)
+      and after.is_owed(number) == (before.is_owed(number) and not has_closed(number))
   }
 }
 
