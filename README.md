@@ -2,7 +2,8 @@
 A C library, written in Stet, that gets a weather buoy's readings ashore when waves cover its
 antenna. The buoy packs readings into frames with interleaved Reed-Solomon parity. The shore feeds in
 whatever arrived, and gets each reading or word that it's missing, an account of the damage, and
-advice on how much protection to use next. Radios, clocks and storage are yours.
+advice on how much protection to use next. It can also ask the buoy to send the missing readings again.
+Radios, clocks and storage are yours.
 
 ## Build it, and sail through a storm
     stet release --lib c --freestanding buoy.stet -o out
@@ -19,8 +20,8 @@ That's a buoy and a shore station on a simulated sea. It prints:
     easing    14779       196       25             60           27.7  depth 4, parity 20
     calm      15000         0        0              0           22.0  depth 4, parity 4
 
-The library uses no heap. Packing takes about 1 KB of stack, and receiving about 35 KB, besides the
-33 KB `buoy_Receiver`. It needs a 64-bit processor, since Stet has no smaller target.
+The library uses no heap. The buoy's calls take about 1 KB of stack, and receiving about 35 KB, besides
+the 44 KB `buoy_Receiver`. It needs a 64-bit processor, since Stet has no smaller target.
 
 ## Call it
 ```c
@@ -70,26 +71,129 @@ frame takes 20 bytes for each reading, and `42 + depth × parity` more. Each rea
 CRC-32C, so those that a wave missed are delivered even from a frame that's beyond repair, as long
 as one of its three markers arrives. src/frame.stet has the format.
 
-## Resends and restarts
+## Get missing readings sent again
+Start the shore with a *reach*, from 1 to 10,000: how many of its latest readings the buoy keeps. The
+shore then remembers what it's owed and writes replies, and the buoy answers them. This is the whole loop:
+```c
+#include <stdio.h>
+#include "buoy.h"
+
+static void on_event(void *context, const buoy_Event *event) {
+  (void)context;
+  if (event->kind == buoy_Event_reading && event->reading.mark != buoy_Mark_repeat)
+    printf("log #%u%s\n", event->reading.number, event->reading.mark == buoy_Mark_recovered ? ", recovered" : "");
+  if (event->kind == buoy_Event_written_off)
+    printf("%u gone for good from #%u\n", event->written_off.count, event->written_off.first_number);
+}
+
+// The buoy's storage. When it's full, drop the oldest, and move `first_number` up and `sent` down.
+static buoy_Reading held[100];
+static uint32_t count, first_number, sent;
+
+// Returns how many bytes to transmit.
+static size_t transmit(const buoy_ReplyOrNone *reply, buoy_Protection wanted, buoy_MutableBytes air) {
+  // Leave room for a usual batch, even with nothing unsent, or a storm's advice could shut out resends.
+  buoy_ProtectionOrNone protection = buoy_afford(&wanted, 6, (int64_t)air.size);
+  if (!protection.is_some) return 0;
+  if (!reply->is_some) {
+    buoy_PackedOrPackError packed =
+      buoy_pack((buoy_ReadingSlice){held + sent, count - sent}, first_number + sent, &protection.value, air);
+    if (packed.kind != buoy_PackedOrPackError_ok) return 0;
+    sent += (uint32_t)packed.ok.readings;
+    return (size_t)packed.ok.bytes;
+  }
+
+  buoy_AnsweredOrAnswerError answered =
+    buoy_answer((buoy_ReadingSlice){held, count}, first_number, sent, &reply->value, &protection.value, air);
+  if (answered.kind == buoy_AnsweredOrAnswerError_ok) {
+    sent += (uint32_t)answered.ok.new_readings;
+    return (size_t)answered.ok.bytes;
+  }
+
+  if (answered.failed.kind == buoy_AnswerError_lost_count) {
+    // Take up the shore's count: keep only the unsent readings, and number them from there.
+    count -= sent;
+    for (uint32_t i = 0; i < count; i++) held[i] = held[sent + i];
+    first_number = answered.failed.lost_count;
+    sent = 0;
+  }
+  return 0;
+}
+
+int main(void) {
+  static buoy_ReceiverOrNone shore;
+  shore = buoy_Receiver_with_reach(0, 100);
+  if (!shore.is_some) return 1;
+
+  buoy_Protection wanted = {.depth = 4, .parity = 4};
+  buoy_ReplyOrNone reply = {.is_some = false};
+  for (uint32_t minute = 0; minute < 4; minute++) {
+    // The buoy measures, and transmits.
+    uint8_t air[340];
+    held[count++] = (buoy_Reading){.taken_at = 60 * minute, .wave_height_cm = 310};
+    size_t size = transmit(&reply, wanted, (buoy_MutableBytes){air, sizeof air});
+    if (minute == 1) size = 0;  // A wave takes it all.
+
+    // The shore listens, and replies.
+    buoy_Receiver_feed(&shore.value, (buoy_Bytes){air, size}, on_event, NULL);
+    buoy_Receiver_flush(&shore.value, on_event, NULL);
+    printf("%d owed\n", (int)buoy_Receiver_owed(&shore.value));
+    buoy_IntOrNone written = buoy_Receiver_write_reply(&shore.value, (buoy_MutableBytes){air, 48});
+    if (!written.is_some) return 1;
+
+    // The buoy reads the reply. It's none if it was damaged, or nothing came.
+    reply = buoy_read_reply((buoy_Bytes){air, (size_t)written.value});
+    if (reply.is_some) wanted = reply.value.advice;
+  }
+}
+```
+It logs #0, #2, #3, and then `#1, recovered`. hosts/c/resends.c runs the loop through a gale, and builds
+as the voyage does.
+
+- A missing reading is **owed** once the shore's next number has passed it. It's **written off** when it
+  falls below the next number less the reach. That event follows the report of the frame that moved the count.
+- Each delivery is marked **new** if it's at or past the next number, **recovered** if it was owed, and
+  otherwise a **repeat**. Log the first two. A shore from `buoy_Receiver_new` is never owed anything.
+- A reply takes 16 bytes, and 4 more for each run of owed readings, lowest first and 32 at most. Writing
+  one changes nothing, so a lost one costs only time. src/reply.stet has the format.
+- `buoy_answer` packs the unsent readings as `buoy_pack` would, and spends what's left on the asked-for
+  ones that the buoy holds. Answer each reply once, since a second answer sends the same readings again.
+
+There are two limits:
+- **A restarted shore is owed nothing.** What it was owed is neither asked for nor written off, and is a
+  repeat if it comes.
+- **Resends wait while new readings and their parity fill the budget.** In a gale, `buoy_afford` spends
+  nearly all of a small one, so most come when the weather eases. The reach has to last until then.
+
+## Restarts
 The shore's count never goes back. `buoy_Receiver_next_number` is one past the highest number in any
-frame reported so far, or the number given to `buoy_Receiver_new` if that's higher. A reading numbered
-below it is a repeat. It's delivered if it passes its check, and never reported missing, so a resend
-can fill a gap but can't open one. A frame's own report counts its repeats too.
+frame reported so far, or the number that the shore started from if that's higher. A reading numbered
+below it is delivered if it passes its check, and never reported missing, so a resend can fill a gap but
+can't open one. A frame's own report counts those readings too.
 
 **A buoy must keep its count across restarts,** since the shore can't tell a restart from a resend. One
-that loses it is still heard, but its gaps go unreported until it passes its old count or the shore
-starts afresh. The same goes for any buoy after one frame that was wrongly numbered far ahead.
+that loses it is still heard, but its gaps go unreported until it passes its old count, takes up the
+shore's, or the shore starts afresh. The same goes for any buoy after one frame that was wrongly numbered
+far ahead.
 
-To notice it, read `buoy_Receiver_next_number` before each feed. A frame event whose `first_number` is
-below that holds repeats. If the buoy wasn't resending, or a repeat's `taken_at` isn't the one that you
-logged under its number, the buoy has lost its count. To start afresh, wait for the feed to return, and
-call `buoy_Receiver_new` with the latest frame's `first_number + intact + repaired + missing`. That
-also forgets the damage that the advice goes by.
+**To take up the shore's count** when `buoy_answer` fails with `lost_count`, do as `transmit` does above.
+Don't renumber readings and still call them sent, or they'd be resent in the place of others. Until it's
+told, such a buoy reuses old numbers, so its readings are marked as repeats, or as recovered where the
+number was owed. If it passes the shore's count first, it's never told. So a buoy that isn't sure of its
+count should wait for a reply before it sends.
+
+To notice it on shore, read `buoy_Receiver_next_number` before each feed. A frame event whose
+`first_number` is below that holds old numbers. If the buoy wasn't resending, or a repeat's `taken_at`
+isn't the one that you logged under its number, the buoy has lost its count. To start afresh, wait for the
+feed to return, and call `buoy_Receiver_new` or `buoy_Receiver_with_reach` with the latest frame's
+`first_number + intact + repaired + missing`. That also forgets what's owed, and the damage that the advice
+goes by.
 
 ## What's proved
 **Nothing crashes.** No bytes, readings or budget can make the library overflow, index out of range,
 panic or loop forever. A `buoy_Protection` out of range does stop the program, so make one with
-`buoy_Protection_checked`.
+`buoy_Protection_checked`. So does a `buoy_Reply` that no shore could write, so get one from
+`buoy_read_reply`.
 
 **No reading is invented.**
 - Each reading that's delivered has just passed its check, under the number that it's delivered with.
@@ -100,13 +204,38 @@ panic or loop forever. A `buoy_Protection` out of range does stop the program, s
 - Any other record that the buoy seals opens as the same reading.
 - Mending a frame never changes a reading that passes its check.
 
-**No gap is silent.** From the number given to `Receiver_new`, each number that the shore moves past
+**No gap is silent.** From the number that it started from, each number that the shore moves past
 is delivered or reported missing. Any unharmed marker of a later frame moves it to that frame, and a
 flush to the frame's end. It never moves back.
 
 **A gap is always news.** A receiver never reports a reading missing after it has delivered it, never
 reports the same one missing twice, and reports none below the number that it started from. That a
 frame which is heard once delivers each reading only once, and in order, is only tested.
+
+**The shore's books are right.**
+- Each delivery is marked new just if it's at or past the next number, and recovered just if it was owed.
+- One receiver marks each number new or recovered, or writes it off, at most once in all. So a log of the
+  new and recovered readings never gets a number twice.
+- With a reach, each number that the shore has moved past is owed until it's delivered or written off, and
+  never after. It's written off just when it's out of reach, in whole runs, lowest first. That this comes
+  straight after the frame's report is only tested.
+- A new shore is owed nothing, and one with no reach never is, and writes nothing off.
+
+**A reply is right, and is read exactly.**
+- It stays within its budget, and is refused only under 16 bytes. It holds the advice, the next number and
+  the lowest whole runs of what's owed, as many as fit, up to 32, and nothing else.
+- The buoy accepts every such reply, and reads just what the shore wrote. It accepts only bytes of that form
+  with a right CRC-32C, and always refuses a reply that has one wrong byte, is cut short, or has bytes added
+  at its end. Bytes added at its start are only tested. The check is no defense against a forger.
+
+**A resend does no harm.**
+- `answer` stays within the budget and touches nothing past its frames. It fails only for the reasons
+  given, and then writes nothing.
+- It gives `pack` the unsent readings and the whole budget, and leaves those frames as they are. It resends
+  nothing while an unsent reading is left behind.
+- Each frame has held readings under their own numbers, going by the first number that you gave, and they're
+  either unsent or asked for. If another frame would still fit, it counts as many resent as were asked for
+  and held. That those are each in a frame once, lowest first, is only tested.
 
 **A hopeless frame spares the next.** Whatever came before a frame, each of its readings that arrives
 unharmed is delivered. The proof is for a frame that's fed in one piece, has its head marker and its
@@ -141,7 +270,7 @@ formulas for `cover`, `capacity` and `overhead` as given, and a table of cases t
 
 ## What's only tested
 - The whole frame's bytes on the air. src/air.tests compares them with a known frame, and with a slow
-  sender that shares no code with the real one.
+  sender that shares no code with the real one. It pins a reply's bytes in the same way.
 - That the parity repairs what it should. It's tried at all 2,016 protections, and against a QR code's.
 - Frames that are found by a later marker, cut short, resent or never heard, dropped and added bytes,
   the count of noise, and that the size of the chunks changes nothing. That includes mending a hole as
@@ -152,5 +281,7 @@ formulas for `cover`, `capacity` and `overhead` as given, and a table of cases t
 - What small bursts cost over 2,000 batches. With one wrong byte in 100, it's about 31 bytes a reading
   in batches of 30, and 48 in batches of 6. With runs of 1 to 12 wrong bytes every 150 or so, it's
   about 34 in batches of 30. Each loses about 0.2% of the readings.
-- The C side, by hosts/c/checks.c and the voyage. A year of readings at one a minute packs in 0.4 s
-  at the most protection, and is repaired after a gale in 1.2 s.
+- That the loop gets everything through. In hosts/c/resends.c, a gale costs about 19% of 3,000 readings,
+  and a third of the replies are lost besides those that it ruins. All the readings come in the calm.
+- The C side, by hosts/c/checks.c, the voyage and that loop. A year of readings at one a minute packs in
+  0.4 s at the most protection, and is repaired after a gale in 1.2 s.

@@ -18,7 +18,7 @@ import ./window { Window, window_size }
 // A reading that passed its check.
 pub data Delivery { number: u32, reading: Reading, was_repaired: Bool, mark: Mark }
 
-// What became of a frame's readings, repeats too, and what hit it.
+// What became of a frame's readings, old ones too, and what hit it.
 pub data FrameReport {
   first_number: u32,
   protection: Protection,
