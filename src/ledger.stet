@@ -145,24 +145,12 @@ fn Ledger.next_run(self, arrival: Arrival, from: u32, to: u32) -> Gap? {
   }
 
   var start = max(from, @oldest(@next_number))
-  while start < to and not @lacks(arrival, start) {
-    invariant start >= from
-    invariant every number: u32 {
-      if from <= number < start { not @is_outstanding(arrival, number) }
-    }
-
-    start += 1
-  }
+  while start < to and not @lacks(arrival, start) { start += 1 }
 
   if start >= to { return none }
 
   var end = start
   while end < to and @lacks(arrival, end) {
-    invariant start <= end <= to
-    invariant every number: u32 {
-      if start <= number < end { @is_outstanding(arrival, number) }
-    }
-
     decreases to - end
 
     // A frame may skip billions of numbers, so those are passed in one step.

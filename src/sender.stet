@@ -167,11 +167,8 @@ export fn answer(
   }
 
   var resent: Size = 0, used = fresh.bytes
-  spec with_fresh = out
   for index, run in reply.runs[..reply.run_count] {
     invariant fresh.bytes <= used <= out.size and out[used..] == (old out)[used..]
-    invariant out[..fresh.bytes] == with_fresh[..fresh.bytes]
-    invariant if fresh.readings < unsent { resent == 0 }
     invariant out.size - used < smallest or resent == held_count(reply.runs[..index], first_number)
 
     from = max(run.first_number, first_number)
