@@ -1,7 +1,12 @@
 # Notes
 
 ## Open questions
-None.
+- **Should a longer reach bring back readings that were already written off?** For now it doesn't. The
+  ticket says that a shore is then owed what it would be if it had been started with the new reach, but
+  such a reading would be reported twice, as written off and then as recovered or written off again.
+  Rule 10 forbids that, so it's kept. With a reach of 10, a shore that hears 0-1, 6-7 and 12-13 writes off
+  2-3. After a change to 100 it's owed 6 readings, and not 8, and 2-3 are repeats if they come. So putting
+  right a reach that was too short doesn't get back what it cost.
 
 ## Rules that must always hold
 1. **No wave height is invented.** A reading is delivered only if it passes its own check, under its
@@ -27,6 +32,9 @@ None.
 12. **The buoy reads a reply exactly, or refuses it whole.** It's checked as strongly as a reading is.
 13. **A resend never displaces a new reading,** breaks the budget, or carries a reading under another's
     number.
+14. **Changing the reach never alters the next number, the advice, or which readings are delivered or
+    reported missing.**
+15. **A refused change of reach reports nothing, and leaves the shore as it was.**
 
 ## Other rules
 - A reading is a time and six measurements, 16 bytes in all. The library carries any values, and judges
@@ -45,6 +53,8 @@ None.
   recovered if it's still owed, and otherwise a repeat, as it always is on a shore with no reach.
 - A gap before a frame is reported at that frame's first marker, but isn't owed until the frame's
   report, since that's when the count moves. A frame recovers what it can before anything is written off.
+- A change of reach in the middle of a frame goes by the count before that frame. So it can write off a
+  reading that the frame is bringing, which is then a repeat.
 - A reply has no parity, so one wrong byte loses it. One with a right check is still refused if no shore
   could have written it, as when its runs overlap.
 - The buoy passes over asked-for readings that it no longer holds. They stay owed until they're written off.
