@@ -131,6 +131,20 @@ pub fn Ledger.advance(edit self, arrival: Arrival) {
   @next_number = max(@next_number, arrival.end())
 }
 
+// Returns the first run, at or after `from`, of the owed readings that `set_reach` would drop.
+pub fn Ledger.next_beyond(self, reach: Reach, from: u32) -> Gap? {
+  nothing = Arrival { first_number: @next_number, lost: [] }
+  @next_run(nothing, from, u32(max(Int(@next_number) - reach, 0)))
+}
+
+// Changes the reach. A shorter one drops what's beyond it, and a longer one brings nothing back,
+// since each number that it takes in has been delivered or written off, or was never awaited.
+pub fn Ledger.set_reach(edit self, reach: Reach) {
+  kept_from = @oldest(@next_number)
+  @reach = reach
+  for number in @oldest(@next_number)..kept_from { @slots[number % max_reach] = false }
+}
+
 // Returns the first run in `from..to` of readings that are still lacking after a frame.
 fn Ledger.next_run(self, arrival: Arrival, from: u32, to: u32) -> Gap? {
   claim if result is some(run) {

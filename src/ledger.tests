@@ -46,3 +46,27 @@ test "at the longest reach, numbers that share a slot aren't confused" {
   expect ledger.hear(start + 20_000, [false]) == [(start + 1, 9_999)]
   expect ledger.owed_count() == 9_999 and ledger.mark(start + 10_001) == :recovered
 }
+
+test "a shorter reach drops what's beyond it, and cuts a run that straddles it" {
+  var ledger = Ledger.new(0, 100)
+  expect ledger.hear(3, [false, true, true, true, false]).is_empty()
+  expect ledger.next_beyond(8, 0) is none
+  expect ledger.next_beyond(2, 0) == Gap { first_number: 0, count: 3 }
+  expect ledger.next_beyond(2, 3) == Gap { first_number: 4, count: 2 }
+  expect ledger.next_beyond(2, 6) is none
+
+  ledger.set_reach(2)
+  expect ledger.next_number == 8 and ledger.owed_count() == 1 and ledger.is_owed(6)
+}
+
+test "a longer reach takes no stale slot for an owed reading" {
+  start = each(u32(0), 9_999, 0xffff_ffff - 20_001)
+  var ledger = Ledger.new(start, max_reach)
+  expect ledger.hear(start + 9_999, [true]).is_empty()  // This sets every slot.
+  ledger.set_reach(3)
+  expect ledger.hear(start + 20_000, [false]) == [(start + 9_997, 10_001)]
+
+  ledger.set_reach(max_reach)
+  expect ledger.owed_count() == 2 and ledger.mark(start + 19_997) == :repeat
+  expect ledger.mark(start + 19_998) == :recovered
+}
