@@ -108,6 +108,24 @@ export fn Receiver.next_number(self) -> u32 { @ledger.next_number }
 // number has passed it, until it's recovered or written off.
 export fn Receiver.owed(self) -> Size { @ledger.owed_count() }
 
+// Gives the shore a new reach, and calls `on_event` for each run of owed readings that this writes
+// off. A longer reach doesn't bring back any that were written off before. Returns false, and does
+// nothing, unless the reach is from 1 to `max_reach` and the shore was started with one. `on_event`
+// mustn't use this receiver.
+export fn Receiver.set_reach(edit self, reach: Int, on_event: fn(Event)) -> Bool {
+  if reach == 0 or @ledger.reach == 0 { return false }
+  new_reach = Reach.of(reach) else return false
+
+  var from = u32(0)
+  while @ledger.next_beyond(new_reach, from) is some(run) {
+    tell(:written_off(run), on_event)
+    from = u32(run.end())
+  }
+
+  @ledger.set_reach(new_reach)
+  true
+}
+
 // Returns the protection that the buoy should use next, going by the last `advice_frames` frames.
 export fn Receiver.advice(self) -> Protection {
   spec recent = @reports[max(@reports.size - 32, 0)..]
