@@ -923,6 +923,11 @@ test "however resends are mangled, each number is logged once, written off once 
   }
 
   receiver.flush(event => events.push(event))
+  expect_balanced_books(receiver, events)
+}
+
+// Expects each number that the shore has passed to be logged once, written off once or still owed.
+fn expect_balanced_books(receiver: Receiver, events: [Event]) {
   closed = events.flat_map(event => match event {
     :reading(delivery) if delivery.mark != :repeat => [Int(delivery.number)]
     :written_off(gap) => numbers(gap.first_number, gap.first_number + gap.count)
@@ -935,4 +940,47 @@ test "however resends are mangled, each number is logged once, written off once 
   expect owed.all(
     number => called_missing(events).has(number) and not delivered(events).has(number)
   )
+}
+
+// Returns the events that a shore with no reach would have given.
+fn without_books(events: [Event]) -> List<Event> {
+  events.filter_map(event => match event {
+    :reading(delivery) if delivery.mark == :recovered =>
+      Event.reading(Delivery { ..delivery, mark: :repeat })
+    :written_off(_) => none
+    else => event
+  })
+}
+
+test "changes of reach at any byte keep the books, and alter nothing else" (
+  tries: Tries,
+  seed: u32,
+) {
+  var changed = Receiver.with_reach(0, 10) else panic("the reach is in range")
+  var plain = Receiver.new(0), rng = random.new(seed)
+  var events = List<Event>(), plain_events = List<Event>()
+  for (first, count, slips) in tries {
+    (heard, flush_at) = slipped(sample_frames(first, count, modest), slips, edit rng)
+    for at, byte in heard {
+      if at == flush_at and at > 0 {
+        changed.flush(event => events.push(event))
+        plain.flush(event => plain_events.push(event))
+      }
+
+      if rng.below(40) == 0 {
+        reach = rng.below(40) - 2
+        expect changed.set_reach(reach, event => events.push(event)) == (reach > 0)
+        expect changed.next_number() == plain.next_number() and changed.advice() == plain.advice()
+      }
+
+      events.append(hear(edit changed, [byte]))
+      plain_events.append(hear(edit plain, [byte]))
+    }
+  }
+
+  changed.flush(event => events.push(event))
+  plain.flush(event => plain_events.push(event))
+  expect without_books(events) == plain_events
+  expect changed.next_number() == plain.next_number() and changed.advice() == plain.advice()
+  expect_balanced_books(changed, events)
 }

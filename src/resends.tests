@@ -322,10 +322,20 @@ fn Model.hear(edit self, first: Int, last: Int, lost: [Int]) -> List<Told> {
 
   told.push(:report)
   @next = max(@next, last + 1)
-  oldest = @next - @reach
-  for gap in runs_of(@owed.filter(number => number < oldest)) { told.push(:written_off(gap)) }
-  @owed.retain(number => number >= oldest)
+  for gap in @write_off() { told.push(:written_off(gap)) }
   told
+}
+
+fn Model.set_reach(edit self, reach: Int) -> List<Gap> {
+  @reach = reach
+  @write_off()
+}
+
+fn Model.write_off(edit self) -> List<Gap> {
+  oldest = @next - @reach
+  runs = runs_of(@owed.filter(number => number < oldest))
+  @owed.retain(number => number >= oldest)
+  runs
 }
 
 fn runs_of(numbers: [Int]) -> List<Gap> {
@@ -344,6 +354,15 @@ data Sending { offset: Few, count: FewCount, lost: u8 }
 
 type Sendings = List<Sending> where it.size <= 10
 
+// Returns the frame's first and last numbers, and those that it loses.
+fn Sending.numbers(self, base: Int) -> (Int, Int, List<Int>) {
+  first = base + @offset
+  lost = List
+    .filled_by(@count, index => first + index)
+    .filter(number => ((@lost >> (number - first)) & 1) == 1)
+  (first, first + @count - 1, lost)
+}
+
 test "in whatever order frames come, the shore agrees with the model" (
   reach: Few,
   sendings: Sendings,
@@ -352,11 +371,7 @@ test "in whatever order frames come, the shore agrees with the model" (
   base = each(-1, 9_980, 0xffff_ffff - 48)
   var shore = new_shore(reach, base + 5), model = Model { reach, next: base + 5 }
   for sending in sendings {
-    first = base + sending.offset
-    last = first + sending.count - 1
-    lost = List
-      .filled_by(sending.count, index => first + index)
-      .filter(number => ((sending.lost >> (number - first)) & 1) == 1)
+    (first, last, lost) = sending.numbers(base)
     expect feed_and_flush(edit shore, frame_losing(first, last, lost))
       == model.hear(first, last, lost)
     expect shore.owed() == model.owed.size
@@ -365,4 +380,48 @@ test "in whatever order frames come, the shore agrees with the model" (
     expect reply_in(shore, 16 + sending.offset)
       == (16 + 4 * asked.size, sample_reply(shore.advice(), u32(model.next), asked))
   }
+}
+
+type Step = send(Sending) | change(Few) | change_to_longest
+
+type Steps = List<Step> where it.size <= 16
+
+test "however the reach is changed between frames, the shore agrees with the model" (
+  reach: Few,
+  steps: Steps,
+) {
+  base = each(-1, 9_980, 0xffff_ffff - 48)
+  var shore = new_shore(reach, base + 5), model = Model { reach, next: base + 5 }
+  for step in steps {
+    match step {
+      :send(sending) => {
+        (first, last, lost) = sending.numbers(base)
+        expect feed_and_flush(edit shore, frame_losing(first, last, lost))
+          == model.hear(first, last, lost)
+      }
+      :change(other) => expect written_off_by(edit shore, other) == model.set_reach(other)
+      :change_to_longest => expect written_off_by(edit shore, 10_000) == model.set_reach(10_000)
+    }
+
+    asked = runs_of(model.owed)
+    expect shore.owed() == model.owed.size
+    expect reply_in(shore, 144).1 == sample_reply(shore.advice(), u32(model.next), asked)
+  }
+}
+
+// That's the new reach, unless the first was shorter and has already written readings off.
+test "a changed shore is owed the same as one that was started with the shorter reach" (
+  first_reach: Few,
+  new_reach: Few,
+  sendings: Sendings,
+) {
+  var changed = new_shore(first_reach), started = new_shore(min(first_reach, new_reach))
+  for sending in sendings {
+    (first, last, lost) = sending.numbers(0)
+    _ = feed_and_flush(edit changed, frame_losing(first, last, lost))
+    _ = feed_and_flush(edit started, frame_losing(first, last, lost))
+  }
+
+  _ = written_off_by(edit changed, new_reach)
+  expect changed.owed() == started.owed() and reply_in(changed, 144) == reply_in(started, 144)
 }
