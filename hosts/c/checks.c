@@ -213,6 +213,33 @@ static void far_numbers_are_dealt_with_at_once(void) {
   printf("1,000 frames that each skip 4 million numbers: heard in %.2f s.\n", seconds() - start);
 }
 
+static bool set_reach(int64_t reach, long *written_off) {
+  return buoy_Receiver_set_reach(&receiver, reach, count_written_off, written_off);
+}
+
+// The shore is owed the most runs that there can be, and then its reach swings from end to end.
+static void the_reach_changes_while_the_shore_runs(void) {
+  long written_off = 0;
+  buoy_Receiver_new(0, &receiver);
+  EXPECT(!set_reach(100, &written_off));
+
+  receiver = buoy_Receiver_with_reach(0, 1).value;
+  EXPECT(set_reach(buoy_max_reach, &written_off));
+  Tally tally = {0};
+  for (uint32_t number = 1; number < buoy_max_reach; number += 2)
+    hear(pack_all(number, 1, (buoy_Protection){.depth = 4, .parity = 4}), &tally);
+  EXPECT(!set_reach(0, &written_off) && !set_reach(-1, &written_off) && !set_reach(buoy_max_reach + 1, &written_off));
+  EXPECT(buoy_Receiver_owed(&receiver) == buoy_max_reach / 2 && written_off == 0);
+
+  double start = seconds();
+  for (int round = 0; round < 5000; round++) {
+    EXPECT(set_reach(1, &written_off) && set_reach(buoy_max_reach, &written_off));
+    EXPECT(written_off == buoy_max_reach / 2);
+  }
+  EXPECT(buoy_Receiver_owed(&receiver) == 0 && buoy_Receiver_next_number(&receiver) == buoy_max_reach);
+  printf("10,000 changes between the shortest reach and the longest: %.2f s.\n", seconds() - start);
+}
+
 int main(void) {
   for (uint32_t number = 0; number < YEAR; number++) readings[number] = sea_reading(&gale, number);
   small_budgets_are_respected();
@@ -229,4 +256,5 @@ int main(void) {
   the_largest_numbers_reach_the_caller_whole();
   the_longest_reach_is_asked_for_and_answered();
   far_numbers_are_dealt_with_at_once();
+  the_reach_changes_while_the_shore_runs();
 }
