@@ -1,4 +1,4 @@
-// A rule about everything that the receiver tells its caller.
+// Rules about everything that the receiver tells its caller.
 
 import ./src/receiver { Delivery, Event, Receiver }
 import ./src/record
@@ -13,6 +13,13 @@ pub fn listen(edit receiver: Receiver, chunk: [u8]) {
 
   receiver.feed(chunk, event => hear(event))
   receiver.flush(event => hear(event))
+}
+
+// Stands for a caller that changes the reach, to any number at all.
+pub fn change_reach(edit receiver: Receiver, reach: Int) -> Bool {
+  claim terminates
+
+  receiver.set_reach(reach, event => hear(event))
 }
 
 fn hear(event: Event) {

@@ -133,6 +133,16 @@ pub fn Ledger.advance(edit self, arrival: Arrival) {
 
 // Returns the first run, at or after `from`, of the owed readings that `set_reach` would drop.
 pub fn Ledger.next_beyond(self, reach: Reach, from: u32) -> Gap? {
+  claim if result is some(run) {
+    from <= run.first_number < run.end() <= @next_number and not @drops(reach, u32(run.end()))
+  }
+
+  claim every number: u32 {
+    if number >= from and (result is none or (result is some(run) and number < run.end())) {
+      @drops(reach, number) == (result is some(run) and run.has(number))
+    }
+  }
+
   nothing = Arrival { first_number: @next_number, lost: [] }
   @next_run(nothing, from, u32(max(Int(@next_number) - reach, 0)))
 }
@@ -140,9 +150,24 @@ pub fn Ledger.next_beyond(self, reach: Reach, from: u32) -> Gap? {
 // Changes the reach. A shorter one drops what's beyond it, and a longer one brings nothing back,
 // since each number that it takes in has been delivered or written off, or was never awaited.
 pub fn Ledger.set_reach(edit self, reach: Reach) {
+  claim @reach == reach and @next_number == old @next_number
+  claim every number: u32 {
+    @is_owed(number) == ((old self).is_owed(number) and number >= @next_number - reach)
+  }
+
+  claim if reach == old @reach { identical(self, old self) }
+
   kept_from = @oldest(@next_number)
   @reach = reach
-  for number in @oldest(@next_number)..kept_from { @slots[number % max_reach] = false }
+  start = @oldest(@next_number)
+  for number in start..kept_from {
+    invariant every done in start..number { not @slots[done % max_reach] }
+    invariant every kept in kept_from..@next_number {
+      @slots[kept % max_reach] == (old @slots)[kept % max_reach]
+    }
+
+    @slots[number % max_reach] = false
+  }
 }
 
 // Returns the first run in `from..to` of readings that are still lacking after a frame.
@@ -207,4 +232,9 @@ pub spec fn Ledger.writes_off(self, arrival: Arrival, number: u32) -> Bool {
   @reach > 0
     and @is_outstanding(arrival, number)
     and number < max(@next_number, arrival.end()) - @reach
+}
+
+// Whether a number is owed now, but is beyond another reach.
+pub spec fn Ledger.drops(self, reach: Int, number: u32) -> Bool {
+  @is_owed(number) and number < @next_number - reach
 }

@@ -113,11 +113,49 @@ export fn Receiver.owed(self) -> Size { @ledger.owed_count() }
 // nothing, unless the reach is from 1 to `max_reach` and the shore was started with one. `on_event`
 // mustn't use this receiver.
 export fn Receiver.set_reach(edit self, reach: Int, on_event: fn(Event)) -> Bool {
+  claim result == (1 <= reach <= 10_000 and (old @ledger).reach > 0)
+
+  // A refused change reports nothing and leaves the shore as it was, and so does the same reach.
+  claim if not result or reach == (old @ledger).reach {
+    identical(self, old self) and tell never called
+  }
+
+  // It touches only the books, so the advice and a frame that's half heard are as they were.
+  claim identical(self, Receiver { ..old self, ledger: @ledger })
+  claim @next_number() == (old self).next_number()
+
+  // The owed readings that are beyond the new reach are written off, and the rest stay owed.
+  claim if result {
+    @ledger.reach == reach and every number: u32 {
+      has_closed(number) == (old @ledger).drops(reach, number)
+        and @ledger.is_owed(number)
+          == ((old @ledger).is_owed(number) and number >= @next_number() - reach)
+    }
+  }
+
+  // It reports nothing else. The runs are whole, and come lowest first.
+  claim before tell(event, _) {
+    event is :written_off(run) and run.count > 0 and every number: u32 {
+      if has_closed(number) { number + 1 < run.first_number }
+    }
+  }
+
+  // As in `feed`, no reading is dropped in silence, and none that was closed is ever awaited again.
+  claim every number: u32 { @ledger.awaits(number) == is_still_open(old @ledger, number) }
+  claim before tell(event, _) { fits_books(event, old @ledger) }
+
   if reach == 0 or @ledger.reach == 0 { return false }
   new_reach = Reach.of(reach) else return false
 
   var from = u32(0)
   while @ledger.next_beyond(new_reach, from) is some(run) {
+    invariant from == 0 or not @ledger.drops(reach, from)
+    invariant every number: u32 {
+      has_closed(number) == (number < from and @ledger.drops(reach, number))
+    }
+
+    decreases @next_number() - from
+
     tell(:written_off(run), on_event)
     from = u32(run.end())
   }
