@@ -151,7 +151,8 @@ It logs #0, #2, #3, and then `#1, recovered`. hosts/c/resends.c runs the loop th
 as the voyage does.
 
 - A missing reading is **owed** once the shore's next number has passed it. It's **written off** when it
-  falls below the next number less the reach. That event follows the report of the frame that moved the count.
+  falls below the next number less the reach. That event follows the report of the frame that moved the count,
+  or comes from the change that shortened the reach.
 - Each delivery is marked **new** if it's at or past the next number, **recovered** if it was owed, and
   otherwise a **repeat**. Log the first two. A shore from `buoy_Receiver_new` is never owed anything.
 - A reply takes 16 bytes, and 4 more for each run of owed readings, lowest first and 32 at most. Writing
@@ -164,6 +165,20 @@ There are two limits:
   repeat if it comes.
 - **Resends wait while new readings and their parity fill the budget.** In a gale, `buoy_afford` spends
   nearly all of a small one, so most come when the weather eases. The reach has to last until then.
+
+## Change the reach
+When the buoy's storage changes, give the running shore a new reach. It keeps its count and its advice:
+```c
+if (!buoy_Receiver_set_reach(&shore.value, 500, on_event, NULL)) puts("refused");
+```
+- It takes effect at once. Owed readings below the next number less the new reach are written off before
+  the call returns, in whole runs, lowest first. `on_event` gets no other event from it.
+- **A longer reach doesn't bring back what was already written off.** Those readings aren't asked for, and
+  are repeats if they come. What's still owed, or goes missing later, is kept for longer.
+- Call it as often as you like between feeds, even in the middle of a frame, but not from `on_event`. Giving
+  the reach that the shore already has is accepted, and does nothing. The buoy isn't told.
+- It returns false, and does nothing, if the reach isn't from 1 to 10,000, or the shore came from
+  `buoy_Receiver_new`.
 
 ## Restarts
 The shore's count never goes back. `buoy_Receiver_next_number` is one past the highest number in any
@@ -190,7 +205,7 @@ feed to return, and call `buoy_Receiver_new` or `buoy_Receiver_with_reach` with 
 goes by.
 
 ## What's proved
-**Nothing crashes.** No bytes, readings or budget can make the library overflow, index out of range,
+**Nothing crashes.** No bytes, readings, budget or reach can make the library overflow, index out of range,
 panic or loop forever. A `buoy_Protection` out of range does stop the program, so make one with
 `buoy_Protection_checked`. So does a `buoy_Reply` that no shore could write, so get one from
 `buoy_read_reply`.
@@ -217,9 +232,17 @@ frame which is heard once delivers each reading only once, and in order, is only
 - One receiver marks each number new or recovered, or writes it off, at most once in all. So a log of the
   new and recovered readings never gets a number twice.
 - With a reach, each number that the shore has moved past is owed until it's delivered or written off, and
-  never after. It's written off just when it's out of reach, in whole runs, lowest first. That this comes
-  straight after the frame's report is only tested.
+  never after. It's written off just when it's out of reach, in whole runs, lowest first. That a
+  frame's write-offs come straight after its report is only tested.
 - A new shore is owed nothing, and one with no reach never is, and writes nothing off.
+
+**A change of reach touches only the books.**
+- It's accepted just if the reach is from 1 to 10,000 and the shore has one. A refused change reports nothing
+  and leaves the shore as it was, and so does giving the same reach.
+- It writes off just the owed readings that are beyond the new reach, and reports nothing else. The rest stay
+  owed, and no other becomes owed, so the rules above hold across any changes.
+- It leaves alone the next number, the damage that the advice goes by, and any frame that's half heard. That
+  later frames then give the same readings, gaps and advice as they would have is only tested.
 
 **A reply is right, and is read exactly.**
 - It stays within its budget, and is refused only under 16 bytes. It holds the advice, the next number and
