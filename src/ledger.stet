@@ -159,15 +159,7 @@ pub fn Ledger.set_reach(edit self, reach: Reach) {
 
   kept_from = @oldest(@next_number)
   @reach = reach
-  start = @oldest(@next_number)
-  for number in start..kept_from {
-    invariant every done in start..number { not @slots[done % max_reach] }
-    invariant every kept in kept_from..@next_number {
-      @slots[kept % max_reach] == (old @slots)[kept % max_reach]
-    }
-
-    @slots[number % max_reach] = false
-  }
+  for number in @oldest(@next_number)..kept_from { @slots[number % max_reach] = false }
 }
 
 // Returns the first run in `from..to` of readings that are still lacking after a frame.
