@@ -216,19 +216,24 @@ panic or loop forever. A `buoy_Protection` out of range does stop the program, s
   wrong byte, and refuses the 20 zeros or `ff`s of a stuck radio. Worse damage has about one chance in
   a billion of passing, or a few where bytes were dropped or added. That's an estimate, and the check
   is no defense against a forger.
-- Any other record that the buoy seals opens as the same reading.
+- A reading whose bytes arrive unharmed passes its check with the values that the buoy gave it, unless those
+  bytes are just what a stuck radio gives.
 - Mending a frame never changes a reading that passes its check.
 
-**No gap is silent.** From the number that it started from, each number that the shore moves past
-is delivered or reported missing. Any unharmed marker of a later frame moves it to that frame, and a
-flush to the frame's end. It never moves back.
+**No gap is silent.** Each number from the shore's first up to its next number has been delivered or
+reported missing, and the next number never goes back. A gap before a frame is reported as soon as one of
+that frame's markers arrives unharmed, and a flush accounts for the frame's own readings. The shore can't
+know of a frame that was wholly lost until it finds a later one.
 
 **A gap is always news.** A receiver never reports a reading missing after it has delivered it, never
 reports the same one missing twice, and reports none below the number that it started from. That a
-frame which is heard once delivers each reading only once, and in order, is only tested.
+frame delivers its readings once each, and in order, is only tested. If a radio adds many bytes to a frame,
+a reading can come again, as a repeat.
 
 **The shore's books are right.**
 - Each delivery is marked new just if it's at or past the next number, and recovered just if it was owed.
+  So a repeat isn't always one that you have. It may have been written off, or reported missing by a shore
+  that has no reach or has since restarted.
 - One receiver marks each number new or recovered, or writes it off, at most once in all. So a log of the
   new and recovered readings never gets a number twice.
 - With a reach, each number that the shore has moved past is owed until it's delivered or written off, and
@@ -252,18 +257,19 @@ frame which is heard once delivers each reading only once, and in order, is only
   at its end. Bytes added at its start are only tested. The check is no defense against a forger.
 
 **A resend does no harm.**
-- `answer` stays within the budget and touches nothing past its frames. It fails only for the reasons
-  given, and then writes nothing.
-- It gives `pack` the unsent readings and the whole budget, and leaves those frames as they are. It resends
-  nothing while an unsent reading is left behind.
-- Each frame has held readings under their own numbers, going by the first number that you gave, and they're
-  either unsent or asked for. If another frame would still fit, it counts as many resent as were asked for
-  and held. That those are each in a frame once, lowest first, is only tested.
+- `answer` stays within the budget and touches nothing past its frames. It fails only if `sent` is more than
+  the buoy holds, the shore's count is ahead of the buoy's, or `pack` would fail, and then it writes nothing.
+- The unsent readings come first, just as `pack` would write them with the whole budget. Nothing is resent
+  while one of them is left behind.
+- Each reading in its frames is either unsent or asked for, and has its own number, going by the first number
+  that you gave.
+- Unless the budget runs out, it reports as many resent as were asked for and held.
 
 **A hopeless frame spares the next.** Whatever came before a frame, each of its readings that arrives
-unharmed is delivered. The proof is for a frame that's fed in one piece, has its head marker and its
-full length, and has no bytes that spell a marker that doesn't belong there. No burst that the
-protection covers can touch all three markers.
+unharmed is delivered. That's proved for a frame that's fed in one piece, has its head marker and its
+full length, and has no bytes that spell a marker that doesn't belong there. For others it's only tested,
+and at least one marker has to arrive. No one burst that the protection covers can touch all three markers,
+but one wrong byte in each loses the frame.
 
 **The budget is kept.**
 - `pack` stays within the budget and touches nothing past its frames. It leaves readings behind only
@@ -271,22 +277,26 @@ protection covers can touch all three markers.
 - It spends exactly `bytes_for` the readings that it packed, and a budget of `bytes_for` the batch
   takes them all.
 - Each frame that it writes has its three markers, and readings from the batch under their own numbers.
-  That the frames lie end to end, and have the right parity, is only tested.
 - `afford` returns what was wanted if that fits, and otherwise the most cover that does. It returns
   none only if no protection fits.
 
-**The advice follows the last 32 frames that were reported.**
+For both `pack` and `answer`, it's only tested that each reading which they count as packed or resent is
+really in a frame, once and in order, and that the frames lie end to end and have the right parity.
+
+**The advice follows the damage that was reported for the last 32 frames.** A frame's *burst bytes* are the
+lengths of its bursts, added up. Measuring the damage is only tested, and a report can be far out: REVIEWS.md
+has a frame where two wrong bytes count as 576.
 - Unless it's the most there is, it covers each one's burst bytes with a quarter to spare, and covers
   more than any protection that lost a reading. Several bursts can still beat it by falling unevenly
   among the codewords.
-- If none of them was damaged, it's depth 4 and parity 4.
+- If none of them had damage reported, it's depth 4 and parity 4.
 - However many bursts a frame had, `depth × parity` is at most three times the burst bytes of the worst
   frame, and 16 more. A frame that lost a reading counts as at least one byte more than it covered.
-  Burst bytes include lulls, and the guess for frames that drowned, so heavy static can still bring
-  the most. NOTES.md has the figures.
-- In a frame's damage, a lost record counts whole, and any other for just the bytes that were mended.
-  If a reading is lost but the middle and tail markers are unharmed, no parity counts. The rest of
-  measuring the damage is only tested.
+  Burst bytes include short lulls inside a burst, and a guess for frames that were wholly lost, so heavy
+  static can still bring the most. NOTES.md has the figures.
+- In a frame's damage, a lost reading counts as 20 bytes, and any other as just the bytes that were mended.
+  If a reading is lost but the middle and tail markers are unharmed, no parity counts. Only this counting is
+  proved, and not that the bytes it counts were rightly lined up with the frame.
 
 The proofs follow an event as far as `tell`, the one line that calls your callback. They take the
 formulas for `cover`, `capacity` and `overhead` as given, and a table of cases tests those.
@@ -300,7 +310,7 @@ formulas for `cover`, `capacity` and `overhead` as given, and a table of cases t
   long as the cover, and delivering each unharmed reading that's in line with a marker.
 - That one burst is measured exactly if it's mended, and otherwise no shorter than it was, even with a
   byte that's right by luck, and that a covered slip which costs no reading counts for at most 14 bytes more
-  than its size. NOTES.md says where the estimate can still fall short.
+  than its size. NOTES.md says where the estimate can still fall short, and REVIEWS.md where it's too long.
 - What small bursts cost over 2,000 batches. With one wrong byte in 100, it's about 31 bytes a reading
   in batches of 30, and 48 in batches of 6. With runs of 1 to 12 wrong bytes every 150 or so, it's
   about 34 in batches of 30. Each loses about 0.2% of the readings.
