@@ -1,13 +1,5 @@
 # Notes
 
-## Open questions
-- **Should a longer reach bring back readings that were already written off?** For now it doesn't. The
-  ticket says that a shore is then owed what it would be if it had been started with the new reach, but
-  such a reading would be reported twice, as written off and then as recovered or written off again.
-  Rule 10 forbids that, so it's kept. With a reach of 10, a shore that hears 0-1, 6-7 and 12-13 writes off
-  2-3. After a change to 100 it's owed 6 readings, and not 8, and 2-3 are repeats if they come. So putting
-  right a reach that was too short doesn't get back what it cost.
-
 ## Rules that must always hold
 1. **No wave height is invented.** A reading is delivered only if it passes its own check, under its
    own number.
