@@ -1,9 +1,11 @@
 // What the shore makes of a radio that garbles, drops and adds bytes. The numbered cases are the
 // owner's.
 
+import random
 import ./frame { Layout, Protection }
 import ./receiver { Event, FrameReport, Receiver }
 import ./record { Reading }
+import ./samples { sample_layout, sample_reading }
 
 const calm = Protection { depth: 4, parity: 4 }
 
@@ -72,4 +74,83 @@ test "case 4: nor does one that's as long as the cover, and takes the middle mar
   sent = usual_frame(0, 5, Protection { depth: 8, parity: 10 })
   events = hear_afresh(sent[..123] + inverted(sent[133..163]) + sent[163..])
   expect readings(events) == usual_readings(0, 5) and not has_gap(events)
+}
+
+// Zeros and readings that are all alike make a frame repeat itself, so that bytes seem to be in
+// line when they aren't.
+type Sea = varied | usual | becalmed | unchanging
+
+fn Sea.batch(self, layout: Layout) -> List<Reading> {
+  List.filled_by(layout.count, index => match self {
+    :varied => sample_reading(layout.first_number + index)
+    :usual => usual_reading(layout.first_number + index)
+    :becalmed => all_zeros
+    :unchanging => usual_reading(0)
+  })
+}
+
+const all_zeros = Reading {
+  taken_at: 0,
+  wave_height_cm: 0,
+  wave_period_ms: 0,
+  wave_direction_degrees: 0,
+  wind_speed_cm_per_s: 0,
+  pressure_tenths_hpa: 0,
+  water_hundredths_celsius: 0,
+}
+
+type Garble = static | inverse | stuck_low | stuck_high
+
+fn Garble.of(self, byte: u8, edit rng: random.Rng) -> u8 {
+  match self {
+    :static => u8(rng.below(256))
+    :inverse => ~byte
+    :stuck_low => 0
+    :stuck_high => 0xff
+  }
+}
+
+// Returns what's heard if each of the bytes in `from..to` is dropped, garbled or spared, at random.
+fn washed(sent: [u8], from: Size, to: Size, garble: Garble, edit rng: random.Rng) -> List<u8> {
+  (drops, spares) = (rng.below(to - from + 1), rng.below(2) * rng.below(to - from + 1))
+  var heard = copy sent[..from]
+  for byte in sent[from..to] {
+    if rng.below(to - from) < drops { continue }
+    heard.push(if rng.below(to - from) < spares { byte } else { garble.of(byte, edit rng) })
+  }
+
+  heard + sent[to..]
+}
+
+test "a lone burst within the cover costs no reading, however it mixes its harm" (
+  protection: Protection,
+  sea: Sea,
+  garble: Garble,
+  seed: u32,
+) {
+  var rng = random.new(seed), sent = List<u8>(), batches = List<Reading>()
+  count = sample_layout(edit rng, protection).count
+  for first_number in [u32(0), u32(count)] {
+    layout = Layout { first_number, count, protection }
+    batches.append(sea.batch(layout))
+    sent.append(frame_of(layout, sea.batch(layout)))
+  }
+
+  // Most places in a frame are parity, so one burst is aimed at the records.
+  for room in [14 + 20 * count, sent.size] {
+    length = each(protection.cover(), 1 + rng.below(protection.cover()))
+    from = rng.below(min(room, sent.size - length + 1))
+    events = hear_afresh(washed(sent, from, from + length, garble, edit rng))
+    expect readings(events) == batches and not has_gap(events)
+  }
+}
+
+// The parity has a copy of the middle marker 40 bytes on, so a hole of that size puts it in line.
+test "a covered hole is mended where it brings a copy of the middle marker into its place" {
+  layout = Layout { first_number: 0, count: 3, protection: Protection { depth: 20, parity: 6 } }
+  sent = frame_of(layout, Sea.becalmed.batch(layout))
+  expect sent[114..128] == sent[74..88]
+  for at in 0..74 {
+    expect readings(hear_afresh(sent[..at] + sent[at + 40..])) == Sea.becalmed.batch(layout)
+  }
 }
