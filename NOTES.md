@@ -5,7 +5,8 @@
    own number.
 2. **No gap is silent.** Each number from the shore's first up to its next number has been delivered
    or reported missing.
-3. **A burst that the protection covers costs no reading,** wherever in the frame it falls.
+3. **A lone burst that the protection covers costs no reading,** wherever it falls, and however it mixes
+   garbled bytes and lost ones. Its length runs from the first harmed byte to the last, as they were sent.
 4. **A hopeless frame never takes a later good one with it.**
 5. **The buoy never spends more than its byte budget,** and is told which readings didn't fit. Nor does
    the shore's reply.
@@ -52,8 +53,8 @@
 - The buoy passes over asked-for readings that it no longer holds. They stay owed until they're written off.
 - Where a radio drops or adds bytes, an unharmed reading is delivered if it's in line with a marker
   that was heard. One that lies between two slips needs the parity.
-- Bytes that never came count as a burst, as when a frame is cut short or the shore tunes in late,
-  and rule 3 holds for them. Bytes that only slipped out of place don't count, unless other damage
+- Bytes that never came count as a burst, as when a frame is cut short or the shore tunes in late.
+  Bytes that only slipped out of place don't count, unless other damage
   hides where they belong. Frames that left no trace at all, and noise between frames that lost
   nothing, don't count.
 - Ruined bytes with up to 16 good ones between them are one burst. A burst is followed into the

@@ -66,10 +66,11 @@ int main(void) {
 It prints both heights, `2 repaired` and `next: depth 5, parity 20`. out/buoy.h describes each call.
 
 A protection is a depth (1 to 32 codewords) and a parity (2 to 64 bytes for each). It repairs any one
-burst in a frame of up to `depth × (parity / 2)` bytes, so 1,024 at most, and often a longer one. A
-frame takes 20 bytes for each reading, and `42 + depth × parity` more. Each reading has its own
-CRC-32C, so those that a wave missed are delivered even from a frame that's beyond repair, as long
-as one of its three markers arrives. src/frame.stet has the format.
+burst in a frame of up to `depth × (parity / 2)` bytes, so 1,024 at most, and often a longer one. That
+holds whichever of its bytes are garbled and whichever never come. **Bytes that a radio adds may still cost
+the reading that they fall in.** A frame takes 20 bytes for each reading, and `42 + depth × parity` more.
+Each reading has its own CRC-32C, so those that a wave missed are delivered even from a frame that's
+beyond repair, as long as one of its three markers arrives. src/frame.stet has the format.
 
 ## Get missing readings sent again
 Start the shore with a *reach*, from 1 to 10,000: how many of its latest readings the buoy keeps. The
@@ -306,8 +307,8 @@ formulas for `cover`, `capacity` and `overhead` as given, and a table of cases t
   sender that shares no code with the real one. It pins a reply's bytes in the same way.
 - That the parity repairs what it should. It's tried at all 2,016 protections, and against a QR code's.
 - Frames that are found by a later marker, cut short, resent or never heard, dropped and added bytes,
-  the count of noise, and that the size of the chunks changes nothing. That includes mending a hole as
-  long as the cover, and delivering each unharmed reading that's in line with a marker.
+  the count of noise, and that the size of the chunks changes nothing. That includes mending any mix of
+  dropped and garbled bytes as long as the cover, and delivering each unharmed reading that's in line with a marker.
 - That one burst is measured exactly if it's mended, and otherwise no shorter than it was, even with a
   byte that's right by luck, and that a covered slip which costs no reading counts for at most 14 bytes more
   than its size. NOTES.md says where the estimate can still fall short, and REVIEWS.md where it's too long.

@@ -30,7 +30,7 @@ pub fn recover(layout: Layout, window: Window, held: Size, edit heard: [u8], edi
     found = found_count(layout, mended)
     later = window.last(marker_age).first_items(layout.size())
     if 0 < marker_age - held <= layout.protection.cover() {
-      close_hole(layout, heard, later, marker_age - held, edit mended)
+      close_hole(layout, heard, later, edit mended)
     }
 
     realign(layout, edit mended, later)
@@ -48,21 +48,22 @@ pub fn recover(layout: Layout, window: Window, held: Size, edit heard: [u8], edi
   }
 }
 
-// Bytes were dropped somewhere in the first record that's out of line in `heard`. What came before
-// them is there, and what came after is in `later`. This tries each place for the hole.
-fn close_hole(layout: Layout, heard: [u8], later: [u8], dropped: Size, edit mended: [u8]) {
+// A burst dropped bytes, and it began somewhere in the first record that's lost in `heard`. What
+// came before it is there, and what came after is in `later`. This tries each place for its start.
+fn close_hole(layout: Layout, heard: [u8], later: [u8], edit mended: [u8]) {
   require heard.size == layout.size(), mended.size == layout.size(), later.size <= layout.size()
-  require dropped <= layout.protection.cover()
   claim keeps_survivors(layout, old mended, mended)
 
   var buffer = [u8(0); max_frame_size]
   edit trial = buffer[..layout.size()]
   trial[..later.size].copy_from(later)
-  aligned = aligned_size(layout, heard)
-  for at in aligned..min(aligned + record_size, layout.marker_at(:middle)) {
+  start = marker_size + record_size * (repair.first_lost(layout, heard) else return)
+  for at in start..start + record_size {
     if repair.is_whole(layout, mended) { return }
     trial[..at].copy_from(heard[..at])
-    if repair.fill_hole(layout, edit trial, at, at + dropped) {
+
+    // The markers say how many bytes the burst dropped, but not how many more it garbled.
+    if repair.fill_hole(layout, edit trial, at, at + layout.protection.cover()) {
       realign(layout, edit mended, trial)
     }
   }

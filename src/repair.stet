@@ -101,9 +101,21 @@ pub fn is_whole(layout: Layout, bytes: [u8]) -> Bool {
   require bytes.size == layout.size()
   claim result == every index in 0..layout.count { layout.reading(bytes, index) is not none }
 
-  for index in 0..layout.count {
-    if layout.reading(bytes, index) is none { return false }
+  first_lost(layout, bytes) is none
+}
+
+// Returns the index of the first record that fails its check.
+pub fn first_lost(layout: Layout, bytes: [u8]) -> Size? {
+  require bytes.size == layout.size()
+  claim if result is some(index) {
+    index < layout.count and layout.reading(bytes, index) is none
+  } else {
+    every index in 0..layout.count { layout.reading(bytes, index) is not none }
   }
 
-  true
+  for index in 0..layout.count {
+    if layout.reading(bytes, index) is none { return index }
+  }
+
+  none
 }
