@@ -3,6 +3,7 @@
 
 import random
 import ./frame { Layout, Protection }
+import ./ledger { Gap }
 import ./receiver { Event, FrameReport, Receiver }
 import ./record { Reading }
 import ./samples { sample_layout, sample_reading }
@@ -153,4 +154,24 @@ test "a covered hole is mended where it brings a copy of the middle marker into 
   for at in 0..74 {
     expect readings(hear_afresh(sent[..at] + sent[at + 40..])) == Sea.becalmed.batch(layout)
   }
+}
+
+fn reports(events: [Event]) -> List<FrameReport> {
+  events.filter_map(event => if event is :frame(report) { report } else { none })
+}
+
+fn hiss(size: Size) -> List<u8> { List.filled(size, u8(0x55)) }
+
+test "case 5: a wave that drowned a frame counts even if a resend follows it" {
+  var shore = Receiver.new(0)
+  _ = hear(edit shore, usual_frame(0, 5))
+  _ = hear(edit shore, hiss(178) + usual_frame(2, 2))
+  var unharmed = copy shore
+
+  events = hear(edit shore, usual_frame(12, 17))
+  expect events.first() == :missing(Gap { first_number: 6, count: 6 })
+  expect reports(events).map(report => report.damage.longest_burst) == [178]
+  expect shore.advice() == Protection { depth: 23, parity: 20 }
+
+  expect not has_gap(hear(edit unharmed, usual_frame(6, 11))) and unharmed.advice() == calm
 }
