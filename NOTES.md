@@ -62,8 +62,9 @@
 - Where a frame lost a reading or some bytes, its damage is an estimate, which errs on the high side
   for a single burst. A lost record counts whole. So does all the parity, but only if one of the two
   bytes before or after it was ruined.
-- Noise counts as a burst that drowned frames only where numbers are newly reported missing, and only
-  up to the size that those readings would take in frames like the next one. So it can be too short if
+- Noise counts as a burst that drowned frames only if the next frame with new numbers shows readings
+  missing before it. Then all the noise since the last such frame counts, whatever resends came between,
+  but only up to the size that those readings would take in frames like this one. So it can be too short if
   the lost frames had more protection than that one, or fewer readings, and a drowned resend doesn't
   count. Ten drowned frames of one reading, and then one of ten, make 780 bytes count as 258. This is
   a limit on rule 6, which spares the battery where a radio hisses when idle.

@@ -5,7 +5,7 @@
 
 import ./advice { History }
 import ./align
-import ./damage { Carried, Damage, Length }
+import ./damage { Damage, Length }
 import ./frame {
   Place, Layout, Marker, Protection, marker_size, max_frame_readings, max_frame_size,
 }
@@ -13,6 +13,7 @@ import ./ledger { Arrival, Gap, Ledger, Mark, Reach }
 import ./record { Reading, record_size }
 import ./repair
 import ./reply { Reply, compose, is_reply_of, min_reply_size, spells }
+import ./wake { Wake }
 import ./window { Window, window_size }
 
 // A reading that passed its check.
@@ -47,18 +48,13 @@ pub type Receiver {
   window: Window,
   // How many bytes at the end of the window haven't been reported, as a frame or as noise.
   held: Held,
-  // How much noise came just before those, and was reported to make room, up to a frame's worth.
-  spilled: Carried = 0,
   // The frame that the held bytes begin, once one of its markers has been heard.
   open: Layout?,
   // The frame that was reported last, and its bytes as they were mended.
   last: Layout? = none,
   mended: [u8; max_frame_size] = [0; max_frame_size],
   ledger: Ledger,
-  // The length of a burst that was still going where the held bytes begin.
-  burst: Carried = 0,
-  // Whether that burst took frames that were never found, and so is in no report yet.
-  took_frames: Bool = false,
+  wake: Wake,
   history: History,
   // Every frame's report so far. It's only for proofs, and the list is never built.
   reports: ProofOnly<List<FrameReport>> = proof_only([]),
@@ -94,6 +90,7 @@ fn Receiver.start(next_number: u32, reach: Reach) -> Receiver {
     held: 0,
     open: none,
     ledger: Ledger.new(next_number, reach),
+    wake: Wake.new(),
     history: History.new(),
   }
 }
@@ -313,9 +310,8 @@ inline fn Receiver.take_byte(edit self, byte: u8, on_event: fn(Event)) {
   }
 
   if @held == window_size {
-    tell(:noise(max_frame_size), on_event)
+    report_noise(max_frame_size, edit @wake, on_event)
     @held -= max_frame_size
-    @spilled = max_frame_size
   }
 
   @window.push(byte)
@@ -371,20 +367,18 @@ fn Receiver.catch_up(edit self, next: Layout, age: Size, on_event: fn(Event)) {
   claim has_told_only_below(next.first_number)
   claim before tell(event, _) { event is :noise(_) | :missing(_) }
 
-  noise = max(@held - age, 0)
+  report_noise(max(@held - age, 0), edit @wake, on_event)
   skipped = max(Int(next.first_number) - @next_number(), 0)
-  if noise > 0 { tell(:noise(noise), on_event) }
   if skipped > 0 {
     tell(:missing(Gap { first_number: @next_number(), count: u32(skipped) }), on_event)
   }
+}
 
-  // Noise is a burst only as far as it stands where frames should have been, judging their size by
-  // the next one's. The rest is what an idle radio hears.
-  all_noise = @spilled + noise
-  @spilled = 0
-  drowned = min(all_noise, skipped.ceil_div(next.count) * next.size())
-  @took_frames = drowned > 0
-  @burst = min(drowned + if drowned == all_noise { @burst } else { 0 }, max_frame_size)
+fn report_noise(size: Size, edit wake: Wake, on_event: fn(Event)) {
+  if size == 0 { return }
+
+  tell(:noise(size), on_event)
+  wake.add_noise(size)
 }
 
 // Mends and reports the open frame.
@@ -417,8 +411,10 @@ fn Receiver.settle(edit self, on_event: fn(Event)) {
   edit mended = @mended[..layout.size()]
   align.recover(layout, @window, min(@held, layout.size()), edit heard, edit mended)
 
-  is_still_going = @took_frames or heard.load_be16(0) != Place.head.signature
-  survey = damage.survey(layout, heard, mended, if is_still_going { @burst } else { 0 })
+  carried =
+    @wake.carried_into(layout, @ledger.next_number, heard.load_be16(0) != Place.head.signature)
+  survey = damage.survey(layout, heard, mended, carried)
+  @wake.pass(layout, @ledger.next_number, survey.unfinished)
   var lost_buffer = [false; max_frame_readings]
   edit lost = lost_buffer[..layout.count]
   report = report_readings(layout, heard, mended, survey.damage, edit @ledger, edit lost, on_event)
@@ -428,8 +424,6 @@ fn Receiver.settle(edit self, on_event: fn(Event)) {
   @history.add(report.damage, if report.missing > 0 { layout.protection } else { none })
   proof history_moves_on(earlier, @history, @reports, report)  // This spares a long search.
   @reports = proof_only(@reports + [report])
-  @burst = survey.unfinished
-  @took_frames = false
   @last = layout
   @open = none
   @held = 0

@@ -848,7 +848,7 @@ test "in whatever order frames come, the count never goes back and only new read
   start: FewNumber,
   sendings: Sendings,
 ) {
-  var receiver = Receiver.new(u32(start)), next: Int = start
+  var receiver = Receiver.new(u32(start)), next: Int = start, noise_since_new = 0
   for sending in sendings {
     Sending { first, count, lost, noise } = sending
     sent = numbers(first, first + count)
@@ -860,13 +860,15 @@ test "in whatever order frames come, the count never goes back and only new read
     skipped = numbers(next, max(next, first))
     expect called_missing(events) == skipped + ruined.filter(number => number >= next)
     expect delivered(events) == sent.filter(number => not ruined.has(number))
+    drowned = min(noise_since_new + noise, skipped.size.ceil_div(count) * heard.size)
+    noise_since_new = if first + count > next { 0 } else { noise_since_new + noise }
     next = max(next, first + count)
     expect receiver.next_number() == next
 
     [report] = reports(events) else panic("not one report")
     expect (report.intact, report.missing) == (count - ruined.size, ruined.size)
     if ruined.is_empty() {
-      expect report.damage.burst_bytes == if skipped.is_empty() { 0 } else { noise }
+      expect report.damage.burst_bytes == drowned
     } else {
       expect receiver.advice().cover() >= 25 * ruined.size
     }
