@@ -216,3 +216,49 @@ test "a wave that ran on from one frame and drowned the next is as long with res
   last = reports(hear_afresh(heard + usual_frame(12, 17))).last() else panic("no report")
   expect last.damage.longest_burst == 188
 }
+
+fn repeats(events: [Event]) -> List<Int> {
+  events.filter_map(event => {
+    :reading(delivery) = event else return none
+    expect delivery.mark == :repeat and delivery.reading == usual_reading(delivery.number)
+    Int(delivery.number)
+  })
+}
+
+fn only_report(events: [Event]) -> FrameReport {
+  [report] = reports(events) else panic("not one report")
+  report
+}
+
+test "case 6: a frame that's heard again without its first byte is reported again" {
+  var shore = Receiver.new(0)
+  _ = hear(edit shore, usual_frame(0, 5))
+  events = hear(edit shore, usual_frame(0, 5)[1..])
+  report = only_report(events)
+  expect repeats(events) == [0, 1, 2, 3, 4, 5] and not has_gap(events)
+  expect report.intact == 6 and report.damage.ruined_bytes == 1
+}
+
+test "case 6: and without its first 100, its damage reaches the advice" {
+  var shore = Receiver.new(0)
+  _ = hear(edit shore, usual_frame(0, 5))
+  events = hear(edit shore, usual_frame(0, 5)[100..])
+  report = only_report(events)
+  expect repeats(events) == [5] and not has_gap(events)
+  expect (report.intact, report.missing, report.damage.longest_burst) == (1, 5, 114)
+  expect shore.advice() == Protection { depth: 15, parity: 20 }
+}
+
+test "case 7: a frame's length of added bytes can get it reported twice" {
+  sent = usual_frame(0, 5)
+  events = hear_afresh(sent[..150] + hiss(200) + sent[150..])
+  expect readings(events) == usual_readings(0, 5) and not has_gap(events)
+  expect reports(events).map(report => report.missing) == [0, 6]
+}
+
+test "a resend that lacks its start goes unreported if the first try lacked its last marker" {
+  sent = usual_frame(0, 5)
+  var shore = Receiver.new(0)
+  _ = hear(edit shore, sent[..170])
+  expect hear(edit shore, sent[1..]).is_empty()
+}
