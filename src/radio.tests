@@ -262,3 +262,32 @@ test "a resend that lacks its start goes unreported if the first try lacked its 
   _ = hear(edit shore, sent[..170])
   expect hear(edit shore, sent[1..]).is_empty()
 }
+
+test "once its last marker has come, any later one begins a hearing that has just its own bytes" (
+  protection: Protection,
+  sea: Sea,
+  garble: Garble,
+  seed: u32,
+) {
+  var rng = random.new(seed), shore = Receiver.new(0)
+  layout = Layout { ..sample_layout(edit rng, protection), first_number: 0 }
+  sent = frame_of(layout, sea.batch(layout))
+
+  // The first try may be harmed, or have its last marker come after a flush.
+  from = rng.below(sent.size - 14)
+  first = washed(sent, from, from + rng.below(sent.size - 13 - from), garble, edit rng)
+  flush_at = each(0, rng.below(first.size))
+  _ = hear(edit shore, first[..flush_at])
+  _ = hear(edit shore, first[flush_at..])
+
+  lacking = rng.below(each(30, sent.size - 13))
+  events = hear(edit shore, sent[lacking..])
+  report = only_report(events)
+  expect readings(events).size == report.intact + report.repaired and not has_gap(events)
+  expect report.intact == layout.count - (lacking - 14).ceil_div(20).clamp(0, layout.count)
+  if report.missing == 0 {
+    expect report.damage.ruined_bytes == lacking
+  } else {
+    expect protection.cover() < lacking <= report.damage.longest_burst
+  }
+}
