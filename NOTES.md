@@ -39,8 +39,8 @@
   found. Noise is reported when the next frame is found, or sooner if there's over 16 KB of it.
 - A record of 20 zeros or 20 `ff`s is never believed, since a stuck radio gives those. So a true
   reading of all zeros is lost if it's number 3,055,065,331, and one of all `ff`s if it's 3,956,977,859.
-- A frame that's heard twice is reported twice. Its damage goes into the advice each time, and an old
-  reading that it loses counts as a lost reading there.
+- A frame that's heard twice is reported twice, but for a limit that README.md gives. Its damage goes into
+  the advice each time, and an old reading that it loses counts as a lost reading there.
 - If a radio adds bytes to a frame, or the caller flushes in the middle of one, a reading that was
   reported missing may be delivered after all, when the frame's middle marker or its end comes. It's
   recovered if it's still owed, and otherwise a repeat, as it always is on a shore with no reach.

@@ -72,6 +72,13 @@ the reading that they fall in.** A frame takes 20 bytes for each reading, and `4
 Each reading has its own CRC-32C, so those that a wave missed are delivered even from a frame that's
 beyond repair, as long as one of its three markers arrives. src/frame.stet has the format.
 
+Once a frame's last marker has come, any later marker of it begins another hearing, with its own deliveries
+and report. Until then **the shore can't tell added bytes from a resend,** and can be wrong both ways:
+- A frame's length of added bytes can get it reported twice, with readings counted as missing that did come.
+  They're counted in the second report and in the advice, but no gap is reported for them.
+- A resend that lacks its start can go unreported, if the first try lacked its last marker. It still delivers
+  the readings that the first try lost.
+
 ## Get missing readings sent again
 Start the shore with a *reach*, from 1 to 10,000: how many of its latest readings the buoy keeps. The
 shore then remembers what it's owed and writes replies, and the buoy answers them. This is the whole loop:

@@ -9,8 +9,16 @@ import ./repair { keeps_survivors }
 import ./window { Window, window_size }
 
 // Fills `heard` with a frame that was taken to begin `held` bytes ago, and `mended` with its
-// repair. `heard` starts as zeros, which stand for the bytes that never came.
-pub fn recover(layout: Layout, window: Window, held: Size, edit heard: [u8], edit mended: [u8]) {
+// repair. `heard` starts as zeros, which stand for the bytes that never came. Only the last `fresh`
+// bytes of the window can be the frame's own.
+pub fn recover(
+  layout: Layout,
+  window: Window,
+  held: Size,
+  fresh: Size,
+  edit heard: [u8],
+  edit mended: [u8],
+) {
   require held <= layout.size(), heard.size == layout.size(), mended.size == layout.size()
   claim if held == layout.size() { keeps_survivors(layout, window.last(held), mended) }
 
@@ -20,7 +28,7 @@ pub fn recover(layout: Layout, window: Window, held: Size, edit heard: [u8], edi
 
   // Each marker ended `since` bytes ago. `age` is when the frame began, by the last one heeded.
   var age = held
-  for since in reverse 0..held - marker_size + 1 {
+  for since in reverse 0..min(held, fresh) - marker_size + 1 {
     invariant if held == layout.size() { keeps_survivors(layout, window.last(held), mended) }
 
     marker = frame.read_marker(window.last(since + marker_size)[..marker_size]) else continue
@@ -45,6 +53,10 @@ pub fn recover(layout: Layout, window: Window, held: Size, edit heard: [u8], edi
 
   if frame.read_marker(window.last(marker_size)) is none {
     splice_parity(layout, edit heard, window.last(min(age, layout.size())), mended)
+  }
+
+  if fresh < held {
+    with_sent(layout, mended, sent => for at in 0..held - fresh { heard[at] = ~sent[at] })
   }
 }
 

@@ -48,6 +48,8 @@ pub type Receiver {
   window: Window,
   // How many bytes at the end of the window haven't been reported, as a frame or as noise.
   held: Held,
+  // How many have come since a tail marker. No later frame is taken to have any before those.
+  since_tail: Held = 0,
   // The frame that the held bytes begin, once one of its markers has been heard.
   open: Layout?,
   // The frame that was reported last, and its bytes as they were mended.
@@ -316,8 +318,10 @@ inline fn Receiver.take_byte(edit self, byte: u8, on_event: fn(Event)) {
 
   @window.push(byte)
   @held += 1
+  @since_tail = min(@since_tail + 1, window_size)
   if frame.read_marker(@window.last(marker_size)) is some(marker) {
     @follow(marker, on_event)
+    if marker.place == :tail { @since_tail = 0 }
   } else if @open is some(layout) and @held >= layout.size() {
     @flush(on_event)
   } else if @open is none and @last is some(layout) and @ends_late(layout) {
@@ -343,8 +347,9 @@ fn Receiver.follow(edit self, marker: Marker, on_event: fn(Event)) {
   Marker { place, layout } = marker
   age = layout.marker_at(place) + marker_size
 
-  // This marker is of the frame that was just reported, if that began too recently to be another.
-  if place != :head and @open is none and @last == layout and @held < age {
+  // This marker is of the frame that was just reported, if that was reported without its tail, and
+  // too recently for another to have begun.
+  if place != :head and @open is none and @last == layout and @held < min(age, @since_tail) {
     @look_again(layout, age, on_event)
     if place == :tail { @held = 0 }
     return
@@ -409,7 +414,7 @@ fn Receiver.settle(edit self, on_event: fn(Event)) {
   var buffer = [u8(0); max_frame_size]
   edit heard = buffer[..layout.size()]
   edit mended = @mended[..layout.size()]
-  align.recover(layout, @window, min(@held, layout.size()), edit heard, edit mended)
+  align.recover(layout, @window, min(@held, layout.size()), @since_tail, edit heard, edit mended)
 
   carried =
     @wake.carried_into(layout, @ledger.next_number, heard.load_be16(0) != Place.head.signature)
