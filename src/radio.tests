@@ -291,3 +291,15 @@ test "once its last marker has come, any later one begins a hearing that has jus
     expect protection.cover() < lacking <= report.damage.longest_burst
   }
 }
+
+const most = Protection { depth: 32, parity: 64 }
+
+test "case 1: the bytes between two slips aren't ruined" {
+  sent = usual_frame(0, 5, most)
+  (dropped, added) = each((1, 0), (0, 1))
+  var shore = Receiver.new(0)
+  heard =
+    sent[..500] + hiss(added) + sent[500 + dropped..1500] + hiss(added) + sent[1500 + dropped..]
+  report = only_report(hear(edit shore, heard))
+  expect report.intact == 6 and report.damage.burst_bytes <= 30 and shore.advice().cover() <= 40
+}
