@@ -303,3 +303,117 @@ test "case 1: the bytes between two slips aren't ruined" {
   report = only_report(hear(edit shore, heard))
   expect report.intact == 6 and report.damage.burst_bytes <= 30 and shore.advice().cover() <= 40
 }
+
+type SlipSize = Int where 1 <= it <= 45
+type Slip = drop(SlipSize) | add(SlipSize)
+type Slips = List<Slip> where it.size <= 6
+
+// Spreads the slips over `from..to`, with `spacing` unharmed bytes or more before and after each.
+// Returns none if there's no room for that.
+fn slipped(
+  sent: [u8],
+  slips: Slips,
+  from: Size,
+  to: Size,
+  spacing: Size,
+  edit rng: random.Rng,
+) -> List<u8>? {
+  var spare = to - from - spacing * (slips.size + 1) - slipped_bytes(slips)
+  if spare < 0 { return none }
+
+  var heard = copy sent[..from], at = from
+  for slip in slips {
+    extra = rng.below(1 + spare / (1 << rng.below(6)))
+    heard.extend(sent[at..at + spacing + extra])
+    (at, spare) = (at + spacing + extra, spare - extra)
+    match slip {
+      :drop(size) => at += size
+      :add(size) => heard.append(rng.bytes(size))
+    }
+  }
+
+  heard + sent[at..]
+}
+
+fn slipped_bytes(slips: Slips) -> Int {
+  slips.sum(slip => match slip {
+    :drop(size) | :add(size) => size
+  })
+}
+
+test "where all the readings came, no more bytes are ruined than were dropped or added" (
+  protection: Protection,
+  sea: Sea,
+  slips: Slips,
+  seed: u32,
+) {
+  var rng = random.new(seed)
+  layout = Layout { ..sample_layout(edit rng, protection), first_number: 0 }
+  sent = frame_of(layout, sea.batch(layout))
+  from = each(0, layout.marker_at(:middle))
+  heard = slipped(sent, slips, from, sent.size, 20, edit rng) else return
+  report = reports(hear_afresh(heard)).first() else panic("no report")
+  if report.missing == 0 { expect report.damage.ruined_bytes <= slipped_bytes(slips) }
+}
+
+test "nor are the few bytes between two drops that make one burst" {
+  sent = usual_frame(0, 5, most)
+  between = each(4..=20)
+  report = only_report(hear_afresh(sent[..500] + sent[501..501 + between] + sent[502 + between..]))
+  expect report.damage.ruined_bytes == 2
+}
+
+type FewSlips = List<Bool> where 1 <= it.size <= 4
+
+test "a few slipped bytes among the readings and the parity don't bring the most protection" (
+  in_records: FewSlips,
+  in_parity: FewSlips,
+  sea: Sea,
+  seed: u32,
+) {
+  // The parity's bytes are all dropped or all added. If they cancel out, it seems not to have
+  // slipped.
+  var rng = random.new(seed), shore = Receiver.new(0)
+  layout = Layout { first_number: 0, count: 100, protection: most }
+  var heard = frame_of(layout, sea.batch(layout))
+  for (drops, from, to) in [
+    (in_parity.map(_ => in_parity[0]), 2028, 4076),
+    (copy in_records, 14, 2014),
+  ] {
+    slips = drops.map(is_drop => if is_drop { Slip.drop(1) } else { :add(1) })
+    heard = slipped(heard, slips, from, to, 1, edit rng) else panic("there's room")
+  }
+
+  // A slip can cost the reading that it falls in, and a lone one between it and the next slip.
+  report = only_report(hear(edit shore, heard))
+  expect report.missing < 2 * in_records.size and shore.advice().cover() <= 64 * in_records.size
+}
+
+test "after a burst that beats the protection, the advice covers more, whatever slipped besides" (
+  protection: Protection,
+  sea: Sea,
+  slips: Slips,
+  seed: u32,
+) {
+  var rng = random.new(seed), shore = Receiver.new(0)
+  layout = Layout { ..sample_layout(edit rng, protection), first_number: 0 }
+  sent = frame_of(layout, sea.batch(layout))
+  from = 14 + rng.below(layout.records_size())
+  to = min(from + protection.cover() + 1 + rng.below(2 * protection.cover()), sent.size)
+  dropped = rng.below(to - from + 1)
+  after = slipped(sent[to..], slips, 0, sent.size - to, 1, edit rng) else copy sent[to..]
+  events = hear(edit shore, sent[..from] + inverted(sent[from + dropped..to]) + after)
+  if has_gap(events) {
+    expect shore.advice().cover() >= min(protection.cover() + 1, 1024)
+  }
+}
+
+test "a slip doesn't excuse a burst in the parity that can't be seen" {
+  protection = Protection { depth: 10, parity: 12 }
+  sent = usual_frame(0, 2, protection)
+  parity = each(inverted(sent[88..208]), copy sent[88..147])
+  var shore = Receiver.new(0)
+  events =
+    hear(edit shore, sent[..40] + inverted(sent[41..74]) + sent[74..88] + parity + sent[208..])
+  if has_gap(events) { expect shore.advice().cover() > protection.cover() }
+}

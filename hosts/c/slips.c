@@ -8,7 +8,9 @@ enum { BATCHES = 2000, LARGEST_BATCH = 30 };
 
 static const buoy_Protection least = {.depth = 4, .parity = 4}, most = {.depth = 32, .parity = 64};
 
-typedef enum { DROPS, ADDS } Habit;
+typedef enum { DROPS, ADDS, BOTH } Habit;
+
+static const char *const habits[] = {"dropping", "adding", "dropping or adding"};
 
 // It slips at one byte in `period`. That's at random, unless `random` is 0.
 typedef struct {
@@ -23,7 +25,7 @@ static size_t radio_carry(Radio *radio, const uint8_t *sent, size_t size, uint8_
   for (size_t at = 0; at < size; at++) {
     radio->carried++;
     bool slips = (radio->random ? random_below(&radio->random, radio->period) : radio->carried % radio->period) == 0;
-    if (slips && radio->habit == DROPS) continue;
+    if (slips && (radio->habit == BOTH ? random_below(&radio->random, 2) == 0 : radio->habit == DROPS)) continue;
     if (slips) heard[count++] = 0x55;
     heard[count++] = sent[at];
   }
@@ -48,8 +50,8 @@ static bool is_cheap(Radio radio, uint32_t batch, buoy_Protection protection) {
   static buoy_Receiver shore;
   memset(was_delivered, 0, sizeof was_delivered);
   buoy_Receiver_new(0, &shore);
-  printf("Batches of %u from depth %d, %s 1 in %d%s: ", batch, protection.depth,
-         radio.habit == DROPS ? "dropping" : "adding", radio.period, radio.random ? " at random" : "");
+  printf("Batches of %u from depth %d, %s 1 in %d%s: ", batch, protection.depth, habits[radio.habit],
+         radio.period, radio.random ? " at random" : "");
 
   long sent = 0, lost = 0;
   for (; sent < BATCHES * batch; sent += batch) {
@@ -78,6 +80,12 @@ int main(void) {
     failures += !is_cheap((Radio){.habit = habit, .period = 1000}, 6, most);
     for (uint64_t seed = 1; seed <= 10; seed++)
       failures += !is_cheap((Radio){.habit = habit, .period = 1000, .random = seed}, 6, least);
+  }
+
+  // A larger batch often has two slips among its readings.
+  for (Habit habit = DROPS; habit <= BOTH; habit++) {
+    for (uint32_t batch = 6; batch <= LARGEST_BATCH; batch += 12)
+      failures += !is_cheap((Radio){.habit = habit, .period = 1000, .random = batch}, batch, most);
   }
   return failures > 0;
 }
