@@ -34,10 +34,11 @@ pub data Damage {
 // `unfinished` is the length of a burst that was still going at the end of the frame, or 0.
 pub data Survey { damage: Damage, unfinished: Carried }
 
-// Compares a frame as it was heard with what must have been sent. A burst had been going for
-// `carried` bytes when the frame began.
+// Compares a frame as it was heard with its mended records, and the markers and the parity that go
+// with them. A burst had been going for `carried` bytes when the frame began.
 pub fn survey(layout: Layout, heard: [u8], mended: [u8], carried: Carried) -> Survey {
   require heard.size == layout.size(), mended.size == layout.size()
+  proved require frame.has_markers(layout, mended)
 
   var is_ruined = [false; max_frame_size]
   mark_ruined(layout, heard, mended, edit is_ruined[..heard.size])
@@ -46,6 +47,7 @@ pub fn survey(layout: Layout, heard: [u8], mended: [u8], carried: Carried) -> Su
 
 fn mark_ruined(layout: Layout, heard: [u8], mended: [u8], edit is_ruined: [Bool]) {
   require heard.size == layout.size(), mended.size == heard.size, is_ruined.size == heard.size
+  proved require frame.has_markers(layout, mended)
 
   // A lost record counts whole, and in any other just the bytes that were mended count.
   claim every at in 14..14 + 20 * layout.count {
@@ -59,18 +61,14 @@ fn mark_ruined(layout: Layout, heard: [u8], mended: [u8], edit is_ruined: [Bool]
     every at in 14 + 20 * layout.count..heard.size { not is_ruined[at] }
   }
 
-  var buffer = [u8(0); max_frame_size]
-  edit sent = buffer[..heard.size]
-  sent.copy_from(mended)
-  frame.enclose(layout, edit sent)
-  for at, byte in heard { is_ruined[at] = byte != sent[at] }
+  for at, byte in heard { is_ruined[at] = byte != mended[at] }
 
   if repair.is_whole(layout, mended) { return }
 
   for index in 0..layout.count {
     invariant every at in 0..heard.size {
       is_ruined[at]
-        == (heard[at] != sent[at]
+        == (heard[at] != mended[at]
           or (14 <= at < 14 + 20 * index and layout.reading(mended, (at - 14) / 20) is none))
     }
 

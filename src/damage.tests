@@ -23,6 +23,13 @@ test measured {
   "######", 50               => (6, 1, 56, 56, 56)
 }
 
+fn mend(layout: Layout, heard: [u8]) -> List<u8> {
+  var mended = copy heard
+  repair.mend(layout, edit mended)
+  frame.enclose(layout, edit mended)
+  mended
+}
+
 test "a burst is measured exactly if it's mended, and otherwise never too short" (
   seed: u32,
   protection: Protection,
@@ -33,8 +40,7 @@ test "a burst is measured exactly if it's mended, and otherwise never too short"
   length = 1 + rng.below(each(protection.cover(), heard.size))
   at = rng.below(heard.size - length + 1)
   ruin(edit heard[at..at + length], edit rng)
-  var mended = copy heard
-  repair.mend(layout, edit mended)
+  mended = mend(layout, heard)
 
   damage = survey(layout, heard, mended, 0).damage
   if repair.is_whole(layout, mended) {
@@ -56,8 +62,7 @@ const strong = Layout {
 fn surveyed(runs: [(Int, Int)]) -> (Int, Int, Int) {
   var heard = sample_frame(strong), rng = random.new(1)
   for (from, to) in runs { ruin(edit heard[from..to], edit rng) }
-  var mended = copy heard
-  repair.mend(strong, edit mended)
+  mended = mend(strong, heard)
   expect not repair.is_whole(strong, mended)
   damage = survey(strong, heard, mended, 0).damage
   (damage.ruined_bytes, damage.bursts, damage.longest_burst)
@@ -92,8 +97,7 @@ test "a burst that loses a reading counts no parity that it stopped short of" (
   to = from + 1 + rng.below(parity_at - 2 - from)
   ruin(edit heard[from..to], edit rng)
   if each(false, true) { ruin(edit heard[parity_at..heard.size - 14], edit rng) }
-  var mended = copy heard
-  repair.mend(layout, edit mended)
+  mended = mend(layout, heard)
 
   lost = List
     .filled_by(layout.count, index => index)

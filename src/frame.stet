@@ -198,7 +198,7 @@ pub fn write(layout: Layout, readings: [Reading], edit frame: [u8]) {
   enclose(layout, edit frame)
 }
 
-spec fn has_markers(layout: Layout, frame: [u8]) -> Bool {
+pub spec fn has_markers(layout: Layout, frame: [u8]) -> Bool {
   layout.has_marker(frame, :head)
     and layout.has_marker(frame, :middle)
     and layout.has_marker(frame, :tail)

@@ -353,7 +353,21 @@ test "where all the readings came, no more bytes are ruined than were dropped or
   from = each(0, layout.marker_at(:middle))
   heard = slipped(sent, slips, from, sent.size, 20, edit rng) else return
   report = reports(hear_afresh(heard)).first() else panic("no report")
-  if report.missing == 0 { expect report.damage.ruined_bytes <= slipped_bytes(slips) }
+
+  // A slip just where the parity repeats itself can be taken for a slip to the other copy.
+  misplaced = if repeats_itself(sent) { slips.size * 45 } else { 0 }
+  if report.missing == 0 {
+    expect report.damage.ruined_bytes <= slipped_bytes(slips) + misplaced
+  }
+}
+
+// Whether any 20 bytes come again close enough for a slip to reach either copy.
+fn repeats_itself(sent: [u8]) -> Bool {
+  for at in 0..sent.size - 20 {
+    if sent[at + 1..].first_items(110).contains(sent[at..at + 20]) { return true }
+  }
+
+  false
 }
 
 test "nor are the few bytes between two drops that make one burst" {

@@ -5,6 +5,7 @@
 
 import ./advice { History }
 import ./align
+import ./compare
 import ./damage { Damage, Length }
 import ./frame {
   Place, Layout, Marker, Protection, marker_size, max_frame_readings, max_frame_size,
@@ -414,7 +415,9 @@ fn Receiver.settle(edit self, on_event: fn(Event)) {
   var buffer = [u8(0); max_frame_size]
   edit heard = buffer[..layout.size()]
   edit mended = @mended[..layout.size()]
-  align.recover(layout, @window, min(@held, layout.size()), @since_tail, edit heard, edit mended)
+  held = min(@held, layout.size())
+  align.recover(layout, @window, held, @since_tail, edit mended)
+  compare.line_up(layout, mended, @window.last(min(held, @since_tail)), edit heard)
 
   carried =
     @wake.carried_into(layout, @ledger.next_number, heard.load_be16(0) != Place.head.signature)
