@@ -52,7 +52,8 @@
   could have written it, as when its runs overlap.
 - The buoy passes over asked-for readings that it no longer holds. They stay owed until they're written off.
 - Where a radio drops or adds bytes, an unharmed reading is delivered if it's in line with a marker
-  that was heard. One that lies between two slips needs the parity.
+  that was heard. So are two or more in a row that lie between slips, if they're within 12 bytes of being
+  in line with one. Any other needs the parity.
 - Bytes that never came count as a burst, as when a frame is cut short or the shore tunes in late.
   Bytes that only slipped out of place don't count, unless other damage
   hides where they belong. Frames that left no trace at all, and noise between frames that lost

@@ -8,6 +8,10 @@ import ./record { record_size }
 import ./repair { keeps_survivors }
 import ./window { Window, window_size }
 
+// How far out of line with a marker a record is looked for. It's less than a marker's size, so that
+// none is taken from an earlier hearing of the frame.
+const furthest_stray = 12
+
 // Fills `mended` with the repair of a frame that was taken to begin `held` bytes ago, and with the
 // markers and the parity that go with its records. It heeds the markers in the last `fresh` bytes.
 pub fn recover(layout: Layout, window: Window, held: Size, fresh: Size, edit mended: [u8]) {
@@ -37,10 +41,12 @@ pub fn recover(layout: Layout, window: Window, held: Size, fresh: Size, edit men
     }
 
     realign(layout, edit mended, later)
+    _ = gather_strays(layout, edit mended, later)
     repair.mend(layout, edit mended)
     age = marker_age
   }
 
+  if gather_strays(layout, edit mended, first) { repair.mend(layout, edit mended) }
   frame.enclose(layout, edit mended)
 }
 
@@ -75,12 +81,46 @@ fn realign(layout: Layout, edit bytes: [u8], later: [u8]) {
 
   for index in 0..layout.count {
     at = marker_size + index * record_size
-    if later.slice(at, at + record_size) is some(other)
-        and layout.reading(bytes, index) is none
-        and record.open(other, layout.number(index)) is not none {
+    if layout.reading(bytes, index) is none and record_at(layout, later, index, 0) is some(other) {
       bytes[at..at + record_size].copy_from(other)
     }
   }
+}
+
+// Records that lie between two slips are in line with no marker. This takes those that are close to
+// their places in `view`, and returns whether there were any. Each has to be in line with a
+// neighbor that passes its check too, so trying many places doesn't give a wrong one more chances.
+fn gather_strays(layout: Layout, edit bytes: [u8], view: [u8]) -> Bool {
+  require bytes.size == layout.size()
+  claim keeps_survivors(layout, old bytes, bytes)
+
+  var has_found = false
+  for index in 0..layout.count {
+    if layout.reading(bytes, index) is not none { continue }
+
+    for slip in -furthest_stray..=furthest_stray {
+      stray = record_at(layout, view, index, slip) else continue
+      if (record_at(layout, view, index - 1, slip) else record_at(layout, view, index + 1, slip))
+          is not none {
+        bytes[marker_size + index * record_size..][..record_size].copy_from(stray)
+        has_found = true
+        break
+      }
+    }
+  }
+
+  has_found
+}
+
+// Returns a record that's `slip` bytes past its place in a view, if it passes its check.
+fn record_at(layout: Layout, view: [u8], index: Int, slip: Int) -> [u8]? {
+  require -furthest_stray <= slip <= furthest_stray
+
+  if not 0 <= index < layout.count { return none }
+
+  at = marker_size + index * record_size + slip
+  found = try view.slice(at, at + record_size)
+  if record.open(found, layout.number(index)) is none { none } else { found }
 }
 
 // Returns how much of the start of a frame is known to be in line.

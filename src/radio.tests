@@ -377,6 +377,17 @@ test "nor are the few bytes between two drops that make one burst" {
   expect report.damage.ruined_bytes == 2
 }
 
+test "the readings between two small slips are delivered, unless there's only one" {
+  sent = usual_frame(0, 11, Protection { depth: 2, parity: 2 })
+  (dropped, added) = each((2, 0), (12, 0), (0, 2), (0, 12))
+  (last_hit, between) =
+    each((2, usual_readings(2, 1)), (3, usual_readings(1, 2)), (10, usual_readings(1, 9)))
+  at = 18 + 20 * last_hit
+  heard =
+    sent[..18] + hiss(added) + sent[18 + dropped..at] + each(hiss(2), hiss(0)) + sent[at + 1..]
+  expect readings(hear_afresh(heard)) == between + usual_readings(last_hit + 1, 11)
+}
+
 type FewSlips = List<Bool> where 1 <= it.size <= 4
 
 test "a few slipped bytes among the readings and the parity don't bring the most protection" (
