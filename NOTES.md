@@ -53,7 +53,8 @@
 - The buoy passes over asked-for readings that it no longer holds. They stay owed until they're written off.
 - Where a radio drops or adds bytes, an unharmed reading is delivered if it's in line with a marker
   that was heard. So are two or more in a row that lie between slips, if they're within 12 bytes of being
-  in line with one. Any other needs the parity.
+  in line with one. Any other needs the parity. If that has slipped too, it needs a stretch of it with no slip
+  inside, which is within 12 bytes of being in line, and a little longer than the lost records.
 - Bytes that never came count as a burst, as when a frame is cut short or the shore tunes in late.
   Bytes that only slipped out of place don't count, unless other damage
   hides where they belong. Frames that left no trace at all, and noise between frames that lost

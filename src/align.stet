@@ -6,11 +6,8 @@
 import ./frame { Layout, marker_size, max_frame_size }
 import ./record { record_size }
 import ./repair { keeps_survivors }
+import ./stretch { furthest_stray }
 import ./window { Window, window_size }
-
-// How far out of line with a marker a record is looked for. It's less than a marker's size, so that
-// none is taken from an earlier hearing of the frame.
-const furthest_stray = 12
 
 // Fills `mended` with the repair of a frame that was taken to begin `held` bytes ago, and with the
 // markers and the parity that go with its records. It heeds the markers in the last `fresh` bytes.
@@ -27,7 +24,7 @@ pub fn recover(layout: Layout, window: Window, held: Size, fresh: Size, edit men
   repair.mend(layout, edit mended)
 
   // Each marker ended `since` bytes ago. `age` is when the frame began, by the last one heeded.
-  var age = held
+  var age = held, has_slipped = false
   for since in reverse 0..min(held, fresh) - marker_size + 1 {
     invariant if held == layout.size() { keeps_survivors(layout, window.last(held), mended) }
 
@@ -43,10 +40,17 @@ pub fn recover(layout: Layout, window: Window, held: Size, fresh: Size, edit men
     realign(layout, edit mended, later)
     _ = gather_strays(layout, edit mended, later)
     repair.mend(layout, edit mended)
-    age = marker_age
+    (age, has_slipped) = (marker_age, true)
   }
 
   if gather_strays(layout, edit mended, first) { repair.mend(layout, edit mended) }
+
+  // Bytes that are added to the parity leave no marker to go by, since the tail is still to come.
+  if has_slipped or frame.read_marker(first[layout.marker_at(:tail)..]) is none {
+    stretch.mend(layout, edit mended, window.last(held))
+    if age != held { stretch.mend(layout, edit mended, window.last(age)) }
+  }
+
   frame.enclose(layout, edit mended)
 }
 

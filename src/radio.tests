@@ -409,9 +409,8 @@ test "a few slipped bytes among the readings and the parity don't bring the most
     heard = slipped(heard, slips, from, to, 1, edit rng) else panic("there's room")
   }
 
-  // A slip can cost the reading that it falls in, and a lone one between it and the next slip.
   report = only_report(hear(edit shore, heard))
-  expect report.missing < 2 * in_records.size and shore.advice().cover() <= 64 * in_records.size
+  expect report.missing == 0 and shore.advice().cover() <= 64 * in_records.size
 }
 
 test "after a burst that beats the protection, the advice covers more, whatever slipped besides" (
@@ -436,7 +435,7 @@ test "after a burst that beats the protection, the advice covers more, whatever 
 test "a slip doesn't excuse a burst in the parity that can't be seen" {
   protection = Protection { depth: 10, parity: 12 }
   sent = usual_frame(0, 2, protection)
-  parity = each(inverted(sent[88..208]), copy sent[88..147])
+  parity = each(inverted(sent[88..208]), inverted(sent[89..208]), copy sent[88..147])
   var shore = Receiver.new(0)
   events =
     hear(edit shore, sent[..40] + inverted(sent[41..74]) + sent[74..88] + parity + sent[208..])

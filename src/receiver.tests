@@ -346,8 +346,11 @@ test "a tail that comes late brings its parity with it" {
   var rng = random.new(1)
 
   // The head is in line only with the first record, and the tail with all but the first two.
-  events = receive(sent[..40] + rng.bytes(100) + sent[40..])
+  events = receive(sent[..40] + rng.bytes(120) + sent[40..])
   expect delivered(events) == [0] + numbers(2, 10) + [1]
+
+  // With fewer bytes added, enough of the parity comes in time.
+  expect delivered(receive(sent[..40] + rng.bytes(100) + sent[40..])) == numbers(0, 10)
 }
 
 test "bytes dropped from the parity leave the rest of the frame in line" {

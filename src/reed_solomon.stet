@@ -44,8 +44,13 @@ pub fn Encoder.encode(self, edit codeword: [u8]) {
 // Corrects a codeword, and returns whether it found one. `suspects` are the positions of bytes that
 // are likely to be wrong. Each uses up one byte of parity, and any other wrong byte uses up two.
 // With more damage than that it may find the wrong codeword, or leave the bytes worse, so its
-// answer has to be verified.
-pub fn correct(edit codeword: [u8], parity: ParitySize, suspects: [u8]) -> Bool {
+// answer has to be verified. It gives up if it finds more than `most_others` of those other bytes.
+pub fn correct(
+  edit codeword: [u8],
+  parity: ParitySize,
+  suspects: [u8],
+  most_others: Size = max_parity,
+) -> Bool {
   require codeword.size <= max_codeword_size
 
   if suspects.size > parity { return false }
@@ -59,7 +64,7 @@ pub fn correct(edit codeword: [u8], parity: ParitySize, suspects: [u8]) -> Bool 
   for at in suspects { add_factor(edit known, power(codeword.size - 1 - at)) }
 
   (locator, degree) = find_locator(syndromes[..parity], known, suspects.size)
-  if 2 * degree - suspects.size > parity { return false }
+  if 2 * degree - suspects.size > parity or degree - suspects.size > most_others { return false }
   apply_locator(edit codeword, syndromes[..parity], locator[..degree + 1])
 }
 

@@ -46,9 +46,16 @@ fn attempt(layout: Layout, edit bytes: [u8], uses_suspects: Bool) {
     layout.protection,
     suspect_records,
   )
+  adopt(layout, edit bytes, trial)
+}
+
+// Takes from `trial` each lost record that passes its check there.
+pub fn adopt(layout: Layout, edit bytes: [u8], trial: [u8]) {
+  require bytes.size == layout.size(), trial.size == layout.size()
+  claim keeps_survivors(layout, old bytes, bytes)
 
   for index in 0..layout.count {
-    if is_ruined[index] and layout.reading(trial, index) is not none {
+    if layout.reading(bytes, index) is none and layout.reading(trial, index) is not none {
       at = marker_size + index * record_size
       bytes[at..at + record_size].copy_from(layout.record(trial, index))
     }

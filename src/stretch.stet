@@ -1,0 +1,94 @@
+// Mends records from parity that has slipped.
+//
+// Such parity is of no use as a whole, and more of it would only meet more slips. But a few records
+// can be rebuilt from any short stretch of it that has no slip inside.
+
+import ./frame { Layout, Marker, Protection, edit_codeword, marker_size, max_frame_size }
+import ./record { record_size }
+import ./reed_solomon { max_codeword_size }
+import ./repair { keeps_survivors }
+
+// How far out of line with a marker a record or a stretch is looked for. It's less than a marker's
+// size, so that none is taken from an earlier hearing of the frame.
+pub const furthest_stray = 12
+
+// A stretch has this many more bytes than the records need, to show whether it's in line. So trying
+// many doesn't give a wrong record that many chances to pass its check.
+const spare_size = 4
+
+// Looks for a stretch that's close to its place in `view`, and rebuilds the lost records from it.
+pub fn mend(layout: Layout, edit bytes: [u8], view: [u8]) {
+  require bytes.size == layout.size()
+  claim keeps_survivors(layout, old bytes, bytes)
+
+  if repair.is_whole(layout, bytes) { return }
+
+  (middle_at, tail_at) = (layout.marker_at(:middle), layout.marker_at(:tail))
+  parity_at = middle_at + marker_size
+  var buffer = [u8(0); max_frame_size], is_unknown = [false; max_frame_size]
+  edit trial = buffer[..bytes.size]
+  trial.copy_from(bytes)
+  trial[middle_at..parity_at].copy_from(Marker { place: :middle, layout }.bytes())
+  for index in 0..layout.count {
+    if layout.reading(bytes, index) is none {
+      is_unknown[marker_size + index * record_size..][..record_size].fill(true)
+    }
+  }
+
+  size = size_to_rebuild(is_unknown[marker_size..middle_at], layout.protection)
+  for at in parity_at..=tail_at - size by layout.protection.depth {
+    is_unknown[parity_at..tail_at].fill(true)
+    is_unknown[at..at + size].fill(false)
+    for slip in -furthest_stray..=furthest_stray {
+      stretch = view.slice(at + slip, at + slip + size) else continue
+      trial[at..at + size].copy_from(stretch)
+      if fill_in(
+        edit trial[marker_size..tail_at],
+        layout.protection,
+        is_unknown[marker_size..tail_at],
+      ) {
+        repair.adopt(layout, edit bytes, trial)
+        if repair.is_whole(layout, bytes) { return }
+      }
+    }
+  }
+}
+
+// Each codeword needs a byte of parity for each of its unknown bytes, and they all get as many.
+fn size_to_rebuild(is_unknown: [Bool], protection: Protection) -> Size {
+  require is_unknown.size <= max_frame_size
+
+  depth = Int(protection.depth)
+  var most = 0
+  for lane in 0..depth {
+    var count = 0
+    for i in 0..max_codeword_size { count += Int(is_unknown.get(lane + i * depth) == true) }
+    most = max(most, count)
+  }
+
+  (most + spare_size.ceil_div(depth)) * depth
+}
+
+// Works out a body's unknown bytes. Returns false as soon as a codeword has another that's wrong.
+fn fill_in(edit body: [u8], protection: Protection, is_unknown: [Bool]) -> Bool {
+  require is_unknown.size == body.size <= Int(protection.depth) * max_codeword_size
+
+  Protection { depth, parity } = protection
+  for lane in 0..depth {
+    var suspects = [u8(0); max_codeword_size], count = 0, agrees = false
+    for i in 0..max_codeword_size {
+      if is_unknown.get(lane + i * depth) == true {
+        suspects[count] = u8(i)
+        count += 1
+      }
+    }
+
+    edit_codeword(edit body, depth, lane, (edit codeword) => {
+      agrees = reed_solomon.correct(edit codeword, parity, suspects[..count], most_others: 0)
+    })
+
+    if not agrees { return false }
+  }
+
+  true
+}

@@ -1,0 +1,31 @@
+import random
+import ./samples { ruin, sample_frame, sample_layout }
+
+type Slip = Int where -12 <= it <= 12
+
+test "a stretch of parity rebuilds a record wherever it is, and one with a wrong byte doesn't" (
+  protection: Protection,
+  slip: Slip,
+  seed: u32,
+) {
+  var rng = random.new(seed)
+  layout = sample_layout(edit rng, protection)
+  sent = sample_frame(layout)
+  var heard = copy sent
+  ruin(edit heard[14 + 20 * rng.below(layout.count)..][..20], edit rng)
+  ruin(edit heard[layout.marker_at(:middle)..], edit rng)
+
+  depth = Int(protection.depth)
+  size = 20.round_up(depth) + 4.round_up(depth)
+  room = Size.of(depth * protection.parity - size) else return
+  at = layout.marker_at(:middle) + 14 + depth * rng.below(room / depth + 1)
+  var view = rng.bytes(sent.size), mended = copy heard
+  view[at + slip..][..size].copy_from(sent[at..at + size])
+  mend(layout, edit mended, view)
+  expect mended == sent[..layout.marker_at(:middle)] + heard[layout.marker_at(:middle)..]
+
+  view[at + slip + size / 2] ^= 1
+  mended = copy heard
+  mend(layout, edit mended, view)
+  expect mended == heard
+}
