@@ -441,3 +441,40 @@ test "a slip doesn't excuse a burst in the parity that can't be seen" {
     hear(edit shore, sent[..40] + inverted(sent[41..74]) + sent[74..88] + parity + sent[208..])
   if has_gap(events) { expect shore.advice().cover() > protection.cover() }
 }
+
+fn noise_in(events: [Event]) -> Int {
+  events.sum(event => if event is :noise(size) { size } else { 0 })
+}
+
+// Its time is so small that some parities hold a copy of the middle marker.
+const early_reading = Reading { ..usual_reading(0), taken_at: 600 }
+
+fn lone_frame(reading: Reading, protection: Protection) -> List<u8> {
+  frame_of(Layout { first_number: 0, count: 1, protection }, [reading])
+}
+
+test "case 8: a wrong byte in each of the first two markers is just two wrong bytes" {
+  var shore = Receiver.new(0)
+  var heard = lone_frame(early_reading, Protection { depth: 32, parity: 24 })
+  for at in [0, 34] { heard[at] = ~heard[at] }
+  events = hear(edit shore, heard)
+  report = only_report(events)
+  expect noise_in(events) == 0 and readings(events) == [early_reading] and report.intact == 1
+  expect (report.damage.ruined_bytes, report.damage.longest_burst) == (2, 1)
+  expect shore.advice() == calm
+}
+
+test "case 8: a burst over both of them has its own length" {
+  var shore = Receiver.new(0)
+  sent = lone_frame(early_reading, Protection { depth: 32, parity: 24 })
+  events = hear(edit shore, inverted(sent[..48]) + sent[48..])
+  report = only_report(events)
+  expect noise_in(events) == 0 and readings(events) == [early_reading] and report.repaired == 1
+  expect report.damage.longest_burst == 48 and shore.advice() == Protection { depth: 6, parity: 20 }
+}
+
+test "case 8: and so has one over a reading of all zeros" {
+  sent = lone_frame(all_zeros, Protection { depth: 21, parity: 49 })
+  events = hear_afresh(inverted(sent[..246]) + sent[246..])
+  expect noise_in(events) == 0 and only_report(events).damage.longest_burst == 246
+}
