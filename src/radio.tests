@@ -2,6 +2,7 @@
 // owner's.
 
 import random
+import ./damage { Damage }
 import ./frame { Layout, Protection }
 import ./ledger { Gap }
 import ./receiver { Event, FrameReport, Receiver }
@@ -477,4 +478,75 @@ test "case 8: and so has one over a reading of all zeros" {
   sent = lone_frame(all_zeros, Protection { depth: 21, parity: 49 })
   events = hear_afresh(inverted(sent[..246]) + sent[246..])
   expect noise_in(events) == 0 and only_report(events).damage.longest_burst == 246
+}
+
+// Returns one whose parity holds a copy of its middle marker, if its readings are all zeros.
+fn layout_with_copy(edit rng: random.Rng) -> Layout {
+  loop {
+    protection = Protection { depth: u8(1 + rng.below(32)), parity: u8(2 + rng.below(63)) }
+    layout = Layout { first_number: 0, count: 1 + rng.below(1 << rng.below(3)), protection }
+    sent = frame_of(layout, Sea.becalmed.batch(layout))
+    middle_at = layout.marker_at(:middle)
+    if sent[middle_at + 14..].contains(sent[middle_at..][..14]) { return layout }
+  }
+}
+
+// Ruined bytes with up to 16 good ones between them are one burst.
+fn true_damage(sent: [u8], heard: [u8]) -> Damage {
+  var bursts = List<(Int, Int)>(), ruined_bytes = 0
+  for at, byte in heard {
+    if byte == sent[at] { continue }
+
+    ruined_bytes += 1
+    if bursts.last() is some((_, end)) and at - end <= 16 {
+      bursts[bursts.size - 1].1 = at + 1
+    } else {
+      bursts.push((at, at + 1))
+    }
+  }
+
+  lengths = bursts.map(((start, end)) => end - start)
+  Damage {
+    ruined_bytes,
+    bursts: lengths.size,
+    burst_bytes: lengths.sum(),
+    longest_burst: lengths.max() else 0,
+  }
+}
+
+type Garbles = List<Garble> where it.size <= 6
+
+test "a frame that keeps its length, its last marker and its readings has its exact damage" (
+  protection: Protection,
+  any_sea: Sea,
+  garbles: Garbles,
+  seed: u32,
+) {
+  var rng = random.new(seed)
+  (layout, sea) = each(
+    (Layout { ..sample_layout(edit rng, protection), first_number: 0 }, any_sea),
+    (layout_with_copy(edit rng), Sea.becalmed),
+  )
+  sent = frame_of(layout, sea.batch(layout))
+  var heard = copy sent
+  for at in [0, layout.marker_at(:middle)][..each(0, 1, 2)] { heard[at + rng.below(14)] ^= 1 }
+  for garble in garbles {
+    from = rng.below(sent.size - 14)
+    for edit byte in heard[from..sent.size - 14].first_items(1 + rng.below(1 << rng.below(11))) {
+      byte = garble.of(byte, edit rng)
+    }
+  }
+
+  noise = rng.below(1 << rng.below(12))
+  events = hear_afresh(rng.bytes(noise) + heard)
+  if readings(events) != sea.batch(layout) { return }
+
+  report = only_report(events)
+  first_reading = events.find_where(event => event is :reading(_)) else panic("they all came")
+  expect noise_in(events) == noise and noise_in(events[..first_reading]) == noise
+  expect report.damage == true_damage(sent, heard)
+  expect report.intact
+    == List
+      .filled_by(layout.count, index => layout.record(heard, index) == layout.record(sent, index))
+      .count(is_same => is_same)
 }
