@@ -36,7 +36,8 @@
   numbers. Each frame says how it's protected, so advice that is lost or late confuses nobody.
 - A frame is found by any one of its three markers. One wrong byte in each is enough to lose it. Then
   it counts as noise, and its new readings are reported missing when a frame with later numbers is
-  found. Noise is reported when the next frame is found, or sooner if there's over 16 KB of it.
+  found. Noise is reported when the next frame is found, or sooner if there's over 16 KB of it. If that
+  frame is found by its middle marker, the noise waits until just before its readings.
 - A record of 20 zeros or 20 `ff`s is never believed, since a stuck radio gives those. So a true
   reading of all zeros is lost if it's number 3,055,065,331, and one of all `ff`s if it's 3,956,977,859.
 - A frame that's heard twice is reported twice, but for a limit that README.md gives. Its damage goes into
@@ -73,8 +74,8 @@
 - The advice remembers 32 frames, however large the batch. One of over 1,568 readings takes more than
   that in calm weather, so a burst early in it is forgotten before it ends.
 - If a frame's readings are mostly zeros, its parity can hold a copy of its middle marker. Where the
-  head and the middle are both ruined, that copy can get the start of the frame reported as noise, and
-  its burst measured short. Added bytes can make it look like a second try at the frame.
+  head and the middle are both ruined, and the frame has also lost its tail or changed its length, that copy can
+  get the start of the frame reported as noise, and its damage misjudged. Added bytes can make it look like a second try at the frame.
 - The advice goes by the longest recent burst and by the most burst bytes in one frame, and not by how
   many bursts there were.
 - Heavy static is costly, and the owner accepts that. In batches of 30, one wrong byte in 100 costs about

@@ -54,6 +54,20 @@ pub fn recover(layout: Layout, window: Window, held: Size, fresh: Size, edit men
   frame.enclose(layout, edit mended)
 }
 
+// If readings are mostly zeros, the parity can hold a copy of the middle marker. A frame that's
+// found by one seems to begin late, and so to be short by the time its tail has `arrived`. Returns
+// how late, if it's short by just as much as a copy in `sent` would make it, and otherwise 0.
+pub fn copy_offset(layout: Layout, sent: [u8], arrived: [u8]) -> Size {
+  require arrived.size <= sent.size == layout.size()
+  claim result <= sent.size - arrived.size
+
+  offset = sent.size - arrived.size
+  (middle_at, tail_at) = (layout.marker_at(:middle), layout.marker_at(:tail))
+  has_copy = sent.slice(middle_at + offset, middle_at + offset + marker_size)
+    == sent[middle_at..][..marker_size]
+  if has_copy and arrived.ends_with(sent[tail_at..]) { offset } else { 0 }
+}
+
 // A burst dropped bytes, and it began somewhere in the first record that's lost in `heard`. What
 // came before it is there, and what came after is in `later`. This tries each place for its start.
 fn close_hole(layout: Layout, heard: [u8], later: [u8], edit mended: [u8]) {

@@ -550,3 +550,18 @@ test "a frame that keeps its length, its last marker and its readings has its ex
       .filled_by(layout.count, index => layout.record(heard, index) == layout.record(sent, index))
       .count(is_same => is_same)
 }
+
+test "so has one whose start was taken for the rest of a frame that was cut short" {
+  var heard = lone_frame(early_reading, Protection { depth: 32, parity: 24 })
+  for at in [0, 34] { heard[at] = ~heard[at] }
+  events = hear_afresh(usual_frame(0, each(5, 40))[..14] + heard)
+  last = reports(events).last() else panic("no report")
+  expect noise_in(events) == 0 and (last.intact, last.damage.ruined_bytes) == (1, 2)
+}
+
+test "noise is still noise before a frame with a ruined head that really is short" {
+  sent = lone_frame(early_reading, Protection { depth: 32, parity: 24 })
+  dropped = each(1, 32, 575, 577)
+  events = hear_afresh(hiss(1000) + inverted(sent[..1]) + sent[1..100] + sent[100 + dropped..])
+  expect noise_in(events) == 1000 and only_report(events).damage.ruined_bytes == 1 + dropped
+}

@@ -37,7 +37,8 @@ pub type Event =
   | missing(Gap)
   // This follows the events for the frame's readings.
   | frame(FrameReport)
-  // This many bytes arrived that were part of no frame that could be found.
+  // This many bytes arrived that were part of no frame that could be found. This comes before the
+  // readings of the next frame.
   | noise(Size)
   // These were owed, but the buoy no longer keeps them. This follows the report of the frame that
   // put them out of reach.
@@ -53,6 +54,9 @@ pub type Receiver {
   since_tail: Held = 0,
   // The frame that the held bytes begin, once one of its markers has been heard.
   open: Layout?,
+  // How many unreported bytes came before that frame, going by the middle marker that it was found
+  // by. They're noise, unless that was only a copy.
+  in_doubt: Held = 0,
   // The frame that was reported last, and its bytes as they were mended.
   last: Layout? = none,
   mended: [u8; max_frame_size] = [0; max_frame_size],
@@ -358,7 +362,9 @@ fn Receiver.follow(edit self, marker: Marker, on_event: fn(Event)) {
 
   if place == :head or @open != layout {
     @flush(on_event)
-    @catch_up(layout, age, on_event)
+    before = max(@held - age, 0)
+    @in_doubt = if place == :middle { before } else { 0 }
+    @catch_up(layout, before - @in_doubt, on_event)
     @open = layout
     @held = age
   }
@@ -366,14 +372,14 @@ fn Receiver.follow(edit self, marker: Marker, on_event: fn(Event)) {
   if place == :tail or @held >= layout.size() { @settle(on_event) }
 }
 
-// Reports what came between the last frame and the `next`, which began `age` bytes ago.
-fn Receiver.catch_up(edit self, next: Layout, age: Size, on_event: fn(Event)) {
+// Reports what came between the last frame and the `next`.
+fn Receiver.catch_up(edit self, next: Layout, noise: Size, on_event: fn(Event)) {
   claim are_accounted_for(@next_number(), next.first_number)
   claim before tell(event, _) { is_news(event, (old self).next_number()) }
   claim has_told_only_below(next.first_number)
   claim before tell(event, _) { event is :noise(_) | :missing(_) }
 
-  report_noise(max(@held - age, 0), edit @wake, on_event)
+  report_noise(noise, edit @wake, on_event)
   skipped = max(Int(next.first_number) - @next_number(), 0)
   if skipped > 0 {
     tell(:missing(Gap { first_number: @next_number(), count: u32(skipped) }), on_event)
@@ -417,7 +423,9 @@ fn Receiver.settle(edit self, on_event: fn(Event)) {
   edit mended = @mended[..layout.size()]
   held = min(@held, layout.size())
   align.recover(layout, @window, held, @since_tail, edit mended)
-  compare.line_up(layout, mended, @window.last(min(held, @since_tail)), edit heard)
+  late = align.copy_offset(layout, mended, @window.last(held))
+  report_noise(max(@in_doubt - late, 0), edit @wake, on_event)
+  compare.line_up(layout, mended, @window.last(min(held + late, @since_tail)), edit heard)
 
   carried =
     @wake.carried_into(layout, @ledger.next_number, heard.load_be16(0) != Place.head.signature)
