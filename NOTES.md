@@ -74,8 +74,8 @@
 - The advice remembers 32 frames, however large the batch. One of over 1,568 readings takes more than
   that in calm weather, so a burst early in it is forgotten before it ends.
 - If a frame's readings are mostly zeros, its parity can hold a copy of its middle marker. Where the
-  head and the middle are both ruined, and the frame has also lost its tail or changed its length, that copy can
-  get the start of the frame reported as noise, and its damage misjudged. Added bytes can make it look like a second try at the frame.
+  head and the middle are both ruined, and a reading is lost, that copy can get the start of the frame
+  reported as noise, and its burst measured short. Added bytes can make it look like a second try at the frame.
 - The advice goes by the longest recent burst and by the most burst bytes in one frame, and not by how
   many bursts there were.
 - Heavy static is costly, and the owner accepts that. In batches of 30, one wrong byte in 100 costs about

@@ -54,18 +54,30 @@ pub fn recover(layout: Layout, window: Window, held: Size, fresh: Size, edit men
   frame.enclose(layout, edit mended)
 }
 
-// If readings are mostly zeros, the parity can hold a copy of the middle marker. A frame that's
-// found by one seems to begin late, and so to be short by the time its tail has `arrived`. Returns
-// how late, if it's short by just as much as a copy in `sent` would make it, and otherwise 0.
+// If readings are mostly zeros, the parity can hold a copy of the middle marker, and a frame that's
+// found by one seems to begin late. Returns how far into `sent` the bytes that `arrived` really
+// begin.
 pub fn copy_offset(layout: Layout, sent: [u8], arrived: [u8]) -> Size {
   require arrived.size <= sent.size == layout.size()
-  claim result <= sent.size - arrived.size
+  claim result <= sent.size
 
-  offset = sent.size - arrived.size
+  if arrived.starts_with(sent[..marker_size]) { return 0 }
+
   (middle_at, tail_at) = (layout.marker_at(:middle), layout.marker_at(:tail))
-  has_copy = sent.slice(middle_at + offset, middle_at + offset + marker_size)
-    == sent[middle_at..][..marker_size]
-  if has_copy and arrived.ends_with(sent[tail_at..]) { offset } else { 0 }
+  var best = 0, most_alike = 0
+  for offset in 0..tail_at - middle_at {
+    if not sent[middle_at + offset..].starts_with(sent[middle_at..][..marker_size]) { continue }
+
+    // A tail that's just where it should be leaves no doubt.
+    if offset + arrived.size == sent.size and arrived.ends_with(sent[tail_at..]) { return offset }
+
+    // Zeros would match at any of them.
+    var alike = 0
+    for at, byte in arrived { alike += Int(byte != 0 and sent.get(offset + at) == byte) }
+    if alike > most_alike { (best, most_alike) = (offset, alike) }
+  }
+
+  best
 }
 
 // A burst dropped bytes, and it began somewhere in the first record that's lost in `heard`. What

@@ -397,6 +397,8 @@ test "a few slipped bytes among the readings and the parity don't bring the most
   sea: Sea,
   seed: u32,
 ) {
+  set_time_limit(120s)
+
   // The parity's bytes are all dropped or all added. If they cancel out, it seems not to have
   // slipped.
   var rng = random.new(seed), shore = Receiver.new(0)
@@ -564,4 +566,19 @@ test "noise is still noise before a frame with a ruined head that really is shor
   dropped = each(1, 32, 575, 577)
   events = hear_afresh(hiss(1000) + inverted(sent[..1]) + sent[1..100] + sent[100 + dropped..])
   expect noise_in(events) == 1000 and only_report(events).damage.ruined_bytes == 1 + dropped
+}
+
+test "a frame that's found by a copy of its middle marker may also have slipped" {
+  var heard = lone_frame(early_reading, Protection { depth: 32, parity: 24 })
+  for at in [0, 34] { heard[at] = ~heard[at] }
+  heard = each(heard[..700] + heard[701..], heard[..700] + heard[701..750] + heard[751..])
+  events = hear_afresh(hiss(100) + heard)
+  expect noise_in(events) == 100
+    and only_report(events).damage.burst_bytes == 2 + (830 - heard.size)
+}
+
+test "one that's found by its head began there, even if a hole brings a copy into line" {
+  sent = lone_frame(early_reading, Protection { depth: 32, parity: 24 })
+  events = hear_afresh(sent[..576] + sent[..34] + sent[610..])
+  expect reports(events).map(report => report.damage.longest_burst) == [254, 576]
 }

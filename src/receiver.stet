@@ -425,7 +425,8 @@ fn Receiver.settle(edit self, on_event: fn(Event)) {
   align.recover(layout, @window, held, @since_tail, edit mended)
   late = align.copy_offset(layout, mended, @window.last(held))
   report_noise(max(@in_doubt - late, 0), edit @wake, on_event)
-  compare.line_up(layout, mended, @window.last(min(held + late, @since_tail)), edit heard)
+  arrived = @window.last(min(held + late, @since_tail)).first_items(layout.size())
+  compare.line_up(layout, mended, arrived, edit heard)
 
   carried =
     @wake.carried_into(layout, @ledger.next_number, heard.load_be16(0) != Place.head.signature)
