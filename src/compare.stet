@@ -24,6 +24,12 @@ type Sent = known(u8) | lost | parity
 pub fn line_up(layout: Layout, sent: [u8], arrived: [u8], edit heard: [u8]) {
   require sent.size == layout.size(), heard.size == sent.size, arrived.size <= sent.size
 
+  // Most frames are unharmed.
+  if arrived == sent {
+    heard.copy_from(arrived)
+    return
+  }
+
   var buffer = [Sent.lost; max_frame_size]
   edit known = buffer[..sent.size]
   for at, byte in sent { known[at] = :known(byte) }
