@@ -23,6 +23,7 @@ type Sent = known(u8) | lost | parity
 // `sent` is the frame as it was mended.
 pub fn line_up(layout: Layout, sent: [u8], arrived: [u8], edit heard: [u8]) {
   require sent.size == layout.size(), heard.size == sent.size, arrived.size <= sent.size
+  claim terminates
 
   // Most frames are unharmed.
   if arrived == sent {
@@ -57,6 +58,7 @@ pub fn line_up(layout: Layout, sent: [u8], arrived: [u8], edit heard: [u8]) {
 
 fn line_up_gap(sent: [Sent], arrived: [u8], edit heard: [u8]) -> Int {
   require heard.size == sent.size <= max_frame_size, arrived.size <= max_frame_size
+  claim 0 <= result <= 2 * (sent.size + arrived.size)
 
   follow_runs(sent, arrived, edit heard, short_run, splice)
 }
@@ -79,6 +81,9 @@ inline fn follow_runs(
 
   var at = 0, from = 0, cost = 0
   loop {
+    invariant 0 <= cost <= 2 * (at + from)
+    decreases sent_end - at + arrived_end - from
+
     run = matching_start(sent[at..sent_end], arrived[from..arrived_end])
     heard[at..at + run].copy_from(arrived[from..from + run])
     (at, from) = (at + run, from + run)
@@ -113,6 +118,11 @@ fn gap_to_run(sent: [Sent], arrived: [u8], taken: Size, run_size: Size) -> Gap {
   require taken < run_size
   claim result.sent <= sent.size - taken and result.arrived <= arrived.size - taken
 
+  // It finds no gap only where there's a match, or nothing at all.
+  claim if taken == 0 and result.sent + result.arrived == 0 {
+    sent.size + arrived.size == 0 or matches_at(sent, arrived, 0)
+  }
+
   var best = Gap { sent: sent.size - taken, arrived: arrived.size - taken }, longest = 0
   for slip in 0..max(sent.size, arrived.size) {
     if slip > max(best.sent, best.arrived) { break }
@@ -136,7 +146,9 @@ fn gap_to_run(sent: [Sent], arrived: [u8], taken: Size, run_size: Size) -> Gap {
 // Returns the place and size of the first run that's in line, if it starts by `furthest`.
 fn find_run(sent: [Sent], arrived: [u8], run_size: Size, furthest: Int) -> (Size, Size)? {
   require sent.size <= max_frame_size, run_size > 0
-  claim if result is some((at, _)) { at + run_size <= min(sent.size, arrived.size) }
+  claim if result is some((at, _)) {
+    at + run_size <= min(sent.size, arrived.size) and matches_at(sent, arrived, at)
+  }
 
   var at = 0
   while at <= min(furthest, min(sent.size, arrived.size) - run_size) {
@@ -183,6 +195,10 @@ fn splice(sent: [Sent], arrived: [u8], edit heard: [u8]) -> Int {
 
 fn Sent.matches(self, byte: u8) -> Bool { self == :known(byte) }
 
+spec fn matches_at(sent: [Sent], arrived: [u8], at: Size) -> Bool {
+  at < min(sent.size, arrived.size) and sent[at].matches(arrived[at])
+}
+
 fn wrong_count(sent: [Sent], heard: [u8]) -> Size {
   require sent.size == heard.size
   claim result <= sent.size
@@ -193,7 +209,7 @@ fn wrong_count(sent: [Sent], heard: [u8]) -> Size {
 }
 
 fn matching_start(sent: [Sent], arrived: [u8]) -> Size {
-  claim result <= min(sent.size, arrived.size)
+  claim result <= min(sent.size, arrived.size) and not matches_at(sent, arrived, result)
 
   size = min(sent.size, arrived.size)
   for at in 0..size {
@@ -205,6 +221,7 @@ fn matching_start(sent: [Sent], arrived: [u8]) -> Size {
 
 fn matching_end(sent: [Sent], arrived: [u8]) -> Size {
   claim result <= min(sent.size, arrived.size)
+  claim result == 0 or sent[sent.size - result].matches(arrived[arrived.size - result])
 
   size = min(sent.size, arrived.size)
   for back in 0..size {
