@@ -41,6 +41,10 @@ pub fn mend(layout: Layout, edit bytes: [u8], view: [u8]) {
     is_unknown[at..at + size].fill(false)
     for slip in -furthest_stray..=furthest_stray {
       stretch = view.slice(at + slip, at + slip + size) else continue
+
+      // A stuck radio's bytes are the same at every slip, and zeros are slow to rule out.
+      if slip > -furthest_stray and stretch == trial[at..at + size] { continue }
+
       trial[at..at + size].copy_from(stretch)
       if fill_in(
         edit trial[marker_size..tail_at],

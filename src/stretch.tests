@@ -29,3 +29,16 @@ test "a stretch of parity rebuilds a record wherever it is, and one with a wrong
   mend(layout, edit mended, view)
   expect mended == heard
 }
+
+test "a stretch is found among a stuck radio's bytes" {
+  layout = Layout { first_number: 0, count: 2, protection: Protection { depth: 32, parity: 64 } }
+  sent = sample_frame(layout)
+  var mended = List.filled(sent.size, each(u8(0), 0xff))
+  var view = copy mended
+
+  // Two records take three rows of parity, which begins at byte 68.
+  at = 68 + 32 * 30
+  view[at + each(-12, 0, 12)..][..96].copy_from(sent[at..at + 96])
+  mend(layout, edit mended, view)
+  expect mended[14..54] == sent[14..54]
+}
