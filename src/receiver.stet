@@ -387,6 +387,8 @@ fn Receiver.catch_up(edit self, next: Layout, noise: Size, on_event: fn(Event)) 
 }
 
 fn report_noise(size: Size, edit wake: Wake, on_event: fn(Event)) {
+  claim before tell(event, _) { event is :noise(_) }
+
   if size == 0 { return }
 
   tell(:noise(size), on_event)
@@ -437,6 +439,7 @@ fn Receiver.settle(edit self, on_event: fn(Event)) {
   report = report_readings(layout, heard, mended, survey.damage, edit @ledger, edit lost, on_event)
   tell(:frame(report), on_event)
   move_count(edit @ledger, Arrival { first_number: layout.first_number, lost }, on_event)
+  prove has_told_only_below(layout.first_number + layout.count)  // This spares a long search.
   spec earlier = @history
   @history.add(report.damage, if report.missing > 0 { layout.protection } else { none })
   proof history_moves_on(earlier, @history, @reports, report)  // This spares a long search.
