@@ -1,5 +1,11 @@
 # Notes
 
+## Open question
+- **What's the exact damage of a frame that keeps its length because it dropped as many bytes as it added?**
+  The owner asks that a frame of the right length have its exact damage, and also that bytes which were only shifted
+  not count as ruined. Counting byte by byte would break the second, so the shore counts the slips where they
+  explain the frame better than garbled bytes do. Slips that are only a few bytes apart still count as one garbled burst.
+
 ## Rules that must always hold
 1. **No wave height is invented.** A reading is delivered only if it passes its own check, under its
    own number.
@@ -12,7 +18,7 @@
    the shore's reply.
 6. **The advice covers the bursts seen lately,** even those that beat the protection, and eases off
    when they stop. Many small ones don't make it run away: it spends at most three bytes for each burst
-   byte of the worst frame, and 16 more.
+   byte of the worst frame, and 16 more. Nor do a few slipped bytes hold it up.
 7. **Nothing that arrives can crash the shore station or the buoy,** and how it's cut into chunks for
    the shore changes nothing.
 8. **The bytes on the air never change,** in a frame or a reply, since a buoy at sea can't be updated
@@ -57,9 +63,9 @@
   in line with one. Any other needs the parity. If that has slipped too, it needs a stretch of it with no slip
   inside, which is within 12 bytes of being in line, and a little longer than the lost records.
 - Bytes that never came count as a burst, as when a frame is cut short or the shore tunes in late.
-  Bytes that only slipped out of place don't count, unless other damage
-  hides where they belong. Frames that left no trace at all, and noise between frames that lost
-  nothing, don't count.
+  Bytes that only slipped out of place don't count, however many slips there are, unless a lost reading
+  hides where they belong. Where a frame repeats itself, a slip can be measured to the wrong copy. Frames that
+  left no trace at all, and noise between frames that lost nothing, don't count.
 - Ruined bytes with up to 16 good ones between them are one burst. A burst is followed into the
   next frame if it ruined one of the two bytes on each side of the join.
 - Where a frame lost a reading or some bytes, its damage is an estimate, which errs on the high side
@@ -82,7 +88,7 @@
   31 bytes a reading, one in 50 costs 56, and one in 33 costs 82, where the most is 90. In batches of 6,
   about 3 of 2,000 runs of 2,000 batches go a little over 65 at one in 100.
 - After a frame that was found loses a reading, the advice covers more than that frame did, up to the
-  most there is.
+  most there is. That goes for one that only slipped too, since a burst in its parity can't be seen.
 - The advice doesn't know the budget. `pack` never weakens a protection by itself, and `afford` does.
   A budget that's too small for the advice gets the most cover that fits, even if that's deeper.
 - Numbers don't wrap. The last is 4,294,967,294.

@@ -16,7 +16,7 @@ That's a buoy and a shore station on a simulated sea. It prints:
     calm      15000         0        0              0           21.9  depth 4, parity 4
     choppy    14755       238        7             40           23.8  depth 4, parity 14
     swell     14563       434        3            106           29.4  depth 8, parity 20
-    storm     13906      1072       22            978           48.8  depth 29, parity 36
+    storm     13906      1083       11            449           48.8  depth 29, parity 36
     easing    14779       196       25             60           27.7  depth 4, parity 20
     calm      15000         0        0              0           22.0  depth 4, parity 4
 
@@ -292,8 +292,7 @@ For both `pack` and `answer`, it's only tested that each reading which they coun
 really in a frame, once and in order, and that the frames lie end to end and have the right parity.
 
 **The advice follows the damage that was reported for the last 32 frames.** A frame's *burst bytes* are the
-lengths of its bursts, added up. Measuring the damage is only tested, and a report can be far out: REVIEWS.md
-has a frame where two wrong bytes count as 576.
+lengths of its bursts, added up. Measuring the damage is only tested.
 - Unless it's the most there is, it covers each one's burst bytes with a quarter to spare, and covers
   more than any protection that lost a reading. Several bursts can still beat it by falling unevenly
   among the codewords.
@@ -315,14 +314,19 @@ formulas for `cover`, `capacity` and `overhead` as given, and a table of cases t
 - That the parity repairs what it should. It's tried at all 2,016 protections, and against a QR code's.
 - Frames that are found by a later marker, cut short, resent or never heard, dropped and added bytes,
   the count of noise, and that the size of the chunks changes nothing. That includes mending any mix of
-  dropped and garbled bytes as long as the cover, and delivering each unharmed reading that's in line with a marker.
+  dropped and garbled bytes as long as the cover, delivering each unharmed reading that's in line with a
+  marker, and counting the noise that drowned a frame whatever resends follow it.
 - That one burst is measured exactly if it's mended, and otherwise no shorter than it was, even with a
   byte that's right by luck, and that a covered slip which costs no reading counts for at most 14 bytes more
-  than its size. NOTES.md says where the estimate can still fall short, and REVIEWS.md where it's too long.
+  than its size. NOTES.md says where the estimate can still fall short.
+- That a garbled frame's damage is exact, and none of it is called noise, if it keeps its length, its last marker
+  and its readings. And that where a frame's readings all came, the bytes between its slips aren't counted as ruined.
+- What slips cost over 2,000 batches of 6, in hosts/c/slips.c. With one byte in 1,000 dropped or added, it's 30 to
+  37 bytes a reading, even from the most protection, and under 0.5% of the readings are lost.
 - What small bursts cost over 2,000 batches. With one wrong byte in 100, it's about 31 bytes a reading
   in batches of 30, and 48 in batches of 6. With runs of 1 to 12 wrong bytes every 150 or so, it's
   about 34 in batches of 30. Each loses about 0.2% of the readings.
 - That the loop gets everything through. In hosts/c/resends.c, a gale costs about 19% of 3,000 readings,
   and a third of the replies are lost besides those that it ruins. All the readings come in the calm.
 - The C side, by hosts/c/checks.c, the voyage and that loop. A year of readings at one a minute packs in
-  0.4 s at the most protection, and is repaired after a gale in 1.2 s.
+  0.4 s at the most protection, and is repaired after a gale in about 2 s.
