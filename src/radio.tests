@@ -378,6 +378,14 @@ test "nor are the few bytes between two drops that make one burst" {
   expect report.damage.ruined_bytes == 2
 }
 
+test "nor those between a drop and an added byte that leave the frame its length" {
+  sent = usual_frame(0, 5, most)
+  added_at = each(520, 1500)
+  heard = sent[..500] + sent[501..added_at] + hiss(1) + sent[added_at..]
+  report = only_report(hear_afresh(heard))
+  expect report.intact == 6 and report.damage.ruined_bytes == 1
+}
+
 test "the readings between two small slips are delivered, unless there's only one" {
   sent = usual_frame(0, 11, Protection { depth: 2, parity: 2 })
   (dropped, added) = each((2, 0), (12, 0), (0, 2), (0, 12))
