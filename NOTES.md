@@ -1,11 +1,5 @@
 # Notes
 
-## Open question
-- **What's the exact damage of a frame that keeps its length because it dropped as many bytes as it added?**
-  The owner asks that a frame of the right length have its exact damage, and also that bytes which were only shifted
-  not count as ruined. Counting byte by byte would break the second, so the shore counts the slips where they
-  explain the frame better than garbled bytes do. Slips that are only a few bytes apart still count as one garbled burst.
-
 ## Rules that must always hold
 1. **No wave height is invented.** A reading is delivered only if it passes its own check, under its
    own number.
@@ -62,26 +56,29 @@
   that was heard. So are two or more in a row that lie between slips, if they're within 12 bytes of being
   in line with one. Any other needs the parity. If that has slipped too, it needs a stretch of it with no slip
   inside, which is within 12 bytes of being in line, and a little longer than the lost records.
-- Bytes that never came count as a burst, as when a frame is cut short or the shore tunes in late.
-  Bytes that only slipped out of place don't count, however many slips there are, unless a lost reading
-  hides where they belong. Where a frame repeats itself, a slip can be measured to the wrong copy. Frames that
-  left no trace at all, and noise between frames that lost nothing, don't count.
-- Ruined bytes with up to 16 good ones between them are one burst. A burst is followed into the
-  next frame if it ruined one of the two bytes on each side of the join.
-- Where a frame lost a reading or some bytes, its damage is an estimate, which errs on the high side
-  for a single burst. A lost record counts whole. So does all the parity, but only if one of the two
-  bytes before or after it was ruined.
+- A frame's damage is its bytes that were garbled or never came, as when it's cut short or the shore tunes in late.
+  - Ruined bytes with up to 16 good ones between them are one burst. A burst is followed into the next frame if it
+    ruined one of the two bytes on each side of the join.
+  - Bytes that only slipped out of place don't count, however many slips there are, unless a lost reading hides where
+    they belong. Where a frame repeats itself, a slip can be measured to the wrong copy.
+  - A frame that dropped as many bytes as it added keeps its length. Its slips are counted where they explain it better
+    than garbled bytes do, and slips that are only a few bytes apart count as one garbled burst.
+  - Where a frame lost a reading or some bytes, its damage is an estimate. A lost record counts whole. So does all the
+    parity of its frame, but only if one of the two bytes before or after the parity was ruined.
+  - That estimate errs on the high side for a single burst, but can fall short in two ways. Bytes that were dropped from
+    inside the parity of a frame that lost a reading may not be counted. And where readings are mostly zeros, the parity
+    can hold a copy of the middle marker, and even part of one can get a burst measured short.
+- If a frame loses its head, its middle marker and a reading, a copy of its middle marker can get its start reported as
+  noise. Added bytes can make such a copy look like a second try at the frame.
 - Noise counts as a burst that drowned frames only if the next frame with new numbers shows readings
   missing before it. Then all the noise since the last such frame counts, whatever resends came between,
   but only up to the size that those readings would take in frames like this one. So it can be too short if
   the lost frames had more protection than that one, or fewer readings, and a drowned resend doesn't
   count. Ten drowned frames of one reading, and then one of ten, make 780 bytes count as 258. This is
-  a limit on rule 6, which spares the battery where a radio hisses when idle.
+  a limit on rule 6, which spares the battery where a radio hisses when idle. Frames that left no trace at all
+  don't count.
 - The advice remembers 32 frames, however large the batch. One of over 1,568 readings takes more than
   that in calm weather, so a burst early in it is forgotten before it ends.
-- If a frame's readings are mostly zeros, its parity can hold a copy of its middle marker. Where the
-  head and the middle are both ruined, and a reading is lost, that copy can get the start of the frame
-  reported as noise, and its burst measured short. Added bytes can make it look like a second try at the frame.
 - The advice goes by the longest recent burst and by the most burst bytes in one frame, and not by how
   many bursts there were.
 - Heavy static is costly, and the owner accepts that. In batches of 30, one wrong byte in 100 costs about
