@@ -1,4 +1,4 @@
-const calm = Protection { depth: 4, parity: 4 }
+import ./samples { calm }
 
 fn equal_bursts(count: Length, length: Length) -> Damage {
   bytes = count * length

@@ -4,11 +4,12 @@
 import codec
 import random
 import ./frame { Protection }
+import ./harm { ruin }
 import ./ledger { Gap }
 import ./receiver { Receiver }
 import ./record { Reading }
 import ./reply { Reply, read_reply }
-import ./samples { ruin, sample_batch, sample_frames, sample_reply, sample_runs, written }
+import ./samples { sample_batch, sample_frames, sample_reply, sample_runs, written }
 import ./sender
 
 const known_number = 0x89ab_cdef

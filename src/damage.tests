@@ -1,6 +1,7 @@
 import random
 import ./frame { Protection }
-import ./samples { ruin, sample_frame, sample_layout }
+import ./harm { ruin }
+import ./samples { sample_frame, sample_layout, strong }
 
 // The claims on calm weather take this to mean no damage.
 expect Damage {} == Damage { ruined_bytes: 0, bursts: 0, burst_bytes: 0, longest_burst: 0 }
@@ -52,19 +53,15 @@ test "a burst is measured exactly if it's mended, and otherwise never too short"
 }
 
 // Its records are at 14..214, its parity is at 228..348, and it covers 60 bytes.
-const strong = Layout {
-  first_number: 0,
-  count: 10,
-  protection: Protection { depth: 10, parity: 12 },
-}
+const strong_layout = Layout { first_number: 0, count: 10, protection: strong }
 
 // Ruins some runs of a frame, and returns its ruined bytes, its bursts and the longest of them.
 fn surveyed(runs: [(Int, Int)]) -> (Int, Int, Int) {
-  var heard = sample_frame(strong), rng = random.new(1)
+  var heard = sample_frame(strong_layout), rng = random.new(1)
   for (from, to) in runs { ruin(edit heard[from..to], edit rng) }
-  mended = mend(strong, heard)
-  expect not repair.is_whole(strong, mended)
-  damage = survey(strong, heard, mended, 0).damage
+  mended = mend(strong_layout, heard)
+  expect not repair.is_whole(strong_layout, mended)
+  damage = survey(strong_layout, heard, mended, 0).damage
   (damage.ruined_bytes, damage.bursts, damage.longest_burst)
 }
 

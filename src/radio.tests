@@ -4,12 +4,11 @@
 import random
 import ./damage { Damage }
 import ./frame { Layout, Protection }
+import ./harm { hiss, inverted }
 import ./ledger { Gap }
 import ./receiver { Event, FrameReport, Receiver }
 import ./record { Reading }
-import ./samples { sample_layout, sample_reading }
-
-const calm = Protection { depth: 4, parity: 4 }
+import ./samples { calm, most, sample_layout, sample_reading }
 
 fn usual_reading(number: Int) -> Reading {
   Reading {
@@ -33,8 +32,6 @@ fn usual_frame(first: Int, last: Int, protection: Protection = calm) -> List<u8>
   layout = Layout { first_number: u32(first), count: last + 1 - first, protection }
   frame_of(layout, List.filled_by(layout.count, index => usual_reading(first + index)))
 }
-
-fn inverted(bytes: [u8]) -> List<u8> { bytes.map(byte => ~byte) }
 
 // Returns the events of one transmission, to its flush.
 fn hear(edit shore: Receiver, bytes: [u8]) -> List<Event> {
@@ -160,8 +157,6 @@ test "a covered hole is mended where it brings a copy of the middle marker into 
 fn reports(events: [Event]) -> List<FrameReport> {
   events.filter_map(event => if event is :frame(report) { report } else { none })
 }
-
-fn hiss(size: Size) -> List<u8> { List.filled(size, u8(0x55)) }
 
 test "case 5: a wave that drowned a frame counts even if a resend follows it" {
   var shore = Receiver.new(0)
@@ -292,8 +287,6 @@ test "once its last marker has come, any later one begins a hearing that has jus
     expect protection.cover() < lacking <= report.damage.longest_burst
   }
 }
-
-const most = Protection { depth: 32, parity: 64 }
 
 test "case 1: the bytes between two slips aren't ruined" {
   sent = usual_frame(0, 5, most)

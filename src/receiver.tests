@@ -1,10 +1,9 @@
 import random
-import ./samples { ruin, sample_batch, sample_frame, sample_frames, sample_layout, sample_reading }
-
-const calm = Protection { depth: 4, parity: 4 }
-
-// It covers 12 bytes, and a frame of 5 readings takes 166.
-const modest = Protection { depth: 4, parity: 6 }
+import ./harm { FewCount, FewNumber, Sending, Sendings, frame_losing, hiss, ruin }
+import ./samples {
+  calm, calm_frame, modest, numbers, sample_batch, sample_frame, sample_frames, sample_layout,
+  sample_reading, strong,
+}
 
 fn hear(edit receiver: Receiver, bytes: [u8]) -> List<Event> {
   var events = List<Event>()
@@ -41,8 +40,6 @@ fn accounted(events: [Event]) -> List<Int> {
 fn reports(events: [Event]) -> List<FrameReport> {
   events.filter_map(event => if event is :frame(report) { report } else { none })
 }
-
-fn numbers(from: Int, to: Int) -> List<Int> { List.filled_by(to - from, i => from + i) }
 
 test "a batch of several frames arrives, with no flush" {
   var receiver = Receiver.new(7)
@@ -167,8 +164,6 @@ fn hear_all(edit receiver: Receiver, bytes: [u8], edit events: List<Event>) {
   receiver.flush(event => events.push(event))
 }
 
-fn calm_frame(first: Int, last: Int) -> List<u8> { sample_frames(first, last + 1 - first, calm) }
-
 // Whether the gap was reported just before the reading that follows it.
 fn leads_up(events: [Event], first_number: u32, count: u32) -> Bool {
   events.find(:missing(Gap { first_number, count })) is some(at)
@@ -181,7 +176,7 @@ test "after a resend, readings that were delivered aren't called missing, nor no
     (calm_frame(0, 5), 6),
     (calm_frame(12, 23), 24),
     (calm_frame(6, 11), 24),
-    (List.filled(500, u8(0x55)), 24),
+    (hiss(500), 24),
     (calm_frame(24, 29), 30),
   ] {
     hear_all(edit receiver, bytes, edit events)
@@ -216,18 +211,10 @@ test "a buoy that lost its count has no gaps until it passes the old one, or the
   expect gaps(hear(edit receiver, calm_frame(120, 125))) == [gap]
 }
 
-// It can't mend a record that's all wrong.
-const weakest = Protection { depth: 1, parity: 2 }
-
-fn invert_record(edit bytes: [u8], index: Size) {
-  for edit byte in bytes[14 + 20 * index..34 + 20 * index] { byte = ~byte }
-}
-
 test "a lost repeat counts in its frame's report, but only a new reading is reported missing" {
-  var receiver = Receiver.new(0), events = List<Event>(), heard = sample_frames(3, 6, weakest)
+  var receiver = Receiver.new(0), events = List<Event>()
   _ = hear(edit receiver, calm_frame(0, 5))
-  for number in [4, 7] { invert_record(edit heard, number - 3) }
-  hear_all(edit receiver, heard, edit events)
+  hear_all(edit receiver, frame_losing(3, 8, [4, 7]), edit events)
   expect delivered(events) == [3, 5, 6, 8] and gaps(events) == [(7, 1)]
   expect reports(events).map(r => (r.intact, r.repaired, r.missing)) == [(4, 0, 2)]
   expect receiver.next_number() == 9
@@ -252,9 +239,6 @@ test "long noise is all counted, and the largest frame is found after it by a la
   expect delivered(events) == numbers(0, 404)
   expect events.sum(event => if event is :noise(size) { size } else { 0 }) == 40_000
 }
-
-// It covers 60 bytes, and a frame of 10 readings takes 362.
-const strong = Protection { depth: 10, parity: 12 }
 
 test "dropped bytes are mended like a burst" {
   sent = sample_frames(0, 10, strong) + sample_frames(10, 10, strong)
@@ -837,28 +821,17 @@ test "the size of the chunks changes nothing" (voyage: Voyage, seed: u32) {
   expect events == receive(bytes)
 }
 
-// The numbers are few, so that frames often repeat each other, overlap and leave gaps.
-type FewNumber = Int where 0 <= it <= 30
-
-type FewCount = Int where 1 <= it <= 8
-
-// A bit of `lost` is set for each record that's ruined. `noise` bytes come before the frame.
-data Sending { first: FewNumber, count: FewCount, lost: u8, noise: FewNumber }
-
-type Sendings = List<Sending> where it.size <= 8
-
 test "in whatever order frames come, the count never goes back and only new readings go missing" (
   start: FewNumber,
   sendings: Sendings,
 ) {
   var receiver = Receiver.new(u32(start)), next: Int = start, noise_since_new = 0
   for sending in sendings {
-    Sending { first, count, lost, noise } = sending
-    sent = numbers(first, first + count)
-    ruined = sent.filter(number => ((lost >> (number - first)) & 1) == 1)
-    var heard = sample_frames(first, count, weakest), events = List<Event>()
-    for number in ruined { invert_record(edit heard, number - first) }
-    hear_all(edit receiver, List.filled(noise, u8(0x55)) + heard, edit events)
+    Sending { count, noise, .. } = sending
+    (first, last, ruined) = sending.numbered_from(0)
+    (sent, heard) = (numbers(first, last + 1), frame_losing(first, last, ruined))
+    var events = List<Event>()
+    hear_all(edit receiver, hiss(noise) + heard, edit events)
 
     skipped = numbers(next, max(next, first))
     expect called_missing(events) == skipped + ruined.filter(number => number >= next)

@@ -1,5 +1,6 @@
 import random
-import ./samples { ruin, sample_frame, sample_layout, sample_reading }
+import ./harm { ruin }
+import ./samples { sample_frame, sample_layout, sample_reading }
 
 // Returns the indexes of the readings that are still lost after mending. All others must be right.
 fn lost_after_mending(layout: Layout, take heard: List<u8>) -> List<Int> {

@@ -1,7 +1,6 @@
 import random
-import ./samples { ruin, sample_frames, sample_reply, sample_runs, written }
-
-const calm = Protection { depth: 4, parity: 4 }
+import ./harm { ruin }
+import ./samples { calm, sample_frames, sample_reply, sample_runs, written }
 
 // The reply of the owner's case 1.
 fn two_runs() -> List<u8> {

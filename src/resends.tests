@@ -1,17 +1,12 @@
 // Follows missing readings from the shore's books to the buoy and back. The numbered cases are the
 // owner's.
 
-import ./frame { Protection }
+import ./harm { Sending, Sendings, frame_losing }
 import ./ledger { Gap, Mark }
 import ./receiver { Event, Receiver }
 import ./reply { Reply, read_reply }
-import ./samples { sample_batch, sample_frames, sample_reading, sample_reply }
+import ./samples { calm, calm_frame, sample_batch, sample_reading, sample_reply }
 import ./sender { answer }
-
-const calm = Protection { depth: 4, parity: 4 }
-
-// It can't mend a record that's all wrong.
-const weakest = Protection { depth: 1, parity: 2 }
 
 // An event, without what these tests leave to src/receiver.tests.
 type Told = delivered(Int, Mark) | missing(Gap) | report | written_off(Gap)
@@ -45,19 +40,8 @@ fn feed_and_flush(edit shore: Receiver, bytes: [u8]) -> List<Told> {
   told
 }
 
-fn calm_frame(first: Int, last: Int) -> List<u8> { sample_frames(first, last + 1 - first, calm) }
-
 fn hear(edit shore: Receiver, first: Int, last: Int) -> List<Told> {
   feed_and_flush(edit shore, calm_frame(first, last))
-}
-
-fn frame_losing(first: Int, last: Int, lost: [Int]) -> List<u8> {
-  var bytes = sample_frames(first, last + 1 - first, weakest)
-  for number in lost {
-    for edit byte in bytes[14 + 20 * (number - first)..][..20] { byte = ~byte }
-  }
-
-  bytes
 }
 
 fn run(first: Int, last: Int) -> Gap {
@@ -338,40 +322,23 @@ fn Model.write_off(edit self) -> List<Gap> {
   runs
 }
 
-fn runs_of(numbers: [Int]) -> List<Gap> {
-  firsts = numbers.filter(number => not numbers.has(number - 1))
-  lasts = numbers.filter(number => not numbers.has(number + 1))
+fn runs_of(sorted: [Int]) -> List<Gap> {
+  firsts = sorted.filter(number => not sorted.has(number - 1))
+  lasts = sorted.filter(number => not sorted.has(number + 1))
   List.filled_by(firsts.size, index => run(firsts[index], lasts[index]))
 }
 
-// The numbers are few, so that frames often repeat each other, overlap and leave gaps.
-type Few = Int where 1 <= it <= 40
-
-type FewCount = Int where 1 <= it <= 8
-
-// A bit of `lost` is set for each record that's ruined.
-data Sending { offset: Few, count: FewCount, lost: u8 }
-
-type Sendings = List<Sending> where it.size <= 10
-
-// Returns the frame's first and last numbers, and those that it loses.
-fn Sending.numbers(self, base: Int) -> (Int, Int, List<Int>) {
-  first = base + @offset
-  lost = List
-    .filled_by(@count, index => first + index)
-    .filter(number => ((@lost >> (number - first)) & 1) == 1)
-  (first, first + @count - 1, lost)
-}
+type ShortReach = Int where 1 <= it <= 40
 
 test "in whatever order frames come, the shore agrees with the model" (
-  reach: Few,
+  reach: ShortReach,
   sendings: Sendings,
 ) {
   // The second crosses the end of the ledger's slots, and the third can reach the very last number.
-  base = each(-1, 9_980, 0xffff_ffff - 48)
+  base = each(0, 9_980, 0xffff_ffff - 48)
   var shore = new_shore(reach, base + 5), model = Model { reach, next: base + 5 }
   for sending in sendings {
-    (first, last, lost) = sending.numbers(base)
+    (first, last, lost) = sending.numbered_from(base)
     expect feed_and_flush(edit shore, frame_losing(first, last, lost))
       == model.hear(first, last, lost)
     expect shore.owed() == model.owed.size
@@ -382,20 +349,20 @@ test "in whatever order frames come, the shore agrees with the model" (
   }
 }
 
-type Step = send(Sending) | change(Few) | change_to_longest
+type Step = send(Sending) | change(ShortReach) | change_to_longest
 
 type Steps = List<Step> where it.size <= 16
 
 test "however the reach is changed between frames, the shore agrees with the model" (
-  reach: Few,
+  reach: ShortReach,
   steps: Steps,
 ) {
-  base = each(-1, 9_980, 0xffff_ffff - 48)
+  base = each(0, 9_980, 0xffff_ffff - 48)
   var shore = new_shore(reach, base + 5), model = Model { reach, next: base + 5 }
   for step in steps {
     match step {
       :send(sending) => {
-        (first, last, lost) = sending.numbers(base)
+        (first, last, lost) = sending.numbered_from(base)
         expect feed_and_flush(edit shore, frame_losing(first, last, lost))
           == model.hear(first, last, lost)
       }
@@ -411,13 +378,13 @@ test "however the reach is changed between frames, the shore agrees with the mod
 
 // That's the new reach, unless the first was shorter and has already written readings off.
 test "a changed shore is owed the same as one that was started with the shorter reach" (
-  first_reach: Few,
-  new_reach: Few,
+  first_reach: ShortReach,
+  new_reach: ShortReach,
   sendings: Sendings,
 ) {
   var changed = new_shore(first_reach), started = new_shore(min(first_reach, new_reach))
   for sending in sendings {
-    (first, last, lost) = sending.numbers(0)
+    (first, last, lost) = sending.numbered_from(0)
     _ = feed_and_flush(edit changed, frame_losing(first, last, lost))
     _ = feed_and_flush(edit started, frame_losing(first, last, lost))
   }

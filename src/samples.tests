@@ -1,4 +1,4 @@
-// Readings, frames and replies for the tests.
+// What the tests send: protections, readings, frames and replies.
 
 import random
 import ./frame { Layout, Protection }
@@ -6,6 +6,22 @@ import ./ledger { Gap }
 import ./record { Reading }
 import ./reply { Reply, no_runs }
 import ./sender
+
+// It can't mend a record that's all wrong.
+pub const weakest = Protection { depth: 1, parity: 2 }
+
+// It's what the shore advises when nothing has gone wrong.
+pub const calm = Protection { depth: 4, parity: 4 }
+
+// It covers 12 bytes, and a frame of 5 readings takes 166.
+pub const modest = Protection { depth: 4, parity: 6 }
+
+// It covers 60 bytes, and a frame of 10 readings takes 362.
+pub const strong = Protection { depth: 10, parity: 12 }
+
+pub const most = Protection { depth: 32, parity: 64 }
+
+pub fn numbers(from: Int, to: Int) -> List<Int> { List.filled_by(to - from, i => from + i) }
 
 // Each number has a reading of its own, so a test can tell whether what's delivered was sent.
 pub fn sample_reading(number: Int) -> Reading {
@@ -41,10 +57,14 @@ pub fn sample_frames(first_number: Int, count: Size, protection: Protection) -> 
   out
 }
 
+pub fn calm_frame(first: Int, last: Int) -> List<u8> {
+  sample_frames(first, last + 1 - first, calm)
+}
+
 // Returns the layout of a frame with any count that the protection allows.
 pub fn sample_layout(edit rng: random.Rng, protection: Protection) -> Layout {
-  most = if rng.below(4) == 0 { protection.capacity() } else { min(12, protection.capacity()) }
-  Layout { first_number: u32(rng.below(1000)), count: 1 + rng.below(most), protection }
+  limit = if rng.below(4) == 0 { protection.capacity() } else { min(12, protection.capacity()) }
+  Layout { first_number: u32(rng.below(1000)), count: 1 + rng.below(limit), protection }
 }
 
 pub fn sample_frame(layout: Layout) -> List<u8> {
@@ -76,9 +96,4 @@ pub fn written(sent: Reply) -> List<u8> {
   var bytes = List.filled(sent.size(), u8(0))
   sent.write(edit bytes)
   bytes
-}
-
-// Changes every one of the bytes.
-pub fn ruin(edit bytes: [u8], edit rng: random.Rng) {
-  for edit byte in bytes { byte ^= u8(1 + rng.below(255)) }
 }

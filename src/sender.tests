@@ -1,8 +1,7 @@
 import random
-import ./samples { sample_batch, sample_frames, sample_reply, sample_runs }
+import ./samples { calm, calm_frame, most, sample_batch, sample_frames, sample_reply, sample_runs }
 
 const light = Protection { depth: 1, parity: 4 }  // A frame holds 11 readings, and 46 more bytes.
-const calm = Protection { depth: 4, parity: 4 }
 
 fn packed_in(count: Size, budget: Size) -> (Size, Size) {
   var out = List.filled(budget, u8(0))
@@ -50,13 +49,11 @@ test "the frames hold the start of the batch" (count: u8, spare: u16, protection
   expect out[at..].all(byte => byte == 0xaa)
 }
 
-const storm = Protection { depth: 32, parity: 64 }
-
 test afford {
-  storm, 6, 9000 => storm
-  storm, 6, 354  => Protection { depth: 3, parity: 64 }
-  storm, 6, 164  => Protection { depth: 1, parity: 2 }
-  storm, 6, 163  => none
+  most, 6, 9000  => most
+  most, 6, 354   => Protection { depth: 3, parity: 64 }
+  most, 6, 164   => Protection { depth: 1, parity: 2 }
+  most, 6, 163   => none
   light, 11, 265 => Protection { depth: 1, parity: 2 }
 }
 
@@ -98,7 +95,7 @@ fn answer_case_1(first: Int, last: Int, sent: u32, budget: Size) -> (Size, Size,
 }
 
 fn calm_frames(runs: [(Int, Int)], size: Size) -> List<u8> {
-  frames = runs.flat_map(((first, last)) => sample_frames(first, last + 1 - first, calm))
+  frames = runs.flat_map(((first, last)) => calm_frame(first, last))
   expect frames.size == size
   frames
 }

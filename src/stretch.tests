@@ -1,5 +1,6 @@
 import random
-import ./samples { ruin, sample_frame, sample_layout }
+import ./harm { ruin }
+import ./samples { sample_frame, sample_layout }
 
 type Slip = Int where -12 <= it <= 12
 
