@@ -6,7 +6,8 @@ import ./damage { Damage }
 import ./frame { Layout, Protection }
 import ./harm { hiss, inverted }
 import ./ledger { Gap }
-import ./receiver { Event, FrameReport, Receiver }
+import ./listening { has_gap, hear, hear_afresh, noises, only_report, readings, reports }
+import ./receiver { Event, Receiver }
 import ./record { Reading }
 import ./samples { calm, most, sample_layout, sample_reading }
 
@@ -33,28 +34,9 @@ fn usual_frame(first: Int, last: Int, protection: Protection = calm) -> List<u8>
   frame_of(layout, List.filled_by(layout.count, index => usual_reading(first + index)))
 }
 
-// Returns the events of one transmission, to its flush.
-fn hear(edit shore: Receiver, bytes: [u8]) -> List<Event> {
-  var events = List<Event>()
-  shore.feed(bytes, event => events.push(event))
-  shore.flush(event => events.push(event))
-  events
-}
-
-fn hear_afresh(bytes: [u8]) -> List<Event> {
-  var shore = Receiver.new(0)
-  hear(edit shore, bytes)
-}
-
-fn readings(events: [Event]) -> List<Reading> {
-  events.filter_map(event => if event is :reading(delivery) { delivery.reading } else { none })
-}
-
 fn usual_readings(first: Int, last: Int) -> List<Reading> {
   List.filled_by(last + 1 - first, index => usual_reading(first + index))
 }
-
-fn has_gap(events: [Event]) -> Bool { events.any(event => event is :missing(_)) }
 
 test "case 3: a covered burst costs nothing if its first bytes are dropped and the rest garbled" {
   sent = usual_frame(0, 5)
@@ -154,10 +136,6 @@ test "a covered hole is mended where it brings a copy of the middle marker into 
   }
 }
 
-fn reports(events: [Event]) -> List<FrameReport> {
-  events.filter_map(event => if event is :frame(report) { report } else { none })
-}
-
 test "case 5: a wave that drowned a frame counts even if a resend follows it" {
   var shore = Receiver.new(0)
   _ = hear(edit shore, usual_frame(0, 5))
@@ -219,11 +197,6 @@ fn repeats(events: [Event]) -> List<Int> {
     expect delivery.mark == :repeat and delivery.reading == usual_reading(delivery.number)
     Int(delivery.number)
   })
-}
-
-fn only_report(events: [Event]) -> FrameReport {
-  [report] = reports(events) else panic("not one report")
-  report
 }
 
 test "case 6: a frame that's heard again without its first byte is reported again" {
@@ -446,10 +419,6 @@ test "a slip doesn't excuse a burst in the parity that can't be seen" {
   if has_gap(events) { expect shore.advice().cover() > protection.cover() }
 }
 
-fn noise_in(events: [Event]) -> Int {
-  events.sum(event => if event is :noise(size) { size } else { 0 })
-}
-
 // Its time is so small that some parities hold a copy of the middle marker.
 const early_reading = Reading { ..usual_reading(0), taken_at: 600 }
 
@@ -463,7 +432,7 @@ test "case 8: a wrong byte in each of the first two markers is just two wrong by
   for at in [0, 34] { heard[at] = ~heard[at] }
   events = hear(edit shore, heard)
   report = only_report(events)
-  expect noise_in(events) == 0 and readings(events) == [early_reading] and report.intact == 1
+  expect noises(events).sum() == 0 and readings(events) == [early_reading] and report.intact == 1
   expect (report.damage.ruined_bytes, report.damage.longest_burst) == (2, 1)
   expect shore.advice() == calm
 }
@@ -473,14 +442,14 @@ test "case 8: a burst over both of them has its own length" {
   sent = lone_frame(early_reading, Protection { depth: 32, parity: 24 })
   events = hear(edit shore, inverted(sent[..48]) + sent[48..])
   report = only_report(events)
-  expect noise_in(events) == 0 and readings(events) == [early_reading] and report.repaired == 1
+  expect noises(events).sum() == 0 and readings(events) == [early_reading] and report.repaired == 1
   expect report.damage.longest_burst == 48 and shore.advice() == Protection { depth: 6, parity: 20 }
 }
 
 test "case 8: and so has one over a reading of all zeros" {
   sent = lone_frame(all_zeros, Protection { depth: 21, parity: 49 })
   events = hear_afresh(inverted(sent[..246]) + sent[246..])
-  expect noise_in(events) == 0 and only_report(events).damage.longest_burst == 246
+  expect noises(events).sum() == 0 and only_report(events).damage.longest_burst == 246
 }
 
 // Returns one whose parity holds a copy of its middle marker, if its readings are all zeros.
@@ -546,7 +515,7 @@ test "a frame that keeps its length, its last marker and its readings has its ex
 
   report = only_report(events)
   first_reading = events.find_where(event => event is :reading(_)) else panic("they all came")
-  expect noise_in(events) == noise and noise_in(events[..first_reading]) == noise
+  expect noises(events).sum() == noise and noises(events[..first_reading]).sum() == noise
   expect report.damage == true_damage(sent, heard)
   expect report.intact
     == List
@@ -559,14 +528,14 @@ test "so has one whose start was taken for the rest of a frame that was cut shor
   for at in [0, 34] { heard[at] = ~heard[at] }
   events = hear_afresh(usual_frame(0, each(5, 40))[..14] + heard)
   last = reports(events).last() else panic("no report")
-  expect noise_in(events) == 0 and (last.intact, last.damage.ruined_bytes) == (1, 2)
+  expect noises(events).sum() == 0 and (last.intact, last.damage.ruined_bytes) == (1, 2)
 }
 
 test "noise is still noise before a frame with a ruined head that really is short" {
   sent = lone_frame(early_reading, Protection { depth: 32, parity: 24 })
   dropped = each(1, 32, 575, 577)
   events = hear_afresh(hiss(1000) + inverted(sent[..1]) + sent[1..100] + sent[100 + dropped..])
-  expect noise_in(events) == 1000 and only_report(events).damage.ruined_bytes == 1 + dropped
+  expect noises(events).sum() == 1000 and only_report(events).damage.ruined_bytes == 1 + dropped
 }
 
 test "a frame that's found by a copy of its middle marker may also have slipped" {
@@ -574,7 +543,7 @@ test "a frame that's found by a copy of its middle marker may also have slipped"
   for at in [0, 34] { heard[at] = ~heard[at] }
   heard = each(heard[..700] + heard[701..], heard[..700] + heard[701..750] + heard[751..])
   events = hear_afresh(hiss(100) + heard)
-  expect noise_in(events) == 100
+  expect noises(events).sum() == 100
     and only_report(events).damage.burst_bytes == 2 + (830 - heard.size)
 }
 

@@ -1,49 +1,17 @@
 import random
 import ./harm { FewCount, FewNumber, Sending, Sendings, frame_losing, hiss, ruin }
+import ./listening {
+  accounted, called_missing, delivered, feed, gaps, hear, hear_afresh, longest_bursts, noises,
+  reports,
+}
 import ./samples {
   calm, calm_frame, modest, numbers, sample_batch, sample_frame, sample_frames, sample_layout,
-  sample_reading, strong,
-}
-
-fn hear(edit receiver: Receiver, bytes: [u8]) -> List<Event> {
-  var events = List<Event>()
-  receiver.feed(bytes, event => events.push(event))
-  events
-}
-
-// Returns the events of a whole transmission, at a new receiver.
-fn receive(bytes: [u8], next_number: Int = 0) -> List<Event> {
-  var receiver = Receiver.new(u32(next_number))
-  var events = hear(edit receiver, bytes)
-  receiver.flush(event => events.push(event))
-  events
-}
-
-// Returns the numbers of the readings that were delivered, each of which has to be what was sent.
-fn delivered(events: [Event]) -> List<Int> {
-  events.filter_map(event => {
-    :reading(delivery) = event else return none
-    expect delivery.reading == sample_reading(delivery.number)
-    Int(delivery.number)
-  })
-}
-
-// Returns the numbers that were delivered or reported missing, in the order of their events.
-fn accounted(events: [Event]) -> List<Int> {
-  events.flat_map(event => match event {
-    :reading(delivery) => [Int(delivery.number)]
-    :missing(gap) => numbers(gap.first_number, gap.first_number + gap.count)
-    :frame(_) | :noise(_) | :written_off(_) => List<Int>()
-  })
-}
-
-fn reports(events: [Event]) -> List<FrameReport> {
-  events.filter_map(event => if event is :frame(report) { report } else { none })
+  strong,
 }
 
 test "a batch of several frames arrives, with no flush" {
   var receiver = Receiver.new(7)
-  events = hear(edit receiver, sample_frames(7, 120, modest))
+  events = feed(edit receiver, sample_frames(7, 120, modest))
   expect delivered(events) == numbers(7, 127) and accounted(events) == numbers(7, 127)
   expect reports(events).map(report => report.intact) == [49, 49, 22]
   expect receiver.next_number() == 127
@@ -55,7 +23,7 @@ test "a covered burst costs nothing, wherever it falls among three frames" {
   for at in 0..=sent.size - 12 {
     var heard = copy sent
     ruin(edit heard[at..at + 12], edit rng)
-    events = receive(heard)
+    events = hear_afresh(heard)
     expect delivered(events) == numbers(0, 15) and events.size == 18
   }
 }
@@ -67,13 +35,13 @@ test "any one marker is enough to find a frame" {
     if at != survivor { ruin(edit heard[at..at + 14], edit rng) }
   }
 
-  expect delivered(receive(rng.bytes(50) + heard + rng.bytes(50))) == numbers(0, 5)
+  expect delivered(hear_afresh(rng.bytes(50) + heard + rng.bytes(50))) == numbers(0, 5)
 }
 
 test "the report says which readings were repaired" {
   var heard = sample_frames(0, 5, modest), rng = random.new(1)
   ruin(edit heard[50..60], edit rng)
-  events = receive(heard)
+  events = hear_afresh(heard)
   expect events.filter_map(e => if e is :reading(d) and d.was_repaired { d.number } else { none })
     == [1, 2]
   expect reports(events).map(r => (r.intact, r.repaired, r.missing)) == [(3, 2, 0)]
@@ -84,7 +52,7 @@ test "a frame that's cut short anywhere doesn't take the next, even one with a r
   var second = sample_frames(15, 2, modest), rng = random.new(1)
   ruin(edit second[..each(0, 12)], edit rng)
   for size in 0..first.size {
-    events = receive(first[..size] + second)
+    events = hear_afresh(first[..size] + second)
     expect delivered(events).ends_with([15, 16]) and accounted(events) == numbers(0, 17)
   }
 }
@@ -93,30 +61,23 @@ test "a frame that's cut short anywhere doesn't take the next, even one with a r
 test "a muted record is mended, and one that never came is missing, even where zeros would check" {
   number = 3_055_065_331
   var heard = sample_frames(number, 1, Protection { depth: 10, parity: 4 })
-  expect delivered(receive(heard[..14])).is_empty()
+  expect delivered(hear_afresh(heard[..14])).is_empty()
   heard[14..34].fill(0)
-  expect delivered(receive(heard)) == [number]
+  expect delivered(hear_afresh(heard)) == [number]
 }
 
 test "a flush reports a frame that never ended" {
   var receiver = Receiver.new(0)
-  var events = hear(edit receiver, sample_frames(0, 5, modest)[..60])
+  var events = feed(edit receiver, sample_frames(0, 5, modest)[..60])
   expect events.is_empty()
   receiver.flush(event => events.push(event))
   expect delivered(events) == [0, 1] and accounted(events) == numbers(0, 5)
 }
 
 test "frames that were never heard are reported when the next one comes" {
-  events = receive(List.filled(33, u8(7)) + sample_frames(900, 1, modest))
+  events = hear_afresh(List.filled(33, u8(7)) + sample_frames(900, 1, modest))
   expect events[..2] == [:noise(33), :missing(Gap { first_number: 0, count: 900 })]
   expect delivered(events) == [900]
-}
-
-fn gaps(events: [Event]) -> List<(Int, Int)> {
-  events.filter_map(event => {
-    :missing(gap) = event else return none
-    (Int(gap.first_number), Int(gap.count))
-  })
 }
 
 const large_numbers = [0, 1, 65_535, 65_536, 70_000, 0x7fff_ffff, 0x8000_0000, 0xffff_fffd]
@@ -125,7 +86,7 @@ test "a gap of any size is reported exactly, from any saved number" {
   (saved, first) = (each(large_numbers), each(large_numbers))
   var receiver = Receiver.new(u32(saved))
   expect receiver.next_number() == saved
-  events = hear(edit receiver, sample_frames(first, 2, modest))
+  events = feed(edit receiver, sample_frames(first, 2, modest))
   expect gaps(events) == if saved < first { [(saved, first - saved)] } else { List<(Int, Int)>() }
   expect delivered(events) == [first, first + 1]
   expect receiver.next_number() == max(saved, first + 2)
@@ -134,8 +95,7 @@ test "a gap of any size is reported exactly, from any saved number" {
 
 test "the very last reading can be reported missing" {
   var receiver = Receiver.new(0xffff_fffd)
-  var events = hear(edit receiver, sample_frames(0xffff_fffd, 2, modest)[..34])
-  receiver.flush(event => events.push(event))
+  events = hear(edit receiver, sample_frames(0xffff_fffd, 2, modest)[..34])
   expect delivered(events) == [0xffff_fffd] and gaps(events) == [(0xffff_fffe, 1)]
   expect receiver.next_number() == 0xffff_ffff
 }
@@ -144,24 +104,19 @@ test "a shore that restarts from its saved number leaves no silent gap" {
   sent = sample_frames(70_000, 5, modest) + sample_frames(70_005, 5, modest)
   for at in 0..=sent.size {
     var first = Receiver.new(69_990)
-    var events = hear(edit first, sent[..at])
+    var events = feed(edit first, sent[..at])
     var second = Receiver.new(first.next_number())
-    events.append(hear(edit second, sent[at..] + sample_frames(70_010, 1, modest)))
+    events.append(feed(edit second, sent[at..] + sample_frames(70_010, 1, modest)))
     expect Set.of(accounted(events)) == Set.of(numbers(69_990, 70_011))
   }
 }
 
 test "a buoy that starts counting again is still heard" {
-  events =
-    receive(sample_frames(0, 5, modest) + sample_frames(0, 5, modest) + sample_frames(7, 1, modest))
+  events = hear_afresh(
+    sample_frames(0, 5, modest) + sample_frames(0, 5, modest) + sample_frames(7, 1, modest)
+  )
   expect delivered(events) == numbers(0, 5) + numbers(0, 5) + [7]
   expect accounted(events) == numbers(0, 5) + numbers(0, 8)
-}
-
-// Hears a transmission to its end, and adds to `events`.
-fn hear_all(edit receiver: Receiver, bytes: [u8], edit events: List<Event>) {
-  receiver.feed(bytes, event => events.push(event))
-  receiver.flush(event => events.push(event))
 }
 
 // Whether the gap was reported just before the reading that follows it.
@@ -179,7 +134,7 @@ test "after a resend, readings that were delivered aren't called missing, nor no
     (hiss(500), 24),
     (calm_frame(24, 29), 30),
   ] {
-    hear_all(edit receiver, bytes, edit events)
+    events.append(hear(edit receiver, bytes))
     expect receiver.next_number() == next
   }
 
@@ -191,15 +146,15 @@ test "after a resend, readings that were delivered aren't called missing, nor no
 test "a gap after a resend has only the numbers that are new" {
   var receiver = Receiver.new(0), events = List<Event>()
   for (first, last) in [(0, 5), (12, 23), (6, 11), (30, 35)] {
-    hear_all(edit receiver, calm_frame(first, last), edit events)
+    events.append(hear(edit receiver, calm_frame(first, last)))
   }
 
   expect gaps(events) == [(6, 6), (24, 6)] and leads_up(events, 6, 6) and leads_up(events, 24, 6)
 }
 
 test "a buoy that lost its count has no gaps until it passes the old one, or the shore starts afresh" {
-  var receiver = Receiver.new(100), events = List<Event>()
-  hear_all(edit receiver, calm_frame(0, 5) + calm_frame(12, 17), edit events)
+  var receiver = Receiver.new(100)
+  events = hear(edit receiver, calm_frame(0, 5) + calm_frame(12, 17))
   expect gaps(events).is_empty()
 
   // This is how README.md says to notice it.
@@ -208,13 +163,13 @@ test "a buoy that lost its count has no gaps until it passes the old one, or the
 
   (start, gap) = each((100, (100, 20)), (18, (18, 102)))
   receiver = Receiver.new(u32(start))
-  expect gaps(hear(edit receiver, calm_frame(120, 125))) == [gap]
+  expect gaps(feed(edit receiver, calm_frame(120, 125))) == [gap]
 }
 
 test "a lost repeat counts in its frame's report, but only a new reading is reported missing" {
-  var receiver = Receiver.new(0), events = List<Event>()
-  _ = hear(edit receiver, calm_frame(0, 5))
-  hear_all(edit receiver, frame_losing(3, 8, [4, 7]), edit events)
+  var receiver = Receiver.new(0)
+  _ = feed(edit receiver, calm_frame(0, 5))
+  events = hear(edit receiver, frame_losing(3, 8, [4, 7]))
   expect delivered(events) == [3, 5, 6, 8] and gaps(events) == [(7, 1)]
   expect reports(events).map(r => (r.intact, r.repaired, r.missing)) == [(4, 0, 2)]
   expect receiver.next_number() == 9
@@ -223,7 +178,7 @@ test "a lost repeat counts in its frame's report, but only a new reading is repo
 test "readings from before the shore's first number are delivered, and leave its count alone" {
   var receiver = Receiver.new(100), events = List<Event>()
   for (first, last, next) in [(0, 5, 100), (12, 17, 100), (102, 107, 108)] {
-    hear_all(edit receiver, calm_frame(first, last), edit events)
+    events.append(hear(edit receiver, calm_frame(first, last)))
     expect receiver.next_number() == next
   }
 
@@ -235,22 +190,22 @@ test "long noise is all counted, and the largest frame is found after it by a la
   protection = Protection { depth: 32, parity: 2 }
   var rng = random.new(1), largest = sample_frames(0, 404, protection)
   ruin(edit largest[..32], edit rng)
-  events = receive(rng.bytes(40_000) + largest)
+  events = hear_afresh(rng.bytes(40_000) + largest)
   expect delivered(events) == numbers(0, 404)
-  expect events.sum(event => if event is :noise(size) { size } else { 0 }) == 40_000
+  expect noises(events).sum() == 40_000
 }
 
 test "dropped bytes are mended like a burst" {
   sent = sample_frames(0, 10, strong) + sample_frames(10, 10, strong)
   dropped = each(1, 20, 41, 60)
   for at in 0..=sent.size - dropped {
-    expect delivered(receive(sent[..at] + sent[at + dropped..])) == numbers(0, 20)
+    expect delivered(hear_afresh(sent[..at] + sent[at + dropped..])) == numbers(0, 20)
   }
 }
 
 test "one dropped byte costs no reading in calm weather" {
   sent = sample_frames(0, 30, calm)
-  expect delivered(receive(sent[..50] + sent[51..])) == numbers(0, 30)
+  expect delivered(hear_afresh(sent[..50] + sent[51..])) == numbers(0, 30)
 }
 
 test "any protection mends a hole as long as its cover, wherever it falls" (
@@ -262,12 +217,12 @@ test "any protection mends a hole as long as its cover, wherever it falls" (
   sent = sample_frame(layout) + sample_frames(layout.count, 1, protection)
   dropped = each(protection.cover(), 1 + rng.below(protection.cover()))
   at = rng.below(each(14 + layout.records_size(), layout.size()))
-  expect delivered(receive(sent[..at] + sent[at + dropped..])) == numbers(0, layout.count + 1)
+  expect delivered(hear_afresh(sent[..at] + sent[at + dropped..])) == numbers(0, layout.count + 1)
 }
 
 test "a hole too large to mend costs only the readings in it" {
   sent = sample_frames(0, 10, modest)
-  expect delivered(receive(sent[..60] + sent[130..])) == [0, 1, 6, 7, 8, 9]
+  expect delivered(hear_afresh(sent[..60] + sent[130..])) == [0, 1, 6, 7, 8, 9]
 }
 
 test "added bytes cost at most the reading that they split, and none comes twice" {
@@ -275,7 +230,7 @@ test "added bytes cost at most the reading that they split, and none comes twice
   var rng = random.new(1)
   added = each(1, 20, 100)
   for at in 0..sent.size {
-    events = receive(sent[..at] + rng.bytes(added) + sent[at..] + sample_frames(10, 1, modest))
+    events = hear_afresh(sent[..at] + rng.bytes(added) + sent[at..] + sample_frames(10, 1, modest))
     split = (at - 14).floor_div(20)
     expect delivered(events).filter(n => n != split or n == 10).sorted()
       == numbers(0, 11).filter(n => n != split or n == 10)
@@ -288,8 +243,7 @@ test "a flush in the middle of a frame only delays its readings" {
   for at in 0..sent.size {
     var receiver = Receiver.new(0)
     var events = hear(edit receiver, sent[..at])
-    receiver.flush(event => events.push(event))
-    events.append(hear(edit receiver, sent[at..]))
+    events.append(feed(edit receiver, sent[at..]))
     expect delivered(events) == numbers(0, 5) and reports(events).size == 1
   }
 }
@@ -299,7 +253,7 @@ test "a frame that's cut short doesn't take its own resend, even with a ruined h
   var again = copy sent, rng = random.new(1)
   ruin(edit again[..each(0, 12)], edit rng)
   for size in 0..sent.size {
-    expect Set.of(delivered(receive(sent[..size] + again))) == Set.of(numbers(0, 5))
+    expect Set.of(delivered(hear_afresh(sent[..size] + again))) == Set.of(numbers(0, 5))
   }
 }
 
@@ -307,14 +261,14 @@ test "a frame that's heard twice is reported twice, by whichever marker it's fou
   sent = sample_frames(0, 5, modest)
   var again = copy sent, rng = random.new(1)
   for at in [0, 114][..each(0, 1, 2)] { ruin(edit again[at..at + 1], edit rng) }
-  events = receive(sent + again)
+  events = hear_afresh(sent + again)
   expect delivered(events) == numbers(0, 5) + numbers(0, 5) and reports(events).size == 2
 }
 
 test "a resend starts afresh at its head, however much of the first try came" {
   sent = sample_frames(0, 5, modest)
   for size in 14..=sent.size {
-    last = reports(receive(sent[..size] + sent)).last() else panic("no report")
+    last = reports(hear_afresh(sent[..size] + sent)).last() else panic("no report")
     expect last.intact == 5 and last.damage.ruined_bytes == 0
   }
 }
@@ -322,7 +276,7 @@ test "a resend starts afresh at its head, however much of the first try came" {
 test "a frame that lost only its tail is still mended at a flush" {
   var heard = sample_frames(0, 5, modest), rng = random.new(1)
   ruin(edit heard[40..52], edit rng)
-  expect delivered(receive(heard[..heard.size - each(1, 14)])) == numbers(0, 5)
+  expect delivered(hear_afresh(heard[..heard.size - each(1, 14)])) == numbers(0, 5)
 }
 
 test "a tail that comes late brings its parity with it" {
@@ -330,25 +284,21 @@ test "a tail that comes late brings its parity with it" {
   var rng = random.new(1)
 
   // The head is in line only with the first record, and the tail with all but the first two.
-  events = receive(sent[..40] + rng.bytes(120) + sent[40..])
+  events = hear_afresh(sent[..40] + rng.bytes(120) + sent[40..])
   expect delivered(events) == [0] + numbers(2, 10) + [1]
 
   // With fewer bytes added, enough of the parity comes in time.
-  expect delivered(receive(sent[..40] + rng.bytes(100) + sent[40..])) == numbers(0, 10)
+  expect delivered(hear_afresh(sent[..40] + rng.bytes(100) + sent[40..])) == numbers(0, 10)
 }
 
 test "bytes dropped from the parity leave the rest of the frame in line" {
   var heard = sample_frames(0, 10, strong), rng = random.new(1)
   ruin(edit heard[194..214], edit rng)
-  events = receive(heard[..228] + heard[258..])
+  events = hear_afresh(heard[..228] + heard[258..])
   expect delivered(events) == numbers(0, 10)
 
   // The last record, and at most the 30 bytes that never came.
   expect reports(events).all(report => report.damage.ruined_bytes <= 50)
-}
-
-fn noises(events: [Event]) -> List<Int> {
-  events.filter_map(event => if event is :noise(size) { Int(size) } else { none })
 }
 
 test "noise between frames is counted to the byte, even after a late tail" {
@@ -356,7 +306,8 @@ test "noise between frames is counted to the byte, even after a late tail" {
   (added, noise) = (each(0, 9), each(0, 1, 300))
   var rng = random.new(1)
   heard = first[..60] + rng.bytes(added) + first[60..] + rng.bytes(noise)
-  expect noises(receive(heard + sample_frames(5, 5, modest))) == [noise].filter(size => size > 0)
+  expect noises(hear_afresh(heard + sample_frames(5, 5, modest)))
+    == [noise].filter(size => size > 0)
 }
 
 test "a reading that's forged to look like a marker loses no reading, and invents none" {
@@ -377,7 +328,7 @@ test "a reading that's forged to look like a marker loses no reading, and invent
   }
 
   frame.write(Layout { first_number: 0, count: 5, protection: modest }, batch, edit sent)
-  heard = receive(sent)
+  heard = hear_afresh(sent)
     .filter_map(event => if event is :reading(d) { (Int(d.number), d.reading) } else { none })
   expect Set.of(heard) == Set.of(numbers(0, 5).map(number => (number, batch[number])))
 }
@@ -404,7 +355,7 @@ test "a copy of the middle marker in the parity costs no reading, wherever a cov
   for at in 0..=sent.size {
     var heard = copy sent
     ruin(edit heard[at..].first_items(protection.cover()), edit rng)
-    events = receive(heard)
+    events = hear_afresh(heard)
     expect events.any(event => event is :reading(delivery) and delivery.reading == becalmed)
     expect accounted(events) == [0]
   }
@@ -415,13 +366,13 @@ test "a hopeless frame doesn't take its resend, whose head and tail each have a 
   var again = copy sent
   again[0] ^= 1
   again[361] ^= 1
-  expect delivered(receive(sent[..30] + again)) == numbers(0, 10)
+  expect delivered(hear_afresh(sent[..30] + again)) == numbers(0, 10)
 }
 
 test "a dropped byte and a wrong byte in the tail don't cost the frame" {
   var heard = sample_frames(0, 10, strong)
   heard[361] ^= 1
-  expect delivered(receive(heard[..30] + heard[31..])) == numbers(0, 10)
+  expect delivered(hear_afresh(heard[..30] + heard[31..])) == numbers(0, 10)
 }
 
 test "a frame that's found by the copy of its middle marker keeps its unharmed readings" {
@@ -430,19 +381,19 @@ test "a frame that's found by the copy of its middle marker keeps its unharmed r
   frame.write(layout, List.filled(100, becalmed), edit heard)
   heard[0] ^= 1
   heard[2014] ^= 1
-  expect receive(heard).count(event => event is :reading(d) and d.reading == becalmed) == 100
+  expect hear_afresh(heard).count(event => event is :reading(d) and d.reading == becalmed) == 100
 }
 
-type Slip = wrong_bytes | dropped_bytes | added_bytes | early_flush
+type Fault = wrong_bytes | dropped_bytes | added_bytes | early_flush
 
-type Slips = List<Slip> where it.size <= 4
+type Faults = List<Fault> where it.size <= 4
 
 // Returns what's heard of the bytes, and where the caller flushes too soon, or 0.
-fn slipped(sent: [u8], slips: Slips, edit rng: random.Rng) -> (List<u8>, Size) {
+fn mangled(sent: [u8], faults: Faults, edit rng: random.Rng) -> (List<u8>, Size) {
   var heard = copy sent, flush_at = 0
-  for slip in slips {
+  for fault in faults {
     (at, size) = (rng.below(heard.size + 1), 1 + rng.below(30))
-    match slip {
+    match fault {
       :wrong_bytes => ruin(edit heard[at..].first_items(size), edit rng)
       :dropped_bytes => heard.remove_range(at, min(at + size, heard.size))
       :added_bytes => heard = heard[..at] + rng.bytes(size) + heard[at..]
@@ -473,7 +424,7 @@ fn in_line(layout: Layout, sent: [u8], heard: [u8], flush_at: Size) -> Set<Int> 
 }
 
 test "each unharmed reading that's in line with a marker is delivered" (
-  slips: Slips,
+  faults: Faults,
   protection: Protection,
   seed: u32,
 ) {
@@ -488,11 +439,10 @@ test "each unharmed reading that's in line with a marker is delivered" (
     if rng.below(3) == 0 { marred[layout.marker_at(place)] ^= 1 }
   }
 
-  (heard, flush_at) = slipped(marred, slips, edit rng)
+  (heard, flush_at) = mangled(marred, faults, edit rng)
   var receiver = Receiver.new(0), arrived = List<Int>(), frames = 0
   for chunk in [heard.first_items(flush_at), heard[min(flush_at, heard.size)..]] {
-    var events = hear(edit receiver, chunk)
-    receiver.flush(event => events.push(event))
+    events = hear(edit receiver, chunk)
     frames += reports(events).size
     for event in events {
       :reading(delivery) = event else continue
@@ -522,17 +472,14 @@ test "whatever became of a first try, its resend delivers all that it would alon
   }
 
   ruin(edit again[rng.below(again.size)..].first_items(protection.cover()), edit rng)
-  expect Set.of(delivered(receive(first + again))).has_all(Set.of(delivered(receive(again))))
-}
-
-fn longest_bursts(bytes: [u8]) -> List<Int> {
-  reports(receive(bytes)).map(report => report.damage.longest_burst)
+  expect Set.of(delivered(hear_afresh(first + again)))
+    .has_all(Set.of(delivered(hear_afresh(again))))
 }
 
 test "one byte dropped from the parity, or added to it, isn't taken for a storm" {
   sent = sample_frames(0, 10, strong)
   var receiver = Receiver.new(0)
-  _ = hear(edit receiver, each(sent[..340] + sent[341..], sent[..240] + [7] + sent[240..]))
+  _ = feed(edit receiver, each(sent[..340] + sent[341..], sent[..240] + [7] + sent[240..]))
   expect receiver.advice() == calm
 }
 
@@ -552,7 +499,7 @@ test "a slip that costs no reading is measured at its own size, and at most a ma
   size = 1 + rng.below(protection.cover())
   at = 14 + rng.below(sent.size - 14 - size)
   (dropped, added) = each((size, 0), (0, size))
-  events = receive(sent[..at] + rng.bytes(added) + sent[at + dropped..])
+  events = hear_afresh(sent[..at] + rng.bytes(added) + sent[at + dropped..])
   report = reports(events).first() else panic("no report")
 
   // A copy of the middle marker that's pushed well past the frame's end looks like a resend.
@@ -638,12 +585,12 @@ test "a burst over any number of like frames has its whole length, up to the lon
   ruin(edit next[..into_next], edit rng)
 
   var receiver = Receiver.new(0)
-  events = hear(edit receiver, rng.bytes(drowned * size) + next)
+  events = feed(edit receiver, rng.bytes(drowned * size) + next)
   expect reports(events).map(report => report.damage.longest_burst)
     == [min(drowned * size, 8188) + into_next]
 
   // It isn't counted again when a later frame leaves no trace.
-  later = hear(edit receiver, sample_frames((drowned + 2) * count, 1, protection))
+  later = feed(edit receiver, sample_frames((drowned + 2) * count, 1, protection))
   expect reports(later).map(report => report.damage.longest_burst) == [0]
 }
 
@@ -659,7 +606,7 @@ fn advice_after_mended_burst(length: Size) -> (Int, Int) {
   var receiver = Receiver.new(0), rng = random.new(1)
   var heard = sample_frames(0, 30, Protection { depth: 32, parity: 20 })
   ruin(edit heard[50..50 + length], edit rng)
-  expect delivered(hear(edit receiver, heard)) == numbers(0, 30)
+  expect delivered(feed(edit receiver, heard)) == numbers(0, 30)
   (Int(receiver.advice().depth), Int(receiver.advice().parity))
 }
 
@@ -683,7 +630,7 @@ test "however many bursts a frame has, the advice covers their bytes at about th
     at += length + 17 + rng.below(30)
   }
 
-  expect delivered(hear(edit receiver, heard)) == numbers(0, 30)
+  expect delivered(feed(edit receiver, heard)) == numbers(0, 30)
   (advised, bytes) = (receiver.advice(), splashes.sum())
   expect 4 * advised.cover() >= min(5 * bytes, 4 * 1024)
   expect Int(advised.depth) * advised.parity <= 3 * bytes + 16
@@ -705,11 +652,11 @@ test "the advice mends the same burst the next time, wherever it falls" (
 
   at = rng.below(400)
   ruin(edit before[at..at + length], edit rng)
-  _ = hear(edit receiver, before)
+  _ = feed(edit receiver, before)
 
   var after = sample_frames(sent, batch, receiver.advice())
   ruin(edit after[rng.below(after.size - length + 1)..][..length], edit rng)
-  expect delivered(hear(edit receiver, after)) == numbers(sent, sent + batch)
+  expect delivered(feed(edit receiver, after)) == numbers(sent, sent + batch)
 }
 
 // Returns a frame that loses one reading. Nearly all its damage is in the parity, where it can't be
@@ -726,17 +673,17 @@ test "after a frame loses a reading, the advice covers more than that frame did"
   seed: u32,
 ) {
   var receiver = Receiver.new(0), rng = random.new(seed)
-  events = hear(edit receiver, beaten_unseen(protection, edit rng))
+  events = feed(edit receiver, beaten_unseen(protection, edit rng))
   expect reports(events).map(report => (report.missing, report.damage.burst_bytes)) == [(1, 20)]
   expect receiver.advice().cover() >= min(protection.cover() + 1, 1024)
 }
 
 test "a lost reading raises the advice for just 32 frames, whatever noise or flushes come between" {
   var receiver = Receiver.new(0), rng = random.new(1)
-  _ = hear(edit receiver, beaten_unseen(strong, edit rng))
+  _ = feed(edit receiver, beaten_unseen(strong, edit rng))
   for number in 3..35 {
     expect receiver.advice() == Protection { depth: 4, parity: 40 }
-    _ = hear(edit receiver, rng.bytes(30) + sample_frames(number, 1, strong))
+    _ = feed(edit receiver, rng.bytes(30) + sample_frames(number, 1, strong))
     receiver.flush(_ => {})
   }
 
@@ -748,7 +695,7 @@ test "a strong protection that mends a small burst isn't taken for beaten" {
   expect receiver.advice() == calm
   var heard = sample_frames(0, 3, strong)
   ruin(edit heard[40..44], edit rng)
-  _ = hear(edit receiver, heard)
+  _ = feed(edit receiver, heard)
   expect receiver.advice() == calm
 }
 
@@ -803,7 +750,7 @@ test "whatever befalls other frames, good ones arrive and each reading is accoun
   var rng = random.new(seed)
   first_number = each(0, rng.below(0xffff_0000))
   sent = transmit(voyage, first_number, edit rng)
-  events = receive(sent.bytes, first_number)
+  events = hear_afresh(sent.bytes, first_number)
   expect accounted(events) == numbers(first_number, sent.next_number)
   expect Set.of(delivered(events)).has_all(Set.of(sent.promised))
 }
@@ -814,11 +761,11 @@ test "the size of the chunks changes nothing" (voyage: Voyage, seed: u32) {
   var receiver = Receiver.new(0), events = List<Event>(), at = 0
   while at < bytes.size {
     chunk = bytes[at..].first_items(rng.below(1 << rng.below(9)))
-    events.append(hear(edit receiver, chunk))
+    events.append(feed(edit receiver, chunk))
     at += chunk.size
   }
 
-  expect events == receive(bytes)
+  expect events == hear_afresh(bytes)
 }
 
 test "in whatever order frames come, the count never goes back and only new readings go missing" (
@@ -830,8 +777,7 @@ test "in whatever order frames come, the count never goes back and only new read
     Sending { count, noise, .. } = sending
     (first, last, ruined) = sending.numbered_from(0)
     (sent, heard) = (numbers(first, last + 1), frame_losing(first, last, ruined))
-    var events = List<Event>()
-    hear_all(edit receiver, hiss(noise) + heard, edit events)
+    events = hear(edit receiver, hiss(noise) + heard)
 
     skipped = numbers(next, max(next, first))
     expect called_missing(events) == skipped + ruined.filter(number => number >= next)
@@ -851,11 +797,7 @@ test "in whatever order frames come, the count never goes back and only new read
   }
 }
 
-fn called_missing(events: [Event]) -> List<Int> {
-  accounted(events.filter(event => event is :missing(_)))
-}
-
-type Tries = List<(FewNumber, FewCount, Slips)> where it.size <= 6
+type Tries = List<(FewNumber, FewCount, Faults)> where it.size <= 6
 
 test "however resends are mangled, a gap is only ever news, and none is silent" (
   start: FewNumber,
@@ -863,13 +805,13 @@ test "however resends are mangled, a gap is only ever news, and none is silent" 
   seed: u32,
 ) {
   var receiver = Receiver.new(u32(start)), events = List<Event>(), rng = random.new(seed)
-  for (first, count, slips) in tries {
-    (heard, flush_at) = slipped(sample_frames(first, count, modest), slips, edit rng)
+  for (first, count, faults) in tries {
+    (heard, flush_at) = mangled(sample_frames(first, count, modest), faults, edit rng)
     if flush_at > 0 {
-      hear_all(edit receiver, heard.first_items(flush_at), edit events)
+      events.append(hear(edit receiver, heard.first_items(flush_at)))
     }
 
-    events.append(hear(edit receiver, heard[min(flush_at, heard.size)..]))
+    events.append(feed(edit receiver, heard[min(flush_at, heard.size)..]))
   }
 
   receiver.flush(event => events.push(event))
@@ -891,13 +833,13 @@ test "however resends are mangled, each number is logged once, written off once 
 ) {
   var receiver = Receiver.with_reach(0, 3 * reach - 2) else panic("the reach is in range")
   var events = List<Event>(), rng = random.new(seed)
-  for (first, count, slips) in tries {
-    (heard, flush_at) = slipped(sample_frames(first, count, modest), slips, edit rng)
+  for (first, count, faults) in tries {
+    (heard, flush_at) = mangled(sample_frames(first, count, modest), faults, edit rng)
     if flush_at > 0 {
-      hear_all(edit receiver, heard.first_items(flush_at), edit events)
+      events.append(hear(edit receiver, heard.first_items(flush_at)))
     }
 
-    events.append(hear(edit receiver, heard[min(flush_at, heard.size)..]))
+    events.append(feed(edit receiver, heard[min(flush_at, heard.size)..]))
   }
 
   receiver.flush(event => events.push(event))
@@ -937,8 +879,8 @@ test "changes of reach at any byte keep the books, and alter nothing else" (
   var changed = Receiver.with_reach(0, 10) else panic("the reach is in range")
   var plain = Receiver.new(0), rng = random.new(seed)
   var events = List<Event>(), plain_events = List<Event>()
-  for (first, count, slips) in tries {
-    (heard, flush_at) = slipped(sample_frames(first, count, modest), slips, edit rng)
+  for (first, count, faults) in tries {
+    (heard, flush_at) = mangled(sample_frames(first, count, modest), faults, edit rng)
     for at, byte in heard {
       if at == flush_at and at > 0 {
         changed.flush(event => events.push(event))
@@ -951,8 +893,8 @@ test "changes of reach at any byte keep the books, and alter nothing else" (
         expect changed.next_number() == plain.next_number() and changed.advice() == plain.advice()
       }
 
-      events.append(hear(edit changed, [byte]))
-      plain_events.append(hear(edit plain, [byte]))
+      events.append(feed(edit changed, [byte]))
+      plain_events.append(feed(edit plain, [byte]))
     }
   }
 

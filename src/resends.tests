@@ -3,45 +3,35 @@
 
 import ./harm { Sending, Sendings, frame_losing }
 import ./ledger { Gap, Mark }
+import ./listening { delivered, feed, hear }
 import ./receiver { Event, Receiver }
 import ./reply { Reply, read_reply }
 import ./samples { calm, calm_frame, sample_batch, sample_reading, sample_reply }
 import ./sender { answer }
 
-// An event, without what these tests leave to src/receiver.tests.
+// What an event says about the books.
 type Told = delivered(Int, Mark) | missing(Gap) | report | written_off(Gap)
 
 fn new_shore(reach: Int, next_number: Int = 0) -> Receiver {
   Receiver.with_reach(u32(next_number), reach) else panic("the reach is in range")
 }
 
-fn note(edit told: List<Told>, event: Event) {
-  match event {
+fn told(events: [Event]) -> List<Told> {
+  events.filter_map(event => match event {
     :reading(delivery) => {
       expect delivery.reading == sample_reading(delivery.number)
-      told.push(:delivered(delivery.number, delivery.mark))
+      Told.delivered(delivery.number, delivery.mark)
     }
-    :missing(gap) => told.push(:missing(gap))
-    :frame(_) => told.push(:report)
-    :noise(_) => {}
-    :written_off(gap) => told.push(:written_off(gap))
-  }
+    :missing(gap) => Told.missing(gap)
+    :frame(_) => Told.report
+    :noise(_) => none
+    :written_off(gap) => Told.written_off(gap)
+  })
 }
 
-fn feed(edit shore: Receiver, bytes: [u8]) -> List<Told> {
-  var told = List<Told>()
-  shore.feed(bytes, event => note(edit told, event))
-  told
-}
-
-fn feed_and_flush(edit shore: Receiver, bytes: [u8]) -> List<Told> {
-  var told = feed(edit shore, bytes)
-  shore.flush(event => note(edit told, event))
-  told
-}
-
-fn hear(edit shore: Receiver, first: Int, last: Int) -> List<Told> {
-  feed_and_flush(edit shore, calm_frame(first, last))
+// Has the shore hear a run of readings, in one unharmed frame.
+fn send_run(edit shore: Receiver, first: Int, last: Int) -> List<Told> {
+  told(hear(edit shore, calm_frame(first, last)))
 }
 
 fn run(first: Int, last: Int) -> Gap {
@@ -62,9 +52,11 @@ fn reply_in(shore: Receiver, budget: Size) -> (Size, Reply) {
 
 fn shore_of_case_1() -> Receiver {
   var shore = new_shore(100)
-  expect hear(edit shore, 0, 5) == marked(:new, 0, 5) + [:report]
-  expect hear(edit shore, 12, 17) == [Told.missing(run(6, 11))] + marked(:new, 12, 17) + [:report]
-  expect hear(edit shore, 24, 29) == [Told.missing(run(18, 23))] + marked(:new, 24, 29) + [:report]
+  expect send_run(edit shore, 0, 5) == marked(:new, 0, 5) + [:report]
+  expect send_run(edit shore, 12, 17)
+    == [Told.missing(run(6, 11))] + marked(:new, 12, 17) + [:report]
+  expect send_run(edit shore, 24, 29)
+    == [Told.missing(run(18, 23))] + marked(:new, 24, 29) + [:report]
   shore
 }
 
@@ -81,11 +73,11 @@ test "case 1: what's missing is owed, and a reply asks for as much of it as fits
 
 test "case 2: each delivery is new, recovered or a repeat" {
   var shore = shore_of_case_1()
-  expect hear(edit shore, 4, 8) == marked(:repeat, 4, 5) + marked(:recovered, 6, 8) + [:report]
-  expect hear(edit shore, 4, 8) == marked(:repeat, 4, 8) + [:report]
-  expect hear(edit shore, 22, 31)
+  expect send_run(edit shore, 4, 8) == marked(:repeat, 4, 5) + marked(:recovered, 6, 8) + [:report]
+  expect send_run(edit shore, 4, 8) == marked(:repeat, 4, 8) + [:report]
+  expect send_run(edit shore, 22, 31)
     == marked(:recovered, 22, 23) + marked(:repeat, 24, 29) + marked(:new, 30, 31) + [:report]
-  expect feed_and_flush(edit shore, frame_losing(9, 11, [10]))
+  expect told(hear(edit shore, frame_losing(9, 11, [10])))
     == [:delivered(9, :recovered), :delivered(11, :recovered), :report]
   expect shore.owed() == 5
   expect shore.advice() != calm
@@ -94,12 +86,12 @@ test "case 2: each delivery is new, recovered or a repeat" {
 
 test "case 3: what's out of reach is written off" {
   var shore = new_shore(10)
-  _ = hear(edit shore, 0, 1)
-  expect hear(edit shore, 6, 7).ends_with([:report])
-  expect hear(edit shore, 12, 13).ends_with([:report, :written_off(run(2, 3))])
+  _ = send_run(edit shore, 0, 1)
+  expect send_run(edit shore, 6, 7).ends_with([:report])
+  expect send_run(edit shore, 12, 13).ends_with([:report, :written_off(run(2, 3))])
   expect shore.owed() == 6
-  expect hear(edit shore, 3, 4) == [:delivered(3, :repeat), :delivered(4, :recovered), :report]
-  expect hear(edit shore, 4_000_000_000, 4_000_000_000) == [
+  expect send_run(edit shore, 3, 4) == [:delivered(3, :repeat), :delivered(4, :recovered), :report]
+  expect send_run(edit shore, 4_000_000_000, 4_000_000_000) == [
     :missing(run(14, 3_999_999_999)),
     :delivered(4_000_000_000, :new),
     :report,
@@ -121,42 +113,43 @@ test "case 3: a reach is from 1 to 10,000" {
 test "case 4: only a shore with a reach is owed anything" {
   var shore = new_shore(100), plain = Receiver.new(0)
   for number in 0..=80 by 2 {
-    expect hear(edit shore, number, number) == hear(edit plain, number, number)
+    expect send_run(edit shore, number, number) == send_run(edit plain, number, number)
   }
 
   expect shore.owed() == 40 and plain.owed() == 0
   odd = List.filled_by(32, index => run(2 * index + 1, 2 * index + 1))
   expect reply_in(shore, 1000) == (144, sample_reply(calm, 81, odd))
   expect reply_in(plain, 1000) == (16, sample_reply(calm, 81, []))
-  expect hear(edit plain, 1, 1) == [:delivered(1, :repeat), :report]
+  expect send_run(edit plain, 1, 1) == [:delivered(1, :repeat), :report]
 }
 
 test "a gap isn't owed until the frame after it is reported" {
   var shore = new_shore(100)
   bytes = calm_frame(6, 11)
-  expect feed(edit shore, bytes[..14]) == [:missing(run(0, 5))] and shore.owed() == 0
+  expect told(feed(edit shore, bytes[..14])) == [:missing(run(0, 5))] and shore.owed() == 0
   expect reply_in(shore, 64) == (16, sample_reply(calm, 0, []))
-  expect feed(edit shore, bytes[14..]) == marked(:new, 6, 11) + [:report] and shore.owed() == 6
+  expect told(feed(edit shore, bytes[14..])) == marked(:new, 6, 11) + [:report]
+    and shore.owed() == 6
 }
 
 test "a reading that comes after an early flush is recovered, unless it was written off" {
   var shore = new_shore(2)
   bytes = calm_frame(0, 4)
-  expect feed_and_flush(edit shore, bytes[..34]).ends_with([:report, :written_off(run(1, 2))])
-  expect feed(edit shore, bytes[34..]) == marked(:repeat, 1, 2) + marked(:recovered, 3, 4)
+  expect told(hear(edit shore, bytes[..34])).ends_with([:report, :written_off(run(1, 2))])
+  expect told(feed(edit shore, bytes[34..])) == marked(:repeat, 1, 2) + marked(:recovered, 3, 4)
   expect shore.owed() == 0
 }
 
 test "a frame recovers a reading that it also puts out of reach" {
   var shore = new_shore(3)
-  _ = hear(edit shore, 1, 1)
-  expect hear(edit shore, 0, 9)
+  _ = send_run(edit shore, 1, 1)
+  expect send_run(edit shore, 0, 9)
     == marked(:recovered, 0, 0) + marked(:repeat, 1, 1) + marked(:new, 2, 9) + [:report]
 }
 
 test "a restarted shore is owed nothing" {
   var shore = new_shore(100, shore_of_case_1().next_number())
-  expect shore.owed() == 0 and hear(edit shore, 6, 11) == marked(:repeat, 6, 11) + [:report]
+  expect shore.owed() == 0 and send_run(edit shore, 6, 11) == marked(:repeat, 6, 11) + [:report]
 }
 
 // This is how README.md says to do it.
@@ -167,30 +160,30 @@ test "a buoy that lost its count takes up the shore's, and its readings are new"
   expect answer(held, 0, 0, asked, calm, edit air) fails :lost_count(30)
 
   answered = answer(held, 30, 0, asked, calm, edit air)
-  expect feed_and_flush(edit shore, air[..answered.bytes]) == marked(:new, 30, 35) + [:report]
+  expect told(hear(edit shore, air[..answered.bytes])) == marked(:new, 30, 35) + [:report]
   expect shore.owed() == 12
 }
 
 // Returns what the change reported, or none if it was refused.
-fn change_reach(edit shore: Receiver, reach: Int) -> List<Told>? {
-  var told = List<Told>()
-  if shore.set_reach(reach, event => note(edit told, event)) { return told }
+fn change_reach(edit shore: Receiver, reach: Int) -> List<Event>? {
+  var events = List<Event>()
+  if shore.set_reach(reach, event => events.push(event)) { return events }
 
-  expect told.is_empty()
+  expect events.is_empty()
   none
 }
 
 // Returns the runs that an accepted change wrote off, which is all that it may report.
 fn written_off_by(edit shore: Receiver, reach: Int) -> List<Gap> {
-  told = change_reach(edit shore, reach) else panic("the change was refused")
-  told.map(event => if event is :written_off(gap) { gap } else { panic("it told of {event}") })
+  events = change_reach(edit shore, reach) else panic("the change was refused")
+  events.map(event => if event is :written_off(gap) { gap } else { panic("it told of {event}") })
 }
 
 test "new reach, case 1: a shorter one writes off at once, and the reply and marks follow" {
   var shore = shore_of_case_1()
   expect written_off_by(edit shore, 10) == [run(6, 11), run(18, 19)] and shore.owed() == 4
   expect reply_in(shore, 64) == (20, sample_reply(calm, 30, [run(20, 23)]))
-  expect hear(edit shore, 18, 21)
+  expect send_run(edit shore, 18, 21)
     == marked(:repeat, 18, 19) + marked(:recovered, 20, 21) + [:report]
 }
 
@@ -203,14 +196,16 @@ test "new reach, case 2: just what's below the next number less the reach is wri
 
 test "new reach, case 3: later frames write off by a longer one" {
   var shore = new_shore(10)
-  _ = hear(edit shore, 0, 1)
-  _ = hear(edit shore, 6, 7)
+  _ = send_run(edit shore, 0, 1)
+  _ = send_run(edit shore, 6, 7)
   expect shore.owed() == 4
   expect written_off_by(edit shore, 100).is_empty() and shore.owed() == 4
-  expect hear(edit shore, 12, 13) == [Told.missing(run(8, 11))] + marked(:new, 12, 13) + [:report]
-  expect hear(edit shore, 100, 100) == [:missing(run(14, 99)), :delivered(100, :new), :report]
+  expect send_run(edit shore, 12, 13)
+    == [Told.missing(run(8, 11))] + marked(:new, 12, 13) + [:report]
+  expect send_run(edit shore, 100, 100) == [:missing(run(14, 99)), :delivered(100, :new), :report]
   expect shore.owed() == 94
-  expect hear(edit shore, 101, 103) == marked(:new, 101, 103) + [:report, :written_off(run(2, 3))]
+  expect send_run(edit shore, 101, 103)
+    == marked(:new, 101, 103) + [:report, :written_off(run(2, 3))]
   expect shore.owed() == 92
 }
 
@@ -226,40 +221,40 @@ test "new reach, case 4: one out of range is refused, and the same one does noth
 
 test "new reach, case 4: a shore that was started with no reach refuses any" {
   var plain = Receiver.new(0)
-  for first in [0, 12, 24] { _ = hear(edit plain, first, first + 5) }
+  for first in [0, 12, 24] { _ = send_run(edit plain, first, first + 5) }
   expect change_reach(edit plain, each(100, 0)) is none and plain.owed() == 0
-  expect hear(edit plain, 36, 36).ends_with([:report]) and plain.owed() == 0
+  expect send_run(edit plain, 36, 36).ends_with([:report]) and plain.owed() == 0
 }
 
 test "new reach, case 5: a frame that's half heard carries on under it" {
   var shore = new_shore(100)
-  _ = hear(edit shore, 0, 5)
-  _ = hear(edit shore, 12, 17)
+  _ = send_run(edit shore, 0, 5)
+  _ = send_run(edit shore, 12, 17)
   bytes = calm_frame(24, 29)
-  expect feed(edit shore, bytes[..50]) == [:missing(run(18, 23))]
+  expect told(feed(edit shore, bytes[..50])) == [:missing(run(18, 23))]
   expect written_off_by(edit shore, 8) == [run(6, 9)] and shore.owed() == 2
-  expect feed(edit shore, bytes[50..])
+  expect told(feed(edit shore, bytes[50..]))
     == marked(:new, 24, 29) + [:report, :written_off(run(10, 11)), :written_off(run(18, 21))]
   expect shore.owed() == 2
 }
 
 test "new reach, case 6: from the shortest to the longest, at large numbers" {
   var shore = new_shore(10, 4_000_000_000)
-  _ = hear(edit shore, 4_000_000_000, 4_000_000_000)
+  _ = send_run(edit shore, 4_000_000_000, 4_000_000_000)
   expect written_off_by(edit shore, 10_000).is_empty() and shore.owed() == 0
-  _ = hear(edit shore, 4_000_010_000, 4_000_010_000)
+  _ = send_run(edit shore, 4_000_010_000, 4_000_010_000)
   expect shore.owed() == 9_999
   expect written_off_by(edit shore, 1) == [run(4_000_000_001, 4_000_009_999)] and shore.owed() == 0
 }
 
 test "a longer reach doesn't bring back what a frame wrote off" {
   var shore = new_shore(10)
-  _ = hear(edit shore, 0, 1)
-  _ = hear(edit shore, 6, 7)
-  expect hear(edit shore, 12, 13).ends_with([:written_off(run(2, 3))])
+  _ = send_run(edit shore, 0, 1)
+  _ = send_run(edit shore, 6, 7)
+  expect send_run(edit shore, 12, 13).ends_with([:written_off(run(2, 3))])
   expect written_off_by(edit shore, 100).is_empty() and shore.owed() == 6
   expect reply_in(shore, 64) == (24, sample_reply(calm, 14, [run(4, 5), run(8, 11)]))
-  expect hear(edit shore, 3, 4) == [:delivered(3, :repeat), :delivered(4, :recovered), :report]
+  expect send_run(edit shore, 3, 4) == [:delivered(3, :repeat), :delivered(4, :recovered), :report]
 }
 
 test "what one change wrote off isn't written off again after others" {
@@ -272,18 +267,18 @@ test "what one change wrote off isn't written off again after others" {
 test "a change can write off readings that a half-heard resend is bringing" {
   var shore = shore_of_case_1()
   bytes = calm_frame(6, 11)
-  expect feed(edit shore, bytes[..100]).is_empty()
+  expect told(feed(edit shore, bytes[..100])).is_empty()
   expect written_off_by(edit shore, 22) == [run(6, 7)]
-  expect feed(edit shore, bytes[100..])
+  expect told(feed(edit shore, bytes[100..]))
     == marked(:repeat, 6, 7) + marked(:recovered, 8, 11) + [:report]
 }
 
 // A slow, plain shore, written from the ticket's words. `owed` is in order.
 data Model { reach: Int, next: Int, owed: List<Int> = [] }
 
-fn Model.hear(edit self, first: Int, last: Int, lost: [Int]) -> List<Told> {
-  var told = List<Told>()
-  if first > @next { told.push(:missing(run(@next, first - 1))) }
+fn Model.take_frame(edit self, first: Int, last: Int, lost: [Int]) -> List<Told> {
+  var expected = List<Told>()
+  if first > @next { expected.push(:missing(run(@next, first - 1))) }
   for number in @next..first { @owed.push(number) }
 
   for number in first..=last {
@@ -296,18 +291,18 @@ fn Model.hear(edit self, first: Int, last: Int, lost: [Int]) -> List<Told> {
         :repeat
       }
 
-      told.push(:delivered(number, mark))
+      expected.push(:delivered(number, mark))
       @owed.retain(other => other != number)
     } else if number >= @next {
-      told.push(:missing(run(number, number)))
+      expected.push(:missing(run(number, number)))
       @owed.push(number)
     }
   }
 
-  told.push(:report)
+  expected.push(:report)
   @next = max(@next, last + 1)
-  for gap in @write_off() { told.push(:written_off(gap)) }
-  told
+  for gap in @write_off() { expected.push(:written_off(gap)) }
+  expected
 }
 
 fn Model.set_reach(edit self, reach: Int) -> List<Gap> {
@@ -339,8 +334,8 @@ test "in whatever order frames come, the shore agrees with the model" (
   var shore = new_shore(reach, base + 5), model = Model { reach, next: base + 5 }
   for sending in sendings {
     (first, last, lost) = sending.numbered_from(base)
-    expect feed_and_flush(edit shore, frame_losing(first, last, lost))
-      == model.hear(first, last, lost)
+    expect told(hear(edit shore, frame_losing(first, last, lost)))
+      == model.take_frame(first, last, lost)
     expect shore.owed() == model.owed.size
 
     asked = copy runs_of(model.owed).first_items(sending.offset / 4)
@@ -363,8 +358,8 @@ test "however the reach is changed between frames, the shore agrees with the mod
     match step {
       :send(sending) => {
         (first, last, lost) = sending.numbered_from(base)
-        expect feed_and_flush(edit shore, frame_losing(first, last, lost))
-          == model.hear(first, last, lost)
+        expect told(hear(edit shore, frame_losing(first, last, lost)))
+          == model.take_frame(first, last, lost)
       }
       :change(other) => expect written_off_by(edit shore, other) == model.set_reach(other)
       :change_to_longest => expect written_off_by(edit shore, 10_000) == model.set_reach(10_000)
@@ -385,8 +380,8 @@ test "a changed shore is owed the same as one that was started with the shorter 
   var changed = new_shore(first_reach), started = new_shore(min(first_reach, new_reach))
   for sending in sendings {
     (first, last, lost) = sending.numbered_from(0)
-    _ = feed_and_flush(edit changed, frame_losing(first, last, lost))
-    _ = feed_and_flush(edit started, frame_losing(first, last, lost))
+    _ = hear(edit changed, frame_losing(first, last, lost))
+    _ = hear(edit started, frame_losing(first, last, lost))
   }
 
   _ = written_off_by(edit changed, new_reach)

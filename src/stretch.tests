@@ -2,11 +2,11 @@ import random
 import ./harm { ruin }
 import ./samples { sample_frame, sample_layout }
 
-type Slip = Int where -12 <= it <= 12
+type Offset = Int where -12 <= it <= 12
 
 test "a stretch of parity rebuilds a record wherever it is, and one with a wrong byte doesn't" (
   protection: Protection,
-  slip: Slip,
+  offset: Offset,
   seed: u32,
 ) {
   var rng = random.new(seed)
@@ -21,11 +21,11 @@ test "a stretch of parity rebuilds a record wherever it is, and one with a wrong
   room = Size.of(depth * protection.parity - size) else return
   at = layout.marker_at(:middle) + 14 + depth * rng.below(room / depth + 1)
   var view = rng.bytes(sent.size), mended = copy heard
-  view[at + slip..][..size].copy_from(sent[at..at + size])
+  view[at + offset..][..size].copy_from(sent[at..at + size])
   mend(layout, edit mended, view)
   expect mended == sent[..layout.marker_at(:middle)] + heard[layout.marker_at(:middle)..]
 
-  view[at + slip + size / 2] ^= 1
+  view[at + offset + size / 2] ^= 1
   mended = copy heard
   mend(layout, edit mended, view)
   expect mended == heard
