@@ -1,5 +1,4 @@
-// What the shore makes of a radio that garbles, drops and adds bytes. The numbered cases are the
-// owner's.
+// What the shore makes of a radio that garbles, drops and adds bytes.
 
 import random
 import ./damage { Damage }
@@ -38,7 +37,7 @@ fn usual_readings(first: Int, last: Int) -> List<Reading> {
   List.filled_by(last + 1 - first, index => usual_reading(first + index))
 }
 
-test "case 3: a covered burst costs nothing if its first bytes are dropped and the rest garbled" {
+test "a covered burst costs nothing if its first bytes are dropped and the rest garbled" {
   sent = usual_frame(0, 5)
   for length in 2..=8 {
     for at in 0..=sent.size - length {
@@ -51,7 +50,7 @@ test "case 3: a covered burst costs nothing if its first bytes are dropped and t
   }
 }
 
-test "case 4: nor does one that's as long as the cover, and takes the middle marker" {
+test "a mixed burst that's as long as the cover, and takes the middle marker, costs nothing" {
   sent = usual_frame(0, 5, Protection { depth: 8, parity: 10 })
   events = hear_afresh(sent[..123] + inverted(sent[133..163]) + sent[163..])
   expect readings(events) == usual_readings(0, 5) and not has_gap(events)
@@ -136,7 +135,7 @@ test "a covered hole is mended where it brings a copy of the middle marker into 
   }
 }
 
-test "case 5: a wave that drowned a frame counts even if a resend follows it" {
+test "a wave that drowned a frame counts even if a resend follows it" {
   var shore = Receiver.new(0)
   _ = hear(edit shore, usual_frame(0, 5))
   _ = hear(edit shore, hiss(178) + usual_frame(2, 2))
@@ -199,7 +198,7 @@ fn repeats(events: [Event]) -> List<Int> {
   })
 }
 
-test "case 6: a frame that's heard again without its first byte is reported again" {
+test "a frame that's heard again without its first byte is reported again" {
   var shore = Receiver.new(0)
   _ = hear(edit shore, usual_frame(0, 5))
   events = hear(edit shore, usual_frame(0, 5)[1..])
@@ -208,7 +207,7 @@ test "case 6: a frame that's heard again without its first byte is reported agai
   expect report.intact == 6 and report.damage.ruined_bytes == 1
 }
 
-test "case 6: and without its first 100, its damage reaches the advice" {
+test "the damage of a second hearing that lacks its first 100 bytes reaches the advice" {
   var shore = Receiver.new(0)
   _ = hear(edit shore, usual_frame(0, 5))
   events = hear(edit shore, usual_frame(0, 5)[100..])
@@ -218,7 +217,7 @@ test "case 6: and without its first 100, its damage reaches the advice" {
   expect shore.advice() == Protection { depth: 15, parity: 20 }
 }
 
-test "case 7: a frame's length of added bytes can get it reported twice" {
+test "a frame's length of added bytes can get it reported twice" {
   sent = usual_frame(0, 5)
   events = hear_afresh(sent[..150] + hiss(200) + sent[150..])
   expect readings(events) == usual_readings(0, 5) and not has_gap(events)
@@ -261,7 +260,7 @@ test "once its last marker has come, any later one begins a hearing that has jus
   }
 }
 
-test "case 1: the bytes between two slips aren't ruined" {
+test "the bytes between two slips aren't ruined" {
   sent = usual_frame(0, 5, most)
   (dropped, added) = each((1, 0), (0, 1))
   var shore = Receiver.new(0)
@@ -337,14 +336,14 @@ fn repeats_itself(sent: [u8]) -> Bool {
   false
 }
 
-test "nor are the few bytes between two drops that make one burst" {
+test "the few bytes between two drops that make one burst aren't ruined" {
   sent = usual_frame(0, 5, most)
   between = each(4..=20)
   report = only_report(hear_afresh(sent[..500] + sent[501..501 + between] + sent[502 + between..]))
   expect report.damage.ruined_bytes == 2
 }
 
-test "nor those between a drop and an added byte that leave the frame its length" {
+test "the bytes between a drop and an added byte aren't ruined, though the frame keeps its length" {
   sent = usual_frame(0, 5, most)
   added_at = each(520, 1500)
   heard = sent[..500] + sent[501..added_at] + hiss(1) + sent[added_at..]
@@ -426,7 +425,7 @@ fn lone_frame(reading: Reading, protection: Protection) -> List<u8> {
   frame_of(Layout { first_number: 0, count: 1, protection }, [reading])
 }
 
-test "case 8: a wrong byte in each of the first two markers is just two wrong bytes" {
+test "a wrong byte in each of the first two markers is just two wrong bytes" {
   var shore = Receiver.new(0)
   var heard = lone_frame(early_reading, Protection { depth: 32, parity: 24 })
   for at in [0, 34] { heard[at] = ~heard[at] }
@@ -437,7 +436,7 @@ test "case 8: a wrong byte in each of the first two markers is just two wrong by
   expect shore.advice() == calm
 }
 
-test "case 8: a burst over both of them has its own length" {
+test "a burst over the first two markers has its own length" {
   var shore = Receiver.new(0)
   sent = lone_frame(early_reading, Protection { depth: 32, parity: 24 })
   events = hear(edit shore, inverted(sent[..48]) + sent[48..])
@@ -446,7 +445,7 @@ test "case 8: a burst over both of them has its own length" {
   expect report.damage.longest_burst == 48 and shore.advice() == Protection { depth: 6, parity: 20 }
 }
 
-test "case 8: and so has one over a reading of all zeros" {
+test "a burst over a reading of all zeros has its own length" {
   sent = lone_frame(all_zeros, Protection { depth: 21, parity: 49 })
   events = hear_afresh(inverted(sent[..246]) + sent[246..])
   expect noises(events).sum() == 0 and only_report(events).damage.longest_burst == 246
@@ -523,7 +522,7 @@ test "a frame that keeps its length, its last marker and its readings has its ex
       .count(is_same => is_same)
 }
 
-test "so has one whose start was taken for the rest of a frame that was cut short" {
+test "a frame has its exact damage if its start was taken for the rest of one that was cut short" {
   var heard = lone_frame(early_reading, Protection { depth: 32, parity: 24 })
   for at in [0, 34] { heard[at] = ~heard[at] }
   events = hear_afresh(usual_frame(0, each(5, 40))[..14] + heard)
@@ -547,7 +546,7 @@ test "a frame that's found by a copy of its middle marker may also have slipped"
     and only_report(events).damage.burst_bytes == 2 + (830 - heard.size)
 }
 
-test "one that's found by its head began there, even if a hole brings a copy into line" {
+test "a frame that's found by its head began there, even if a hole brings a copy into line" {
   sent = lone_frame(early_reading, Protection { depth: 32, parity: 24 })
   events = hear_afresh(sent[..576] + sent[..34] + sent[610..])
   expect reports(events).map(report => report.damage.longest_burst) == [254, 576]

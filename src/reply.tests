@@ -2,7 +2,7 @@ import random
 import ./harm { ruin }
 import ./samples { calm, sample_frames, sample_reply, sample_runs, written }
 
-// The reply of the owner's case 1.
+// Returns a reply that asks for 6-11 and 18-23.
 fn two_runs() -> List<u8> {
   runs = [Gap { first_number: 6, count: 6 }, Gap { first_number: 18, count: 6 }]
   written(sample_reply(calm, 30, runs))
@@ -22,7 +22,7 @@ test "a reply is read back exactly, but not after a burst" (
   expect read_reply(bytes) is none
 }
 
-test "case 5: a reply with any one byte changed is refused" {
+test "a reply with any one byte changed is refused" {
   expect two_runs().size == 24 and read_reply(two_runs()) is not none
   for at in 0..24 {
     for change in 1..=255 {
@@ -33,7 +33,7 @@ test "case 5: a reply with any one byte changed is refused" {
   }
 }
 
-test "case 5: a reply that's cut short or has a byte added is refused" {
+test "a reply that's cut short or has a byte added is refused" {
   bytes = two_runs()
   for size in 0..24 {
     expect read_reply(bytes[..size]) is none and read_reply(bytes.last_items(size)) is none
@@ -44,7 +44,7 @@ test "case 5: a reply that's cut short or has a byte added is refused" {
   }
 }
 
-test "case 5: a frame or a stuck radio isn't a reply" {
+test "a frame or a stuck radio isn't a reply" {
   expect read_reply(sample_frames(0, each(1, 6), calm)) is none
   expect read_reply(List.filled(24, each(u8(0), 0xff))) is none
 }

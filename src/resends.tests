@@ -1,5 +1,4 @@
-// Follows missing readings from the shore's books to the buoy and back. The numbered cases are the
-// owner's.
+// Follows missing readings from the shore's books to the buoy and back.
 
 import ./harm { Sending, Sendings, frame_losing }
 import ./ledger { Gap, Mark }
@@ -50,7 +49,8 @@ fn reply_in(shore: Receiver, budget: Size) -> (Size, Reply) {
   (size, read_reply(out[..size]) else panic("the reply was refused"))
 }
 
-fn shore_of_case_1() -> Receiver {
+// Returns a shore that has heard up to 29, and is owed 6-11 and 18-23.
+fn shore_with_two_gaps() -> Receiver {
   var shore = new_shore(100)
   expect send_run(edit shore, 0, 5) == marked(:new, 0, 5) + [:report]
   expect send_run(edit shore, 12, 17)
@@ -60,8 +60,8 @@ fn shore_of_case_1() -> Receiver {
   shore
 }
 
-test "case 1: what's missing is owed, and a reply asks for as much of it as fits" {
-  shore = shore_of_case_1()
+test "what's missing is owed, and a reply asks for as much of it as fits" {
+  shore = shore_with_two_gaps()
   expect shore.owed() == 12
   expect reply_in(shore, 64) == (24, sample_reply(calm, 30, [run(6, 11), run(18, 23)]))
   expect reply_in(shore, 23) == (20, sample_reply(calm, 30, [run(6, 11)]))
@@ -71,8 +71,8 @@ test "case 1: what's missing is owed, and a reply asks for as much of it as fits
   expect shore.write_reply(edit out) is none and out == [u8(0xaa); 15]
 }
 
-test "case 2: each delivery is new, recovered or a repeat" {
-  var shore = shore_of_case_1()
+test "each delivery is new, recovered or a repeat" {
+  var shore = shore_with_two_gaps()
   expect send_run(edit shore, 4, 8) == marked(:repeat, 4, 5) + marked(:recovered, 6, 8) + [:report]
   expect send_run(edit shore, 4, 8) == marked(:repeat, 4, 8) + [:report]
   expect send_run(edit shore, 22, 31)
@@ -84,7 +84,7 @@ test "case 2: each delivery is new, recovered or a repeat" {
   expect reply_in(shore, 64) == (24, sample_reply(shore.advice(), 32, [run(10, 10), run(18, 21)]))
 }
 
-test "case 3: what's out of reach is written off" {
+test "what's out of reach is written off" {
   var shore = new_shore(10)
   _ = send_run(edit shore, 0, 1)
   expect send_run(edit shore, 6, 7).ends_with([:report])
@@ -105,12 +105,12 @@ test "case 3: what's out of reach is written off" {
     == (20, sample_reply(calm, 4_000_000_001, [run(3_999_999_991, 3_999_999_999)]))
 }
 
-test "case 3: a reach is from 1 to 10,000" {
+test "a reach is from 1 to 10,000" {
   expect Receiver.with_reach(0, each(-1, 0, 10_001, 65_537)) is none
   expect Receiver.with_reach(0, each(1, 10_000)) is not none
 }
 
-test "case 4: only a shore with a reach is owed anything" {
+test "only a shore with a reach is owed anything" {
   var shore = new_shore(100), plain = Receiver.new(0)
   for number in 0..=80 by 2 {
     expect send_run(edit shore, number, number) == send_run(edit plain, number, number)
@@ -148,13 +148,13 @@ test "a frame recovers a reading that it also puts out of reach" {
 }
 
 test "a restarted shore is owed nothing" {
-  var shore = new_shore(100, shore_of_case_1().next_number())
+  var shore = new_shore(100, shore_with_two_gaps().next_number())
   expect shore.owed() == 0 and send_run(edit shore, 6, 11) == marked(:repeat, 6, 11) + [:report]
 }
 
 // This is how README.md says to do it.
 test "a buoy that lost its count takes up the shore's, and its readings are new" {
-  var shore = shore_of_case_1(), air = [u8(0); 534]
+  var shore = shore_with_two_gaps(), air = [u8(0); 534]
   (_, asked) = reply_in(shore, 64)
   held = sample_batch(30, 6)
   expect answer(held, 0, 0, asked, calm, edit air) fails :lost_count(30)
@@ -179,22 +179,22 @@ fn written_off_by(edit shore: Receiver, reach: Int) -> List<Gap> {
   events.map(event => if event is :written_off(gap) { gap } else { panic("it told of {event}") })
 }
 
-test "new reach, case 1: a shorter one writes off at once, and the reply and marks follow" {
-  var shore = shore_of_case_1()
+test "a shorter reach writes off at once, and the reply and marks follow" {
+  var shore = shore_with_two_gaps()
   expect written_off_by(edit shore, 10) == [run(6, 11), run(18, 19)] and shore.owed() == 4
   expect reply_in(shore, 64) == (20, sample_reply(calm, 30, [run(20, 23)]))
   expect send_run(edit shore, 18, 21)
     == marked(:repeat, 18, 19) + marked(:recovered, 20, 21) + [:report]
 }
 
-test "new reach, case 2: just what's below the next number less the reach is written off" {
-  var shore = shore_of_case_1()
+test "a change writes off just what's below the next number less the new reach" {
+  var shore = shore_with_two_gaps()
   expect written_off_by(edit shore, 24).is_empty() and shore.owed() == 12
   expect written_off_by(edit shore, 23) == [run(6, 6)] and shore.owed() == 11
   expect written_off_by(edit shore, 1) == [run(7, 11), run(18, 23)] and shore.owed() == 0
 }
 
-test "new reach, case 3: later frames write off by a longer one" {
+test "later frames write off by a longer reach" {
   var shore = new_shore(10)
   _ = send_run(edit shore, 0, 1)
   _ = send_run(edit shore, 6, 7)
@@ -209,8 +209,8 @@ test "new reach, case 3: later frames write off by a longer one" {
   expect shore.owed() == 92
 }
 
-test "new reach, case 4: one out of range is refused, and the same one does nothing" {
-  var shore = shore_of_case_1()
+test "a reach that's out of range is refused, and the same one does nothing" {
+  var shore = shore_with_two_gaps()
   for reach in [0, -1, 10_001, 65_537, 0x1_0000_0001, Int.min_value(), Int.max_value()] {
     expect change_reach(edit shore, reach) is none
   }
@@ -219,14 +219,14 @@ test "new reach, case 4: one out of range is refused, and the same one does noth
   expect reply_in(shore, 64) == (24, sample_reply(calm, 30, [run(6, 11), run(18, 23)]))
 }
 
-test "new reach, case 4: a shore that was started with no reach refuses any" {
+test "a shore that was started with no reach refuses any" {
   var plain = Receiver.new(0)
   for first in [0, 12, 24] { _ = send_run(edit plain, first, first + 5) }
   expect change_reach(edit plain, each(100, 0)) is none and plain.owed() == 0
   expect send_run(edit plain, 36, 36).ends_with([:report]) and plain.owed() == 0
 }
 
-test "new reach, case 5: a frame that's half heard carries on under it" {
+test "a frame that's half heard carries on under a new reach" {
   var shore = new_shore(100)
   _ = send_run(edit shore, 0, 5)
   _ = send_run(edit shore, 12, 17)
@@ -238,7 +238,7 @@ test "new reach, case 5: a frame that's half heard carries on under it" {
   expect shore.owed() == 2
 }
 
-test "new reach, case 6: from the shortest to the longest, at large numbers" {
+test "the reach can go to the longest and the shortest, at large numbers" {
   var shore = new_shore(10, 4_000_000_000)
   _ = send_run(edit shore, 4_000_000_000, 4_000_000_000)
   expect written_off_by(edit shore, 10_000).is_empty() and shore.owed() == 0
@@ -258,14 +258,14 @@ test "a longer reach doesn't bring back what a frame wrote off" {
 }
 
 test "what one change wrote off isn't written off again after others" {
-  var shore = shore_of_case_1()
+  var shore = shore_with_two_gaps()
   expect written_off_by(edit shore, 10) == [run(6, 11), run(18, 19)]
   expect written_off_by(edit shore, 100).is_empty() and shore.owed() == 4
   expect written_off_by(edit shore, 1) == [run(20, 23)]
 }
 
 test "a change can write off readings that a half-heard resend is bringing" {
-  var shore = shore_of_case_1()
+  var shore = shore_with_two_gaps()
   bytes = calm_frame(6, 11)
   expect told(feed(edit shore, bytes[..100])).is_empty()
   expect written_off_by(edit shore, 22) == [run(6, 7)]
@@ -273,7 +273,7 @@ test "a change can write off readings that a half-heard resend is bringing" {
     == marked(:repeat, 6, 7) + marked(:recovered, 8, 11) + [:report]
 }
 
-// A slow, plain shore, written from the ticket's words. `owed` is in order.
+// A slow, plain shore, written from the rules in README.md. `owed` is in order.
 data Model { reach: Int, next: Int, owed: List<Int> = [] }
 
 fn Model.take_frame(edit self, first: Int, last: Int, lost: [Int]) -> List<Told> {

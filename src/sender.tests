@@ -72,9 +72,9 @@ test "the whole batch is packed with what can be afforded" (
   expect pack(sample_batch(0, count), 0, protection, edit out).readings == count
 }
 
-// Answers the reply of the owner's case 1, which asks for 6-11 and 18-23. Returns the new readings,
-// the resent ones and the frames.
-fn answer_case_1(first: Int, last: Int, sent: u32, budget: Size) -> (Size, Size, List<u8>) {
+// Answers a reply that asks for 6-11 and 18-23. Returns the new readings, the resent ones and the
+// frames.
+fn answer_two_runs(first: Int, last: Int, sent: u32, budget: Size) -> (Size, Size, List<u8>) {
   runs = [Gap { first_number: 6, count: 6 }, Gap { first_number: 18, count: 6 }]
   held = sample_batch(first, last + 1 - first)
   var out = List.filled(budget, u8(0xaa))
@@ -100,32 +100,32 @@ fn calm_frames(runs: [(Int, Int)], size: Size) -> List<u8> {
   frames
 }
 
-test "case 6: new readings go first, and resends take the rest of the budget" {
-  expect answer_case_1(0, 35, 30, 534) == (6, 12, calm_frames([(30, 35), (6, 11), (18, 23)], 534))
-  expect answer_case_1(0, 35, 30, 500) == (6, 10, calm_frames([(30, 35), (6, 11), (18, 21)], 494))
-  expect answer_case_1(0, 35, 30, 255) == (6, 0, calm_frames([(30, 35)], 178))
-  expect answer_case_1(0, 35, 30, 177) == (5, 0, calm_frames([(30, 34)], 158))
-  expect answer_case_1(0, 35, 30, 77) fails :cannot_pack(:budget_too_small(78))
+test "new readings go first, and resends take the rest of the budget" {
+  expect answer_two_runs(0, 35, 30, 534) == (6, 12, calm_frames([(30, 35), (6, 11), (18, 23)], 534))
+  expect answer_two_runs(0, 35, 30, 500) == (6, 10, calm_frames([(30, 35), (6, 11), (18, 21)], 494))
+  expect answer_two_runs(0, 35, 30, 255) == (6, 0, calm_frames([(30, 35)], 178))
+  expect answer_two_runs(0, 35, 30, 177) == (5, 0, calm_frames([(30, 34)], 158))
+  expect answer_two_runs(0, 35, 30, 77) fails :cannot_pack(:budget_too_small(78))
 }
 
-test "case 7: the buoy resends only what it holds" {
-  expect answer_case_1(9, 29, 21, 500) == (0, 9, calm_frames([(9, 11), (18, 23)], 296))
-  expect answer_case_1(9, 29, 21, 77) == (0, 0, List<u8>())
-  expect answer_case_1(12, 29, 18, 500) == (0, 6, calm_frames([(18, 23)], 178))
-  expect answer_case_1(30, 35, 0, 500) == (6, 0, calm_frames([(30, 35)], 178))
+test "the buoy resends only what it holds" {
+  expect answer_two_runs(9, 29, 21, 500) == (0, 9, calm_frames([(9, 11), (18, 23)], 296))
+  expect answer_two_runs(9, 29, 21, 77) == (0, 0, List<u8>())
+  expect answer_two_runs(12, 29, 18, 500) == (0, 6, calm_frames([(18, 23)], 178))
+  expect answer_two_runs(30, 35, 0, 500) == (6, 0, calm_frames([(30, 35)], 178))
 }
 
-test "case 7: a buoy that's wrong about what it has sent is told so, before anything else" {
+test "a buoy that's wrong about what it has sent is told so, before anything else" {
   budget = each(0, 500)
-  expect answer_case_1(9, 29, 22, budget) fails :sent_more_than_held
-  expect answer_case_1(0, 5, 7, budget) fails :sent_more_than_held
-  expect answer_case_1(0, 35, 29, budget) fails :lost_count(30)
+  expect answer_two_runs(9, 29, 22, budget) fails :sent_more_than_held
+  expect answer_two_runs(0, 5, 7, budget) fails :sent_more_than_held
+  expect answer_two_runs(0, 35, 29, budget) fails :lost_count(30)
 }
 
 test "an answer's numbers don't wrap around" {
   sent = each(u32(0), 1, 2)
-  expect answer_case_1(0xffff_fffd, 0xffff_fffe, sent, 500).0 == 2 - sent
-  expect answer_case_1(0xffff_fffd, 0xffff_ffff, each(sent, 3), 500) fails :cannot_pack(
+  expect answer_two_runs(0xffff_fffd, 0xffff_fffe, sent, 500).0 == 2 - sent
+  expect answer_two_runs(0xffff_fffd, 0xffff_ffff, each(sent, 3), 500) fails :cannot_pack(
     :out_of_numbers
   )
 }

@@ -75,7 +75,7 @@ static bool is_cheap(Radio radio, uint32_t batch, buoy_Protection protection) {
 int main(void) {
   int failures = 0;
 
-  // The owner's case 2.
+  // A radio with one habit, which slips at regular places or at random.
   for (Habit habit = DROPS; habit <= ADDS; habit++) {
     failures += !is_cheap((Radio){.habit = habit, .period = 1000}, 6, most);
     for (uint64_t seed = 1; seed <= 10; seed++)
