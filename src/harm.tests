@@ -22,6 +22,49 @@ pub fn frame_losing(first: Int, last: Int, lost: [Int]) -> List<u8> {
   bytes
 }
 
+pub type Garble = static | inverse | stuck_low | stuck_high
+
+pub fn Garble.of(self, byte: u8, edit rng: random.Rng) -> u8 {
+  match self {
+    :static => u8(rng.below(256))
+    :inverse => ~byte
+    :stuck_low => 0
+    :stuck_high => 0xff
+  }
+}
+
+// Returns what's heard if each of the bytes in `from..to` is dropped, garbled or spared, at random.
+pub fn washed(sent: [u8], from: Size, to: Size, garble: Garble, edit rng: random.Rng) -> List<u8> {
+  (drops, spares) = (rng.below(to - from + 1), rng.below(2) * rng.below(to - from + 1))
+  var heard = copy sent[..from]
+  for byte in sent[from..to] {
+    if rng.below(to - from) < drops { continue }
+    heard.push(if rng.below(to - from) < spares { byte } else { garble.of(byte, edit rng) })
+  }
+
+  heard + sent[to..]
+}
+
+pub type Fault = wrong_bytes | dropped_bytes | added_bytes | early_flush
+
+pub type Faults = List<Fault> where it.size <= 4
+
+// Returns what's heard of the bytes, and where the caller flushes too soon, or 0.
+pub fn mangled(sent: [u8], faults: Faults, edit rng: random.Rng) -> (List<u8>, Size) {
+  var heard = copy sent, flush_at = 0
+  for fault in faults {
+    (at, size) = (rng.below(heard.size + 1), 1 + rng.below(30))
+    match fault {
+      :wrong_bytes => ruin(edit heard[at..].first_items(size), edit rng)
+      :dropped_bytes => heard.remove_range(at, min(at + size, heard.size))
+      :added_bytes => heard = heard[..at] + rng.bytes(size) + heard[at..]
+      :early_flush => flush_at = at
+    }
+  }
+
+  (heard, flush_at)
+}
+
 // The numbers are few, so that frames often repeat each other, overlap and leave gaps.
 pub type FewNumber = Int where 0 <= it <= 40
 
@@ -38,3 +81,5 @@ pub fn Sending.numbered_from(self, base: Int) -> (Int, Int, List<Int>) {
   lost = numbers(first, first + @count).filter(number => ((@lost >> (number - first)) & 1) == 1)
   (first, first + @count - 1, lost)
 }
+
+pub type Tries = List<(FewNumber, FewCount, Faults)> where it.size <= 6

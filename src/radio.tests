@@ -3,38 +3,13 @@
 import random
 import ./damage { Damage }
 import ./frame { Layout, Protection }
-import ./harm { hiss, inverted }
+import ./harm { Garble, hiss, inverted, washed }
 import ./ledger { Gap }
 import ./listening { has_gap, hear, hear_afresh, noises, only_report, readings, reports }
 import ./receiver { Event, Receiver }
 import ./record { Reading }
-import ./samples { calm, most, sample_layout, sample_reading }
-
-fn usual_reading(number: Int) -> Reading {
-  Reading {
-    taken_at: u32(1_800_000_000 + 60 * number),
-    wave_height_cm: u16(310 + number % 97),
-    wave_period_ms: u16(8000 + number % 1013),
-    wave_direction_degrees: 270,
-    wind_speed_cm_per_s: u16(900 + number % 31),
-    pressure_tenths_hpa: 10_130,
-    water_hundredths_celsius: 1200,
-  }
-}
-
-fn frame_of(layout: Layout, batch: [Reading]) -> List<u8> {
-  var bytes = List.filled(layout.size(), u8(0))
-  frame.write(layout, batch, edit bytes)
-  bytes
-}
-
-fn usual_frame(first: Int, last: Int, protection: Protection = calm) -> List<u8> {
-  layout = Layout { first_number: u32(first), count: last + 1 - first, protection }
-  frame_of(layout, List.filled_by(layout.count, index => usual_reading(first + index)))
-}
-
-fn usual_readings(first: Int, last: Int) -> List<Reading> {
-  List.filled_by(last + 1 - first, index => usual_reading(first + index))
+import ./samples {
+  Sea, all_zeros, calm, frame_of, most, sample_layout, usual_frame, usual_reading, usual_readings,
 }
 
 test "a covered burst costs nothing if its first bytes are dropped and the rest garbled" {
@@ -54,52 +29,6 @@ test "a mixed burst that's as long as the cover, and takes the middle marker, co
   sent = usual_frame(0, 5, Protection { depth: 8, parity: 10 })
   events = hear_afresh(sent[..123] + inverted(sent[133..163]) + sent[163..])
   expect readings(events) == usual_readings(0, 5) and not has_gap(events)
-}
-
-// Zeros and readings that are all alike make a frame repeat itself, so that bytes seem to be in
-// line when they aren't.
-type Sea = varied | usual | becalmed | unchanging
-
-fn Sea.batch(self, layout: Layout) -> List<Reading> {
-  List.filled_by(layout.count, index => match self {
-    :varied => sample_reading(layout.first_number + index)
-    :usual => usual_reading(layout.first_number + index)
-    :becalmed => all_zeros
-    :unchanging => usual_reading(0)
-  })
-}
-
-const all_zeros = Reading {
-  taken_at: 0,
-  wave_height_cm: 0,
-  wave_period_ms: 0,
-  wave_direction_degrees: 0,
-  wind_speed_cm_per_s: 0,
-  pressure_tenths_hpa: 0,
-  water_hundredths_celsius: 0,
-}
-
-type Garble = static | inverse | stuck_low | stuck_high
-
-fn Garble.of(self, byte: u8, edit rng: random.Rng) -> u8 {
-  match self {
-    :static => u8(rng.below(256))
-    :inverse => ~byte
-    :stuck_low => 0
-    :stuck_high => 0xff
-  }
-}
-
-// Returns what's heard if each of the bytes in `from..to` is dropped, garbled or spared, at random.
-fn washed(sent: [u8], from: Size, to: Size, garble: Garble, edit rng: random.Rng) -> List<u8> {
-  (drops, spares) = (rng.below(to - from + 1), rng.below(2) * rng.below(to - from + 1))
-  var heard = copy sent[..from]
-  for byte in sent[from..to] {
-    if rng.below(to - from) < drops { continue }
-    heard.push(if rng.below(to - from) < spares { byte } else { garble.of(byte, edit rng) })
-  }
-
-  heard + sent[to..]
 }
 
 test "a lone burst within the cover costs no reading, however it mixes its harm" (

@@ -1,12 +1,14 @@
 import random
-import ./harm { FewCount, FewNumber, Sending, Sendings, frame_losing, hiss, ruin }
+import ./harm {
+  Faults, FewCount, FewNumber, Sending, Sendings, Tries, frame_losing, hiss, mangled, ruin,
+}
 import ./listening {
   accounted, called_missing, delivered, feed, gaps, hear, hear_afresh, longest_bursts, noises,
   reports,
 }
 import ./samples {
-  calm, calm_frame, modest, numbers, sample_batch, sample_frame, sample_frames, sample_layout,
-  strong,
+  calm, calm_frame, modest, mostly_zeros, numbers, sample_batch, sample_frame, sample_frames,
+  sample_layout, strong,
 }
 
 test "a batch of several frames arrives, with no flush" {
@@ -333,30 +335,20 @@ test "a reading that's forged to look like a marker loses no reading, and invent
   expect Set.of(heard) == Set.of(numbers(0, 5).map(number => (number, batch[number])))
 }
 
-const becalmed = Reading {
-  taken_at: 0,
-  wave_height_cm: 0,
-  wave_period_ms: 0,
-  wave_direction_degrees: 0,
-  wind_speed_cm_per_s: 0,
-  pressure_tenths_hpa: 0,
-  water_hundredths_celsius: 900,
-}
-
 // Some parities repeat a codeword's last byte of data if the bytes before it are zeros.
 test "a copy of the middle marker in the parity costs no reading, wherever a covered burst falls" {
   (depth, parity) = each((20, 6), (32, 24))
   protection = Protection { depth: u8(depth), parity: u8(parity) }
   layout = Layout { first_number: 0, count: 1, protection }
   var sent = List.filled(layout.size(), u8(0)), rng = random.new(1)
-  frame.write(layout, [becalmed], edit sent)
+  frame.write(layout, [mostly_zeros], edit sent)
   expect sent[48..].contains(sent[34..48])
 
   for at in 0..=sent.size {
     var heard = copy sent
     ruin(edit heard[at..].first_items(protection.cover()), edit rng)
     events = hear_afresh(heard)
-    expect events.any(event => event is :reading(delivery) and delivery.reading == becalmed)
+    expect events.any(event => event is :reading(delivery) and delivery.reading == mostly_zeros)
     expect accounted(events) == [0]
   }
 }
@@ -378,30 +370,11 @@ test "a dropped byte and a wrong byte in the tail don't cost the frame" {
 test "a frame that's found by the copy of its middle marker keeps its unharmed readings" {
   layout = Layout { first_number: 0, count: 100, protection: Protection { depth: 20, parity: 6 } }
   var heard = List.filled(layout.size(), u8(0))
-  frame.write(layout, List.filled(100, becalmed), edit heard)
+  frame.write(layout, List.filled(100, mostly_zeros), edit heard)
   heard[0] ^= 1
   heard[2014] ^= 1
-  expect hear_afresh(heard).count(event => event is :reading(d) and d.reading == becalmed) == 100
-}
-
-type Fault = wrong_bytes | dropped_bytes | added_bytes | early_flush
-
-type Faults = List<Fault> where it.size <= 4
-
-// Returns what's heard of the bytes, and where the caller flushes too soon, or 0.
-fn mangled(sent: [u8], faults: Faults, edit rng: random.Rng) -> (List<u8>, Size) {
-  var heard = copy sent, flush_at = 0
-  for fault in faults {
-    (at, size) = (rng.below(heard.size + 1), 1 + rng.below(30))
-    match fault {
-      :wrong_bytes => ruin(edit heard[at..].first_items(size), edit rng)
-      :dropped_bytes => heard.remove_range(at, min(at + size, heard.size))
-      :added_bytes => heard = heard[..at] + rng.bytes(size) + heard[at..]
-      :early_flush => flush_at = at
-    }
-  }
-
-  (heard, flush_at)
+  expect hear_afresh(heard).count(event => event is :reading(d) and d.reading == mostly_zeros)
+    == 100
 }
 
 // Returns the numbers of the records that are in line with any of a frame's markers in `heard`. A
@@ -430,7 +403,7 @@ test "each unharmed reading that's in line with a marker is delivered" (
 ) {
   var rng = random.new(seed)
   layout = Layout { ..sample_layout(edit rng, protection), first_number: 0 }
-  batch = each(sample_batch(0, layout.count), List.filled(layout.count, becalmed))
+  batch = each(sample_batch(0, layout.count), List.filled(layout.count, mostly_zeros))
   var sent = List.filled(layout.size(), u8(0))
   frame.write(layout, batch, edit sent)
 
@@ -513,7 +486,7 @@ test "a slip that costs no reading is measured at its own size, and at most a ma
 test "a copy of the middle marker doesn't shorten a burst" {
   layout = Layout { first_number: 0, count: 25, protection: Protection { depth: 20, parity: 6 } }
   var sent = List.filled(layout.size(), u8(0)), rng = random.new(1)
-  frame.write(layout, List.filled(25, becalmed), edit sent)
+  frame.write(layout, List.filled(25, mostly_zeros), edit sent)
   length = each(60, 200)
   for at in 0..=sent.size - length {
     var heard = copy sent
@@ -796,8 +769,6 @@ test "in whatever order frames come, the count never goes back and only new read
     }
   }
 }
-
-type Tries = List<(FewNumber, FewCount, Faults)> where it.size <= 6
 
 test "however resends are mangled, a gap is only ever news, and none is silent" (
   start: FewNumber,

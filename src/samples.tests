@@ -61,6 +61,12 @@ pub fn calm_frame(first: Int, last: Int) -> List<u8> {
   sample_frames(first, last + 1 - first, calm)
 }
 
+pub fn frame_of(layout: Layout, batch: [Reading]) -> List<u8> {
+  var bytes = List.filled(layout.size(), u8(0))
+  frame.write(layout, batch, edit bytes)
+  bytes
+}
+
 // Returns the layout of a frame with any count that the protection allows.
 pub fn sample_layout(edit rng: random.Rng, protection: Protection) -> Layout {
   limit = if rng.below(4) == 0 { protection.capacity() } else { min(12, protection.capacity()) }
@@ -69,6 +75,61 @@ pub fn sample_layout(edit rng: random.Rng, protection: Protection) -> Layout {
 
 pub fn sample_frame(layout: Layout) -> List<u8> {
   sample_frames(layout.first_number, layout.count, layout.protection)
+}
+
+// What a buoy might measure on an ordinary day, where each reading is much like the last.
+pub fn usual_reading(number: Int) -> Reading {
+  Reading {
+    taken_at: u32(1_800_000_000 + 60 * number),
+    wave_height_cm: u16(310 + number % 97),
+    wave_period_ms: u16(8000 + number % 1013),
+    wave_direction_degrees: 270,
+    wind_speed_cm_per_s: u16(900 + number % 31),
+    pressure_tenths_hpa: 10_130,
+    water_hundredths_celsius: 1200,
+  }
+}
+
+pub fn usual_readings(first: Int, last: Int) -> List<Reading> {
+  List.filled_by(last + 1 - first, index => usual_reading(first + index))
+}
+
+pub fn usual_frame(first: Int, last: Int, protection: Protection = calm) -> List<u8> {
+  layout = Layout { first_number: u32(first), count: last + 1 - first, protection }
+  frame_of(layout, List.filled_by(layout.count, index => usual_reading(first + index)))
+}
+
+pub const all_zeros = Reading {
+  taken_at: 0,
+  wave_height_cm: 0,
+  wave_period_ms: 0,
+  wave_direction_degrees: 0,
+  wind_speed_cm_per_s: 0,
+  pressure_tenths_hpa: 0,
+  water_hundredths_celsius: 0,
+}
+
+pub const mostly_zeros = Reading {
+  taken_at: 0,
+  wave_height_cm: 0,
+  wave_period_ms: 0,
+  wave_direction_degrees: 0,
+  wind_speed_cm_per_s: 0,
+  pressure_tenths_hpa: 0,
+  water_hundredths_celsius: 900,
+}
+
+// Zeros and readings that are all alike make a frame repeat itself, so that bytes seem to be in
+// line when they aren't.
+pub type Sea = varied | usual | becalmed | unchanging
+
+pub fn Sea.batch(self, layout: Layout) -> List<Reading> {
+  List.filled_by(layout.count, index => match self {
+    :varied => sample_reading(layout.first_number + index)
+    :usual => usual_reading(layout.first_number + index)
+    :becalmed => all_zeros
+    :unchanging => usual_reading(0)
+  })
 }
 
 pub fn sample_reply(advice: Protection, next_number: u32, asked: [Gap]) -> Reply {
