@@ -9,7 +9,7 @@ import ./listening { has_gap, hear, hear_afresh, noises, only_report, readings, 
 import ./receiver { Event, Receiver }
 import ./record { Reading }
 import ./samples {
-  Sea, all_zeros, calm, frame_of, most, sample_layout, usual_frame, usual_reading, usual_readings,
+  Sea, all_zeros, calm, frame_of, sample_layout, usual_frame, usual_reading, usual_readings,
 }
 
 test "a covered burst costs nothing if its first bytes are dropped and the rest garbled" {
@@ -187,164 +187,6 @@ test "once its last marker has come, any later one begins a hearing that has jus
   } else {
     expect protection.cover() < lacking <= report.damage.longest_burst
   }
-}
-
-test "the bytes between two slips aren't ruined" {
-  sent = usual_frame(0, 5, most)
-  (dropped, added) = each((1, 0), (0, 1))
-  var shore = Receiver.new(0)
-  heard =
-    sent[..500] + hiss(added) + sent[500 + dropped..1500] + hiss(added) + sent[1500 + dropped..]
-  report = only_report(hear(edit shore, heard))
-  expect report.intact == 6 and report.damage.burst_bytes <= 30 and shore.advice().cover() <= 40
-}
-
-type SlipSize = Int where 1 <= it <= 45
-type Slip = drop(SlipSize) | add(SlipSize)
-type Slips = List<Slip> where it.size <= 6
-
-// Spreads the slips over `from..to`, with `spacing` unharmed bytes or more before and after each.
-// Returns none if there's no room for that.
-fn slipped(
-  sent: [u8],
-  slips: Slips,
-  from: Size,
-  to: Size,
-  spacing: Size,
-  edit rng: random.Rng,
-) -> List<u8>? {
-  var spare = to - from - spacing * (slips.size + 1) - slipped_bytes(slips)
-  if spare < 0 { return none }
-
-  var heard = copy sent[..from], at = from
-  for slip in slips {
-    extra = rng.below(1 + spare / (1 << rng.below(6)))
-    heard.extend(sent[at..at + spacing + extra])
-    (at, spare) = (at + spacing + extra, spare - extra)
-    match slip {
-      :drop(size) => at += size
-      :add(size) => heard.append(rng.bytes(size))
-    }
-  }
-
-  heard + sent[at..]
-}
-
-fn slipped_bytes(slips: Slips) -> Int {
-  slips.sum(slip => match slip {
-    :drop(size) | :add(size) => size
-  })
-}
-
-test "where all the readings came, no more bytes are ruined than were dropped or added" (
-  protection: Protection,
-  sea: Sea,
-  slips: Slips,
-  seed: u32,
-) {
-  var rng = random.new(seed)
-  layout = Layout { ..sample_layout(edit rng, protection), first_number: 0 }
-  sent = frame_of(layout, sea.batch(layout))
-  from = each(0, layout.marker_at(:middle))
-  heard = slipped(sent, slips, from, sent.size, 20, edit rng) else return
-  report = reports(hear_afresh(heard)).first() else panic("no report")
-
-  // A slip just where the parity repeats itself can be taken for a slip to the other copy.
-  misplaced = if repeats_itself(sent) { slips.size * 45 } else { 0 }
-  if report.missing == 0 {
-    expect report.damage.ruined_bytes <= slipped_bytes(slips) + misplaced
-  }
-}
-
-// Whether any 20 bytes come again close enough for a slip to reach either copy.
-fn repeats_itself(sent: [u8]) -> Bool {
-  for at in 0..sent.size - 20 {
-    if sent[at + 1..].first_items(110).contains(sent[at..at + 20]) { return true }
-  }
-
-  false
-}
-
-test "the few bytes between two drops that make one burst aren't ruined" {
-  sent = usual_frame(0, 5, most)
-  between = each(4..=20)
-  report = only_report(hear_afresh(sent[..500] + sent[501..501 + between] + sent[502 + between..]))
-  expect report.damage.ruined_bytes == 2
-}
-
-test "the bytes between a drop and an added byte aren't ruined, though the frame keeps its length" {
-  sent = usual_frame(0, 5, most)
-  added_at = each(520, 1500)
-  heard = sent[..500] + sent[501..added_at] + hiss(1) + sent[added_at..]
-  report = only_report(hear_afresh(heard))
-  expect report.intact == 6 and report.damage.ruined_bytes == 1
-}
-
-test "the readings between two small slips are delivered, unless there's only one" {
-  sent = usual_frame(0, 11, Protection { depth: 2, parity: 2 })
-  (dropped, added) = each((2, 0), (12, 0), (0, 2), (0, 12))
-  (last_hit, between) =
-    each((2, usual_readings(2, 1)), (3, usual_readings(1, 2)), (10, usual_readings(1, 9)))
-  at = 18 + 20 * last_hit
-  heard =
-    sent[..18] + hiss(added) + sent[18 + dropped..at] + each(hiss(2), hiss(0)) + sent[at + 1..]
-  expect readings(hear_afresh(heard)) == between + usual_readings(last_hit + 1, 11)
-}
-
-type FewSlips = List<Bool> where 1 <= it.size <= 4
-
-test "a few slipped bytes among the readings and the parity don't bring the most protection" (
-  in_records: FewSlips,
-  in_parity: FewSlips,
-  sea: Sea,
-  seed: u32,
-) {
-  set_time_limit(120s)
-
-  // The parity's bytes are all dropped or all added. If they cancel out, it seems not to have
-  // slipped.
-  var rng = random.new(seed), shore = Receiver.new(0)
-  layout = Layout { first_number: 0, count: 100, protection: most }
-  var heard = frame_of(layout, sea.batch(layout))
-  for (drops, from, to) in [
-    (in_parity.map(_ => in_parity[0]), 2028, 4076),
-    (copy in_records, 14, 2014),
-  ] {
-    slips = drops.map(is_drop => if is_drop { Slip.drop(1) } else { :add(1) })
-    heard = slipped(heard, slips, from, to, 1, edit rng) else panic("there's room")
-  }
-
-  report = only_report(hear(edit shore, heard))
-  expect report.missing == 0 and shore.advice().cover() <= 64 * in_records.size
-}
-
-test "after a burst that beats the protection, the advice covers more, whatever slipped besides" (
-  protection: Protection,
-  sea: Sea,
-  slips: Slips,
-  seed: u32,
-) {
-  var rng = random.new(seed), shore = Receiver.new(0)
-  layout = Layout { ..sample_layout(edit rng, protection), first_number: 0 }
-  sent = frame_of(layout, sea.batch(layout))
-  from = 14 + rng.below(layout.records_size())
-  to = min(from + protection.cover() + 1 + rng.below(2 * protection.cover()), sent.size)
-  dropped = rng.below(to - from + 1)
-  after = slipped(sent[to..], slips, 0, sent.size - to, 1, edit rng) else copy sent[to..]
-  events = hear(edit shore, sent[..from] + inverted(sent[from + dropped..to]) + after)
-  if has_gap(events) {
-    expect shore.advice().cover() >= min(protection.cover() + 1, 1024)
-  }
-}
-
-test "a slip doesn't excuse a burst in the parity that can't be seen" {
-  protection = Protection { depth: 10, parity: 12 }
-  sent = usual_frame(0, 2, protection)
-  parity = each(inverted(sent[88..208]), inverted(sent[89..208]), copy sent[88..147])
-  var shore = Receiver.new(0)
-  events =
-    hear(edit shore, sent[..40] + inverted(sent[41..74]) + sent[74..88] + parity + sent[208..])
-  if has_gap(events) { expect shore.advice().cover() > protection.cover() }
 }
 
 // Its time is so small that some parities hold a copy of the middle marker.

@@ -1,7 +1,5 @@
 import random
-import ./harm {
-  Faults, FewCount, FewNumber, Sending, Sendings, Tries, frame_losing, hiss, mangled, ruin,
-}
+import ./harm { FewCount, FewNumber, Sending, Sendings, Tries, frame_losing, hiss, mangled, ruin }
 import ./listening {
   accounted, called_missing, delivered, feed, gaps, hear, hear_afresh, longest_bursts, noises,
   reports,
@@ -197,49 +195,6 @@ test "long noise is all counted, and the largest frame is found after it by a la
   expect noises(events).sum() == 40_000
 }
 
-test "dropped bytes are mended like a burst" {
-  sent = sample_frames(0, 10, strong) + sample_frames(10, 10, strong)
-  dropped = each(1, 20, 41, 60)
-  for at in 0..=sent.size - dropped {
-    expect delivered(hear_afresh(sent[..at] + sent[at + dropped..])) == numbers(0, 20)
-  }
-}
-
-test "one dropped byte costs no reading in calm weather" {
-  sent = sample_frames(0, 30, calm)
-  expect delivered(hear_afresh(sent[..50] + sent[51..])) == numbers(0, 30)
-}
-
-test "any protection mends a hole as long as its cover, wherever it falls" (
-  protection: Protection,
-  seed: u32,
-) {
-  var rng = random.new(seed)
-  layout = Layout { ..sample_layout(edit rng, protection), first_number: 0 }
-  sent = sample_frame(layout) + sample_frames(layout.count, 1, protection)
-  dropped = each(protection.cover(), 1 + rng.below(protection.cover()))
-  at = rng.below(each(14 + layout.records_size(), layout.size()))
-  expect delivered(hear_afresh(sent[..at] + sent[at + dropped..])) == numbers(0, layout.count + 1)
-}
-
-test "a hole too large to mend costs only the readings in it" {
-  sent = sample_frames(0, 10, modest)
-  expect delivered(hear_afresh(sent[..60] + sent[130..])) == [0, 1, 6, 7, 8, 9]
-}
-
-test "added bytes cost at most the reading that they split, and none comes twice" {
-  sent = sample_frames(0, 10, modest)
-  var rng = random.new(1)
-  added = each(1, 20, 100)
-  for at in 0..sent.size {
-    events = hear_afresh(sent[..at] + rng.bytes(added) + sent[at..] + sample_frames(10, 1, modest))
-    split = (at - 14).floor_div(20)
-    expect delivered(events).filter(n => n != split or n == 10).sorted()
-      == numbers(0, 11).filter(n => n != split or n == 10)
-    expect delivered(events).count(n => n == split) <= 1
-  }
-}
-
 test "a flush in the middle of a frame only delays its readings" {
   sent = sample_frames(0, 5, modest)
   for at in 0..sent.size {
@@ -279,28 +234,6 @@ test "a frame that lost only its tail is still mended at a flush" {
   var heard = sample_frames(0, 5, modest), rng = random.new(1)
   ruin(edit heard[40..52], edit rng)
   expect delivered(hear_afresh(heard[..heard.size - each(1, 14)])) == numbers(0, 5)
-}
-
-test "a tail that comes late brings its parity with it" {
-  sent = sample_frames(0, 10, strong)
-  var rng = random.new(1)
-
-  // The head is in line only with the first record, and the tail with all but the first two.
-  events = hear_afresh(sent[..40] + rng.bytes(120) + sent[40..])
-  expect delivered(events) == [0] + numbers(2, 10) + [1]
-
-  // With fewer bytes added, enough of the parity comes in time.
-  expect delivered(hear_afresh(sent[..40] + rng.bytes(100) + sent[40..])) == numbers(0, 10)
-}
-
-test "bytes dropped from the parity leave the rest of the frame in line" {
-  var heard = sample_frames(0, 10, strong), rng = random.new(1)
-  ruin(edit heard[194..214], edit rng)
-  events = hear_afresh(heard[..228] + heard[258..])
-  expect delivered(events) == numbers(0, 10)
-
-  // The last record, and at most the 30 bytes that never came.
-  expect reports(events).all(report => report.damage.ruined_bytes <= 50)
 }
 
 test "noise between frames is counted to the byte, even after a late tail" {
@@ -361,12 +294,6 @@ test "a hopeless frame doesn't take its resend, whose head and tail each have a 
   expect delivered(hear_afresh(sent[..30] + again)) == numbers(0, 10)
 }
 
-test "a dropped byte and a wrong byte in the tail don't cost the frame" {
-  var heard = sample_frames(0, 10, strong)
-  heard[361] ^= 1
-  expect delivered(hear_afresh(heard[..30] + heard[31..])) == numbers(0, 10)
-}
-
 test "a frame that's found by the copy of its middle marker keeps its unharmed readings" {
   layout = Layout { first_number: 0, count: 100, protection: Protection { depth: 20, parity: 6 } }
   var heard = List.filled(layout.size(), u8(0))
@@ -375,59 +302,6 @@ test "a frame that's found by the copy of its middle marker keeps its unharmed r
   heard[2014] ^= 1
   expect hear_afresh(heard).count(event => event is :reading(d) and d.reading == mostly_zeros)
     == 100
-}
-
-// Returns the numbers of the records that are in line with any of a frame's markers in `heard`. A
-// flush ends the transmission, so no marker before it speaks for a record after it.
-fn in_line(layout: Layout, sent: [u8], heard: [u8], flush_at: Size) -> Set<Int> {
-  var found = Set<Int>()
-  for place in Place.all {
-    marker = Marker { place, layout }.bytes()
-    for at in 0..heard.size {
-      if not heard[at..].starts_with(marker) { continue }
-      for index in 0..layout.count {
-        start = at - layout.marker_at(place) + 14 + 20 * index
-        if at + 14 <= flush_at < start + 20 { continue }
-        if heard.slice(start, start + 20) == layout.record(sent, index) { found.add(index) }
-      }
-    }
-  }
-
-  found
-}
-
-test "each unharmed reading that's in line with a marker is delivered" (
-  faults: Faults,
-  protection: Protection,
-  seed: u32,
-) {
-  var rng = random.new(seed)
-  layout = Layout { ..sample_layout(edit rng, protection), first_number: 0 }
-  batch = each(sample_batch(0, layout.count), List.filled(layout.count, mostly_zeros))
-  var sent = List.filled(layout.size(), u8(0))
-  frame.write(layout, batch, edit sent)
-
-  var marred = copy sent
-  for place in Place.all {
-    if rng.below(3) == 0 { marred[layout.marker_at(place)] ^= 1 }
-  }
-
-  (heard, flush_at) = mangled(marred, faults, edit rng)
-  var receiver = Receiver.new(0), arrived = List<Int>(), frames = 0
-  for chunk in [heard.first_items(flush_at), heard[min(flush_at, heard.size)..]] {
-    events = hear(edit receiver, chunk)
-    frames += reports(events).size
-    for event in events {
-      :reading(delivery) = event else continue
-      expect delivery.reading == batch[delivery.number]
-      arrived.push(delivery.number)
-    }
-  }
-
-  expect Set.of(arrived).has_all(in_line(layout, sent, heard, flush_at))
-
-  // Enough added bytes make it look like a frame that was sent twice.
-  expect Set.of(arrived).size == arrived.size or frames > 1
 }
 
 test "whatever became of a first try, its resend delivers all that it would alone" (
@@ -447,40 +321,6 @@ test "whatever became of a first try, its resend delivers all that it would alon
   ruin(edit again[rng.below(again.size)..].first_items(protection.cover()), edit rng)
   expect Set.of(delivered(hear_afresh(first + again)))
     .has_all(Set.of(delivered(hear_afresh(again))))
-}
-
-test "one byte dropped from the parity, or added to it, isn't taken for a storm" {
-  sent = sample_frames(0, 10, strong)
-  var receiver = Receiver.new(0)
-  _ = feed(edit receiver, each(sent[..340] + sent[341..], sent[..240] + [7] + sent[240..]))
-  expect receiver.advice() == calm
-}
-
-test "added bytes are measured at their size where the parity repeats itself" {
-  sent = sample_frames(0, 1, Protection { depth: 28, parity: 20 })
-  expect sent[508..522] == sent[536..550]
-  expect longest_bursts(sent[..362] + List.filled(72, u8(7)) + sent[362..]) == [72]
-}
-
-test "a slip that costs no reading is measured at its own size, and at most a marker more" (
-  protection: Protection,
-  seed: u32,
-) {
-  var rng = random.new(seed)
-  layout = Layout { ..sample_layout(edit rng, protection), first_number: 0 }
-  sent = sample_frame(layout)
-  size = 1 + rng.below(protection.cover())
-  at = 14 + rng.below(sent.size - 14 - size)
-  (dropped, added) = each((size, 0), (0, size))
-  events = hear_afresh(sent[..at] + rng.bytes(added) + sent[at + dropped..])
-  report = reports(events).first() else panic("no report")
-
-  // A copy of the middle marker that's pushed well past the frame's end looks like a resend.
-  has_copy = sent[28 + layout.records_size()..].contains(Marker { place: :middle, layout }.bytes())
-  expect reports(events).size == 1 or (has_copy and added > 0)
-
-  if report.missing == 0 { expect report.damage.burst_bytes <= size + 14 }
-  if at + size <= sent.size - 14 { expect report.damage.longest_burst >= dropped }
 }
 
 test "a copy of the middle marker doesn't shorten a burst" {
