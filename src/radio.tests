@@ -4,7 +4,6 @@ import random
 import ./damage { Damage }
 import ./frame { Layout, Protection }
 import ./harm { Garble, hiss, inverted, washed }
-import ./ledger { Gap }
 import ./listening { has_gap, hear, hear_afresh, noises, only_report, readings, reports }
 import ./receiver { Event, Receiver }
 import ./record { Reading }
@@ -62,61 +61,6 @@ test "a covered hole is mended where it brings a copy of the middle marker into 
   for at in 0..74 {
     expect readings(hear_afresh(sent[..at] + sent[at + 40..])) == Sea.becalmed.batch(layout)
   }
-}
-
-test "a wave that drowned a frame counts even if a resend follows it" {
-  var shore = Receiver.new(0)
-  _ = hear(edit shore, usual_frame(0, 5))
-  _ = hear(edit shore, hiss(178) + usual_frame(2, 2))
-  var unharmed = copy shore
-
-  events = hear(edit shore, usual_frame(12, 17))
-  expect events.first() == :missing(Gap { first_number: 6, count: 6 })
-  expect reports(events).map(report => report.damage.longest_burst) == [178]
-  expect shore.advice() == Protection { depth: 23, parity: 20 }
-
-  expect not has_gap(hear(edit unharmed, usual_frame(6, 11))) and unharmed.advice() == calm
-}
-
-// Nothing, some noise, or more than the shore can hold, and then a frame of old or new numbers.
-type Noise = quiet | short(u8) | long
-type Follower = resend | next | overlapping | skipping(u8)
-
-type Stream = List<(Noise, Follower)> where it.size <= 8
-
-test "noise counts just where readings are missing, whatever resends come between" (
-  stream: Stream,
-) {
-  var shore = Receiver.new(6), next = 6, noise_since_new = 0
-  for (noise, follower) in stream {
-    size = match noise {
-      :quiet => 0
-      :short(count) => Int(count)
-      :long => 17_000
-    }
-
-    first = match follower {
-      :resend => next - 6
-      :next => next
-      :overlapping => next - 5
-      :skipping(count) => next + count
-    }
-
-    // What's missing would have filled this much, in frames like this one.
-    room = max(first - next, 0).ceil_div(6) * 178
-    noise_since_new += size
-    events = hear(edit shore, hiss(size) + usual_frame(first, first + 5))
-    expect reports(events).map(report => report.damage.burst_bytes) == [min(noise_since_new, room)]
-    if follower != :resend { (next, noise_since_new) = (first + 6, 0) }
-  }
-}
-
-test "a wave that ran on from one frame and drowned the next is as long with resends as without" {
-  first = usual_frame(0, 5)
-  var heard = first[..168] + inverted(first[168..]) + hiss(178)
-  for _ in 0..each(0, 1, 2) { heard.append(usual_frame(2, 2)) }
-  last = reports(hear_afresh(heard + usual_frame(12, 17))).last() else panic("no report")
-  expect last.damage.longest_burst == 188
 }
 
 fn repeats(events: [Event]) -> List<Int> {

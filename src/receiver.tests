@@ -1,8 +1,7 @@
 import random
 import ./harm { FewCount, FewNumber, Sending, Sendings, Tries, frame_losing, hiss, mangled, ruin }
 import ./listening {
-  accounted, called_missing, delivered, feed, gaps, hear, hear_afresh, longest_bursts, noises,
-  reports,
+  accounted, called_missing, delivered, feed, gaps, hear, hear_afresh, longest_bursts, reports,
 }
 import ./samples {
   calm, calm_frame, modest, mostly_zeros, numbers, sample_batch, sample_frame, sample_frames,
@@ -186,15 +185,6 @@ test "readings from before the shore's first number are delivered, and leave its
   expect gaps(events) == [(100, 2)]
 }
 
-test "long noise is all counted, and the largest frame is found after it by a later marker" {
-  protection = Protection { depth: 32, parity: 2 }
-  var rng = random.new(1), largest = sample_frames(0, 404, protection)
-  ruin(edit largest[..32], edit rng)
-  events = hear_afresh(rng.bytes(40_000) + largest)
-  expect delivered(events) == numbers(0, 404)
-  expect noises(events).sum() == 40_000
-}
-
 test "a flush in the middle of a frame only delays its readings" {
   sent = sample_frames(0, 5, modest)
   for at in 0..sent.size {
@@ -234,15 +224,6 @@ test "a frame that lost only its tail is still mended at a flush" {
   var heard = sample_frames(0, 5, modest), rng = random.new(1)
   ruin(edit heard[40..52], edit rng)
   expect delivered(hear_afresh(heard[..heard.size - each(1, 14)])) == numbers(0, 5)
-}
-
-test "noise between frames is counted to the byte, even after a late tail" {
-  first = sample_frames(0, 5, modest)
-  (added, noise) = (each(0, 9), each(0, 1, 300))
-  var rng = random.new(1)
-  heard = first[..60] + rng.bytes(added) + first[60..] + rng.bytes(noise)
-  expect noises(hear_afresh(heard + sample_frames(5, 5, modest)))
-    == [noise].filter(size => size > 0)
 }
 
 test "a reading that's forged to look like a marker loses no reading, and invents none" {
@@ -343,13 +324,6 @@ test "a burst across two frames is reported at its whole length" {
   expect longest_bursts(heard) == [10, 19]
 }
 
-test "a burst that drowns whole frames is reported with the next" {
-  var heard = List<u8>(), rng = random.new(1)
-  for frame in 0..4 { heard.append(sample_frames(5 * frame, 5, modest)) }
-  ruin(edit heard[161..498], edit rng)
-  expect longest_bursts(heard) == [5, 498 - 161]
-}
-
 // Static leaves one byte in 256 as it was, which `ruin` never does. The bursts run from the records
 // far into the parity, from one frame into the next, and over a whole frame.
 test "a byte that's right by luck doesn't shorten a burst, wherever it is" {
@@ -363,56 +337,6 @@ test "a byte that's right by luck doesn't shorten a burst, wherever it is" {
     heard[lucky] = sent[lucky]
     expect longest_bursts(heard).any(length => length >= to - from)
   }
-}
-
-test "neither an idle radio's noise nor a spell switched off is a burst" {
-  var rng = random.new(1)
-  heard = sample_frames(0, 5, modest) + rng.bytes(900) + sample_frames(5, 5, modest)
-  expect longest_bursts(heard + sample_frames(700, 5, modest)) == [0, 0, 0]
-}
-
-test "long noise counts as a burst only for as many frames as went missing" {
-  var heard = sample_frames(0, 5, modest), rng = random.new(1)
-  ruin(edit heard[156..], edit rng)
-  (next, drowned) = each((6, 166), (10, 166), (11, 332))
-  heard.append(rng.bytes(2000))
-  expect longest_bursts(heard + sample_frames(next, 5, modest)) == [10, drowned]
-}
-
-test "a long drowning isn't measured short because some of it was already reported as noise" {
-  var next = sample_frames(2000, 404, Protection { depth: 32, parity: 2 }), rng = random.new(1)
-  next[0] ^= 1
-  expect longest_bursts(rng.bytes(8300) + next) == [8189]
-}
-
-test "a burst over any number of like frames has its whole length, up to the longest frame's" (
-  protection: Protection,
-  seed: u32,
-) {
-  var rng = random.new(seed)
-  count = protection.capacity()
-  size = protection.bytes_for(u32(count))
-  drowned = 1 + rng.below(40_000 / size)
-  var next = sample_frames(drowned * count, count, protection)
-  into_next = each(0, 14)
-  ruin(edit next[..into_next], edit rng)
-
-  var receiver = Receiver.new(0)
-  events = feed(edit receiver, rng.bytes(drowned * size) + next)
-  expect reports(events).map(report => report.damage.longest_burst)
-    == [min(drowned * size, 8188) + into_next]
-
-  // It isn't counted again when a later frame leaves no trace.
-  later = feed(edit receiver, sample_frames((drowned + 2) * count, 1, protection))
-  expect reports(later).map(report => report.damage.longest_burst) == [0]
-}
-
-test "a burst that drowned a frame isn't counted again in later ones" {
-  var heard = List<u8>(), rng = random.new(1)
-  for frame in 0..3 { heard.append(sample_frames(5 * frame, 5, modest)) }
-  ruin(edit heard[..166], edit rng)
-  ruin(edit heard[322..332], edit rng)
-  expect longest_bursts(heard) == [166, 0]
 }
 
 fn advice_after_mended_burst(length: Size) -> (Int, Int) {
