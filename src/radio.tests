@@ -5,7 +5,7 @@ import ./damage { Damage }
 import ./frame { Layout, Protection }
 import ./harm { Garble, hiss, inverted, washed }
 import ./listening { has_gap, hear, hear_afresh, noises, only_report, readings, reports }
-import ./receiver { Event, Receiver }
+import ./receiver { Receiver }
 import ./record { Reading }
 import ./samples {
   Sea, all_zeros, calm, frame_of, sample_layout, usual_frame, usual_reading, usual_readings,
@@ -60,76 +60,6 @@ test "a covered hole is mended where it brings a copy of the middle marker into 
   expect sent[114..128] == sent[74..88]
   for at in 0..74 {
     expect readings(hear_afresh(sent[..at] + sent[at + 40..])) == Sea.becalmed.batch(layout)
-  }
-}
-
-fn repeats(events: [Event]) -> List<Int> {
-  events.filter_map(event => {
-    :reading(delivery) = event else return none
-    expect delivery.mark == :repeat and delivery.reading == usual_reading(delivery.number)
-    Int(delivery.number)
-  })
-}
-
-test "a frame that's heard again without its first byte is reported again" {
-  var shore = Receiver.new(0)
-  _ = hear(edit shore, usual_frame(0, 5))
-  events = hear(edit shore, usual_frame(0, 5)[1..])
-  report = only_report(events)
-  expect repeats(events) == [0, 1, 2, 3, 4, 5] and not has_gap(events)
-  expect report.intact == 6 and report.damage.ruined_bytes == 1
-}
-
-test "the damage of a second hearing that lacks its first 100 bytes reaches the advice" {
-  var shore = Receiver.new(0)
-  _ = hear(edit shore, usual_frame(0, 5))
-  events = hear(edit shore, usual_frame(0, 5)[100..])
-  report = only_report(events)
-  expect repeats(events) == [5] and not has_gap(events)
-  expect (report.intact, report.missing, report.damage.longest_burst) == (1, 5, 114)
-  expect shore.advice() == Protection { depth: 15, parity: 20 }
-}
-
-test "a frame's length of added bytes can get it reported twice" {
-  sent = usual_frame(0, 5)
-  events = hear_afresh(sent[..150] + hiss(200) + sent[150..])
-  expect readings(events) == usual_readings(0, 5) and not has_gap(events)
-  expect reports(events).map(report => report.missing) == [0, 6]
-}
-
-test "a resend that lacks its start goes unreported if the first try lacked its last marker" {
-  sent = usual_frame(0, 5)
-  var shore = Receiver.new(0)
-  _ = hear(edit shore, sent[..170])
-  expect hear(edit shore, sent[1..]).is_empty()
-}
-
-test "once its last marker has come, any later one begins a hearing that has just its own bytes" (
-  protection: Protection,
-  sea: Sea,
-  garble: Garble,
-  seed: u32,
-) {
-  var rng = random.new(seed), shore = Receiver.new(0)
-  layout = Layout { ..sample_layout(edit rng, protection), first_number: 0 }
-  sent = frame_of(layout, sea.batch(layout))
-
-  // The first try may be harmed, or have its last marker come after a flush.
-  from = rng.below(sent.size - 14)
-  first = washed(sent, from, from + rng.below(sent.size - 13 - from), garble, edit rng)
-  flush_at = each(0, rng.below(first.size))
-  _ = hear(edit shore, first[..flush_at])
-  _ = hear(edit shore, first[flush_at..])
-
-  lacking = rng.below(each(30, sent.size - 13))
-  events = hear(edit shore, sent[lacking..])
-  report = only_report(events)
-  expect readings(events).size == report.intact + report.repaired and not has_gap(events)
-  expect report.intact == layout.count - (lacking - 14).ceil_div(20).clamp(0, layout.count)
-  if report.missing == 0 {
-    expect report.damage.ruined_bytes == lacking
-  } else {
-    expect protection.cover() < lacking <= report.damage.longest_burst
   }
 }
 

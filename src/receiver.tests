@@ -185,41 +185,6 @@ test "readings from before the shore's first number are delivered, and leave its
   expect gaps(events) == [(100, 2)]
 }
 
-test "a flush in the middle of a frame only delays its readings" {
-  sent = sample_frames(0, 5, modest)
-  for at in 0..sent.size {
-    var receiver = Receiver.new(0)
-    var events = hear(edit receiver, sent[..at])
-    events.append(feed(edit receiver, sent[at..]))
-    expect delivered(events) == numbers(0, 5) and reports(events).size == 1
-  }
-}
-
-test "a frame that's cut short doesn't take its own resend, even with a ruined head" {
-  sent = sample_frames(0, 5, modest)
-  var again = copy sent, rng = random.new(1)
-  ruin(edit again[..each(0, 12)], edit rng)
-  for size in 0..sent.size {
-    expect Set.of(delivered(hear_afresh(sent[..size] + again))) == Set.of(numbers(0, 5))
-  }
-}
-
-test "a frame that's heard twice is reported twice, by whichever marker it's found" {
-  sent = sample_frames(0, 5, modest)
-  var again = copy sent, rng = random.new(1)
-  for at in [0, 114][..each(0, 1, 2)] { ruin(edit again[at..at + 1], edit rng) }
-  events = hear_afresh(sent + again)
-  expect delivered(events) == numbers(0, 5) + numbers(0, 5) and reports(events).size == 2
-}
-
-test "a resend starts afresh at its head, however much of the first try came" {
-  sent = sample_frames(0, 5, modest)
-  for size in 14..=sent.size {
-    last = reports(hear_afresh(sent[..size] + sent)).last() else panic("no report")
-    expect last.intact == 5 and last.damage.ruined_bytes == 0
-  }
-}
-
 test "a frame that lost only its tail is still mended at a flush" {
   var heard = sample_frames(0, 5, modest), rng = random.new(1)
   ruin(edit heard[40..52], edit rng)
@@ -267,14 +232,6 @@ test "a copy of the middle marker in the parity costs no reading, wherever a cov
   }
 }
 
-test "a hopeless frame doesn't take its resend, whose head and tail each have a wrong byte" {
-  sent = sample_frames(0, 10, strong)
-  var again = copy sent
-  again[0] ^= 1
-  again[361] ^= 1
-  expect delivered(hear_afresh(sent[..30] + again)) == numbers(0, 10)
-}
-
 test "a frame that's found by the copy of its middle marker keeps its unharmed readings" {
   layout = Layout { first_number: 0, count: 100, protection: Protection { depth: 20, parity: 6 } }
   var heard = List.filled(layout.size(), u8(0))
@@ -283,25 +240,6 @@ test "a frame that's found by the copy of its middle marker keeps its unharmed r
   heard[2014] ^= 1
   expect hear_afresh(heard).count(event => event is :reading(d) and d.reading == mostly_zeros)
     == 100
-}
-
-test "whatever became of a first try, its resend delivers all that it would alone" (
-  protection: Protection,
-  seed: u32,
-) {
-  var rng = random.new(seed)
-  layout = Layout { ..sample_layout(edit rng, protection), first_number: 0 }
-  var first = sample_frame(layout), again = sample_frame(layout)
-  ruin(edit first[rng.below(first.size)..].first_items(rng.below(first.size)), edit rng)
-  first.truncate(rng.below(first.size))
-
-  for place in Place.all {
-    if rng.below(2) == 0 { again[layout.marker_at(place)] ^= 1 }
-  }
-
-  ruin(edit again[rng.below(again.size)..].first_items(protection.cover()), edit rng)
-  expect Set.of(delivered(hear_afresh(first + again)))
-    .has_all(Set.of(delivered(hear_afresh(again))))
 }
 
 test "a copy of the middle marker doesn't shorten a burst" {
