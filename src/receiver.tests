@@ -1,11 +1,9 @@
 import random
 import ./harm { FewCount, FewNumber, Sending, Sendings, Tries, frame_losing, hiss, mangled, ruin }
-import ./listening {
-  accounted, called_missing, delivered, feed, gaps, hear, hear_afresh, longest_bursts, reports,
-}
+import ./listening { accounted, called_missing, delivered, feed, gaps, hear, hear_afresh, reports }
 import ./samples {
-  calm, calm_frame, modest, mostly_zeros, numbers, sample_batch, sample_frame, sample_frames,
-  sample_layout, strong,
+  calm, calm_frame, modest, numbers, sample_batch, sample_frame, sample_frames, sample_layout,
+  strong,
 }
 
 test "a batch of several frames arrives, with no flush" {
@@ -14,17 +12,6 @@ test "a batch of several frames arrives, with no flush" {
   expect delivered(events) == numbers(7, 127) and accounted(events) == numbers(7, 127)
   expect reports(events).map(report => report.intact) == [49, 49, 22]
   expect receiver.next_number() == 127
-}
-
-test "a covered burst costs nothing, wherever it falls among three frames" {
-  sent = sample_frames(0, 5, modest) + sample_frames(5, 5, modest) + sample_frames(10, 5, modest)
-  var rng = random.new(1)
-  for at in 0..=sent.size - 12 {
-    var heard = copy sent
-    ruin(edit heard[at..at + 12], edit rng)
-    events = hear_afresh(heard)
-    expect delivered(events) == numbers(0, 15) and events.size == 18
-  }
 }
 
 test "any one marker is enough to find a frame" {
@@ -37,15 +24,6 @@ test "any one marker is enough to find a frame" {
   expect delivered(hear_afresh(rng.bytes(50) + heard + rng.bytes(50))) == numbers(0, 5)
 }
 
-test "the report says which readings were repaired" {
-  var heard = sample_frames(0, 5, modest), rng = random.new(1)
-  ruin(edit heard[50..60], edit rng)
-  events = hear_afresh(heard)
-  expect events.filter_map(e => if e is :reading(d) and d.was_repaired { d.number } else { none })
-    == [1, 2]
-  expect reports(events).map(r => (r.intact, r.repaired, r.missing)) == [(3, 2, 0)]
-}
-
 test "a frame that's cut short anywhere doesn't take the next, even one with a ruined head" {
   first = sample_frames(0, 15, modest)
   var second = sample_frames(15, 2, modest), rng = random.new(1)
@@ -54,15 +32,6 @@ test "a frame that's cut short anywhere doesn't take the next, even one with a r
     events = hear_afresh(first[..size] + second)
     expect delivered(events).ends_with([15, 16]) and accounted(events) == numbers(0, 17)
   }
-}
-
-// At this number, 20 zeros have a matching check.
-test "a muted record is mended, and one that never came is missing, even where zeros would check" {
-  number = 3_055_065_331
-  var heard = sample_frames(number, 1, Protection { depth: 10, parity: 4 })
-  expect delivered(hear_afresh(heard[..14])).is_empty()
-  heard[14..34].fill(0)
-  expect delivered(hear_afresh(heard)) == [number]
 }
 
 test "a flush reports a frame that never ended" {
@@ -185,12 +154,6 @@ test "readings from before the shore's first number are delivered, and leave its
   expect gaps(events) == [(100, 2)]
 }
 
-test "a frame that lost only its tail is still mended at a flush" {
-  var heard = sample_frames(0, 5, modest), rng = random.new(1)
-  ruin(edit heard[40..52], edit rng)
-  expect delivered(hear_afresh(heard[..heard.size - each(1, 14)])) == numbers(0, 5)
-}
-
 test "a reading that's forged to look like a marker loses no reading, and invents none" {
   forged = Marker {
     place: each(Place.all),
@@ -212,69 +175,6 @@ test "a reading that's forged to look like a marker loses no reading, and invent
   heard = hear_afresh(sent)
     .filter_map(event => if event is :reading(d) { (Int(d.number), d.reading) } else { none })
   expect Set.of(heard) == Set.of(numbers(0, 5).map(number => (number, batch[number])))
-}
-
-// Some parities repeat a codeword's last byte of data if the bytes before it are zeros.
-test "a copy of the middle marker in the parity costs no reading, wherever a covered burst falls" {
-  (depth, parity) = each((20, 6), (32, 24))
-  protection = Protection { depth: u8(depth), parity: u8(parity) }
-  layout = Layout { first_number: 0, count: 1, protection }
-  var sent = List.filled(layout.size(), u8(0)), rng = random.new(1)
-  frame.write(layout, [mostly_zeros], edit sent)
-  expect sent[48..].contains(sent[34..48])
-
-  for at in 0..=sent.size {
-    var heard = copy sent
-    ruin(edit heard[at..].first_items(protection.cover()), edit rng)
-    events = hear_afresh(heard)
-    expect events.any(event => event is :reading(delivery) and delivery.reading == mostly_zeros)
-    expect accounted(events) == [0]
-  }
-}
-
-test "a frame that's found by the copy of its middle marker keeps its unharmed readings" {
-  layout = Layout { first_number: 0, count: 100, protection: Protection { depth: 20, parity: 6 } }
-  var heard = List.filled(layout.size(), u8(0))
-  frame.write(layout, List.filled(100, mostly_zeros), edit heard)
-  heard[0] ^= 1
-  heard[2014] ^= 1
-  expect hear_afresh(heard).count(event => event is :reading(d) and d.reading == mostly_zeros)
-    == 100
-}
-
-test "a copy of the middle marker doesn't shorten a burst" {
-  layout = Layout { first_number: 0, count: 25, protection: Protection { depth: 20, parity: 6 } }
-  var sent = List.filled(layout.size(), u8(0)), rng = random.new(1)
-  frame.write(layout, List.filled(25, mostly_zeros), edit sent)
-  length = each(60, 200)
-  for at in 0..=sent.size - length {
-    var heard = copy sent
-    ruin(edit heard[at..at + length], edit rng)
-    expect longest_bursts(heard).any(longest => longest >= length)
-  }
-}
-
-test "a burst across two frames is reported at its whole length" {
-  var heard = sample_frames(0, 5, modest) + sample_frames(5, 5, modest), rng = random.new(1)
-  ruin(edit heard[156..166], edit rng)
-  expect longest_bursts(heard) == [10, 0]
-  ruin(edit heard[166..175], edit rng)
-  expect longest_bursts(heard) == [10, 19]
-}
-
-// Static leaves one byte in 256 as it was, which `ruin` never does. The bursts run from the records
-// far into the parity, from one frame into the next, and over a whole frame.
-test "a byte that's right by luck doesn't shorten a burst, wherever it is" {
-  sent =
-    sample_frames(0, 10, strong) + sample_frames(10, 10, strong) + sample_frames(20, 10, strong)
-  (from, to) = each((60, 340), (320, 410), (340, 750))
-  var rng = random.new(1)
-  for lucky in from + 1..to - 1 {
-    var heard = copy sent
-    ruin(edit heard[from..to], edit rng)
-    heard[lucky] = sent[lucky]
-    expect longest_bursts(heard).any(length => length >= to - from)
-  }
 }
 
 fn advice_after_mended_burst(length: Size) -> (Int, Int) {

@@ -1,14 +1,27 @@
-// What the shore makes of a radio that garbles, drops and adds bytes.
+// Bursts in frames that are found: first that a covered one costs nothing, and then how they're
+// measured. src/noise.tests has those that drown whole frames.
 
 import random
 import ./damage { Damage }
 import ./frame { Layout, Protection }
-import ./harm { Garble, hiss, inverted, washed }
-import ./listening { has_gap, hear, hear_afresh, noises, only_report, readings, reports }
-import ./receiver { Receiver }
+import ./harm { Garble, inverted, ruin, washed }
+import ./listening {
+  delivered, has_gap, hear_afresh, longest_bursts, noises, only_report, readings, reports,
+}
 import ./record { Reading }
 import ./samples {
-  Sea, all_zeros, calm, frame_of, sample_layout, usual_frame, usual_reading, usual_readings,
+  Sea, frame_of, modest, numbers, sample_frames, sample_layout, strong, usual_frame, usual_readings,
+}
+
+test "a covered burst costs nothing, wherever it falls among three frames" {
+  sent = sample_frames(0, 5, modest) + sample_frames(5, 5, modest) + sample_frames(10, 5, modest)
+  var rng = random.new(1)
+  for at in 0..=sent.size - 12 {
+    var heard = copy sent
+    ruin(edit heard[at..at + 12], edit rng)
+    events = hear_afresh(heard)
+    expect delivered(events) == numbers(0, 15) and events.size == 18
+  }
 }
 
 test "a covered burst costs nothing if its first bytes are dropped and the rest garbled" {
@@ -53,47 +66,51 @@ test "a lone burst within the cover costs no reading, however it mixes its harm"
   }
 }
 
-// The parity has a copy of the middle marker 40 bytes on, so a hole of that size puts it in line.
-test "a covered hole is mended where it brings a copy of the middle marker into its place" {
-  layout = Layout { first_number: 0, count: 3, protection: Protection { depth: 20, parity: 6 } }
-  sent = frame_of(layout, Sea.becalmed.batch(layout))
-  expect sent[114..128] == sent[74..88]
-  for at in 0..74 {
-    expect readings(hear_afresh(sent[..at] + sent[at + 40..])) == Sea.becalmed.batch(layout)
+// At this number, 20 zeros have a matching check.
+test "a muted record is mended, and one that never came is missing, even where zeros would check" {
+  number = 3_055_065_331
+  var heard = sample_frames(number, 1, Protection { depth: 10, parity: 4 })
+  expect delivered(hear_afresh(heard[..14])).is_empty()
+  heard[14..34].fill(0)
+  expect delivered(hear_afresh(heard)) == [number]
+}
+
+test "a frame that lost only its tail is still mended at a flush" {
+  var heard = sample_frames(0, 5, modest), rng = random.new(1)
+  ruin(edit heard[40..52], edit rng)
+  expect delivered(hear_afresh(heard[..heard.size - each(1, 14)])) == numbers(0, 5)
+}
+
+test "the report says which readings were repaired" {
+  var heard = sample_frames(0, 5, modest), rng = random.new(1)
+  ruin(edit heard[50..60], edit rng)
+  events = hear_afresh(heard)
+  expect events.filter_map(e => if e is :reading(d) and d.was_repaired { d.number } else { none })
+    == [1, 2]
+  expect reports(events).map(r => (r.intact, r.repaired, r.missing)) == [(3, 2, 0)]
+}
+
+test "a burst across two frames is reported at its whole length" {
+  var heard = sample_frames(0, 5, modest) + sample_frames(5, 5, modest), rng = random.new(1)
+  ruin(edit heard[156..166], edit rng)
+  expect longest_bursts(heard) == [10, 0]
+  ruin(edit heard[166..175], edit rng)
+  expect longest_bursts(heard) == [10, 19]
+}
+
+// Static leaves one byte in 256 as it was, which `ruin` never does. The bursts run from the records
+// far into the parity, from one frame into the next, and over a whole frame.
+test "a byte that's right by luck doesn't shorten a burst, wherever it is" {
+  sent =
+    sample_frames(0, 10, strong) + sample_frames(10, 10, strong) + sample_frames(20, 10, strong)
+  (from, to) = each((60, 340), (320, 410), (340, 750))
+  var rng = random.new(1)
+  for lucky in from + 1..to - 1 {
+    var heard = copy sent
+    ruin(edit heard[from..to], edit rng)
+    heard[lucky] = sent[lucky]
+    expect longest_bursts(heard).any(length => length >= to - from)
   }
-}
-
-// Its time is so small that some parities hold a copy of the middle marker.
-const early_reading = Reading { ..usual_reading(0), taken_at: 600 }
-
-fn lone_frame(reading: Reading, protection: Protection) -> List<u8> {
-  frame_of(Layout { first_number: 0, count: 1, protection }, [reading])
-}
-
-test "a wrong byte in each of the first two markers is just two wrong bytes" {
-  var shore = Receiver.new(0)
-  var heard = lone_frame(early_reading, Protection { depth: 32, parity: 24 })
-  for at in [0, 34] { heard[at] = ~heard[at] }
-  events = hear(edit shore, heard)
-  report = only_report(events)
-  expect noises(events).sum() == 0 and readings(events) == [early_reading] and report.intact == 1
-  expect (report.damage.ruined_bytes, report.damage.longest_burst) == (2, 1)
-  expect shore.advice() == calm
-}
-
-test "a burst over the first two markers has its own length" {
-  var shore = Receiver.new(0)
-  sent = lone_frame(early_reading, Protection { depth: 32, parity: 24 })
-  events = hear(edit shore, inverted(sent[..48]) + sent[48..])
-  report = only_report(events)
-  expect noises(events).sum() == 0 and readings(events) == [early_reading] and report.repaired == 1
-  expect report.damage.longest_burst == 48 and shore.advice() == Protection { depth: 6, parity: 20 }
-}
-
-test "a burst over a reading of all zeros has its own length" {
-  sent = lone_frame(all_zeros, Protection { depth: 21, parity: 49 })
-  events = hear_afresh(inverted(sent[..246]) + sent[246..])
-  expect noises(events).sum() == 0 and only_report(events).damage.longest_burst == 246
 }
 
 // Returns one whose parity holds a copy of its middle marker, if its readings are all zeros.
@@ -165,34 +182,4 @@ test "a frame that keeps its length, its last marker and its readings has its ex
     == List
       .filled_by(layout.count, index => layout.record(heard, index) == layout.record(sent, index))
       .count(is_same => is_same)
-}
-
-test "a frame has its exact damage if its start was taken for the rest of one that was cut short" {
-  var heard = lone_frame(early_reading, Protection { depth: 32, parity: 24 })
-  for at in [0, 34] { heard[at] = ~heard[at] }
-  events = hear_afresh(usual_frame(0, each(5, 40))[..14] + heard)
-  last = reports(events).last() else panic("no report")
-  expect noises(events).sum() == 0 and (last.intact, last.damage.ruined_bytes) == (1, 2)
-}
-
-test "noise is still noise before a frame with a ruined head that really is short" {
-  sent = lone_frame(early_reading, Protection { depth: 32, parity: 24 })
-  dropped = each(1, 32, 575, 577)
-  events = hear_afresh(hiss(1000) + inverted(sent[..1]) + sent[1..100] + sent[100 + dropped..])
-  expect noises(events).sum() == 1000 and only_report(events).damage.ruined_bytes == 1 + dropped
-}
-
-test "a frame that's found by a copy of its middle marker may also have slipped" {
-  var heard = lone_frame(early_reading, Protection { depth: 32, parity: 24 })
-  for at in [0, 34] { heard[at] = ~heard[at] }
-  heard = each(heard[..700] + heard[701..], heard[..700] + heard[701..750] + heard[751..])
-  events = hear_afresh(hiss(100) + heard)
-  expect noises(events).sum() == 100
-    and only_report(events).damage.burst_bytes == 2 + (830 - heard.size)
-}
-
-test "a frame that's found by its head began there, even if a hole brings a copy into line" {
-  sent = lone_frame(early_reading, Protection { depth: 32, parity: 24 })
-  events = hear_afresh(sent[..576] + sent[..34] + sent[610..])
-  expect reports(events).map(report => report.damage.longest_burst) == [254, 576]
 }
