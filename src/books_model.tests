@@ -4,8 +4,8 @@ import ./harm { Sending, Sendings, frame_losing }
 import ./ledger { Gap, Mark }
 import ./listening { hear }
 import ./reach { ShortReach, written_off_by }
-import ./resends { Told, new_shore, reply_in, run, told }
-import ./samples { sample_reply }
+import ./resends { Told, new_shore, reply_in, told }
+import ./samples { run, sample_reply }
 
 // A slow, plain shore, written from the rules in README.md. `owed` is in order.
 data Model { reach: Int, next: Int, owed: List<Int> = [] }

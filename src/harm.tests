@@ -10,6 +10,12 @@ pub fn ruin(edit bytes: [u8], edit rng: random.Rng) {
 
 pub fn inverted(bytes: [u8]) -> List<u8> { bytes.map(byte => ~byte) }
 
+pub fn inverted_at(bytes: [u8], places: [Int]) -> List<u8> {
+  var heard = copy bytes
+  for at in places { heard[at] = ~heard[at] }
+  heard
+}
+
 pub fn hiss(size: Size) -> List<u8> { List.filled(size, u8(0x55)) }
 
 // Returns a frame in which the readings numbered `lost` are beyond repair.

@@ -1,8 +1,9 @@
 // How the tests listen to a shore, and pick out what it told them.
 
-import ./receiver { Event, FrameReport, Receiver }
+import ./ledger { Mark }
+import ./receiver { Delivery, Event, FrameReport, Receiver }
 import ./record { Reading }
-import ./samples { numbers, sample_reading }
+import ./samples { numbers, sample_reading, usual_reading }
 
 // Returns the events that the bytes give at once, with no flush.
 pub fn feed(edit shore: Receiver, bytes: [u8]) -> List<Event> {
@@ -74,4 +75,14 @@ pub fn only_report(events: [Event]) -> FrameReport {
 
 pub fn longest_bursts(bytes: [u8]) -> List<Int> {
   reports(hear_afresh(bytes)).map(report => report.damage.longest_burst)
+}
+
+// Returns the events for some usual readings that came intact.
+pub fn usual_deliveries(first: Int, last: Int, mark: Mark) -> List<Event> {
+  numbers(first, last + 1).map(number => Event.reading(Delivery {
+    number: u32(number),
+    reading: usual_reading(number),
+    was_repaired: false,
+    mark,
+  }))
 }

@@ -3,7 +3,7 @@
 
 import random
 import ./frame { Layout, Protection }
-import ./harm { hiss, inverted, ruin }
+import ./harm { hiss, inverted, inverted_at, ruin }
 import ./listening {
   accounted, hear, hear_afresh, longest_bursts, noises, only_report, readings, reports,
 }
@@ -70,8 +70,7 @@ test "a copy of the middle marker doesn't shorten a burst" {
 
 test "a wrong byte in each of the first two markers is just two wrong bytes" {
   var shore = Receiver.new(0)
-  var heard = lone_frame(early_reading, Protection { depth: 32, parity: 24 })
-  for at in [0, 34] { heard[at] = ~heard[at] }
+  heard = inverted_at(lone_frame(early_reading, Protection { depth: 32, parity: 24 }), [0, 34])
   events = hear(edit shore, heard)
   report = only_report(events)
   expect noises(events).sum() == 0 and readings(events) == [early_reading] and report.intact == 1
@@ -95,8 +94,7 @@ test "a burst over a reading of all zeros has its own length" {
 }
 
 test "a frame has its exact damage if its start was taken for the rest of one that was cut short" {
-  var heard = lone_frame(early_reading, Protection { depth: 32, parity: 24 })
-  for at in [0, 34] { heard[at] = ~heard[at] }
+  heard = inverted_at(lone_frame(early_reading, Protection { depth: 32, parity: 24 }), [0, 34])
   events = hear_afresh(usual_frame(0, each(5, 40))[..14] + heard)
   last = reports(events).last() else panic("no report")
   expect noises(events).sum() == 0 and (last.intact, last.damage.ruined_bytes) == (1, 2)
@@ -110,8 +108,7 @@ test "noise is still noise before a frame with a ruined head that really is shor
 }
 
 test "a frame that's found by a copy of its middle marker may also have slipped" {
-  var heard = lone_frame(early_reading, Protection { depth: 32, parity: 24 })
-  for at in [0, 34] { heard[at] = ~heard[at] }
+  var heard = inverted_at(lone_frame(early_reading, Protection { depth: 32, parity: 24 }), [0, 34])
   heard = each(heard[..700] + heard[701..], heard[..700] + heard[701..750] + heard[751..])
   events = hear_afresh(hiss(100) + heard)
   expect noises(events).sum() == 100

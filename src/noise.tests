@@ -3,11 +3,14 @@
 
 import random
 import ./frame { Protection }
-import ./harm { hiss, inverted, ruin }
+import ./harm { hiss, inverted, inverted_at, ruin }
 import ./ledger { Gap }
-import ./listening { delivered, feed, has_gap, hear, hear_afresh, longest_bursts, noises, reports }
-import ./receiver { Receiver }
-import ./samples { calm, modest, numbers, sample_frames, usual_frame }
+import ./listening {
+  delivered, feed, has_gap, hear, hear_afresh, longest_bursts, noises, only_report, reports,
+  usual_deliveries,
+}
+import ./receiver { Event, Receiver }
+import ./samples { calm, modest, numbers, run, sample_frames, usual_frame }
 
 test "noise between frames is counted to the byte, even after a late tail" {
   first = sample_frames(0, 5, modest)
@@ -16,6 +19,18 @@ test "noise between frames is counted to the byte, even after a late tail" {
   heard = first[..60] + rng.bytes(added) + first[60..] + rng.bytes(noise)
   expect noises(hear_afresh(heard + sample_frames(5, 5, modest)))
     == [noise].filter(size => size > 0)
+}
+
+test "noise comes before a gap, unless the frame after them is found by its middle marker" {
+  (noise, gap) = (Event.noise(100), Event.missing(run(0, 5)))
+  (wrong, lead, burst) =
+    each((numbers(0, 0), [noise, gap], 100), (numbers(0, 1), [gap, noise], 101))
+  var shore = Receiver.new(0)
+  events = hear(edit shore, hiss(100) + inverted_at(usual_frame(6, 11), wrong))
+  report = only_report(events)
+  expect events == lead + usual_deliveries(6, 11, :new) + [:frame(report)]
+  expect report.damage.longest_burst == burst
+  expect shore.advice() == Protection { depth: 13, parity: 20 }
 }
 
 test "long noise is all counted, and the largest frame is found after it by a later marker" {

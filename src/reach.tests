@@ -4,8 +4,8 @@ import ./harm { Sendings, frame_losing }
 import ./ledger { Gap }
 import ./listening { feed, hear }
 import ./receiver { Event, Receiver }
-import ./resends { Told, marked, new_shore, reply_in, run, send_run, shore_with_two_gaps, told }
-import ./samples { calm, calm_frame, sample_reply }
+import ./resends { Told, marked, new_shore, reply_in, send_run, shore_with_two_gaps, told }
+import ./samples { calm, calm_frame, run, sample_reply }
 
 // Returns what the change reported, or none if it was refused.
 fn change_reach(edit shore: Receiver, reach: Int) -> List<Event>? {

@@ -1,6 +1,6 @@
 // How the shore finds frames, whatever befalls the others, and keeps its books through it all. The
 // other subjects each have a file: bursts, slips, noise, marker_copies, hearings, gaps, advice,
-// resends and reach.
+// resends, reach and limits.
 
 import random
 import ./harm { FewCount, Tries, mangled, ruin }

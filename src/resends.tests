@@ -5,7 +5,7 @@ import ./ledger { Gap, Mark }
 import ./listening { delivered, feed, hear }
 import ./receiver { Event, Receiver }
 import ./reply { Reply, read_reply }
-import ./samples { calm, calm_frame, sample_batch, sample_reading, sample_reply }
+import ./samples { calm, calm_frame, run, sample_batch, sample_reading, sample_reply }
 import ./sender { answer }
 
 // What an event says about the books.
@@ -31,10 +31,6 @@ pub fn told(events: [Event]) -> List<Told> {
 // Has the shore hear a run of readings, in one unharmed frame.
 pub fn send_run(edit shore: Receiver, first: Int, last: Int) -> List<Told> {
   told(hear(edit shore, calm_frame(first, last)))
-}
-
-pub fn run(first: Int, last: Int) -> Gap {
-  Gap { first_number: u32(first), count: u32(last + 1 - first) }
 }
 
 pub fn marked(mark: Mark, first: Int, last: Int) -> List<Told> {

@@ -132,6 +132,10 @@ pub fn Sea.batch(self, layout: Layout) -> List<Reading> {
   })
 }
 
+pub fn run(first: Int, last: Int) -> Gap {
+  Gap { first_number: u32(first), count: u32(last + 1 - first) }
+}
+
 pub fn sample_reply(advice: Protection, next_number: u32, asked: [Gap]) -> Reply {
   var runs = no_runs
   runs[..asked.size].copy_from(asked)

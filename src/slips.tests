@@ -2,10 +2,11 @@
 // delivers, and then the damage that it reports.
 
 import random
+import ./damage { Damage }
 import ./frame { Layout, Marker, Place, Protection }
-import ./harm { Faults, hiss, inverted, mangled, ruin }
+import ./harm { Faults, hiss, inverted, inverted_at, mangled, ruin }
 import ./listening {
-  delivered, feed, has_gap, hear, hear_afresh, longest_bursts, only_report, readings, reports,
+  delivered, feed, gaps, has_gap, hear, hear_afresh, longest_bursts, only_report, readings, reports,
 }
 import ./receiver { Receiver }
 import ./samples {
@@ -246,6 +247,13 @@ test "the bytes between a drop and an added byte aren't ruined, though the frame
   expect report.intact == 6 and report.damage.ruined_bytes == 1
 }
 
+test "a drop and an added byte that are close together count as one garbled burst" {
+  sent = usual_frame(0, 5, most)
+  report = only_report(hear_afresh(sent[..500] + sent[501..503] + hiss(1) + sent[503..]))
+  expect report.intact == 6
+  expect report.damage == Damage { ruined_bytes: 3, bursts: 1, burst_bytes: 3, longest_burst: 3 }
+}
+
 test "where all the readings came, no more bytes are ruined than were dropped or added" (
   protection: Protection,
   sea: Sea,
@@ -329,4 +337,14 @@ test "a slip doesn't excuse a burst in the parity that can't be seen" {
   events =
     hear(edit shore, sent[..40] + inverted(sent[41..74]) + sent[74..88] + parity + sent[208..])
   if has_gap(events) { expect shore.advice().cover() > protection.cover() }
+}
+
+test "bytes that are dropped from the parity of a frame that lost a reading can go uncounted" {
+  var shore = Receiver.new(0)
+  sent = inverted_at(usual_frame(0, 0, Protection { depth: 3, parity: 15 }), numbers(14, 34))
+  events = hear(edit shore, sent[..52] + sent[93..])
+  damage = only_report(events).damage
+  expect sent.size == 107 and gaps(events) == [(0, 1)] and readings(events).is_empty()
+  expect (damage.bursts, damage.longest_burst) == (1, 20)
+  expect shore.advice() == Protection { depth: 4, parity: 16 }
 }
