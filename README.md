@@ -321,7 +321,7 @@ formulas for `cover`, `capacity` and `overhead` as given, and a table of cases t
   than its size. NOTES.md says where the estimate can still fall short.
 - That a garbled frame's damage is exact, and none of it is called noise, if it keeps its length, its last marker
   and its readings. And that where a frame's readings all came, the bytes between its slips aren't counted as ruined.
-- What slips cost over 2,000 batches of 6, in hosts/c/slips.c. With one byte in 1,000 dropped or added, it's 30 to
+- What slips cost over 2,000 batches of 6, in hosts/c/battery.c. With one byte in 1,000 dropped or added, it's 30 to
   37 bytes a reading, even from the most protection, and under 0.5% of the readings are lost.
 - What small bursts cost over 2,000 batches. With one wrong byte in 100, it's about 31 bytes a reading
   in batches of 30, and 48 in batches of 6. With runs of 1 to 12 wrong bytes every 150 or so, it's

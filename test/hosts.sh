@@ -16,5 +16,5 @@ for seed in $(seq 20); do dist/resends "$seed" >/dev/null; done
 compile checks
 dist/checks
 
-compile slips
-dist/slips
+compile battery
+dist/battery

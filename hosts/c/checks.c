@@ -120,36 +120,6 @@ static void static_is_only_noise(void) {
   EXPECT(tally.delivered == 1 && tally.missing == 0 && tally.noise == sizeof air);
 }
 
-// Sends 2,000 batches, each with the latest advice. A dry byte has one chance in `odds` of starting a
-// run of 1 to `longest` wrong ones.
-static void small_bursts_spare_the_battery(uint64_t random, uint32_t batch, int odds, int longest,
-                                           long most_bytes_per_reading) {
-  uint32_t sent = 0;
-  long spent = 0;
-  int wet_bytes = 0;
-  Tally tally = {0};
-  buoy_Receiver_new(0, &receiver);
-  for (; sent < 2000 * batch; sent += batch) {
-    size_t size = pack_all(sent, batch, buoy_Receiver_advice(&receiver));
-    spent += (long)size;
-    for (size_t at = 0; at < size; at++) {
-      if (wet_bytes == 0 && random_below(&random, odds) == 0) wet_bytes = 1 + random_below(&random, longest);
-      if (wet_bytes > 0) {
-        air[at] ^= (uint8_t)(1 + random_below(&random, 255));
-        wet_bytes--;
-      }
-    }
-    hear(size, &tally);
-    buoy_Receiver_flush(&receiver, on_event, &tally);
-  }
-
-  long lost = sent - tally.delivered;
-  printf("Batches of %u, with runs of up to %d at 1 in %d: %.1f bytes a reading, %.2f%% lost.\n", batch, longest, odds,
-         (double)spent / sent, 100.0 * lost / sent);
-  EXPECT(spent <= most_bytes_per_reading * sent);
-  EXPECT(lost * 100 < sent);
-}
-
 static void keep_gap(void *context, const buoy_Event *event) {
   if (event->kind == buoy_Event_missing) *(buoy_Gap *)context = event->missing;
 }
@@ -248,11 +218,6 @@ int main(void) {
   a_year_goes_in_one_batch((buoy_Protection){.depth = buoy_max_depth, .parity = buoy_max_parity});
   wreckage_invents_nothing_and_spoils_nothing_after_it();
   static_is_only_noise();
-  for (uint64_t seed = 1; seed <= 10; seed++) {
-    small_bursts_spare_the_battery(seed, 30, 100, 1, 40);
-    small_bursts_spare_the_battery(seed, 6, 100, 1, 65);
-    small_bursts_spare_the_battery(seed, 30, 151, 12, 40);  // That's 150 dry bytes between runs, on average.
-  }
   the_largest_numbers_reach_the_caller_whole();
   the_longest_reach_is_asked_for_and_answered();
   far_numbers_are_dealt_with_at_once();

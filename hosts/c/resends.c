@@ -5,6 +5,7 @@
 #include <stdio.h>
 #include <stdlib.h>
 #include <string.h>
+#include "require.h"
 #include "sea.h"
 
 enum { BATCH = 6, BUDGET = 340, REPLY_BUDGET = 48, BATCHES = 1000, READINGS = BATCH * BATCHES, REACH = 10000 };
@@ -12,12 +13,6 @@ enum { BATCH = 6, BUDGET = 340, REPLY_BUDGET = 48, BATCHES = 1000, READINGS = BA
 static const Weather gale = {"gale", 900, 2500, 900}, calm = {"calm", 40, 0, 0};
 
 static const Weather *weather_of(uint32_t number) { return number < READINGS / 2 ? &gale : &calm; }
-
-static void require(bool is_true, const char *promise) {
-  if (is_true) return;
-  fprintf(stderr, "Broken: %s\n", promise);
-  exit(1);
-}
 
 // ---- On the buoy ----
 

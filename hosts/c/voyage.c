@@ -5,6 +5,7 @@
 #include <stdio.h>
 #include <stdlib.h>
 #include <string.h>
+#include "require.h"
 #include "sea.h"
 
 enum { BATCH = 30, BUDGET = 1500, TRANSMISSIONS_PER_SPELL = 500 };
@@ -13,12 +14,6 @@ static const Weather spells[] = {
   {"calm", 40, 0, 0},       {"choppy", 150, 1500, 12}, {"swell", 350, 2000, 60},
   {"storm", 800, 2500, 240}, {"easing", 250, 3000, 30}, {"calm", 40, 0, 0},
 };
-
-static void require(bool is_true, const char *promise) {
-  if (is_true) return;
-  fprintf(stderr, "Broken: %s\n", promise);
-  exit(1);
-}
 
 // ---- On the buoy ----
 
