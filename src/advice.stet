@@ -1,7 +1,8 @@
 // Recommends protection from the damage to recent frames.
 
 import ./damage { Damage, Length }
-import ./frame { Protection, max_depth, max_parity }
+import ./frame { Protection, max_depth }
+import ./reed_solomon { max_parity }
 
 // A burst counts until this many more frames have been reported.
 export const advice_frames = 32

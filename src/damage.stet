@@ -19,9 +19,10 @@ pub type Carried = Int where 0 <= it <= max_frame_size
 
 pub type Length = Int where 0 <= it <= 2 * max_frame_size
 
-// The damage to a frame. It's exact if no reading or byte is missing. Otherwise it's an estimate,
-// erring on the high side for a single burst. A burst that began before the frame has its whole
-// length here, and so does one that took the frames just before it.
+// The damage to a frame. It's exact if bytes were only garbled, and the frame kept its last marker
+// and all its readings. Otherwise, as where bytes were dropped or added, it's an estimate, which
+// usually errs on the high side for a single burst. A burst that began before the frame has its
+// whole length here, and so does one that took the frames just before it.
 pub data Damage {
   // How many of the frame's own bytes were wrong, or never came.
   ruined_bytes: Length = 0,

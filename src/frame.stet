@@ -22,11 +22,10 @@
 
 import crc
 import ./record { Reading, record_size }
-import ./reed_solomon { Encoder, max_codeword_size }
+import ./reed_solomon { Encoder, max_codeword_size, max_parity }
 
 export const max_depth = 32
 export const min_parity = 2
-export const max_parity = 64
 
 // How many codewords a frame is interleaved across.
 pub type Depth = u8 where 1 <= it <= max_depth

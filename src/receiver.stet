@@ -41,7 +41,7 @@ pub type Event =
   // readings of the next frame.
   | noise(Size)
   // These were owed, but the buoy no longer keeps them. This follows the report of the frame that
-  // put them out of reach.
+  // put them out of reach, or comes from the call of `set_reach` that did.
   | written_off(Gap)
 
 type Held = Int where 0 <= it <= window_size
@@ -73,8 +73,6 @@ pub type Receiver {
 // first frame starts after it, those in between are reported missing. This shore is never owed
 // anything.
 export fn Receiver.new(next_number: u32) -> Receiver {
-  claim result.next_number() == next_number and result.first_untold() == next_number
-  claim result.reports.size == 0
   claim result.is_fresh(next_number, 0)
 
   Receiver.start(next_number, 0)

@@ -4,7 +4,7 @@
 import ./field { evaluate, inverse, multiply, power }
 
 pub const max_codeword_size = 255
-pub const max_parity = 64
+export const max_parity = 64
 
 pub type ParitySize = Int where 1 <= it <= max_parity
 

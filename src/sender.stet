@@ -1,8 +1,9 @@
 // The buoy's side, which packs readings into frames. It keeps no state.
 
-import ./frame { Layout, Protection, max_depth, max_parity, min_parity, number_limit }
+import ./frame { Layout, Protection, max_depth, min_parity, number_limit }
 import ./ledger { Gap }
 import ./record { Reading, record_size }
+import ./reed_solomon { max_parity }
 import ./reply { Reply }
 
 // How much of a batch was packed, and how many bytes its frames take.
