@@ -3,7 +3,7 @@
 // A radio can drop or add bytes, so a frame's markers may disagree on where it began. Each one
 // gives a view of the frame, which is right for the bytes around that marker.
 
-import ./frame { Layout, marker_size, max_frame_size }
+import ./frame { Layout, marker_size, max_frame_size, record_at }
 import ./record { record_size }
 import ./repair { keeps_survivors }
 import ./stretch { furthest_stray }
@@ -89,7 +89,7 @@ fn close_hole(layout: Layout, heard: [u8], later: [u8], edit mended: [u8]) {
   var buffer = [u8(0); max_frame_size]
   edit trial = buffer[..layout.size()]
   trial[..later.size].copy_from(later)
-  start = marker_size + record_size * (repair.first_lost(layout, heard) else return)
+  start = record_at(repair.first_lost(layout, heard) else return)
   for at in start..start + record_size {
     if repair.is_whole(layout, mended) { return }
     trial[..at].copy_from(heard[..at])
@@ -110,9 +110,9 @@ fn realign(layout: Layout, edit bytes: [u8], later: [u8]) {
   if aligned < later.size { bytes[aligned..later.size].copy_from(later[aligned..]) }
 
   for index in 0..layout.count {
-    at = marker_size + index * record_size
-    if layout.reading(bytes, index) is none and record_at(layout, later, index, 0) is some(other) {
-      bytes[at..at + record_size].copy_from(other)
+    if layout.reading(bytes, index) is none
+        and find_record(layout, later, index, 0) is some(other) {
+      layout.set_record(edit bytes, index, other)
     }
   }
 }
@@ -129,10 +129,11 @@ fn gather_strays(layout: Layout, edit bytes: [u8], view: [u8]) -> Bool {
     if layout.reading(bytes, index) is not none { continue }
 
     for slip in -furthest_stray..=furthest_stray {
-      stray = record_at(layout, view, index, slip) else continue
-      if (record_at(layout, view, index - 1, slip) else record_at(layout, view, index + 1, slip))
+      stray = find_record(layout, view, index, slip) else continue
+      if (find_record(layout, view, index - 1, slip)
+            else find_record(layout, view, index + 1, slip))
           is not none {
-        bytes[marker_size + index * record_size..][..record_size].copy_from(stray)
+        layout.set_record(edit bytes, index, stray)
         has_found = true
         break
       }
@@ -143,12 +144,12 @@ fn gather_strays(layout: Layout, edit bytes: [u8], view: [u8]) -> Bool {
 }
 
 // Returns a record that's `slip` bytes past its place in a view, if it passes its check.
-fn record_at(layout: Layout, view: [u8], index: Int, slip: Int) -> [u8]? {
+fn find_record(layout: Layout, view: [u8], index: Int, slip: Int) -> [u8]? {
   require -furthest_stray <= slip <= furthest_stray
 
   if not 0 <= index < layout.count { return none }
 
-  at = marker_size + index * record_size + slip
+  at = record_at(index) + slip
   found = try view.slice(at, at + record_size)
   if record.open(found, layout.number(index)) is none { none } else { found }
 }
@@ -167,7 +168,7 @@ fn aligned_size(layout: Layout, bytes: [u8]) -> Size {
   }
 
   for index in reverse 0..layout.count {
-    if layout.reading(bytes, index) is not none { return marker_size + (index + 1) * record_size }
+    if layout.reading(bytes, index) is not none { return record_at(index + 1) }
   }
 
   marker_size

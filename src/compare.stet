@@ -36,7 +36,7 @@ pub fn line_up(layout: Layout, sent: [u8], arrived: [u8], edit heard: [u8]) {
   for at, byte in sent { known[at] = :known(byte) }
   for index in 0..layout.count {
     if layout.reading(sent, index) is none {
-      known[marker_size + index * record_size..][..record_size].fill(:lost)
+      known[frame.record_at(index)..][..record_size].fill(:lost)
     }
   }
 

@@ -74,7 +74,7 @@ fn mark_ruined(layout: Layout, heard: [u8], mended: [u8], edit is_ruined: [Bool]
     }
 
     if layout.reading(mended, index) is none {
-      at = marker_size + index * record_size
+      at = frame.record_at(index)
       is_ruined[at..at + record_size].fill(true)
     }
   }

@@ -86,12 +86,22 @@ pub fn Layout.number(self, index: Size) -> u32 {
   u32(@first_number + index)
 }
 
+// Returns where a record starts in a frame.
+pub fn record_at(index: Size) -> Int { marker_size + index * record_size }
+
 // Returns one of a frame's records.
 pub fn Layout.record(self, frame: [u8], index: Size) -> [u8] {
   require frame.size == @size(), index < @count
 
-  at = marker_size + index * record_size
+  at = record_at(index)
   frame[at..at + record_size]
+}
+
+pub fn Layout.set_record(self, edit frame: [u8], index: Size, bytes: [u8]) {
+  require frame.size == @size(), index < @count, bytes.size == record_size
+
+  at = record_at(index)
+  frame[at..at + record_size].copy_from(bytes)
 }
 
 // Returns one of a frame's readings, or none if it fails its check.
@@ -190,8 +200,7 @@ pub fn write(layout: Layout, readings: [Reading], edit frame: [u8]) {
       layout.record(frame, earlier) == record.seal(readings[earlier], layout.number(earlier))
     }
 
-    at = marker_size + index * record_size
-    frame[at..at + record_size].copy_from(record.seal(reading, layout.number(index)))
+    layout.set_record(edit frame, index, record.seal(reading, layout.number(index)))
   }
 
   enclose(layout, edit frame)

@@ -11,7 +11,7 @@ import ./frame {
   Place, Layout, Marker, Protection, marker_size, max_frame_readings, max_frame_size,
 }
 import ./ledger { Arrival, Gap, Ledger, Mark, Reach }
-import ./record { Reading, record_size }
+import ./record { Reading }
 import ./repair
 import ./reply { Reply, compose, is_reply_of, min_reply_size, spells }
 import ./wake { Wake }
@@ -470,8 +470,7 @@ fn Receiver.look_again(edit self, layout: Layout, age: Size, on_event: fn(Event)
 
     if layout.record(mended, index) != layout.record(@mended[..layout.size()], index)
         and deliver(layout, heard, mended, index, edit @ledger, on_event) != :missing {
-      at = marker_size + index * record_size
-      @mended[at..at + record_size].copy_from(layout.record(mended, index))
+      layout.set_record(edit @mended[..layout.size()], index, layout.record(mended, index))
     }
   }
 }

@@ -56,8 +56,7 @@ pub fn adopt(layout: Layout, edit bytes: [u8], trial: [u8]) {
 
   for index in 0..layout.count {
     if layout.reading(bytes, index) is none and layout.reading(trial, index) is not none {
-      at = marker_size + index * record_size
-      bytes[at..at + record_size].copy_from(layout.record(trial, index))
+      layout.set_record(edit bytes, index, layout.record(trial, index))
     }
   }
 }

@@ -31,7 +31,7 @@ pub fn mend(layout: Layout, edit bytes: [u8], view: [u8]) {
   trial[middle_at..parity_at].copy_from(Marker { place: :middle, layout }.bytes())
   for index in 0..layout.count {
     if layout.reading(bytes, index) is none {
-      is_unknown[marker_size + index * record_size..][..record_size].fill(true)
+      is_unknown[frame.record_at(index)..][..record_size].fill(true)
     }
   }
 
