@@ -34,12 +34,7 @@ pub fn line_up(layout: Layout, sent: [u8], arrived: [u8], edit heard: [u8]) {
   var buffer = [Sent.lost; max_frame_size]
   edit known = buffer[..sent.size]
   for at, byte in sent { known[at] = :known(byte) }
-  for index in 0..layout.count {
-    if layout.reading(sent, index) is none {
-      known[frame.record_at(index)..][..record_size].fill(:lost)
-    }
-  }
-
+  repair.mark_lost(layout, sent, edit known, Sent.lost)
   if not repair.is_whole(layout, sent) {
     known[layout.marker_at(:middle) + marker_size..layout.marker_at(:tail)].fill(:parity)
   }

@@ -1,7 +1,6 @@
 // Measures the bursts that hit a frame.
 
 import ./frame { Layout, marker_size, max_frame_size }
-import ./record { record_size }
 import ./repair
 
 // A ruined byte can be right by luck, and a radio that's stuck at zero leaves a calm reading's
@@ -66,18 +65,7 @@ fn mark_ruined(layout: Layout, heard: [u8], mended: [u8], edit is_ruined: [Bool]
 
   if repair.is_whole(layout, mended) { return }
 
-  for index in 0..layout.count {
-    invariant every at in 0..heard.size {
-      is_ruined[at]
-        == (heard[at] != mended[at]
-          or (14 <= at < 14 + 20 * index and layout.reading(mended, (at - 14) / 20) is none))
-    }
-
-    if layout.reading(mended, index) is none {
-      at = frame.record_at(index)
-      is_ruined[at..at + record_size].fill(true)
-    }
-  }
+  repair.mark_lost(layout, mended, edit is_ruined, true)
 
   // With a reading lost, there's no telling what the parity was. It's taken to be ruined if a burst
   // reached either side of it.

@@ -1,8 +1,6 @@
 // Mends the records of one frame. The parity only proposes a repair, and a record's check decides.
 
-import ./frame {
-  Layout, Protection, edit_codeword, marker_size, max_frame_readings, max_frame_size,
-}
+import ./frame { Layout, Protection, edit_codeword, marker_size, max_frame_size, record_at }
 import ./record { record_size }
 import ./reed_solomon { max_codeword_size }
 
@@ -15,10 +13,13 @@ pub fn mend(layout: Layout, edit bytes: [u8]) {
 
   // Knowing where the damage is makes the parity go twice as far. But a record with one wrong byte
   // casts suspicion on twenty, so a short burst is better found by the parity alone.
-  for uses_suspects in [false, true] {
-    if is_whole(layout, bytes) { return }
-    attempt(layout, edit bytes, uses_suspects)
-  }
+  if is_whole(layout, bytes) { return }
+  attempt(layout, edit bytes, [])
+
+  if is_whole(layout, bytes) { return }
+  var is_lost = [false; max_frame_size]
+  mark_lost(layout, bytes, edit is_lost[..bytes.size], true)
+  attempt(layout, edit bytes, is_lost[marker_size..layout.marker_at(:middle)])
 }
 
 // Whether each record that passed its check is as it was.
@@ -30,22 +31,14 @@ pub spec fn keeps_survivors(layout: Layout, before: [u8], after: [u8]) -> Bool {
   }
 }
 
-fn attempt(layout: Layout, edit bytes: [u8], uses_suspects: Bool) {
+fn attempt(layout: Layout, edit bytes: [u8], is_suspect: [Bool]) {
   require bytes.size == layout.size()
   claim keeps_survivors(layout, old bytes, bytes)
-
-  var is_ruined = [false; max_frame_readings]
-  for index in 0..layout.count { is_ruined[index] = layout.reading(bytes, index) is none }
 
   var buffer = [u8(0); max_frame_size]
   edit trial = buffer[..bytes.size]
   trial.copy_from(bytes)
-  suspect_records = is_ruined[..if uses_suspects { layout.count } else { 0 }]
-  correct_body(
-    edit trial[marker_size..bytes.size - marker_size],
-    layout.protection,
-    suspect_records,
-  )
+  correct_body(edit trial[marker_size..layout.marker_at(:tail)], layout.protection, is_suspect)
   adopt(layout, edit bytes, trial)
 }
 
@@ -81,7 +74,7 @@ pub fn fill_hole(layout: Layout, edit bytes: [u8], from: Size, to: Size) -> Bool
   true
 }
 
-// `is_suspect` says which of the first records are likely to be wrong.
+// `is_suspect` says which of the body's first bytes are likely to be wrong.
 fn correct_body(edit body: [u8], protection: Protection, is_suspect: [Bool]) {
   require body.size <= Int(protection.depth) * max_codeword_size
 
@@ -89,7 +82,7 @@ fn correct_body(edit body: [u8], protection: Protection, is_suspect: [Bool]) {
   for lane in 0..depth {
     var suspects = [u8(0); max_codeword_size], count = 0
     for i in 0..max_codeword_size {
-      if is_suspect.get((lane + i * depth) / record_size) == true {
+      if is_suspect.get(lane + i * depth) == true {
         suspects[count] = u8(i)
         count += 1
       }
@@ -99,6 +92,16 @@ fn correct_body(edit body: [u8], protection: Protection, is_suspect: [Bool]) {
     edit_codeword(edit body, depth, lane, (edit codeword) => {
       _ = reed_solomon.correct(edit codeword, parity, suspects[..count])
     })
+  }
+}
+
+// `marks` has an item for each byte of a frame. This sets those of each record that fails its
+// check.
+pub fn mark_lost<T: Copy + Owned>(layout: Layout, bytes: [u8], edit marks: [T], mark: T) {
+  require bytes.size == layout.size(), marks.size == bytes.size
+
+  for index in 0..layout.count {
+    if layout.reading(bytes, index) is none { marks[record_at(index)..][..record_size].fill(mark) }
   }
 }
 

@@ -4,7 +4,6 @@
 // can be rebuilt from any short stretch of it that has no slip inside.
 
 import ./frame { Layout, Marker, Protection, edit_codeword, marker_size, max_frame_size }
-import ./record { record_size }
 import ./reed_solomon { max_codeword_size }
 import ./repair { keeps_survivors }
 
@@ -29,11 +28,7 @@ pub fn mend(layout: Layout, edit bytes: [u8], view: [u8]) {
   edit trial = buffer[..bytes.size]
   trial.copy_from(bytes)
   trial[middle_at..parity_at].copy_from(Marker { place: :middle, layout }.bytes())
-  for index in 0..layout.count {
-    if layout.reading(bytes, index) is none {
-      is_unknown[frame.record_at(index)..][..record_size].fill(true)
-    }
-  }
+  repair.mark_lost(layout, bytes, edit is_unknown[..bytes.size], true)
 
   size = size_to_rebuild(is_unknown[marker_size..middle_at], layout.protection)
   for at in parity_at..=tail_at - size by layout.protection.depth {
