@@ -2,7 +2,7 @@
 
 import ./frame { Layout, Protection, edit_codeword, marker_size, max_frame_size, record_at }
 import ./record { record_size }
-import ./reed_solomon { max_codeword_size }
+import ./reed_solomon { max_codeword_size, max_parity }
 
 // Replaces each record of a frame that fails its check with one that passes, where the parity
 // allows. It changes nothing else, so a repair that goes wrong can't spoil a record that survived.
@@ -74,25 +74,49 @@ pub fn fill_hole(layout: Layout, edit bytes: [u8], from: Size, to: Size) -> Bool
   true
 }
 
-// `is_suspect` says which of the body's first bytes are likely to be wrong.
+// Corrects all the codewords that it can. Whether that worked is for the records' checks to say.
 fn correct_body(edit body: [u8], protection: Protection, is_suspect: [Bool]) {
   require body.size <= Int(protection.depth) * max_codeword_size
 
-  Protection { depth, parity } = protection
-  for lane in 0..depth {
-    var suspects = [u8(0); max_codeword_size], count = 0
-    for i in 0..max_codeword_size {
-      if is_suspect.get(lane + i * depth) == true {
-        suspects[count] = u8(i)
-        count += 1
-      }
-    }
+  for lane in 0..protection.depth { _ = correct_lane(edit body, protection, lane, is_suspect) }
+}
 
-    // Whether this worked is for the records' checks to say.
-    edit_codeword(edit body, depth, lane, (edit codeword) => {
-      _ = reed_solomon.correct(edit codeword, parity, suspects[..count])
-    })
+// Works out a body's unknown bytes. Returns false as soon as a codeword has another that's wrong.
+pub fn fill_in(edit body: [u8], protection: Protection, is_unknown: [Bool]) -> Bool {
+  require is_unknown.size == body.size <= Int(protection.depth) * max_codeword_size
+
+  for lane in 0..protection.depth {
+    if not correct_lane(edit body, protection, lane, is_unknown, most_others: 0) { return false }
   }
+
+  true
+}
+
+// Gives one of a body's codewords to `reed_solomon.correct`, and returns its answer. `is_suspect`
+// says which of the body's first bytes are likely to be wrong.
+fn correct_lane(
+  edit body: [u8],
+  protection: Protection,
+  lane: Size,
+  is_suspect: [Bool],
+  most_others: Size = max_parity,
+) -> Bool {
+  require lane < protection.depth, body.size <= Int(protection.depth) * max_codeword_size
+
+  Protection { depth, parity } = protection
+  var suspects = [u8(0); max_codeword_size], count = 0, is_corrected = false
+  for i in 0..max_codeword_size {
+    if is_suspect.get(lane + i * depth) == true {
+      suspects[count] = u8(i)
+      count += 1
+    }
+  }
+
+  edit_codeword(edit body, depth, lane, (edit codeword) => {
+    is_corrected = reed_solomon.correct(edit codeword, parity, suspects[..count], most_others)
+  })
+
+  is_corrected
 }
 
 // `marks` has an item for each byte of a frame. This sets those of each record that fails its

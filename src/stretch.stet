@@ -3,7 +3,7 @@
 // Such parity is of no use as a whole, and more of it would only meet more slips. But a few records
 // can be rebuilt from any short stretch of it that has no slip inside.
 
-import ./frame { Layout, Marker, Protection, edit_codeword, marker_size, max_frame_size }
+import ./frame { Layout, Marker, Protection, marker_size, max_frame_size }
 import ./reed_solomon { max_codeword_size }
 import ./repair { keeps_survivors }
 
@@ -41,7 +41,7 @@ pub fn mend(layout: Layout, edit bytes: [u8], view: [u8]) {
       if slip > -furthest_stray and stretch == trial[at..at + size] { continue }
 
       trial[at..at + size].copy_from(stretch)
-      if fill_in(
+      if repair.fill_in(
         edit trial[marker_size..tail_at],
         layout.protection,
         is_unknown[marker_size..tail_at],
@@ -66,28 +66,4 @@ fn size_to_rebuild(is_unknown: [Bool], protection: Protection) -> Size {
   }
 
   (most + spare_size.ceil_div(depth)) * depth
-}
-
-// Works out a body's unknown bytes. Returns false as soon as a codeword has another that's wrong.
-fn fill_in(edit body: [u8], protection: Protection, is_unknown: [Bool]) -> Bool {
-  require is_unknown.size == body.size <= Int(protection.depth) * max_codeword_size
-
-  Protection { depth, parity } = protection
-  for lane in 0..depth {
-    var suspects = [u8(0); max_codeword_size], count = 0, agrees = false
-    for i in 0..max_codeword_size {
-      if is_unknown.get(lane + i * depth) == true {
-        suspects[count] = u8(i)
-        count += 1
-      }
-    }
-
-    edit_codeword(edit body, depth, lane, (edit codeword) => {
-      agrees = reed_solomon.correct(edit codeword, parity, suspects[..count], most_others: 0)
-    })
-
-    if not agrees { return false }
-  }
-
-  true
 }
