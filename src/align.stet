@@ -1,58 +1,9 @@
-// Finds a frame's records among the bytes that arrived, and mends them.
-//
-// A radio can drop or add bytes, so a frame's markers may disagree on where it began. Each one
-// gives a view of the frame, which is right for the bytes around that marker.
+// Finds the records of a frame that has slipped, among the views that its markers give.
+// src/rescue.stet says what a view is, and when each of these is tried.
 
 import ./frame { Layout, marker_size, max_frame_size, record_at }
 import ./record { record_size }
-import ./repair { keeps_survivors }
-import ./stretch { furthest_stray }
-import ./window { Window, window_size }
-
-// Fills `mended` with the repair of a frame that was taken to begin `held` bytes ago, and with the
-// markers and the parity that go with its records. It heeds the markers in the last `fresh` bytes.
-pub fn recover(layout: Layout, window: Window, held: Size, fresh: Size, edit mended: [u8]) {
-  require held <= layout.size(), mended.size == layout.size()
-  claim if held == layout.size() { keeps_survivors(layout, window.last(held), mended) }
-  claim frame.has_markers(layout, mended)
-
-  // Zeros stand for the bytes that never came.
-  var buffer = [u8(0); max_frame_size]
-  edit first = buffer[..layout.size()]
-  first[..held].copy_from(window.last(held))
-  mended.copy_from(first)
-  repair.mend(layout, edit mended)
-
-  // Each marker ended `since` bytes ago. `age` is when the frame began, by the last one heeded.
-  var age = held, has_slipped = false
-  for since in reverse 0..min(held, fresh) - marker_size + 1 {
-    invariant if held == layout.size() { keeps_survivors(layout, window.last(held), mended) }
-
-    marker = frame.read_marker(window.last(since + marker_size)[..marker_size]) else continue
-    marker_age = layout.marker_at(marker.place) + marker_size + since
-    if marker.layout != layout or marker_age == age { continue }
-
-    later = window.last(marker_age).first_items(layout.size())
-    if 0 < marker_age - held <= layout.protection.cover() {
-      close_hole(layout, first, later, edit mended)
-    }
-
-    realign(layout, edit mended, later)
-    _ = gather_strays(layout, edit mended, later)
-    repair.mend(layout, edit mended)
-    (age, has_slipped) = (marker_age, true)
-  }
-
-  if gather_strays(layout, edit mended, first) { repair.mend(layout, edit mended) }
-
-  // Bytes that are added to the parity leave no marker to go by, since the tail is still to come.
-  if has_slipped or frame.read_marker(first[layout.marker_at(:tail)..]) is none {
-    stretch.mend(layout, edit mended, window.last(held))
-    if age != held { stretch.mend(layout, edit mended, window.last(age)) }
-  }
-
-  frame.enclose(layout, edit mended)
-}
+import ./repair { furthest_stray, keeps_survivors }
 
 // If readings are mostly zeros, the parity can hold a copy of the middle marker, and a frame that's
 // found by one seems to begin late. Returns how far into `sent` the bytes that `arrived` really
@@ -82,7 +33,7 @@ pub fn copy_offset(layout: Layout, sent: [u8], arrived: [u8]) -> Size {
 
 // A burst dropped bytes, and it began somewhere in the first record that's lost in `heard`. What
 // came before it is there, and what came after is in `later`. This tries each place for its start.
-fn close_hole(layout: Layout, heard: [u8], later: [u8], edit mended: [u8]) {
+pub fn close_hole(layout: Layout, heard: [u8], later: [u8], edit mended: [u8]) {
   require heard.size == layout.size(), mended.size == layout.size(), later.size <= layout.size()
   claim keeps_survivors(layout, old mended, mended)
 
@@ -102,7 +53,7 @@ fn close_hole(layout: Layout, heard: [u8], later: [u8], edit mended: [u8]) {
 }
 
 // Takes from a later view whatever isn't known to be in line already.
-fn realign(layout: Layout, edit bytes: [u8], later: [u8]) {
+pub fn realign(layout: Layout, edit bytes: [u8], later: [u8]) {
   require bytes.size == layout.size(), later.size <= bytes.size
   claim keeps_survivors(layout, old bytes, bytes)
 
@@ -120,7 +71,7 @@ fn realign(layout: Layout, edit bytes: [u8], later: [u8]) {
 // Records that lie between two slips are in line with no marker. This takes those that are close to
 // their places in `view`, and returns whether there were any. Each has to be in line with a
 // neighbor that passes its check too, so trying many places doesn't give a wrong one more chances.
-fn gather_strays(layout: Layout, edit bytes: [u8], view: [u8]) -> Bool {
+pub fn gather_strays(layout: Layout, edit bytes: [u8], view: [u8]) -> Bool {
   require bytes.size == layout.size()
   claim keeps_survivors(layout, old bytes, bytes)
 

@@ -14,6 +14,7 @@ import ./ledger { Arrival, Gap, Ledger, Mark, Reach }
 import ./record { Reading }
 import ./repair
 import ./reply { Reply, compose, is_reply_of, min_reply_size, spells }
+import ./rescue
 import ./wake { Wake }
 import ./window { Window, window_size }
 
@@ -422,7 +423,7 @@ fn Receiver.settle(edit self, on_event: fn(Event)) {
   edit heard = buffer[..layout.size()]
   edit mended = @mended[..layout.size()]
   held = min(@held, layout.size())
-  align.recover(layout, @window, held, @since_tail, edit mended)
+  rescue.recover(layout, @window, held, @since_tail, edit mended)
   late = align.copy_offset(layout, mended, @window.last(held))
   report_noise(max(@in_doubt - late, 0), edit @wake, on_event)
   arrived = @window.last(min(held + late, @since_tail)).first_items(layout.size())

@@ -1,8 +1,14 @@
 // Mends the records of one frame. The parity only proposes a repair, and a record's check decides.
+//
+// This also has what the other rescues share. src/rescue.stet says how they fit together.
 
 import ./frame { Layout, Protection, edit_codeword, marker_size, max_frame_size, record_at }
 import ./record { record_size }
 import ./reed_solomon { max_codeword_size, max_parity }
+
+// How far out of line with a marker any rescue looks for a record or a stretch of parity. It's less
+// than a marker's size, so that none is taken from an earlier hearing of the frame.
+pub const furthest_stray = 12
 
 // Replaces each record of a frame that fails its check with one that passes, where the parity
 // allows. It changes nothing else, so a repair that goes wrong can't spoil a record that survived.

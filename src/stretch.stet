@@ -5,11 +5,7 @@
 
 import ./frame { Layout, Marker, Protection, marker_size, max_frame_size }
 import ./reed_solomon { max_codeword_size }
-import ./repair { keeps_survivors }
-
-// How far out of line with a marker a record or a stretch is looked for. It's less than a marker's
-// size, so that none is taken from an earlier hearing of the frame.
-pub const furthest_stray = 12
+import ./repair { furthest_stray, keeps_survivors }
 
 // A stretch has this many more bytes than the records need, to show whether it's in line. So trying
 // many doesn't give a wrong record that many chances to pass its check.
