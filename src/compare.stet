@@ -2,7 +2,7 @@
 // out of place aren't taken for damage.
 //
 // It goes from one run of matching bytes to the nearest next one, however far that has slipped. It
-// goes by long runs first, which can be trusted, and then by short ones in each gap between those.
+// goes by long runs first, which can be trusted, and then by the short ones between those.
 
 import ./frame { Layout, marker_size, max_frame_size }
 import ./record { record_size }
@@ -39,7 +39,7 @@ pub fn line_up(layout: Layout, sent: [u8], arrived: [u8], edit heard: [u8]) {
     known[layout.marker_at(:middle) + marker_size..layout.marker_at(:tail)].fill(:parity)
   }
 
-  slip_cost = follow_runs(known, arrived, edit heard, long_run, line_up_gap)
+  slip_cost = follow_runs(known, arrived, edit heard, long_run, line_up_between)
 
   // A frame of the right length was only garbled, unless slips explain it better. If its end isn't
   // there, added bytes may have pushed that out, which takes one slip and not two.
@@ -51,21 +51,21 @@ pub fn line_up(layout: Layout, sent: [u8], arrived: [u8], edit heard: [u8]) {
   }
 }
 
-fn line_up_gap(sent: [Sent], arrived: [u8], edit heard: [u8]) -> Int {
+fn line_up_between(sent: [Sent], arrived: [u8], edit heard: [u8]) -> Int {
   require heard.size == sent.size <= max_frame_size, arrived.size <= max_frame_size
   claim 0 <= result <= 2 * (sent.size + arrived.size)
 
   follow_runs(sent, arrived, edit heard, short_run, splice)
 }
 
-// Lines up the runs of `run_size` or more, and has `fill_gap` do the bytes between them. Both
+// Lines up the runs of `run_size` or more, and has `between` do the bytes that they skip. Both
 // return the cost of their slips.
 inline fn follow_runs(
   sent: [Sent],
   arrived: [u8],
   edit heard: [u8],
   run_size: Size,
-  fill_gap: fn([Sent], [u8], edit [u8]) -> Int,
+  between: fn([Sent], [u8], edit [u8]) -> Int,
 ) -> Int {
   require heard.size == sent.size <= max_frame_size, arrived.size <= max_frame_size, run_size > 0
 
@@ -86,39 +86,35 @@ inline fn follow_runs(
 
     // Where the frame repeats itself, the last run may have taken the start of the next.
     taken = min(run, run_size - 1)
-    gap = gap_to_run(
-      sent[at - taken..sent_end],
-      arrived[from - taken..arrived_end],
-      taken,
-      run_size,
+    skip =
+      skip_to_run(sent[at - taken..sent_end], arrived[from - taken..arrived_end], taken, run_size)
+    cost += between(
+      sent[at..at + skip.sent],
+      arrived[from..from + skip.arrived],
+      edit heard[at..at + skip.sent],
     )
-    cost += fill_gap(
-      sent[at..at + gap.sent],
-      arrived[from..from + gap.arrived],
-      edit heard[at..at + gap.sent],
-    )
-    (at, from) = (at + gap.sent, from + gap.arrived)
+    (at, from) = (at + skip.sent, from + skip.arrived)
   }
 
   cost
 }
 
 // How many bytes on each side come before a run.
-data Gap { sent: Size, arrived: Size }
+data Skip { sent: Size, arrived: Size }
 
 // Finds the nearest run after the first `taken` bytes, which it may include, or the longest of
-// those that are as near. If there's none, the rest is all a gap.
-fn gap_to_run(sent: [Sent], arrived: [u8], taken: Size, run_size: Size) -> Gap {
+// those that are as near. If there's none, it skips all the rest.
+fn skip_to_run(sent: [Sent], arrived: [u8], taken: Size, run_size: Size) -> Skip {
   require taken <= sent.size <= max_frame_size, taken <= arrived.size <= max_frame_size
   require taken < run_size
   claim result.sent <= sent.size - taken and result.arrived <= arrived.size - taken
 
-  // It finds no gap only where there's a match, or nothing at all.
+  // It skips nothing only where there's a match, or nothing at all.
   claim if taken == 0 and result.sent + result.arrived == 0 {
     sent.size + arrived.size == 0 or matches_at(sent, arrived, 0)
   }
 
-  var best = Gap { sent: sent.size - taken, arrived: arrived.size - taken }, longest = 0
+  var best = Skip { sent: sent.size - taken, arrived: arrived.size - taken }, longest = 0
   for slip in 0..max(sent.size, arrived.size) {
     if slip > max(best.sent, best.arrived) { break }
 
@@ -130,7 +126,7 @@ fn gap_to_run(sent: [Sent], arrived: [u8], taken: Size, run_size: Size) -> Gap {
         find_run(sent[dropped..], arrived[added..], run_size, taken + furthest) else continue
       at = max(start - taken, 0)
       if at < furthest or size > longest {
-        (best, longest) = (Gap { sent: dropped + at, arrived: added + at }, size)
+        (best, longest) = (Skip { sent: dropped + at, arrived: added + at }, size)
       }
     }
   }
