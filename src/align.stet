@@ -5,32 +5,6 @@ import ./frame { Layout, marker_size, max_frame_size, record_at }
 import ./record { record_size }
 import ./repair { furthest_stray, keeps_survivors }
 
-// If readings are mostly zeros, the parity can hold a copy of the middle marker, and a frame that's
-// found by one seems to begin late. Returns how far into `sent` the bytes that `arrived` really
-// begin.
-pub fn copy_offset(layout: Layout, sent: [u8], arrived: [u8]) -> Size {
-  require arrived.size <= sent.size == layout.size()
-  claim result <= sent.size
-
-  if arrived.starts_with(sent[..marker_size]) { return 0 }
-
-  (middle_at, tail_at) = (layout.marker_at(:middle), layout.marker_at(:tail))
-  var best = 0, most_alike = 0
-  for offset in 0..tail_at - middle_at {
-    if not sent[middle_at + offset..].starts_with(sent[middle_at..][..marker_size]) { continue }
-
-    // A tail that's just where it should be leaves no doubt.
-    if offset + arrived.size == sent.size and arrived.ends_with(sent[tail_at..]) { return offset }
-
-    // Zeros would match at any of them.
-    var alike = 0
-    for at, byte in arrived { alike += Int(byte != 0 and sent.get(offset + at) == byte) }
-    if alike > most_alike { (best, most_alike) = (offset, alike) }
-  }
-
-  best
-}
-
 // A burst dropped bytes, and it began somewhere in the first record that's lost in `heard`. What
 // came before it is there, and what came after is in `later`. This tries each place for its start.
 pub fn close_hole(layout: Layout, heard: [u8], later: [u8], edit mended: [u8]) {

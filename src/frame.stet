@@ -136,6 +136,9 @@ pub proof fn a_marker_survives(layout: Layout, burst_at: Int) {
 
 pub data Marker { place: Place, layout: Layout }
 
+// Returns how many of its frame's bytes have come when a marker ends.
+pub fn Marker.end(self) -> Int { @layout.marker_at(@place) + marker_size }
+
 // Whether the bytes say just what the marker does, with a right check.
 spec fn spells(bytes: [u8], marker: Marker) -> Bool {
   Layout { first_number, count, protection } = marker.layout

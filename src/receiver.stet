@@ -4,7 +4,6 @@
 // frame's size. That's what keeps a frame that was cut short from swallowing the next.
 
 import ./advice { History }
-import ./align
 import ./compare
 import ./damage { Damage, Length }
 import ./frame {
@@ -15,8 +14,9 @@ import ./record { Reading }
 import ./repair
 import ./reply { Reply, compose, is_reply_of, min_reply_size, spells }
 import ./rescue
+import ./stream { Stream }
 import ./wake { Wake }
-import ./window { Window, window_size }
+import ./window { window_size }
 
 // A reading that passed its check.
 pub data Delivery { number: u32, reading: Reading, was_repaired: Bool, mark: Mark }
@@ -45,21 +45,9 @@ pub type Event =
   // put them out of reach, or comes from the call of `set_reach` that did.
   | written_off(Gap)
 
-type Held = Int where 0 <= it <= window_size
-
 pub type Receiver {
-  window: Window,
-  // How many bytes at the end of the window haven't been reported, as a frame or as noise.
-  held: Held,
-  // How many have come since a tail marker. No later frame is taken to have any before those.
-  since_tail: Held = 0,
-  // The frame that the held bytes begin, once one of its markers has been heard.
-  open: Layout?,
-  // How many unreported bytes came before that frame, going by the middle marker that it was found
-  // by. They're noise, unless that was only a copy.
-  in_doubt: Held = 0,
-  // The frame that was reported last, and its bytes as they were mended.
-  last: Layout? = none,
+  stream: Stream,
+  // The bytes of the frame that was reported last, as they were mended.
   mended: [u8; max_frame_size] = [0; max_frame_size],
   ledger: Ledger,
   wake: Wake,
@@ -68,7 +56,9 @@ pub type Receiver {
   reports: ProofOnly<List<FrameReport>> = proof_only([]),
 }
   claim is_history_of(@history, @reports)
-  claim if @last is some(layout) { @next_number() >= layout.first_number + layout.count }
+  claim if @stream.reported() is some(layout) {
+    @next_number() >= layout.first_number + layout.count
+  }
 
 // `next_number` is the number of the first reading to expect, which is 0 for a new buoy. If the
 // first frame starts after it, those in between are reported missing. This shore is never owed
@@ -92,9 +82,7 @@ export fn Receiver.with_reach(next_number: u32, reach: Int) -> Receiver? {
 
 fn Receiver.start(next_number: u32, reach: Reach) -> Receiver {
   Receiver {
-    window: Window.new(),
-    held: 0,
-    open: none,
+    stream: Stream.new(),
     ledger: Ledger.new(next_number, reach),
     wake: Wake.new(),
     history: History.new(),
@@ -250,24 +238,24 @@ export fn Receiver.feed(edit self, chunk: [u8], on_event: fn(Event)) {
     invariant @first_untold() >= (old self).first_untold()
       and @next_number() >= (old self).next_number()
     invariant keeps_books(old @ledger, @ledger)
-    invariant if at <= window_size { @window.last(at) == chunk[..at] }
+    invariant if at <= window_size { @stream.window.last(at) == chunk[..at] }
 
     // From its head marker to its last byte, the frame stays open and in line.
     invariant every layout: Layout {
       if is_frame(chunk, layout) and marker_size <= at < chunk.size {
-        @open == layout and @held == at
+        @stream.open() == layout and @stream.held == at
       }
     }
 
     @take_byte(byte, on_event)
     prove if marker_size <= at + 1 <= window_size {
-      @window.last(marker_size) == chunk[at + 1 - marker_size..at + 1]
+      @stream.window.last(marker_size) == chunk[at + 1 - marker_size..at + 1]
     }
 
     prove every layout: Layout {
       if is_frame(chunk, layout) and at + 1 == chunk.size { are_delivered(layout, chunk) }
     } by {
-      prove @window.last(layout.size()) == chunk
+      prove @stream.window.last(layout.size()) == chunk
     }
   }
 }
@@ -291,7 +279,7 @@ export fn Receiver.flush(edit self, on_event: fn(Event)) {
 }
 
 inline fn Receiver.take_byte(edit self, byte: u8, on_event: fn(Event)) {
-  claim @window.last(window_size) == (old @window).last(window_size)[1..] + [byte]
+  claim @stream.window.last(window_size) == (old @stream).window.last(window_size)[1..] + [byte]
   claim are_accounted_for((old self).first_untold(), @first_untold())
   claim before tell(event, _) { is_news(event, (old self).first_untold()) }
   claim has_told_only_below(@first_untold())
@@ -299,44 +287,32 @@ inline fn Receiver.take_byte(edit self, byte: u8, on_event: fn(Event)) {
   claim before tell(event, _) { fits_books(event, old @ledger) }
 
   // No marker is ignored, and a head marker starts afresh.
-  claim if @latest_marker() is some(marker) { @is_at(marker.layout) }
-  claim if @latest_marker() is some(marker) and marker.place == :head {
-    @open == marker.layout and @held == marker_size
+  claim if @stream.latest_marker() is some(marker) { @stream.is_at(marker.layout) }
+  claim if @stream.latest_marker() is some(marker) and marker.place == :head {
+    @stream.open() == marker.layout and @stream.held == marker_size
   }
 
   // Only a stray marker can interrupt a frame, whose last byte delivers it.
-  claim if old @open is some(layout)
-      and marker_size <= old @held < layout.size()
-      and not is_stray(@latest_marker(), layout, old @held + 1) {
-    if old @held + 1 < layout.size() {
-      @open == layout and @held == old @held + 1
+  claim if (old @stream).open() is some(layout)
+      and marker_size <= (old @stream).held < layout.size()
+      and not is_stray(@stream.latest_marker(), layout, (old @stream).held + 1) {
+    if (old @stream).held + 1 < layout.size() {
+      @stream.open() == layout and @stream.held == (old @stream).held + 1
     } else {
-      are_delivered(layout, @window.last(layout.size()))
+      are_delivered(layout, @stream.window.last(layout.size()))
     }
   }
 
-  if @held == window_size {
-    report_noise(max_frame_size, edit @wake, on_event)
-    @held -= max_frame_size
-  }
+  if @stream.push(byte) is some(oldest) { report_noise(oldest, edit @wake, on_event) }
 
-  @window.push(byte)
-  @held += 1
-  @since_tail = min(@since_tail + 1, window_size)
-  if frame.read_marker(@window.last(marker_size)) is some(marker) {
+  if @stream.latest_marker() is some(marker) {
     @follow(marker, on_event)
-    if marker.place == :tail { @since_tail = 0 }
-  } else if @open is some(layout) and @held >= layout.size() {
+    if marker.place == :tail { @stream.pass_tail() }
+  } else if @stream.is_complete() {
     @flush(on_event)
-  } else if @open is none and @last is some(layout) and @ends_late(layout) {
+  } else if @stream.reported() is some(layout) and @stream.ends_late(layout) {
     @look_again(layout, layout.size(), on_event)
   }
-}
-
-// Whether a frame that was already reported ends only now, going by its middle marker.
-fn Receiver.ends_late(self, layout: Layout) -> Bool {
-  from_middle = @window.last(layout.size() - layout.marker_at(:middle))
-  frame.read_marker(from_middle[..marker_size]) == Marker { place: :middle, layout }
 }
 
 fn Receiver.follow(edit self, marker: Marker, on_event: fn(Event)) {
@@ -346,29 +322,20 @@ fn Receiver.follow(edit self, marker: Marker, on_event: fn(Event)) {
   claim @first_untold() >= (old self).first_untold() and @next_number() >= (old self).next_number()
   claim keeps_books(old @ledger, @ledger)
   claim before tell(event, _) { fits_books(event, old @ledger) }
-  claim @is_at(marker.layout)
+  claim @stream.is_at(marker.layout)
 
-  Marker { place, layout } = marker
-  age = layout.marker_at(place) + marker_size
-
-  // This marker is of the frame that was just reported, if that was reported without its tail, and
-  // too recently for another to have begun.
-  if place != :head and @open is none and @last == layout and @held < min(age, @since_tail) {
-    @look_again(layout, age, on_event)
-    if place == :tail { @held = 0 }
+  if @stream.is_late(marker) {
+    @look_again(marker.layout, marker.end(), on_event)
     return
   }
 
-  if place == :head or @open != layout {
+  if @stream.is_start(marker) {
     @flush(on_event)
-    before = max(@held - age, 0)
-    @in_doubt = if place == :middle { before } else { 0 }
-    @catch_up(layout, before - @in_doubt, on_event)
-    @open = layout
-    @held = age
+    noise = @stream.open_frame(marker)
+    @catch_up(marker.layout, noise, on_event)
   }
 
-  if place == :tail or @held >= layout.size() { @settle(on_event) }
+  if marker.place == :tail or @stream.is_complete() { @settle(on_event) }
 }
 
 // Reports what came between the last frame and the `next`.
@@ -402,13 +369,14 @@ fn Receiver.settle(edit self, on_event: fn(Event)) {
   claim @next_number() == (old self).number_after_flush()
   claim keeps_books(old @ledger, @ledger)
   claim before tell(event, _) { fits_books(event, old @ledger) }
-  claim @open is none and @last == (old @open else old @last)
-  claim if old @open is some(layout) and old @held == layout.size() {
-    are_delivered(layout, @window.last(layout.size()))
+  claim @stream.open() is none
+    and @stream.reported() == ((old @stream).open() else (old @stream).reported())
+  claim if (old @stream).open() is some(layout) and (old @stream).held == layout.size() {
+    are_delivered(layout, @stream.window.last(layout.size()))
   }
 
   // The open frame's report is what the caller is told, and what the advice will go by.
-  claim if old @open is some(layout) {
+  claim if (old @stream).open() is some(layout) {
     any tell(event, _) returned _ {
       event is :frame(report)
         and @reports == old @reports + [report]
@@ -418,15 +386,15 @@ fn Receiver.settle(edit self, on_event: fn(Event)) {
     @reports == old @reports
   }
 
-  layout = @open else return
+  :open(found) = @stream.stage else return
+  layout = found.layout
   var buffer = [u8(0); max_frame_size]
   edit heard = buffer[..layout.size()]
   edit mended = @mended[..layout.size()]
-  held = min(@held, layout.size())
-  rescue.recover(layout, @window, held, @since_tail, edit mended)
-  late = align.copy_offset(layout, mended, @window.last(held))
-  report_noise(max(@in_doubt - late, 0), edit @wake, on_event)
-  arrived = @window.last(min(held + late, @since_tail)).first_items(layout.size())
+  held = min(@stream.held, layout.size())
+  rescue.recover(layout, @stream.window, held, @stream.since_tail, edit mended)
+  (noise, arrived) = @stream.locate(found, mended)
+  report_noise(noise, edit @wake, on_event)
   compare.line_up(layout, mended, arrived, edit heard)
 
   carried =
@@ -443,9 +411,7 @@ fn Receiver.settle(edit self, on_event: fn(Event)) {
   @history.add(report.damage, if report.missing > 0 { layout.protection } else { none })
   proof history_moves_on(earlier, @history, @reports, report)  // This spares a long search.
   @reports = proof_only(@reports + [report])
-  @last = layout
-  @open = none
-  @held = 0
+  @stream.close_frame(layout)
 }
 
 // If a radio adds bytes, or the caller flushes too soon, a frame goes on after it was reported.
@@ -462,7 +428,7 @@ fn Receiver.look_again(edit self, layout: Layout, age: Size, on_event: fn(Event)
   var heard_buffer = [u8(0); max_frame_size], mended_buffer = [u8(0); max_frame_size]
   edit heard = heard_buffer[..layout.size()]
   edit mended = mended_buffer[..layout.size()]
-  heard[..age].copy_from(@window.last(age))
+  heard[..age].copy_from(@stream.window.last(age))
   mended.copy_from(heard)
   repair.mend(layout, edit mended)
 
@@ -595,12 +561,16 @@ fn tell(event: Event, on_event: fn(Event)) { on_event(event) }
 
 // Returns the first number that the caller has yet to hear about.
 spec fn Receiver.first_untold(self) -> Int {
-  if @open is some(layout) { max(layout.first_number, @next_number()) } else { @next_number() }
+  if @stream.open() is some(layout) {
+    max(layout.first_number, @next_number())
+  } else {
+    @next_number()
+  }
 }
 
 // Returns what `next_number` should be once the open frame is reported.
 spec fn Receiver.number_after_flush(self) -> Int {
-  layout = @open else return @next_number()
+  layout = @stream.open() else return @next_number()
   max(@next_number(), layout.first_number + layout.count)
 }
 
@@ -716,13 +686,6 @@ spec fn is_stray(heard: Marker?, layout: Layout, end: Int) -> Bool {
   heard is some(marker)
     and (marker.layout != layout
       or (marker.place != :middle and end != layout.marker_at(marker.place) + marker_size))
-}
-
-spec fn Receiver.latest_marker(self) -> Marker? { frame.read_marker(@window.last(marker_size)) }
-
-// Whether this frame is the one that's open, or else the one that was just reported.
-spec fn Receiver.is_at(self, layout: Layout) -> Bool {
-  @open == layout or (@open is none and @last == layout)
 }
 
 // Whether the caller was given each of a frame's readings that passes its check.

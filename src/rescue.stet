@@ -48,7 +48,7 @@ pub fn recover(layout: Layout, window: Window, held: Size, fresh: Size, edit men
     invariant if held == layout.size() { keeps_survivors(layout, window.last(held), mended) }
 
     marker = frame.read_marker(window.last(since + marker_size)[..marker_size]) else continue
-    marker_age = layout.marker_at(marker.place) + marker_size + since
+    marker_age = marker.end() + since
     if marker.layout != layout or marker_age == age { continue }
 
     later = window.last(marker_age).first_items(layout.size())
