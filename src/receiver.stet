@@ -6,15 +6,13 @@
 import ./advice { History }
 import ./compare
 import ./damage { Damage, Length }
-import ./frame {
-  Place, Layout, Marker, Protection, marker_size, max_frame_readings, max_frame_size,
-}
+import ./frame { Layout, Marker, Protection, marker_size, max_frame_readings, max_frame_size }
 import ./ledger { Arrival, Gap, Ledger, Mark, Reach }
 import ./record { Reading }
 import ./repair
 import ./reply { Reply, compose, is_reply_of, min_reply_size, spells }
 import ./rescue
-import ./stream { Stream }
+import ./stream { OpenFrame, Stream }
 import ./wake { Wake }
 import ./window { window_size }
 
@@ -391,31 +389,61 @@ fn Receiver.settle(edit self, on_event: fn(Event)) {
   var buffer = [u8(0); max_frame_size]
   edit heard = buffer[..layout.size()]
   edit mended = @mended[..layout.size()]
-  held = min(@stream.held, layout.size())
-  rescue.recover(layout, @stream.window, held, @stream.since_tail, edit mended)
-  (noise, arrived) = @stream.locate(found, mended)
+  noise = reconstruct(@stream, found, edit mended, edit heard)
   report_noise(noise, edit @wake, on_event)
-  compare.line_up(layout, mended, arrived, edit heard)
+  damage = @wake.measure(layout, @ledger.next_number, heard, mended)
+  report = report_frame(layout, heard, mended, damage, edit @ledger, on_event)
+  @remember(report)
+  @stream.close_frame(layout)
+}
 
-  carried =
-    @wake.carried_into(layout, @ledger.next_number, heard.load_be16(0) != Place.head.signature)
-  survey = damage.survey(layout, heard, mended, carried)
-  @wake.pass(layout, @ledger.next_number, survey.unfinished)
+// Sets `mended` to the open frame as it was sent, as far as that can be told, and `heard` to what
+// arrived in the place of each of its bytes. Returns how much unreported noise came before it.
+fn reconstruct(stream: Stream, found: OpenFrame, edit mended: [u8], edit heard: [u8]) -> Size {
+  require mended.size == found.layout.size(), heard.size == mended.size
+
+  held = min(stream.held, mended.size)
+  rescue.recover(found.layout, stream.window, held, stream.since_tail, edit mended)
+  (noise, arrived) = stream.locate(found, mended)
+  compare.line_up(found.layout, mended, arrived, edit heard)
+  noise
+}
+
+// Tells of a frame's readings, then of the frame, and then of what it puts out of reach.
+fn report_frame(
+  layout: Layout,
+  heard: [u8],
+  mended: [u8],
+  damage: Damage,
+  edit ledger: Ledger,
+  on_event: fn(Event),
+) -> FrameReport {
+  require heard.size == layout.size(), mended.size == layout.size()
+
   var lost_buffer = [false; max_frame_readings]
   edit lost = lost_buffer[..layout.count]
-  report = report_readings(layout, heard, mended, survey.damage, edit @ledger, edit lost, on_event)
+  report = report_readings(layout, heard, mended, damage, edit ledger, edit lost, on_event)
   tell(:frame(report), on_event)
-  move_count(edit @ledger, Arrival { first_number: layout.first_number, lost }, on_event)
+  move_count(edit ledger, Arrival { first_number: layout.first_number, lost }, on_event)
   prove has_told_only_below(layout.first_number + layout.count)  // This spares a long search.
+  report
+}
+
+// Adds a frame's report to those that the advice goes by.
+fn Receiver.remember(edit self, report: FrameReport) {
   spec earlier = @history
-  @history.add(report.damage, if report.missing > 0 { layout.protection } else { none })
+  @history.add(report.damage, if report.missing > 0 { report.protection } else { none })
   proof history_moves_on(earlier, @history, @reports, report)  // This spares a long search.
   @reports = proof_only(@reports + [report])
-  @stream.close_frame(layout)
 }
 
 // If a radio adds bytes, or the caller flushes too soon, a frame goes on after it was reported.
 // This takes it to have begun `age` bytes ago, and delivers the readings that are new.
+//
+// It mends by a shorter route than `settle`, with just the parity. `settle` has already tried the
+// views of the earlier markers, and each late marker gets a call of its own, so there's only one
+// view to try. Nor is the frame reported again, so nothing is lined up or measured. The price is
+// that a reading which is out of line with this marker too isn't searched for.
 fn Receiver.look_again(edit self, layout: Layout, age: Size, on_event: fn(Event)) {
   require age <= layout.size()
   proved require layout.first_number + layout.count <= @next_number()

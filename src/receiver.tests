@@ -45,7 +45,7 @@ test "a flush reports a frame that never ended" {
 
 test "a reading that's forged to look like a marker loses no reading, and invents none" {
   forged = Marker {
-    place: each(Place.all),
+    place: each(frame.Place.all),
     layout: Layout { first_number: 50, count: 3, protection: modest },
   }.bytes()
 

@@ -1,7 +1,7 @@
 // The damage that came before a frame, and may be part of a burst in its report.
 
-import ./damage { Carried }
-import ./frame { Layout, max_frame_size }
+import ./damage { Carried, Damage }
+import ./frame { Layout, Place, max_frame_size }
 
 pub type Wake {
   // The length of a burst that was still going at the end of the last frame, if no noise followed.
@@ -21,14 +21,26 @@ pub fn Wake.add_noise(edit self, size: Size) {
   @burst = 0
 }
 
-// Returns how long a burst had been going when a frame began. `next_number` is the shore's count
-// before that frame.
-pub fn Wake.carried_into(
-  self,
+// Returns a frame's damage, with any burst that ran on into it, and moves past the frame.
+// `next_number` is the shore's count before it.
+pub fn Wake.measure(
+  edit self,
   layout: Layout,
   next_number: u32,
-  has_ruined_start: Bool,
-) -> Carried {
+  heard: [u8],
+  mended: [u8],
+) -> Damage {
+  require heard.size == layout.size(), mended.size == layout.size()
+  proved require frame.has_markers(layout, mended)
+
+  carried = @carried_into(layout, next_number, heard.load_be16(0) != Place.head.signature)
+  survey = damage.survey(layout, heard, mended, carried)
+  @pass(layout, next_number, survey.unfinished)
+  survey.damage
+}
+
+// Returns how long a burst had been going when a frame began.
+fn Wake.carried_into(self, layout: Layout, next_number: u32, has_ruined_start: Bool) -> Carried {
   // Noise never counts where nothing went missing. Where anything did, a frame's worth always does.
   claim if layout.first_number <= next_number {
     result <= @burst
@@ -45,7 +57,7 @@ pub fn Wake.carried_into(
 }
 
 // Moves past a frame, at whose end a burst had been going for `unfinished` bytes.
-pub fn Wake.pass(edit self, layout: Layout, next_number: u32, unfinished: Carried) {
+fn Wake.pass(edit self, layout: Layout, next_number: u32, unfinished: Carried) {
   if layout.first_number + layout.count > next_number { (@noise, @lead_in) = (0, 0) }
   @burst = unfinished
 }
