@@ -26,6 +26,10 @@ pub data Arrival { first_number: u32, lost: [Bool] } where first_number + lost.s
 
 pub fn Arrival.end(self) -> u32 { u32(@first_number + @lost.size) }
 
+// What the ledger is asked about when no frame has come. It skips and loses nothing, and doesn't
+// move the count, so what's lacking after it is just what's owed now.
+pub const no_arrival = Arrival { first_number: 0, lost: [] }
+
 pub type Ledger {
   // This never goes back.
   pub readonly next_number: u32,
@@ -67,8 +71,7 @@ pub fn Ledger.next_owed(self, from: u32) -> Gap? {
     every number: u32 { number < from or not @is_owed(number) }
   }
 
-  nothing = Arrival { first_number: @next_number, lost: [] }
-  @next_run(nothing, from, @next_number)
+  @next_run(no_arrival, from, @next_number)
 }
 
 // Takes note of a delivery. A new reading only counts once `advance` is given its frame.
@@ -90,23 +93,25 @@ pub fn Ledger.mark(edit self, number: u32) -> Mark {
   :recovered
 }
 
-// Returns the first run, at or after `from`, of the readings that `advance` would put out of reach
-// without their having come.
-pub fn Ledger.next_write_off(self, arrival: Arrival, from: u32) -> Gap? {
+// A reading is written off when it's still lacking, and falls out of reach. That happens when a
+// frame moves the count or the reach is shortened, so this takes both an arrival and a reach. It
+// returns the first such run at or after `from`, and leaves the change to `advance` or `set_reach`.
+pub fn Ledger.next_write_off(self, arrival: Arrival, reach: Reach, from: u32) -> Gap? {
   claim if result is some(run) {
-    from <= run.first_number < run.end() <= arrival.end()
-      and not @writes_off(arrival, u32(run.end()))
+    from <= run.first_number < run.end() <= max(@next_number, arrival.end())
+      and not @writes_off(arrival, reach, u32(run.end()))
   }
 
   claim every number: u32 {
     if number >= from and (result is none or (result is some(run) and number < run.end())) {
-      @writes_off(arrival, number) == (result is some(run) and run.has(number))
+      @writes_off(arrival, reach, number) == (result is some(run) and run.has(number))
     }
   }
 
   if @reach == 0 { return none }
 
-  @next_run(arrival, from, @oldest(arrival.end()))
+  next_number = max(@next_number, arrival.end())
+  @next_run(arrival, from, u32(max(Int(next_number) - reach, 0)))
 }
 
 // Moves the count past a frame. What it lost is then owed, and so is what it skipped, as far back
@@ -129,22 +134,6 @@ pub fn Ledger.advance(edit self, arrival: Arrival) {
   }
 
   @next_number = max(@next_number, arrival.end())
-}
-
-// Returns the first run, at or after `from`, of the owed readings that `set_reach` would drop.
-pub fn Ledger.next_beyond(self, reach: Reach, from: u32) -> Gap? {
-  claim if result is some(run) {
-    from <= run.first_number < run.end() <= @next_number and not @drops(reach, u32(run.end()))
-  }
-
-  claim every number: u32 {
-    if number >= from and (result is none or (result is some(run) and number < run.end())) {
-      @drops(reach, number) == (result is some(run) and run.has(number))
-    }
-  }
-
-  nothing = Arrival { first_number: @next_number, lost: [] }
-  @next_run(nothing, from, u32(max(Int(@next_number) - reach, 0)))
 }
 
 // Changes the reach. A shorter one drops what's beyond it, and a longer one brings nothing back,
@@ -220,10 +209,11 @@ pub spec fn Ledger.is_outstanding(self, arrival: Arrival, number: u32) -> Bool {
     or (number >= @next_number and arrival.lost.get(number - arrival.first_number) == true)
 }
 
-pub spec fn Ledger.writes_off(self, arrival: Arrival, number: u32) -> Bool {
+// Whether a number is outstanding after a frame, and beyond a reach.
+pub spec fn Ledger.writes_off(self, arrival: Arrival, reach: Int, number: u32) -> Bool {
   @reach > 0
     and @is_outstanding(arrival, number)
-    and number < max(@next_number, arrival.end()) - @reach
+    and number < max(@next_number, arrival.end()) - reach
 }
 
 // Whether a number is owed now, but is beyond another reach.

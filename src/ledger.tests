@@ -6,7 +6,7 @@ fn Ledger.take_frame(edit self, first_number: u32, lost: [Bool]) -> List<(Int, I
 
   arrival = Arrival { first_number, lost }
   var runs = List<(Int, Int)>(), from = u32(0)
-  while @next_write_off(arrival, from) is some(run) {
+  while @next_write_off(arrival, @reach, from) is some(run) {
     runs.push((Int(run.first_number), Int(run.count)))
     from = run.first_number + run.count
   }
@@ -50,10 +50,10 @@ test "at the longest reach, numbers that share a slot aren't confused" {
 test "a shorter reach drops what's beyond it, and cuts a run that straddles it" {
   var ledger = Ledger.new(0, 100)
   expect ledger.take_frame(3, [false, true, true, true, false]).is_empty()
-  expect ledger.next_beyond(8, 0) is none
-  expect ledger.next_beyond(2, 0) == Gap { first_number: 0, count: 3 }
-  expect ledger.next_beyond(2, 3) == Gap { first_number: 4, count: 2 }
-  expect ledger.next_beyond(2, 6) is none
+  expect ledger.next_write_off(no_arrival, 8, 0) is none
+  expect ledger.next_write_off(no_arrival, 2, 0) == Gap { first_number: 0, count: 3 }
+  expect ledger.next_write_off(no_arrival, 2, 3) == Gap { first_number: 4, count: 2 }
+  expect ledger.next_write_off(no_arrival, 2, 6) is none
 
   ledger.set_reach(2)
   expect ledger.next_number == 8 and ledger.owed_count() == 1 and ledger.is_owed(6)

@@ -7,7 +7,7 @@ import ./advice { History }
 import ./compare
 import ./damage { Damage, Length }
 import ./frame { Layout, Marker, Protection, marker_size, max_frame_readings, max_frame_size }
-import ./ledger { Arrival, Gap, Ledger, Mark, Reach }
+import ./ledger { Arrival, Gap, Ledger, Mark, Reach, no_arrival }
 import ./record { Reading }
 import ./repair
 import ./reply { Reply, compose, is_reply_of, min_reply_size, spells }
@@ -136,19 +136,7 @@ export fn Receiver.set_reach(edit self, reach: Int, on_event: fn(Event)) -> Bool
   if reach == 0 or @ledger.reach == 0 { return false }
   new_reach = Reach.of(reach) else return false
 
-  var from = u32(0)
-  while @ledger.next_beyond(new_reach, from) is some(run) {
-    invariant from == 0 or not @ledger.drops(reach, from)
-    invariant every number: u32 {
-      has_closed(number) == (number < from and @ledger.drops(reach, number))
-    }
-
-    decreases @next_number() - from
-
-    tell(:written_off(run), on_event)
-    from = u32(run.end())
-  }
-
+  report_write_offs(@ledger, no_arrival, new_reach, on_event)
   @ledger.set_reach(new_reach)
   true
 }
@@ -550,7 +538,7 @@ fn move_count(edit ledger: Ledger, arrival: Arrival, on_event: fn(Event)) {
   claim ledger.next_number == max((old ledger).next_number, arrival.end())
   claim ledger.reach == (old ledger).reach
   claim every number: u32 {
-    has_closed(number) == (old ledger).writes_off(arrival, number)
+    has_closed(number) == (old ledger).writes_off(arrival, ledger.reach, number)
       and ledger.is_owed(number)
         == ((old ledger).is_outstanding(arrival, number)
           and number >= ledger.next_number - ledger.reach)
@@ -561,7 +549,29 @@ fn move_count(edit ledger: Ledger, arrival: Arrival, on_event: fn(Event)) {
     event is :written_off(run)
       and run.count > 0
       and (every number: u32 {
-        if run.has(number) { (old ledger).writes_off(arrival, number) }
+        if run.has(number) { (old ledger).writes_off(arrival, (old ledger).reach, number) }
+      })
+      and every number: u32 {
+        if has_closed(number) { number + 1 < run.first_number }
+      }
+  }
+
+  report_write_offs(ledger, arrival, ledger.reach, on_event)
+  ledger.advance(arrival)
+}
+
+// Reports the readings that are about to fall out of reach, by an arrival or by a new reach.
+fn report_write_offs(ledger: Ledger, arrival: Arrival, reach: Reach, on_event: fn(Event)) {
+  claim every number: u32 {
+    has_closed(number) == ledger.writes_off(arrival, reach, number)
+  }
+
+  // The runs are whole, and come lowest first.
+  claim before tell(event, _) {
+    event is :written_off(run)
+      and run.count > 0
+      and (every number: u32 {
+        if run.has(number) { ledger.writes_off(arrival, reach, number) }
       })
       and every number: u32 {
         if has_closed(number) { number + 1 < run.first_number }
@@ -569,19 +579,17 @@ fn move_count(edit ledger: Ledger, arrival: Arrival, on_event: fn(Event)) {
   }
 
   var from = u32(0)
-  while ledger.next_write_off(arrival, from) is some(run) {
-    invariant from == 0 or not ledger.writes_off(arrival, from)
+  while ledger.next_write_off(arrival, reach, from) is some(run) {
+    invariant from == 0 or not ledger.writes_off(arrival, reach, from)
     invariant every number: u32 {
-      has_closed(number) == (number < from and ledger.writes_off(arrival, number))
+      has_closed(number) == (number < from and ledger.writes_off(arrival, reach, number))
     }
 
-    decreases arrival.end() - from
+    decreases max(ledger.next_number, arrival.end()) - from
 
     tell(:written_off(run), on_event)
     from = u32(run.end())
   }
-
-  ledger.advance(arrival)
 }
 
 // Every event goes through here, so that claims can say what the caller was told.

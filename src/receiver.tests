@@ -3,6 +3,7 @@
 // resends, reach and limits.
 
 import random
+import ./frame { Place }
 import ./harm { FewCount, Tries, mangled, ruin }
 import ./listening { accounted, called_missing, delivered, feed, hear, hear_afresh, reports }
 import ./samples { modest, numbers, sample_batch, sample_frame, sample_frames, sample_layout }
@@ -45,7 +46,7 @@ test "a flush reports a frame that never ended" {
 
 test "a reading that's forged to look like a marker loses no reading, and invents none" {
   forged = Marker {
-    place: each(frame.Place.all),
+    place: each(Place.all),
     layout: Layout { first_number: 50, count: 3, protection: modest },
   }.bytes()
 
