@@ -169,8 +169,9 @@ pub fn Marker.bytes(self) -> [u8; marker_size] {
   bytes
 }
 
-// Returns none unless the bytes are an undamaged marker of a frame that could be sent.
-pub fn read_marker(bytes: [u8]) -> Marker? {
+// Returns none unless the bytes are an undamaged marker of a frame that could be sent. It's inline
+// because the shore tries it at every byte.
+pub inline fn read_marker(bytes: [u8]) -> Marker? {
   require bytes.size == marker_size
   claim if result is some(marker) { spells(bytes, marker) }
   claim every marker: Marker {

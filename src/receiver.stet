@@ -289,8 +289,9 @@ inline fn Receiver.take_byte(edit self, byte: u8, on_event: fn(Event)) {
     }
   }
 
-  if @stream.push(byte) is some(oldest) { report_noise(oldest, edit @wake, on_event) }
+  if @stream.make_room() is some(oldest) { report_noise(oldest, edit @wake, on_event) }
 
+  @stream.push(byte)
   if @stream.latest_marker() is some(marker) {
     @follow(marker, on_event)
     if marker.place == :tail { @stream.pass_tail() }

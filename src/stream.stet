@@ -43,20 +43,25 @@ pub fn Stream.reported(self) -> Layout? {
   if @stage is :reported(layout) { layout } else { none }
 }
 
-// Adds a byte. If there's no room to hold it, this lets go of the oldest bytes, and returns how
-// many.
-pub fn Stream.push(edit self, byte: u8) -> Size? {
-  was_full = @held == window_size
-  if was_full { @held -= max_frame_size }
+// If there's no room to hold another byte, this lets go of the oldest ones, and returns how many.
+pub fn Stream.make_room(edit self) -> Size? {
+  if @held < window_size { return none }
+
+  @held -= max_frame_size
+  max_frame_size
+}
+
+// This and `latest_marker` are inline because they run for every byte.
+pub inline fn Stream.push(edit self, byte: u8) {
+  require @held < window_size
 
   @window.push(byte)
   @held += 1
   @since_tail = min(@since_tail + 1, window_size)
-  if was_full { max_frame_size } else { none }
 }
 
 // Returns the marker that the latest bytes spell.
-pub fn Stream.latest_marker(self) -> Marker? { frame.read_marker(@window.last(marker_size)) }
+pub inline fn Stream.latest_marker(self) -> Marker? { frame.read_marker(@window.last(marker_size)) }
 
 // Whether a frame is open, and has had as many bytes as it should.
 pub fn Stream.is_complete(self) -> Bool { @stage is :open(found) and @held >= found.layout.size() }
