@@ -1,8 +1,18 @@
 // The shore's side, which finds frames in a stream of bytes and accounts for their readings.
 //
-// It looks for a marker at every byte, even in the middle of a frame, and never skips ahead by a
-// frame's size. That's what keeps a frame that was cut short from swallowing the next.
+// This file has what C calls, and what each call promises. The work is in its parts, in
+// src/receiver/:
+//
+//   finding      decides when a frame begins and ends, by the place that src/stream.stet keeps
+//   settling     has a frame mended and measured once it's over
+//   reporting    tells of noise, gaps, readings and frames
+//   write_offs   tells of what falls out of reach, by the books in src/ledger.stet
+//   vocabulary   defines the words that the claims use
 
+part receiver/finding
+part receiver/settling
+part receiver/reporting
+part receiver/write_offs
 part receiver/vocabulary
 
 import ./advice { History }
@@ -264,335 +274,6 @@ export fn Receiver.flush(edit self, on_event: fn(Event)) {
   claim before tell(event, _) { fits_books(event, old @ledger) }
 
   @settle(on_event)
-}
-
-inline fn Receiver.take_byte(edit self, byte: u8, on_event: fn(Event)) {
-  claim @stream.window.last(window_size) == (old @stream).window.last(window_size)[1..] + [byte]
-  claim are_accounted_for((old self).first_untold(), @first_untold())
-  claim before tell(event, _) { is_news(event, (old self).first_untold()) }
-  claim has_told_only_below(@first_untold())
-  claim @first_untold() >= (old self).first_untold() and @next_number() >= (old self).next_number()
-  claim before tell(event, _) { fits_books(event, old @ledger) }
-
-  // No marker is ignored, and a head marker starts afresh.
-  claim if @stream.latest_marker() is some(marker) { @stream.is_at(marker.layout) }
-  claim if @stream.latest_marker() is some(marker) and marker.place == :head {
-    @stream.open() == marker.layout and @stream.held == marker_size
-  }
-
-  // Only a stray marker can interrupt a frame, whose last byte delivers it.
-  claim if (old @stream).open() is some(layout)
-      and marker_size <= (old @stream).held < layout.size()
-      and not is_stray(@stream.latest_marker(), layout, (old @stream).held + 1) {
-    if (old @stream).held + 1 < layout.size() {
-      @stream.open() == layout and @stream.held == (old @stream).held + 1
-    } else {
-      are_delivered(layout, @stream.window.last(layout.size()))
-    }
-  }
-
-  if @stream.make_room() is some(oldest) { report_noise(oldest, edit @wake, on_event) }
-
-  @stream.push(byte)
-  if @stream.latest_marker() is some(marker) {
-    @follow(marker, on_event)
-    if marker.place == :tail { @stream.pass_tail() }
-  } else if @stream.is_complete() {
-    @flush(on_event)
-  } else if @stream.reported() is some(layout) and @stream.ends_late(layout) {
-    @look_again(layout, layout.size(), on_event)
-  }
-}
-
-fn Receiver.follow(edit self, marker: Marker, on_event: fn(Event)) {
-  claim are_accounted_for((old self).first_untold(), @first_untold())
-  claim before tell(event, _) { is_news(event, (old self).first_untold()) }
-  claim has_told_only_below(@first_untold())
-  claim @first_untold() >= (old self).first_untold() and @next_number() >= (old self).next_number()
-  claim keeps_books(old @ledger, @ledger)
-  claim before tell(event, _) { fits_books(event, old @ledger) }
-  claim @stream.is_at(marker.layout)
-
-  if @stream.is_late(marker) {
-    @look_again(marker.layout, marker.end(), on_event)
-    return
-  }
-
-  if @stream.is_start(marker) {
-    @flush(on_event)
-    noise = @stream.open_frame(marker)
-    @catch_up(marker.layout, noise, on_event)
-  }
-
-  if marker.place == :tail or @stream.is_complete() { @settle(on_event) }
-}
-
-// Reports what came between the last frame and the `next`.
-fn Receiver.catch_up(edit self, next: Layout, noise: Size, on_event: fn(Event)) {
-  claim are_accounted_for(@next_number(), next.first_number)
-  claim before tell(event, _) { is_news(event, (old self).next_number()) }
-  claim has_told_only_below(next.first_number)
-  claim before tell(event, _) { event is :noise(_) | :missing(_) }
-
-  report_noise(noise, edit @wake, on_event)
-  skipped = max(Int(next.first_number) - @next_number(), 0)
-  if skipped > 0 {
-    tell(:missing(Gap { first_number: @next_number(), count: u32(skipped) }), on_event)
-  }
-}
-
-fn report_noise(size: Size, edit wake: Wake, on_event: fn(Event)) {
-  claim before tell(event, _) { event is :noise(_) }
-
-  if size == 0 { return }
-
-  tell(:noise(size), on_event)
-  wake.add_noise(size)
-}
-
-// Mends and reports the open frame.
-fn Receiver.settle(edit self, on_event: fn(Event)) {
-  claim are_accounted_for((old self).first_untold(), @first_untold())
-  claim before tell(event, _) { is_news(event, (old self).first_untold()) }
-  claim has_told_only_below(@first_untold())
-  claim @next_number() == (old self).number_after_flush()
-  claim keeps_books(old @ledger, @ledger)
-  claim before tell(event, _) { fits_books(event, old @ledger) }
-  claim @stream.open() is none
-    and @stream.reported() == ((old @stream).open() else (old @stream).reported())
-  claim if (old @stream).open() is some(layout) and (old @stream).held == layout.size() {
-    are_delivered(layout, @stream.window.last(layout.size()))
-  }
-
-  // The open frame's report is what the caller is told, and what the advice will go by.
-  claim if (old @stream).open() is some(layout) {
-    any tell(event, _) returned _ {
-      event is :frame(report)
-        and @reports == old @reports + [report]
-        and is_report_of(report, layout, @mended[..layout.size()])
-    }
-  } else {
-    @reports == old @reports
-  }
-
-  :open(found) = @stream.stage else return
-  layout = found.layout
-  var buffer = [u8(0); max_frame_size]
-  edit heard = buffer[..layout.size()]
-  edit mended = @mended[..layout.size()]
-  noise = reconstruct(@stream, found, edit mended, edit heard)
-  report_noise(noise, edit @wake, on_event)
-  damage = @wake.measure(layout, @ledger.next_number, heard, mended)
-  report = report_frame(layout, heard, mended, damage, edit @ledger, on_event)
-  @remember(report)
-  @stream.close_frame(layout)
-}
-
-// Sets `mended` to the open frame as it was sent, as far as that can be told, and `heard` to what
-// arrived in the place of each of its bytes. Returns how much unreported noise came before it.
-fn reconstruct(stream: Stream, found: OpenFrame, edit mended: [u8], edit heard: [u8]) -> Size {
-  require mended.size == found.layout.size(), heard.size == mended.size
-
-  held = min(stream.held, mended.size)
-  rescue.recover(found.layout, stream.window, held, stream.since_tail, edit mended)
-  (noise, arrived) = stream.locate(found, mended)
-  compare.line_up(found.layout, mended, arrived, edit heard)
-  noise
-}
-
-// Tells of a frame's readings, then of the frame, and then of what it puts out of reach.
-fn report_frame(
-  layout: Layout,
-  heard: [u8],
-  mended: [u8],
-  damage: Damage,
-  edit ledger: Ledger,
-  on_event: fn(Event),
-) -> FrameReport {
-  require heard.size == layout.size(), mended.size == layout.size()
-
-  var lost_buffer = [false; max_frame_readings]
-  edit lost = lost_buffer[..layout.count]
-  report = report_readings(layout, heard, mended, damage, edit ledger, edit lost, on_event)
-  tell(:frame(report), on_event)
-  move_count(edit ledger, Arrival { first_number: layout.first_number, lost }, on_event)
-  prove has_told_only_below(layout.first_number + layout.count)  // This spares a long search.
-  report
-}
-
-// Adds a frame's report to those that the advice goes by.
-fn Receiver.remember(edit self, report: FrameReport) {
-  spec earlier = @history
-  @history.add(report.damage, if report.missing > 0 { report.protection } else { none })
-  proof history_moves_on(earlier, @history, @reports, report)  // This spares a long search.
-  @reports = proof_only(@reports + [report])
-}
-
-// If a radio adds bytes, or the caller flushes too soon, a frame goes on after it was reported.
-// This takes it to have begun `age` bytes ago, and delivers the readings that are new.
-//
-// It mends by a shorter route than `settle`, with just the parity. `settle` has already tried the
-// views of the earlier markers, and each late marker gets a call of its own, so there's only one
-// view to try. Nor is the frame reported again, so nothing is lined up or measured. The price is
-// that a reading which is out of line with this marker too isn't searched for.
-fn Receiver.look_again(edit self, layout: Layout, age: Size, on_event: fn(Event)) {
-  require age <= layout.size()
-  proved require layout.first_number + layout.count <= @next_number()
-  claim before tell(event, _) { event is :reading(_) }
-  claim has_told_only_below(layout.first_number + layout.count)
-  claim @next_number() == (old self).next_number()
-  claim keeps_books(old @ledger, @ledger)
-  claim before tell(event, _) { fits_books(event, old @ledger) }
-
-  var heard_buffer = [u8(0); max_frame_size], mended_buffer = [u8(0); max_frame_size]
-  edit heard = heard_buffer[..layout.size()]
-  edit mended = mended_buffer[..layout.size()]
-  heard[..age].copy_from(@stream.window.last(age))
-  mended.copy_from(heard)
-  repair.mend(layout, edit mended)
-
-  for index in 0..layout.count {
-    invariant keeps_books(old @ledger, @ledger) and @next_number() == (old self).next_number()
-
-    if layout.record(mended, index) != layout.record(@mended[..layout.size()], index)
-        and deliver(layout, heard, mended, index, edit @ledger, on_event) != :missing {
-      layout.set_record(edit @mended[..layout.size()], index, layout.record(mended, index))
-    }
-  }
-}
-
-type Fate = intact | repaired | missing
-
-// Delivers one of a frame's readings, if it passes its check.
-fn deliver(
-  layout: Layout,
-  heard: [u8],
-  mended: [u8],
-  index: Size,
-  edit ledger: Ledger,
-  on_event: fn(Event),
-) -> Fate {
-  require heard.size == layout.size(), mended.size == layout.size(), index < layout.count
-
-  // It's new if the count hasn't passed it, recovered if it was owed, and otherwise a repeat.
-  claim before tell(event, _) {
-    event is :reading(delivery)
-      and (delivery.mark == :new) == (delivery.number >= (old ledger).next_number)
-      and (delivery.mark == :recovered) == (old ledger).is_owed(delivery.number)
-  }
-
-  reading = layout.reading(mended, index) else return :missing
-  was_repaired = layout.record(mended, index) != layout.record(heard, index)
-  number = layout.number(index)
-  tell(:reading(Delivery { number, reading, was_repaired, mark: ledger.mark(number) }), on_event)
-  if was_repaired { :repaired } else { :intact }
-}
-
-// Delivers each reading of a frame, or else reports it missing, unless the count has passed it.
-// `lost` is set to which of them failed their checks.
-fn report_readings(
-  layout: Layout,
-  heard: [u8],
-  mended: [u8],
-  damage: Damage,
-  edit ledger: Ledger,
-  edit lost: [Bool],
-  on_event: fn(Event),
-) -> FrameReport {
-  require heard.size == layout.size(), mended.size == layout.size(), lost.size == layout.count
-  spec first_new = (old ledger).next_number
-
-  claim result.intact + result.repaired + result.missing == layout.count
-  claim are_accounted_for(max(layout.first_number, first_new), layout.first_number + layout.count)
-  claim before tell(event, _) { is_news(event, max(layout.first_number, first_new)) }
-  claim has_told_only_below(layout.first_number + layout.count)
-  claim are_delivered(layout, mended)
-  claim is_report_of(result, layout, mended) and result.damage == damage
-  claim has_marked(old ledger, ledger, layout.first_number, lost)
-  claim before tell(event, _) { fits_books(event, old ledger) }
-
-  var intact = 0, repaired = 0, missing = 0
-  for index in 0..layout.count {
-    invariant has_told_only_below(layout.first_number + index)
-    invariant has_marked(old ledger, ledger, layout.first_number, lost[..index])
-
-    fate = deliver(layout, heard, mended, index, edit ledger, on_event)
-    lost[index] = fate == :missing
-    match fate {
-      :intact => intact += 1
-      :repaired => repaired += 1
-      :missing => {
-        number = layout.number(index)
-        if number >= ledger.next_number {
-          tell(:missing(Gap { first_number: number, count: 1 }), on_event)
-        }
-
-        missing += 1
-      }
-    }
-  }
-
-  Layout { first_number, protection, .. } = layout
-  FrameReport { first_number, protection, intact, repaired, missing, damage }
-}
-
-// Moves the count past a frame, and reports the owed readings that this puts out of reach.
-fn move_count(edit ledger: Ledger, arrival: Arrival, on_event: fn(Event)) {
-  claim ledger.next_number == max((old ledger).next_number, arrival.end())
-  claim ledger.reach == (old ledger).reach
-  claim every number: u32 {
-    has_closed(number) == (old ledger).writes_off(arrival, ledger.reach, number)
-      and ledger.is_owed(number)
-        == ((old ledger).is_outstanding(arrival, number)
-          and number >= ledger.next_number - ledger.reach)
-  }
-
-  // The runs are whole, and come lowest first.
-  claim before tell(event, _) {
-    event is :written_off(run)
-      and run.count > 0
-      and (every number: u32 {
-        if run.has(number) { (old ledger).writes_off(arrival, (old ledger).reach, number) }
-      })
-      and every number: u32 {
-        if has_closed(number) { number + 1 < run.first_number }
-      }
-  }
-
-  report_write_offs(ledger, arrival, ledger.reach, on_event)
-  ledger.advance(arrival)
-}
-
-// Reports the readings that are about to fall out of reach, by an arrival or by a new reach.
-fn report_write_offs(ledger: Ledger, arrival: Arrival, reach: Reach, on_event: fn(Event)) {
-  claim every number: u32 {
-    has_closed(number) == ledger.writes_off(arrival, reach, number)
-  }
-
-  // The runs are whole, and come lowest first.
-  claim before tell(event, _) {
-    event is :written_off(run)
-      and run.count > 0
-      and (every number: u32 {
-        if run.has(number) { ledger.writes_off(arrival, reach, number) }
-      })
-      and every number: u32 {
-        if has_closed(number) { number + 1 < run.first_number }
-      }
-  }
-
-  var from = u32(0)
-  while ledger.next_write_off(arrival, reach, from) is some(run) {
-    invariant from == 0 or not ledger.writes_off(arrival, reach, from)
-    invariant every number: u32 {
-      has_closed(number) == (number < from and ledger.writes_off(arrival, reach, number))
-    }
-
-    decreases max(ledger.next_number, arrival.end()) - from
-
-    tell(:written_off(run), on_event)
-    from = u32(run.end())
-  }
 }
 
 // Every event goes through here, so that claims can say what the caller was told.
