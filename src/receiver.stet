@@ -232,6 +232,7 @@ export fn Receiver.feed(edit self, chunk: [u8], on_event: fn(Event)) {
   claim before Receiver.take_byte(_, next, _) { chunk.get(Receiver.take_byte.calls.size) == next }
 
   for at, byte in chunk {
+    invariant are_accounted_for((old self).first_untold(), @first_untold())
     invariant has_told_only_below(@first_untold())
     invariant @first_untold() >= (old self).first_untold()
       and @next_number() >= (old self).next_number()
@@ -246,6 +247,7 @@ export fn Receiver.feed(edit self, chunk: [u8], on_event: fn(Event)) {
     }
 
     @take_byte(byte, on_event)
+    prove if at + 1 <= window_size { @stream.window.last(at + 1) == chunk[..at + 1] }
     prove if marker_size <= at + 1 <= window_size {
       @stream.window.last(marker_size) == chunk[at + 1 - marker_size..at + 1]
     }

@@ -127,12 +127,31 @@ fn correct_lane(
 
 // `marks` has an item for each byte of a frame. This sets those of each record that fails its
 // check.
-pub fn mark_lost<T: Copy + Owned>(layout: Layout, bytes: [u8], edit marks: [T], mark: T) {
+pub fn mark_lost<T: Copy + Owned + Equal>(layout: Layout, bytes: [u8], edit marks: [T], mark: T) {
   require bytes.size == layout.size(), marks.size == bytes.size
+  claim every at in 0..marks.size {
+    marks[at] == if is_lost_byte(layout, bytes, at) { mark } else { (old marks)[at] }
+  }
 
   for index in 0..layout.count {
+    invariant every at in 0..marks.size {
+      marks[at]
+        == if at < 14 + 20 * index and is_lost_byte(layout, bytes, at) {
+          mark
+        } else {
+          (old marks)[at]
+        }
+    }
+
     if layout.reading(bytes, index) is none { marks[record_at(index)..][..record_size].fill(mark) }
   }
+}
+
+// Whether a byte is in a record that fails its check.
+pub spec fn is_lost_byte(layout: Layout, bytes: [u8], at: Int) -> Bool {
+  bytes.size == layout.size()
+    and 14 <= at < 14 + 20 * layout.count
+    and layout.reading(bytes, (at - 14) / 20) is none
 }
 
 // Returns whether every record of a frame passes its check.

@@ -11,6 +11,7 @@ inline fn Receiver.take_byte(edit self, byte: u8, on_event: fn(Event)) {
   claim before tell(event, _) { is_news(event, (old self).first_untold()) }
   claim has_told_only_below(@first_untold())
   claim @first_untold() >= (old self).first_untold() and @next_number() >= (old self).next_number()
+  claim keeps_books(old @ledger, @ledger)
   claim before tell(event, _) { fits_books(event, old @ledger) }
 
   // No marker is ignored, and a head marker starts afresh.

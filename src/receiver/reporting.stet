@@ -35,6 +35,17 @@ fn report_frame(
   on_event: fn(Event),
 ) -> FrameReport {
   require heard.size == layout.size(), mended.size == layout.size()
+  spec first_new = max(layout.first_number, (old ledger).next_number)
+  spec end = layout.first_number + layout.count
+
+  claim ledger.next_number == max((old ledger).next_number, end)
+  claim are_accounted_for(first_new, end) and has_told_only_below(end)
+  claim before tell(event, _) { is_news(event, first_new) }
+  claim are_delivered(layout, mended)
+  claim keeps_books(old ledger, ledger)
+  claim before tell(event, _) { fits_books(event, old ledger) }
+  claim is_report_of(result, layout, mended) and result.damage == damage
+  claim any tell(event, _) returned _ { event == :frame(result) }
 
   var lost_buffer = [false; max_frame_readings]
   edit lost = lost_buffer[..layout.count]

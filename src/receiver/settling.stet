@@ -44,6 +44,10 @@ fn Receiver.settle(edit self, on_event: fn(Event)) {
 // arrived in the place of each of its bytes. Returns how much unreported noise came before it.
 fn reconstruct(stream: Stream, found: OpenFrame, edit mended: [u8], edit heard: [u8]) -> Size {
   require mended.size == found.layout.size(), heard.size == mended.size
+  claim frame.has_markers(found.layout, mended)
+  claim if stream.held == mended.size {
+    repair.keeps_survivors(found.layout, stream.window.last(mended.size), mended)
+  }
 
   held = min(stream.held, mended.size)
   rescue.recover(found.layout, stream.window, held, stream.since_tail, edit mended)
@@ -54,6 +58,9 @@ fn reconstruct(stream: Stream, found: OpenFrame, edit mended: [u8], edit heard: 
 
 // Adds a frame's report to those that the advice goes by.
 fn Receiver.remember(edit self, report: FrameReport) {
+  claim @reports == old @reports + [report]
+  claim identical(self, Receiver { ..old self, history: @history, reports: @reports })
+
   spec earlier = @history
   @history.add(report.damage, if report.missing > 0 { report.protection } else { none })
   proof history_moves_on(earlier, @history, @reports, report)  // This spares a long search.

@@ -6,6 +6,7 @@ part of receiver
 fn move_count(edit ledger: Ledger, arrival: Arrival, on_event: fn(Event)) {
   claim ledger.next_number == max((old ledger).next_number, arrival.end())
   claim ledger.reach == (old ledger).reach
+  claim every tell(event, _) returned _ { event is :written_off(_) }
   claim every number: u32 {
     has_closed(number) == (old ledger).writes_off(arrival, ledger.reach, number)
       and ledger.is_owed(number)
@@ -31,6 +32,7 @@ fn move_count(edit ledger: Ledger, arrival: Arrival, on_event: fn(Event)) {
 
 // Reports the readings that are about to fall out of reach, by an arrival or by a new reach.
 fn report_write_offs(ledger: Ledger, arrival: Arrival, reach: Reach, on_event: fn(Event)) {
+  claim every tell(event, _) returned _ { event is :written_off(_) }
   claim every number: u32 {
     has_closed(number) == ledger.writes_off(arrival, reach, number)
   }
