@@ -125,7 +125,10 @@ pub fn Ledger.advance(edit self, arrival: Arrival) {
 
   start = max(@next_number, @oldest(arrival.end()))
   for number in start..arrival.end() {
+    // Each new number takes over the slot of one that has fallen out of reach.
     invariant every done in start..number { @slots[done % max_reach] == arrival.lacks(u32(done)) }
+
+    // So the slots of those that stay are left alone.
     invariant every kept in @oldest(arrival.end())..@next_number {
       @slots[kept % max_reach] == (old @slots)[kept % max_reach]
     }

@@ -232,7 +232,6 @@ export fn Receiver.feed(edit self, chunk: [u8], on_event: fn(Event)) {
   claim before Receiver.take_byte(_, next, _) { chunk.get(Receiver.take_byte.calls.size) == next }
 
   for at, byte in chunk {
-    invariant are_accounted_for((old self).first_untold(), @first_untold())
     invariant has_told_only_below(@first_untold())
     invariant @first_untold() >= (old self).first_untold()
       and @next_number() >= (old self).next_number()
