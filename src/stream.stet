@@ -2,8 +2,8 @@
 //
 // Readings that are mostly zeros make one complication. Their parity can hold a copy of the middle
 // marker, and a frame that's found by the copy seems to begin later than it did. That can't be told
-// until the frame is mended. So `open_frame` keeps the bytes before any middle marker's frame in
-// doubt, and `locate` gives the frame back those that were its own.
+// until the frame is mended. So when a middle marker finds a frame, `open_frame` doesn't yet call
+// the bytes before that frame noise. Later, `locate` gives the frame back those that were its own.
 
 import ./frame { Layout, Marker, marker_size, max_frame_size }
 import ./window { Window, window_size }
@@ -107,8 +107,8 @@ pub fn Stream.locate(self, found: OpenFrame, sent: [u8]) -> (Size, [u8]) {
   require sent.size == found.layout.size()
 
   // If a copy found the frame, it really began `late` bytes before the held ones. So those come out
-  // of the noise, and go to the frame. There may be fewer than that in doubt, if its start never
-  // came, or was taken for the rest of a frame that was cut short.
+  // of the noise, and go to the frame. Fewer than `late` may be in doubt, if the frame's start
+  // never came, or was taken for the rest of one that was cut short.
   held = min(@held, sent.size)
   late = copy_offset(found.layout, sent, @window.last(held))
   noise = max(found.in_doubt - late, 0)
