@@ -1,4 +1,4 @@
-// The limits that README.md warns of, each with just what the shore does there.
+// Some limits that README.md warns of, each with just what the shore does there.
 
 import ./frame { Protection }
 import ./harm { inverted_at }

@@ -3,8 +3,10 @@
 set -eu
 
 stet build --lib c --freestanding buoy.stet -o dist/c
+
+# Builds the program $1, whose source is in hosts/c unless $2 names another folder.
 compile() {
-  cc -O2 -Wall -Wextra -Werror -Idist/c "hosts/c/$1.c" dist/c/buoy_rt.c dist/c/libbuoy.a -o "dist/$1"
+  cc -O2 -Wall -Wextra -Werror -Idist/c "${2:-hosts/c}/$1.c" dist/c/buoy_rt.c dist/c/libbuoy.a -o "dist/$1"
 }
 
 compile voyage
@@ -18,3 +20,12 @@ dist/checks
 
 compile battery
 dist/battery
+
+# Each of README.md's two programs has to print what it shows there.
+block() { awk -v fence="\`\`\`$1" -v wanted="$2" '/^```/ { is_in = $0 == fence && ++seen == wanted; next } is_in' README.md; }
+for number in 1 2; do
+  block c "$number" >dist/example.c
+  compile example dist
+  dist/example >dist/printed.txt
+  block text "$number" | diff - dist/printed.txt
+done
