@@ -30,32 +30,37 @@
 15. **A refused change of reach reports nothing, and leaves the shore as it was.**
 
 ## Other rules
-- A reading is a time and six measurements, 16 bytes in all. The library carries any values, and judges
-  none.
-- The firmware numbers the readings, and the callers carry the advice to the buoy, in a reply or as two
-  numbers. Each frame says how it's protected, so advice that is lost or late confuses nobody.
-- A frame is found by any one of its three markers. One wrong byte in each is enough to lose it. Then
-  it counts as noise, and its new readings are reported missing when a frame with later numbers is
-  found. Noise is reported when the next frame is found, or sooner if there's over 16 KB of it. If that
-  frame is found by its middle marker, the noise waits until just before its readings.
-- A record of 20 zeros or 20 `ff`s is never believed, since a stuck radio gives those. So a true
-  reading of all zeros is lost if it's number 3,055,065,331, and one of all `ff`s if it's 3,956,977,859.
-- A frame that's heard twice is reported twice, but for a limit that README.md gives. Its damage goes into
-  the advice each time, and an old reading that it loses counts as a lost reading there.
-- If a radio adds bytes to a frame, or the caller flushes in the middle of one, a reading that was
-  reported missing may be delivered after all, when the frame's middle marker or its end comes. It's
-  recovered if it's still owed, and otherwise a repeat, as it always is on a shore with no reach.
-- A gap before a frame is reported at that frame's first marker, but isn't owed until the frame's
-  report, since that's when the count moves. A frame recovers what it can before anything is written off.
-- A change of reach in the middle of a frame goes by the count before that frame. So it can write off a
-  reading that the frame is bringing, which is then a repeat.
-- A reply has no parity, so one wrong byte loses it. One with a right check is still refused if no shore
-  could have written it, as when its runs overlap.
+README.md explains the words, and has the limits that could hurt a caller.
+
+### Sending
+- The library carries any values in a reading, and judges none.
+- The firmware numbers the readings. Numbers don't wrap, and the last is 4,294,967,294.
+- The callers carry the advice to the buoy, in a reply or as two numbers. Each frame says how it's
+  protected, so advice that is lost or late confuses nobody.
+- The advice doesn't know the budget. `pack` never weakens a protection by itself, and `afford` does. What
+  `afford` chooses may be deeper than what was wanted.
 - The buoy passes over asked-for readings that it no longer holds. They stay owed until they're written off.
-- Where a radio drops or adds bytes, an unharmed reading is delivered if it's in line with a marker
-  that was heard. So are two or more in a row that lie between slips, if they're within 12 bytes of being
-  in line with one. Any other needs the parity. If that has slipped too, it needs a stretch of it with no slip
-  inside, which is within 12 bytes of being in line, and a little longer than the lost records.
+- A reply with a right check is still refused if no shore could have written it, as when its runs overlap.
+
+### Which readings are delivered
+- A stuck radio's record is never believed. So a true reading of all zeros is lost if it's number
+  3,055,065,331, and one of all `ff`s if it's 3,956,977,859.
+- Two or more unharmed readings in a row that lie between slips are delivered, if they're within 12 bytes of
+  being in line with a marker. Any other that's out of line needs the parity. If that has slipped too, it
+  needs a stretch of it with no slip inside, which is within 12 bytes of being in line, and a little longer
+  than the lost records.
+- If a radio adds bytes to a frame, or the caller flushes in the middle of one, a reading that was reported
+  missing may be delivered after all, when the frame's middle marker or its end comes. It's recovered if it's
+  still owed, and otherwise a repeat.
+
+### The order of events
+- Noise is reported when the next frame is found, or sooner if there's over 16 KB of it. If that frame is
+  found by its middle marker, the noise waits until just before its readings, so it follows any gap.
+- The count moves at a frame's report. So a gap before a frame is reported at its first marker but isn't owed
+  until then, and a change of reach in the middle of a frame goes by the count before it. A frame recovers
+  what it can before it writes anything off.
+
+### Damage and advice
 - A frame's damage is its bytes that were garbled or never came, as when it's cut short or the shore tunes in late.
   - Ruined bytes with up to 16 good ones between them are one burst. A burst is followed into the next frame if it
     ruined one of the two bytes on each side of the join.
@@ -77,15 +82,6 @@
   count. Ten drowned frames of one reading, and then one of ten, make 780 bytes count as 258. This is
   a limit on rule 6, which spares the battery where a radio hisses when idle. Frames that left no trace at all
   don't count.
-- The advice remembers 32 frames, however large the batch. One of over 1,568 readings takes more than
-  that in calm weather, so a burst early in it is forgotten before it ends.
-- The advice goes by the longest recent burst and by the most burst bytes in one frame, and not by how
-  many bursts there were.
-- Heavy static is costly, and the owner accepts that. In batches of 30, one wrong byte in 100 costs about
-  31 bytes a reading, one in 50 costs 56, and one in 33 costs 82, where the most is 90. In batches of 6,
-  about 3 of 2,000 runs of 2,000 batches go a little over 65 at one in 100.
-- After a frame that was found loses a reading, the advice covers more than that frame did, up to the
-  most there is. That goes for one that only slipped too, since a burst in its parity can't be seen.
-- The advice doesn't know the budget. `pack` never weakens a protection by itself, and `afford` does.
-  A budget that's too small for the advice gets the most cover that fits, even if that's deeper.
-- Numbers don't wrap. The last is 4,294,967,294.
+- The advice goes by the longest recent burst and by the most burst bytes in one frame, and not by how many
+  bursts there were. Each hearing of a frame counts, and so does a lost reading that was old, or that only
+  slipped, since a burst in the parity can't then be seen.
