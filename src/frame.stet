@@ -87,7 +87,11 @@ pub fn Layout.number(self, index: Size) -> u32 {
 }
 
 // Returns where a record starts in a frame.
-pub fn record_at(index: Size) -> Int { marker_size + index * record_size }
+pub fn record_at(index: Size) -> Int {
+  claim result == 14 + 20 * index
+
+  marker_size + index * record_size
+}
 
 // Returns one of a frame's records.
 pub fn Layout.record(self, frame: [u8], index: Size) -> [u8] {

@@ -15,15 +15,15 @@ inline fn Receiver.take_byte(edit self, byte: u8, on_event: fn(Event)) {
   claim before tell(event, _) { fits_books(event, old @ledger) }
 
   // No marker is ignored, and a head marker starts afresh.
-  claim if @stream.latest_marker() is some(marker) { @stream.is_at(marker.layout) }
-  claim if @stream.latest_marker() is some(marker) and marker.place == :head {
+  claim if @latest_marker() is some(marker) { @stream.is_at(marker.layout) }
+  claim if @latest_marker() is some(marker) and marker.place == :head {
     @stream.open() == marker.layout and @stream.held == marker_size
   }
 
   // Only a stray marker can interrupt a frame, whose last byte delivers it.
   claim if (old @stream).open() is some(layout)
       and marker_size <= (old @stream).held < layout.size()
-      and not is_stray(@stream.latest_marker(), layout, (old @stream).held + 1) {
+      and not is_stray(@latest_marker(), layout, (old @stream).held + 1) {
     if (old @stream).held + 1 < layout.size() {
       @stream.open() == layout and @stream.held == (old @stream).held + 1
     } else {

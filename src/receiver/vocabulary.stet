@@ -131,6 +131,11 @@ spec fn is_stray(heard: Marker?, layout: Layout, end: Int) -> Bool {
       or (marker.place != :middle and end != layout.marker_at(marker.place) + marker_size))
 }
 
+// This doesn't call `Stream.latest_marker`, so that a mistake there can't change the claims too.
+spec fn Receiver.latest_marker(self) -> Marker? {
+  frame.read_marker(@stream.window.last(marker_size))
+}
+
 // Whether the caller was given each of a frame's readings that passes its check.
 spec fn are_delivered(layout: Layout, bytes: [u8]) -> Bool {
   bytes.size == layout.size()
